@@ -1,25 +1,46 @@
-// The encyclopedia's content.
+// The encyclopedia's content: its pages, its templates and their history, and what depends on what.
 import server/store
+import ./expansion { Expanded }
 import ./names { Name }
-
-pub type SourceText = Text where it.size <= 200_000
+import ./source { Source }
 
 // `revision` counts the saves of all pages together, so a later save has a higher one.
-pub data Page { source: SourceText, revision: Int, editor: Text }
+pub data Page { source: Source, revision: Int, editor: Text }
+
+// A template's revisions count from 1, and 0 stands for the time before it was created. `source` is
+// none once it has been reverted to that.
+pub data Template { source: Source?, revision: Int }
+
+// `request` is the id of the edit request or the revert that made it.
+pub data Revision { source: Source?, request: Text, at: Moment }
 
 pub data PageIndexes { editor: store.Index<Text> }
+pub data TemplateIndexes { calls: store.Index<Text> }
 
-// What a page counts for in its editor's quota besides its text, so that empty ones aren't free.
+// What a page and each template that it calls count for in a quota, besides the page's text.
 const page_overhead = 1_000
+const call_overhead = 64
 
 pub PageIndexes is store.Indexes<Text, Page> {
   fn add_keys(edit self, _title: Text, page: Page) {
-    @editor.add_amount(page.editor, page.source.size + page_overhead)
+    overhead = page_overhead + call_overhead * page.source.calls.size
+    @editor.add_amount(page.editor, page.source.text.size + overhead)
+  }
+}
+
+pub TemplateIndexes is store.Indexes<Text, Template> {
+  fn add_keys(edit self, _name: Text, template: Template) {
+    if template.source is some(source) {
+      for called in source.calls { @calls.add(called) }
+    }
   }
 }
 
 pub type Wiki {
   pub readonly pages: store.Table<Text, Page, store.InMemory, PageIndexes> = store.Table(),
+  pub readonly templates: store.Table<Text, Template, store.InMemory, TemplateIndexes> =
+    store.Table(),
+  pub readonly history: store.Table<(Text, Int), Revision> = store.Table(),
   last_page_revision: Int = 0,
 }
 
@@ -27,12 +48,52 @@ pub Wiki is store.Tables { may edit }
 
 pub fn Wiki.new() -> Wiki { Wiki {} }
 
-pub fn Wiki.save_page(edit self, title: Name, take source: SourceText, editor: Str) -> Page {
+// Returns the page's new revision.
+pub fn Wiki.save_page(edit self, title: Name, take source: Source, editor: Str) -> Int {
   @last_page_revision += 1
-  page = Page { source, revision: @last_page_revision, editor }
-  @pages.put(title, page)
-  page
+  @pages.put(title, Page { source, revision: @last_page_revision, editor })
+  @last_page_revision
 }
 
 // The size of the pages that this member was the last to save.
 pub fn Wiki.bytes_saved_by(self, editor: Str) -> Int { @pages.sum_by(it => it.editor, editor) }
+
+pub fn Wiki.save_template(edit self, name: Name, take new: Revision) {
+  revision = @revision_of(name) + 1
+  @templates.put(name, Template { source: new.source, revision })
+  @history.insert((name, revision), new)
+}
+
+pub fn Wiki.revision_of(self, template: Str) -> Int { @templates.get(template)?.revision else 0 }
+
+pub fn Wiki.text_of(self, template: Str) -> Text? {
+  try @templates.read(template, stored => stored.source?.text)
+}
+
+pub fn Wiki.expand(self, page: Source) -> Expanded {
+  var work = 0
+  expansion.expand(page.text, name => @text_of(name), edit work)
+}
+
+// Returns these templates, and all that they may call, directly or through others.
+pub fn Wiki.called_by(self, templates: [Text]) -> Set<Text> {
+  reachable(templates, name => @templates.get(name)?.source?.calls else [])
+}
+
+// Returns this template, and all that may call it, directly or through others.
+pub fn Wiki.callers_of(self, template: Text) -> Set<Text> {
+  reachable([template], name => @templates.all_with_key(it => it.calls, name).keys())
+}
+
+fn reachable(start: [Text], neighbors: fn(Str) -> List<Text>) -> Set<Text> {
+  var found = Set.of(start), waiting = found.keys()
+  while waiting.pop() is some(name) {
+    for next in neighbors(name) {
+      if found.has(next) { continue }
+      found.add(next)
+      waiting.push(next)
+    }
+  }
+
+  found
+}

@@ -1,22 +1,41 @@
 // The routes for pages. They aren't protected, so any member may save one.
 import error
 import json { Json }
-import server/http { Request, Response, SignedIn, WithSlashes }
+import server/http { Anyone, Request, Response, SignedIn, WithSlashes }
 import server/verbs { Verbs }
-import ../names { Name }
+import ../source { SourceText }
 import ../state { database }
-import ../wiki { SourceText }
+import ./wire { ExpandedView }
 
-pub fn add_routes(edit router: http.Router<Text>) { router.write("PUT /pages/:title*", save) }
+pub fn add_routes(edit router: http.Router<Text>) {
+  router.read("GET /pages/:title*", show)
+  router.write("PUT /pages/:title*", save)
+}
 
 data NewText is Json { text: SourceText }
 data PageSummary is Json { title: Text, revision: Int }
+data PageView is Json { title: Text, revision: Int, text: Text, expanded: ExpandedView }
+
+fn show(_: Anyone, request: Request, title: WithSlashes) -> PageView {
+  database.read(request, state => {
+    page = error.found(state.wiki.pages.get(title.text))
+    expanded = wire.view_of(state.wiki.expand(page.source))
+    PageView { title: title.text, revision: page.revision, text: page.source.text, expanded }
+  })
+}
 
 fn save(caller: SignedIn<Text>, request: Request, title: WithSlashes, new: NewText) -> Response {
-  name = error.check_field("title", Name.of(title.text), "isn't a valid name")
+  name = wire.name_in(title)
+  source = wire.source_of(new.text)
   database.write(request, caller, (state, tx) => {
+    match state.wiki.expand(source) {
+      :text(_) => {}
+      :loops(_) => fail error.new(422, "the page would have a template loop", code: "template_loop")
+      :too_large => fail error.new(422, "the page would be too large to expand", code: "too_large")
+    }
+
     status: u16 = if state.wiki.pages.has(name) { 200 } else { 201 }
-    page = state.wiki.save_page(name, new.text, tx.user_id)
-    http.json_of(status, PageSummary { title: name, revision: page.revision })
+    revision = state.wiki.save_page(name, source, tx.user_id)
+    http.json_of(status, PageSummary { title: name, revision })
   })
 }

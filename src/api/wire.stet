@@ -1,0 +1,34 @@
+// The parts of requests and replies that several routes share.
+import error
+import json { Json }
+import server/http { WithSlashes }
+import ../expansion { Expanded }
+import ../names { Name }
+import ../source { Source, SourceText }
+
+pub fn name_in(segment: WithSlashes) -> Name {
+  Name.of(segment.text) else fail error.bad_request("that isn't a valid name", code: "bad_name")
+}
+
+pub fn source_of(text: SourceText) -> Source {
+  Source(text) catch e {
+    fail error.bad_request("at byte {e.offset}, {e.mistake.description}", code: "bad_markup")
+  }
+}
+
+pub type Fault = template_loop | too_large
+
+// It has either `text` or `error`.
+pub data ExpandedView is Json {
+  text: Text? = none,
+  error: Fault? = none,
+  loops: List<Text>? = none,
+}
+
+pub fn view_of(take expanded: Expanded) -> ExpandedView {
+  match take expanded {
+    :text(text) => ExpandedView { text }
+    :loops(loops) => ExpandedView { error: :template_loop, loops }
+    :too_large => ExpandedView { error: :too_large }
+  }
+}

@@ -1,0 +1,24 @@
+fn Wiki.set(edit self, name: Name, text: source.SourceText) {
+  @save_template(name, Revision { source: Source(text), request: "r", at: Moment.epoch() })
+}
+
+test "a page is expanded with each template's latest text" {
+  var wiki = Wiki()
+  wiki.set("A", "old")
+  wiki.set("A", "new")
+  expect wiki.expand(Source(`{{A}}`)) == :text("new")
+  expect wiki.revision_of("A") == 2 and wiki.revision_of("B") == 0
+}
+
+test "dependencies are followed both ways, through cycles and edits" {
+  var wiki = Wiki()
+  wiki.set("A", `{{B}}`)
+  wiki.set("B", `{{#if:|{{A}}}}{{Missing}}`)
+  wiki.set("Apart", "")
+  expect wiki.called_by(["A"]).keys().sorted() == ["A", "B", "Missing"]
+  expect wiki.callers_of("Missing").keys().sorted() == ["A", "B", "Missing"]
+
+  wiki.set("B", "")
+  expect wiki.called_by(["A"]).keys().sorted() == ["A", "B"]
+  expect wiki.callers_of("Missing").keys() == ["Missing"]
+}
