@@ -1,0 +1,125 @@
+// Compares one page's expansions before and after an edit.
+import diff
+import json { Json }
+import scan { Scanner }
+import sha256
+import unicode
+import ./expansion { Expanded }
+
+// The kinds of difference that pages are grouped by. A page has the first one that fits.
+pub table Kind | blocks_approval: Bool {
+  new_loop     | true
+  too_large    | true
+  repaired     | false  // It had a loop that's now gone, or it was too large.
+  blanked      | false
+  unresolved   | false  // It shows more missing templates or parameters.
+  spacing      | false
+  added        | false
+  removed      | false
+  replaced     | false
+}
+
+// A preview may cover many long pages, so it keeps only a digest of each one's changed lines.
+pub data Difference { kind: Kind, digest: [u8; 32] }
+
+// A run of whole lines that changed.
+pub data Hunk is Json { removed: Text = "", added: Text = "" }
+
+pub fn between(before: Expanded, after: Expanded) -> Difference? {
+  claim (result is none) == (before == after)
+
+  // A loop that the page didn't have always blocks approval, and a page that expands never does.
+  claim if after is :loops(loops) {
+    every path in loops {
+      (before is :loops(known) and known.has(path)) or result?.kind == some(Kind.new_loop)
+    }
+  }
+
+  claim if after is :text(_) and result is some(found) { not found.kind.blocks_approval }
+
+  if before == after { return none }
+  Difference { kind: kind_of(before, after), digest: digest_of(before, after) }
+}
+
+fn kind_of(before: Expanded, after: Expanded) -> Kind {
+  match after {
+    :too_large => :too_large
+    :loops(loops) => if before is :loops(known) and Set.of(known).has_all(Set.of(loops)) {
+      :repaired
+    } else {
+      :new_loop
+    }
+    :text(new_text) => if before is :text(old_text) {
+      kind_of_text(old_text, new_text)
+    } else {
+      :repaired
+    }
+  }
+}
+
+fn kind_of_text(before: Str, after: Str) -> Kind {
+  claim not result.blocks_approval
+
+  if after.is_blank() and not before.is_blank() { return :blanked }
+  if expansion.count_unresolved(after) > expansion.count_unresolved(before) { return :unresolved }
+  match (has_words_of(after, before), has_words_of(before, after)) {
+    (true, true) => :spacing
+    (true, false) => :added
+    (false, true) => :removed
+    (false, false) => :replaced
+  }
+}
+
+// Returns whether `whole` has all the words of `part`, in the same order.
+fn has_words_of(whole: Str, part: Str) -> Bool {
+  var whole_left = scan.new(whole), part_left = scan.new(part)
+  while next_word(edit part_left) is some(wanted) {
+    loop {
+      word = next_word(edit whole_left) else return false
+      if word == wanted { break }
+    }
+  }
+
+  true
+}
+
+// A word is a run of letters and digits, or any other single character but a space.
+fn next_word(edit input: Scanner) -> Str? {
+  _ = input.eat_chars_while(char => char.is_space())
+  start = input.offset()
+  if is_word_char(try input.next()) { _ = input.eat_chars_while(is_word_char) }
+  input.text_since(start)
+}
+
+fn is_word_char(char: Char) -> Bool { char.is_digit() or unicode.is_letter(char) }
+
+fn digest_of(before: Expanded, after: Expanded) -> [u8; 32] {
+  sha256.sha256(json.encode(hunks(before, after)))
+}
+
+// Returns the lines that change, which is what a reviewer is shown of a page.
+pub fn hunks(before: Expanded, after: Expanded) -> List<Hunk> {
+  old_text = shown(before)
+  new_text = shown(after)
+  var found = List<Hunk>(), hunk = Hunk {}
+  for row in diff.lines(old_text, new_text, 0) {
+    match row.kind {
+      :removed => hunk.removed.add(line_of(row))
+      :added => hunk.added.add(line_of(row))
+      :same | :collapsed => if hunk != Hunk {} { found.push(replace(edit hunk, Hunk {})) }
+    }
+  }
+
+  if hunk != Hunk {} { found.push(hunk) }
+  found
+}
+
+fn line_of(row: diff.Row) -> Str { row.text.utf8() else panic("a line of a text is UTF-8") }
+
+fn shown(expanded: Expanded) -> Text {
+  match expanded {
+    :text(text) => text
+    :loops(loops) => loops.map(path => "Template loop: {path}\n").join("")
+    :too_large => "Too large to expand\n"
+  }
+}

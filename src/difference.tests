@@ -1,0 +1,41 @@
+fn of_texts(before: Str, after: Str) -> Difference? { between(:text(before), :text(after)) }
+
+test "differences in text are told apart by their words" {
+  expect of_texts("Paris", "Paris") is none
+  expect of_texts("Paris, France", "Paris,\nFrance ")?.kind == :spacing
+  expect of_texts("", " ")?.kind == :spacing
+  expect of_texts("Paris", "Paris, France")?.kind == :added
+  expect of_texts("Paris, France", "France")?.kind == :removed
+  expect of_texts("10 km", each("100 km", "km 10", "10km", "10 Km"))?.kind == :replaced
+  expect of_texts("caf", "café")?.kind == :replaced
+  expect of_texts("Paris", " \n")?.kind == :blanked
+  expect of_texts("Paris", each("Paris [[Template:Map]]", `{{{name}}}`))?.kind == :unresolved
+}
+
+test "a new loop is found even on a page that was already broken" {
+  one = Expanded.loops(["A > A"])
+  two = Expanded.loops(["A > A", "B > B"])
+  expect between(each(Expanded.text("a"), :too_large, one), two)?.kind == :new_loop
+  expect between(two, each(one, :text("a")))?.kind == :repaired
+  expect between(one, :too_large)?.kind == :too_large
+  expect between(one, one) is none
+}
+
+test "a page that quotes a loop's message doesn't hide a real loop" {
+  expect between(:text("Template loop: A > A\n"), :loops(["A > A"]))?.kind == :new_loop
+}
+
+test "hunks hold just the lines that change" {
+  expect hunks(:text("a\nb\nc\nd"), :text("a\nB\nc\nd!"))
+    == [Hunk { removed: "b\n", added: "B\n" }, Hunk { removed: "d", added: "d!" }]
+}
+
+test "a difference depends on the whole of each changed line, and on no other" {
+  reviewed = of_texts("Intro\nIt is 5 km", "Intro\nIt is 5 mi")
+  expect of_texts("Preface\nIt is 5 km", "Preface\nIt is 5 mi") == reviewed
+  expect of_texts("Intro\nIt is 6 km", "Intro\nIt is 6 mi") != reviewed
+}
+
+test "texts that differ always have a hunk to show" (before: Text, after: Text) {
+  expect hunks(:text(before), :text(after)).is_empty() == (before == after)
+}
