@@ -1,0 +1,162 @@
+// The review of one request: its groups of pages, who has accepted each, and how it was decided.
+import server/store
+import ./difference { Kind }
+
+pub type PageCount = Int where it >= 1
+
+// A change that affects `wide_from` pages or more is wide.
+pub data Policy { wide_from: PageCount, waiting_period: Duration }
+
+pub data Acceptance { reviewer: Text, at: Moment }
+
+// The pages that have one kind of difference. A reviewer names the `version` that they looked at,
+// so that they can't accept pages that joined or changed since.
+pub data Group { pages: PageCount, version: Int, acceptances: List<Acceptance> = [] }
+
+pub type Outcome = approved | rejected | withdrawn
+pub data Decision { outcome: Outcome, by: Text, at: Moment }
+
+pub table Refusal | status: u16 | message: Literal {
+  closed          | 409         | "the request has already been decided"
+  own_request     | 403         | "nobody may review their own request"
+  no_such_group   | 404         | "no page has that kind of difference"
+  group_changed   | 409         | "the group has changed since that version"
+  template_loop   | 409         | "the edit creates a template loop on a stored page"
+  too_large       | 409         | "the edit makes a stored page too large to expand"
+  needs_review    | 409         | "a group hasn't been accepted by enough reviewers"
+  waiting         | 409         | "the waiting period isn't over"
+}
+
+pub type Review {
+  pub readonly author: Text,
+  pub readonly policy: Policy,
+  pub readonly groups: Map<Kind, Group> = Map(),
+  pub readonly decision: Decision? = none,
+  last_version: Int = 0,
+}
+  // Nobody accepts a group of their own request, or counts twice for one.
+  claim every _, group in @groups { are_independent(group.acceptances, @author) }
+  // Whatever has been approved met every condition at that time.
+  claim if @decision is some(Decision { outcome: :approved, by, at }) {
+    by != @author and is_ready(@groups, @policy, at)
+  }
+
+spec fn are_independent(acceptances: [Acceptance], author: Text) -> Bool {
+  every i in 0..acceptances.size {
+    acceptances[i].reviewer != author
+      and every j in 0..i { acceptances[j].reviewer != acceptances[i].reviewer }
+  }
+}
+
+spec fn is_ready(groups: Map<Kind, Group>, policy: Policy, now: Moment) -> Bool {
+  is_wide = groups.values().sum(group => group.pages) >= policy.wide_from
+  not groups.has(:new_loop) and not groups.has(:too_large) and every _, group in groups {
+    if is_wide {
+      group.acceptances.size >= 2 and group.acceptances[1].at + policy.waiting_period <= now
+    } else {
+      group.acceptances.size >= 1
+    }
+  }
+}
+
+pub Review is store.Row
+
+pub fn Review.new(author: Str, policy: Policy) -> Review { Review { author, policy } }
+
+pub fn Review.is_open(self) -> Bool { @decision is none }
+pub fn Review.is_approved(self) -> Bool { @decision?.outcome == some(Outcome.approved) }
+pub fn Review.affected_pages(self) -> Int { @groups.values().sum(group => group.pages) }
+pub fn Review.is_wide(self) -> Bool { @affected_pages() >= @policy.wide_from }
+
+pub fn Review.reviewers_needed(self) -> Int {
+  if @is_wide() { 2 } else { 1 }
+}
+
+// Records that a page's difference has changed. None means that it wasn't, or isn't, affected.
+pub fn Review.move_page(edit self, from: Kind?, to: Kind?) {
+  require @is_open()
+  require if from is some(kind) { @groups.has(kind) }
+
+  // The groups that the page left and joined need review again, and the others are untouched.
+  claim every kind: Kind {
+    if from == some(kind) or to == some(kind) {
+      if @groups.get(kind) is some(group) {
+        group.acceptances.is_empty() and group.version > old @last_version
+      }
+    } else {
+      @groups.get(kind) == (old @groups).get(kind)
+    }
+  }
+
+  @last_version += 1
+  if from is some(kind) { resize(edit @groups, kind, -1, @last_version) }
+  if to is some(kind) { resize(edit @groups, kind, 1, @last_version) }
+}
+
+fn resize(edit groups: Map<Kind, Group>, kind: Kind, change: Int, version: Int) {
+  if PageCount.of((groups.get(kind)?.pages else 0) + change) is some(pages) {
+    groups[kind] = Group { pages, version }
+  } else {
+    _ = groups.swap_remove(kind)
+  }
+}
+
+// Accepting a group a second time changes nothing.
+pub fn Review.accept(edit self, kind: Kind, version: Int, reviewer: Str, now: Moment) {
+  claim succeeds
+    == (old @decision is none
+      and reviewer != @author
+      and not kind.blocks_approval
+      and (old @groups).get(kind)?.version == some(version))
+  claim if succeeds {
+    @groups.get(kind) is some(group) and group.acceptances.any(given => given.reviewer == reviewer)
+  }
+
+  @check_reviewer(reviewer)
+  edit group = @groups.get(kind) else fail Refusal.no_such_group
+  if kind is :new_loop { fail Refusal.template_loop }
+  if kind is :too_large { fail Refusal.too_large }
+  if group.version != version { fail Refusal.group_changed }
+  if not group.acceptances.any(given => given.reviewer == reviewer) {
+    group.acceptances.push(Acceptance { reviewer, at: now })
+  }
+}
+
+fn Review.check_reviewer(self, reviewer: Str) {
+  if not @is_open() { fail Refusal.closed }
+  if reviewer == @author { fail Refusal.own_request }
+}
+
+// A wide change's waiting period starts when the last of its groups gets a second reviewer. Returns
+// none if it has no waiting period, or that hasn't started.
+pub fn Review.waits_until(self) -> Moment? {
+  if not @is_wide() or @needs_review() { return none }
+  @groups.values().map(group => group.acceptances[1].at + @policy.waiting_period).max()
+}
+
+fn Review.needs_review(self) -> Bool {
+  needed = @reviewers_needed()
+  @groups.any((_, group) => group.acceptances.size < needed)
+}
+
+// Returns what stands in the way of approval.
+pub fn Review.obstacle(self, now: Moment) -> Refusal? {
+  claim (result is none) == is_ready(@groups, @policy, now)
+
+  if @groups.has(:new_loop) { return :template_loop }
+  if @groups.has(:too_large) { return :too_large }
+  if @needs_review() { return :needs_review }
+  if @waits_until() is some(end) and now < end { :waiting } else { none }
+}
+
+pub fn Review.approve(edit self, reviewer: Str, now: Moment) {
+  claim succeeds
+    == (old @decision is none and reviewer != @author and is_ready(@groups, @policy, now))
+  claim if succeeds {
+    @decision == some(Decision { outcome: :approved, by: reviewer, at: now })
+  }
+
+  @check_reviewer(reviewer)
+  if @obstacle(now) is some(refusal) { fail refusal }
+  @decision = Decision { outcome: :approved, by: reviewer, at: now }
+}

@@ -1,0 +1,66 @@
+const start = Moment.epoch()
+
+// Ann's request, with one page of each of these kinds. Three pages are wide.
+fn review_of(kinds: [Kind]) -> Review {
+  var review = Review("ann", Policy { wide_from: 3, waiting_period: 24h })
+  for kind in kinds { review.move_page(none, kind) }
+  review
+}
+
+fn Review.version_of(self, kind: Kind) -> Int { @groups.get(kind)?.version else panic("no group") }
+
+fn Review.accept_as(edit self, reviewers: [Str], kind: Kind, at: Moment = start) {
+  for reviewer in reviewers { @accept(kind, @version_of(kind), reviewer, at) }
+}
+
+test "a narrow change needs one reviewer on every group, and no wait" {
+  var review = review_of([:added, :removed])
+  review.accept_as(["bo"], :added)
+  expect review.approve("bo", start) fails :needs_review
+  review.accept_as(["cy"], :removed)
+  review.approve("bo", start)
+  expect review.approve("bo", start) fails :closed
+}
+
+test "nobody reviews their own request" {
+  var review = review_of([:added])
+  expect review.accept_as(["ann"], :added) fails :own_request
+  review.accept_as(["bo"], :added)
+  expect review.approve("ann", start) fails :own_request
+}
+
+test "a wide change waits from its last group's second reviewer" {
+  var review = review_of([:added, :added, :removed])
+  review.accept_as(["bo", "cy"], :added)
+  review.accept_as(["bo", "bo"], :removed)
+  expect review.obstacle(start + 1_000_000h) == :needs_review
+
+  review.accept_as(["cy"], :removed, start + 5h)
+  review.accept_as(["cy", "di"], :removed, start + 9h)
+  expect review.obstacle(each(start - 1h, start + 29h - 1ms)) == :waiting
+  review.approve("bo", start + 29h)
+}
+
+test "a loop can't be accepted or approved, until it's gone" {
+  var review = review_of([:new_loop])
+  expect review.accept_as(["bo"], :new_loop) fails :template_loop
+  expect review.approve("bo", start) fails :template_loop
+  review.move_page(:new_loop, none)
+  review.approve("bo", start)
+}
+
+test "a group that empties and fills again has a new version" {
+  var review = review_of([:added])
+  seen = review.version_of(:added)
+  review.move_page(:added, none)
+  review.move_page(none, :added)
+  expect review.accept(:added, seen, "bo", start) fails :group_changed
+}
+
+test "a change that grows wide needs a second reviewer on its unchanged groups too" {
+  var review = review_of([:added, :added])
+  review.accept_as(["bo"], :added)
+  review.move_page(none, :removed)
+  review.accept_as(["bo", "cy"], :removed)
+  expect review.obstacle(start + 48h) == :needs_review
+}
