@@ -7,15 +7,24 @@ import system
 import server/auth
 import server/config
 import server/http
+import server/jobs
 import server/members
 import server/saved_state
 import ./api/accounts
 import ./api/pages
+import ./preview
 import ./state { database }
 
 fn add_routes(edit router: http.Router<Text>) {
   accounts.add_routes(edit router)
   pages.add_routes(edit router)
+  router.background(
+    () => jobs.when_due(
+      database,
+      state => state.scans.times(it => it.due),
+      (state, tx, id) => preview.advance(edit state, id, tx.now),
+    )
+  )
   router.health("/healthz", () => true)
 }
 

@@ -1,9 +1,21 @@
 // The stored data, and the rules that every change to it has to pass.
 import server/saved_state { Tx }
-import server/store
+import server/store { InMemory }
+import ./difference { Difference }
+import ./edit_request { AffectedIndexes, EditRequest, RequestIndexes, Scan, ScanIndexes }
+import ./source { Source }
 import ./wiki { Wiki }
 
-pub type State { pub wiki: Wiki = Wiki() }
+// Apart from the wiki, tables are keyed by a request's id, and `affected` by a page's title too. A
+// proposed text is kept apart from its request, which each step of a preview rewrites.
+pub type State {
+  pub wiki: Wiki = Wiki(),
+  pub requests: store.Table<Text, EditRequest, InMemory, RequestIndexes> = store.Table(),
+  pub proposed: store.Table<Text, Source> = store.Table(),
+  pub affected: store.Table<(Text, Text), Difference, InMemory, AffectedIndexes> = store.Table(),
+  pub scans: store.Table<Text, Scan, InMemory, ScanIndexes> = store.Table(),
+}
+
 pub State is store.Tables
 
 pub const database = saved_state.Database<State>.new()
@@ -19,4 +31,9 @@ pub State is saved_state.Stored {
       message: "The pages that you have saved take too much room.",
     )
   }
+}
+
+// Whether this request's affected list is right for the wiki as it is now.
+pub fn State.is_previewed(self, id: Str) -> Bool {
+  @scans.get(id) is some(scan) and scan.due is none
 }

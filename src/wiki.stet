@@ -14,7 +14,7 @@ pub data Template { source: Source?, revision: Int }
 // `request` is the id of the edit request or the revert that made it.
 pub data Revision { source: Source?, request: Text, at: Moment }
 
-pub data PageIndexes { editor: store.Index<Text> }
+pub data PageIndexes { revision: store.Index<Int>, editor: store.Index<Text> }
 pub data TemplateIndexes { calls: store.Index<Text> }
 
 // What a page and each template that it calls count for in a quota, besides the page's text.
@@ -23,6 +23,7 @@ const call_overhead = 64
 
 pub PageIndexes is store.Indexes<Text, Page> {
   fn add_keys(edit self, _title: Text, page: Page) {
+    @revision.add_unique(page.revision)
     overhead = page_overhead + call_overhead * page.source.calls.size
     @editor.add_amount(page.editor, page.source.text.size + overhead)
   }
@@ -73,6 +74,21 @@ pub fn Wiki.text_of(self, template: Str) -> Text? {
 pub fn Wiki.expand(self, page: Source) -> Expanded {
   var work = 0
   expansion.expand(page.text, name => @text_of(name), edit work)
+}
+
+// Expands a page as if `template` had this text, or didn't exist. Adds what it cost to `work`.
+pub fn Wiki.expand_with(
+  self,
+  page: Source,
+  template: Str,
+  text: Text?,
+  edit work: Int,
+) -> Expanded {
+  expansion.expand(
+    page.text,
+    name => if name == template { text } else { @text_of(name) },
+    edit work,
+  )
 }
 
 // Returns these templates, and all that they may call, directly or through others.

@@ -3,6 +3,7 @@ import error
 import json { Json }
 import server/http { Anyone, Request, Response, SignedIn, WithSlashes }
 import server/verbs { Verbs }
+import ../actions
 import ../source { SourceText }
 import ../state { database }
 import ./wire { ExpandedView }
@@ -28,14 +29,8 @@ fn save(caller: SignedIn<Text>, request: Request, title: WithSlashes, new: NewTe
   name = wire.name_in(title)
   source = wire.source_of(new.text)
   database.write(request, caller, (state, tx) => {
-    match state.wiki.expand(source) {
-      :text(_) => {}
-      :loops(_) => fail error.new(422, "the page would have a template loop", code: "template_loop")
-      :too_large => fail error.new(422, "the page would be too large to expand", code: "too_large")
-    }
-
     status: u16 = if state.wiki.pages.has(name) { 200 } else { 201 }
-    revision = state.wiki.save_page(name, source, tx.user_id)
+    revision = actions.save_page(edit state, tx, name, source)
     http.json_of(status, PageSummary { title: name, revision })
   })
 }

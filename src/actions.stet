@@ -1,0 +1,42 @@
+// What members do to the stored data. Each of these is one change.
+import error
+import server/saved_state { Tx }
+import ./edit_request { EditRequest, Summary }
+import ./names { Name }
+import ./preview
+import ./review { Policy, Review }
+import ./source { Source }
+import ./state { State }
+
+// Returns the page's new revision.
+pub fn save_page(edit state: State, tx: Tx, title: Name, take source: Source) -> Int {
+  match state.wiki.expand(source) {
+    :text(_) => {}
+    :loops(_) => fail error.new(422, "the page would have a template loop", code: "template_loop")
+    :too_large => fail error.new(422, "the page would be too large to expand", code: "too_large")
+  }
+
+  old_calls: List<Text> = state.wiki.pages.get(title)?.source.calls else []
+  preview.resume_for_page(edit state, old_calls + source.calls, tx.now)
+  state.wiki.save_page(title, source, tx.user_id)
+}
+
+pub data Proposal { template: Name, source: Source, summary: Summary }
+
+// Returns the new request's id.
+pub fn propose(edit state: State, edit tx: Tx, take proposal: Proposal, policy: Policy) -> Text {
+  Proposal { template, source, summary } = take proposal
+  if state.wiki.text_of(template) == source.text {
+    fail error.conflict("the template already has that text", code: "no_change")
+  }
+
+  id = tx.new_id()
+  review = Review(tx.user_id, policy)
+  state.requests.insert(id, EditRequest { template, summary, created: tx.now, review })
+  state.proposed.insert(id, source)
+  preview.start(edit state, id, tx.now)
+
+  // One step finishes most previews, so that the reply can show the groups.
+  preview.advance(edit state, id, tx.now)
+  id
+}

@@ -1,0 +1,36 @@
+// The stored rows of an edit request and its preview.
+import server/store
+import ./difference { Difference }
+import ./names { Name }
+import ./review { Review }
+
+pub type Summary = Text where 1 <= it.size <= 2_000
+
+pub data EditRequest { template: Name, summary: Summary, created: Moment, review: Review }
+
+pub data RequestIndexes { open_by_template: store.Index<Text> }
+
+pub RequestIndexes is store.Indexes<Text, EditRequest> {
+  fn add_keys(edit self, _id: Text, request: EditRequest) {
+    if request.review.is_open() { @open_by_template.add(request.template) }
+  }
+}
+
+// A group's key is its request's id and its kind's name.
+pub data AffectedIndexes { group: store.Index<(Text, Text)> }
+
+pub AffectedIndexes is store.Indexes<(Text, Text), Difference> {
+  fn add_keys(edit self, key: (Text, Text), difference: Difference) {
+    @group.add((key.0, difference.kind.name))
+  }
+}
+
+// How far a preview has got: it's right for every page whose revision is at most `through`. `due`
+// is none when no later page can matter, and so the preview is up to date.
+pub data Scan { through: Int, due: Moment? }
+
+pub data ScanIndexes { due: store.Due }
+
+pub ScanIndexes is store.Indexes<Text, Scan> {
+  fn add_keys(edit self, _id: Text, scan: Scan) { @due.add(scan.due) }
+}

@@ -1,0 +1,99 @@
+// Keeps each open request's affected list up to date.
+//
+// A preview may cover every page, and other writers wait for a change, so it's made in short steps.
+// They go through the pages in the order that those were last saved. Saving a page moves it to the
+// end, where the scan will meet it again, and editing a template sends the scan back to the start.
+import ./difference { Difference }
+import ./edit_request { EditRequest, Scan }
+import ./expansion { Expanded }
+import ./source { Source }
+import ./state { State }
+import ./wiki { Wiki }
+
+// A step ends with the page that takes it past this, in the units of `expansion.expand`.
+const work_per_step = 1_000_000
+const work_per_page = 100
+
+// The two texts of a template that a request compares. None means that it doesn't exist.
+pub data Comparison { template: Text, before: Text?, after: Text? }
+
+pub fn comparison_for(state: State, id: Str, request: EditRequest) -> Comparison {
+  proposed = state.proposed.get(id) else panic("a proposal has a text")
+  Comparison {
+    template: request.template,
+    before: state.wiki.text_of(request.template),
+    after: proposed.text,
+  }
+}
+
+pub fn Comparison.expand(self, wiki: Wiki, page: Source, edit work: Int) -> (Expanded, Expanded) {
+  before = wiki.expand_with(page, @template, @before, edit work)
+  after = wiki.expand_with(page, @template, @after, edit work)
+  (before, after)
+}
+
+pub fn start(edit state: State, id: Str, now: Moment) {
+  state.scans.put(id, Scan { through: 0, due: now })
+}
+
+// Call this when a template changes. Even an unrelated one can alter a preview, since a page may
+// pass its text to the template under review.
+pub fn restart_all(edit state: State, now: Moment) {
+  for id in state.scans.all().keys() { start(edit state, id, now) }
+}
+
+// Call this when a page changes, with the templates that its old and its new text call.
+pub fn resume_for_page(edit state: State, calls: [Text], now: Moment) {
+  for template in state.wiki.called_by(calls) {
+    for id in state.requests.all_with_key(it => it.open_by_template, template).keys() {
+      _ = state.scans.update(id, scan => { scan.due = scan.due else now })
+    }
+  }
+}
+
+// Takes one step, unless the preview is up to date.
+pub fn advance(edit state: State, id: Str, now: Moment, max_work: Int = work_per_step) {
+  scan = state.scans.get(id) else return
+  due = scan.due else return
+  var request = state.requests.get(id) else panic("a scan has a request")
+  batch = compare_pages(state.wiki, comparison_for(state, id, request), scan.through, max_work)
+  for (title, found) in batch.pages {
+    known = state.affected.get((id, title))
+    if known == found { continue }
+    request.review.move_page(known?.kind, found?.kind)
+    if found is some(difference) {
+      state.affected.put((id, title), difference)
+    } else {
+      state.affected.remove((id, title))
+    }
+  }
+
+  state.requests.put(id, request)
+  next_due: Moment? = if batch.is_last { none } else { max(now, due + 1ms) }
+  state.scans.put(id, Scan { through: batch.through, due: next_due })
+}
+
+data Batch { pages: List<(Text, Difference?)> = [], through: Int, is_last: Bool = false }
+
+// Compares the pages that were saved after the revision `after`, until it has done `max_work`.
+fn compare_pages(wiki: Wiki, comparison: Comparison, after: Int, max_work: Int) -> Batch {
+  // A page reaches the template before it meets either text, so the same pages depend on both.
+  callers = wiki.callers_of(comparison.template)
+  var batch = Batch { through: after }, work = 0
+  for row in wiki.pages.all_by(it => it.revision).after(after) {
+    if work >= max_work { return batch }
+    page = row.value()
+    work += work_per_page + page.source.calls.size
+    var found: Difference? = none
+    if page.source.calls.any(name => callers.has(name)) {
+      (old_page, new_page) = comparison.expand(wiki, page.source, edit work)
+      found = difference.between(old_page, new_page)
+    }
+
+    batch.pages.push((row.key(), found))
+    batch.through = page.revision
+  }
+
+  batch.is_last = true
+  batch
+}

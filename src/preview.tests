@@ -1,0 +1,66 @@
+import server/saved_state
+import ./actions { Proposal }
+import ./names { Name }
+import ./review { Policy }
+import ./source { SourceText }
+import ./wiki { Revision }
+
+const now = Moment.epoch()
+
+fn set_template(edit state: State, name: Name, text: SourceText) {
+  state.wiki.save_template(name, Revision { source: Source(text), request: "", at: now })
+  restart_all(edit state, now)
+}
+
+fn set_page(edit state: State, title: Name, text: SourceText) {
+  _ = actions.save_page(edit state, saved_state.fake_tx("ann", now), title, Source(text))
+}
+
+// Returns a wiki, and the id of a request to change the default of its template Unit.
+fn proposed_unit() -> (State, Text) {
+  var state = State {}, tx = saved_state.fake_tx("ann", now)
+  set_template(edit state, "Unit", `{{{1|km}}}`)
+  set_template(edit state, "Road", `5 {{Unit}}`)
+  set_page(edit state, "Direct", `{{Unit}}`)
+  set_page(edit state, "Indirect", `{{Road}}`)
+  set_page(edit state, "Overrides", `{{Unit|m}}`)
+  set_page(edit state, "Untaken", `{{#if:|{{Unit}}}}`)
+  proposal = Proposal { template: "Unit", source: Source(`{{{1|mi}}}`), summary: "Miles" }
+  id = actions.propose(edit state, edit tx, proposal, Policy { wide_from: 9, waiting_period: 1h })
+  (take state, id)
+}
+
+// Finishes the preview a page at a time, and returns its affected list.
+fn finish(edit state: State, id: Str) -> List<Text> {
+  while not state.is_previewed(id) { advance(edit state, id, now, max_work: 1) }
+  state.affected.all().under(id).keys().map(key => key.1)
+}
+
+test "a page that depends on the template is affected only if its text changes" {
+  var (state, id) = proposed_unit()
+  expect finish(edit state, id) == ["Direct", "Indirect"]
+}
+
+test "pages join and leave the list as they and other templates are edited" {
+  var (state, id) = proposed_unit()
+  set_page(edit state, "Direct", "No calls")
+  expect finish(edit state, id) == ["Indirect"]
+  set_page(edit state, "New", `{{Road}}`)
+  expect finish(edit state, id) == ["Indirect", "New"]
+  set_template(edit state, "Road", `5 {{Unit|km}}`)
+  expect finish(edit state, id) == []
+}
+
+test "a page that's saved after the scan has passed it is compared again" {
+  var (state, id) = proposed_unit()
+  restart_all(edit state, now)
+  advance(edit state, id, now, max_work: 1)
+  set_page(edit state, "Direct", "No calls")
+  expect finish(edit state, id) == ["Indirect"]
+}
+
+test "saving an unrelated page leaves the preview up to date" {
+  var (state, id) = proposed_unit()
+  set_page(edit state, "Other", `{{Map}}`)
+  expect state.is_previewed(id)
+}
