@@ -4,7 +4,7 @@ import server/saved_state { Tx }
 import ./edit_request { EditRequest, Summary }
 import ./names { Name }
 import ./preview
-import ./review { Policy, Review }
+import ./review { Policy, Refusal, Review }
 import ./source { Source }
 import ./state { State }
 
@@ -39,4 +39,14 @@ pub fn propose(edit state: State, edit tx: Tx, take proposal: Proposal, policy: 
   // One step finishes most previews, so that the reply can show the groups.
   preview.advance(edit state, id, tx.now)
   id
+}
+
+fn refused(refusal: Refusal) -> error.Error {
+  error.new(refusal.status, "{refusal.message}", code: "{refusal}")
+}
+
+// Fails unless the request is open and its preview is up to date.
+pub fn check_previewed(state: State, id: Str) {
+  if not error.found(state.requests.get(id)).review.is_open() { fail refused(:closed) }
+  if not state.is_previewed(id) { fail refused(:preview_pending) }
 }

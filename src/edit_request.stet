@@ -8,10 +8,22 @@ pub type Summary = Text where 1 <= it.size <= 2_000
 
 pub data EditRequest { template: Name, summary: Summary, created: Moment, review: Review }
 
-pub data RequestIndexes { open_by_template: store.Index<Text> }
+pub type Status = open | approved | rejected | withdrawn
+
+pub fn EditRequest.status(self) -> Status {
+  match @review.decision?.outcome {
+    none => :open
+    some(:approved) => :approved
+    some(:rejected) => :rejected
+    some(:withdrawn) => :withdrawn
+  }
+}
+
+pub data RequestIndexes { status: store.Index<Text>, open_by_template: store.Index<Text> }
 
 pub RequestIndexes is store.Indexes<Text, EditRequest> {
   fn add_keys(edit self, _id: Text, request: EditRequest) {
+    @status.add(request.status().name)
     if request.review.is_open() { @open_by_template.add(request.template) }
   }
 }

@@ -12,12 +12,15 @@ import server/members
 import server/saved_state
 import ./api/accounts
 import ./api/pages
+import ./api/requests
 import ./preview
+import ./review { Policy }
 import ./state { database }
 
 fn add_routes(edit router: http.Router<Text>) {
   accounts.add_routes(edit router)
   pages.add_routes(edit router)
+  requests.add_routes(edit router)
   router.background(
     () => jobs.when_due(
       database,
@@ -37,6 +40,11 @@ fn main() {
   host = settings.host("HOST") else "127.0.0.1"
   port = settings.port("PORT") else 8080
 
+  policy = Policy {
+    wide_from: settings.int("WIDE_PAGES", 1) else 100,
+    waiting_period: settings.duration("WAITING_PERIOD") else 24h,
+  }
+
   http_config = http.Config {
     max_body: 1_250_000,    // The longest text fits, even if JSON escapes every byte of it.
     logged_params: ["id"],  // The log shows each write's :id, so it mustn't be a secret.
@@ -44,7 +52,7 @@ fn main() {
 
   // Check the settings first, since opening the data may upgrade it, and that can't be undone.
   http_config.validate(host)
-  with saved_state.Store = database.open() {
+  with saved_state.Store = database.open(), settings.Given = settings.give(policy) {
     cores.each(config.core_count(port), _ => {
       http.serve(
         host,

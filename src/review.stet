@@ -18,6 +18,7 @@ pub data Decision { outcome: Outcome, by: Text, at: Moment }
 
 pub table Refusal | status: u16 | message: Literal {
   closed          | 409         | "the request has already been decided"
+  preview_pending | 409         | "the preview is being brought up to date, so try again shortly"
   own_request     | 403         | "nobody may review their own request"
   no_such_group   | 404         | "no page has that kind of difference"
   group_changed   | 409         | "the group has changed since that version"

@@ -32,3 +32,11 @@ pub fn view_of(take expanded: Expanded) -> ExpandedView {
     :too_large => ExpandedView { error: :too_large }
   }
 }
+
+pub type Limit = Int where 1 <= it <= 200
+
+// `from` is the `next` of the previous reply.
+pub data Paging is http.Query { from: Text = "", limit: Limit = 50 }
+pub data Listing<T> { items: List<T>, next: Text? }
+
+pub Listing<T: Json> is Json

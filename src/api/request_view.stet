@@ -1,0 +1,56 @@
+// How a request is shown to clients.
+import error
+import json { Json }
+import ../difference { Kind }
+import ../edit_request { Status }
+import ../review { Acceptance, Decision, Refusal }
+import ../state { State }
+
+data GroupView { kind: Kind, pages: Int, version: Int, acceptances: List<Acceptance> }
+
+pub data RequestView is Json {
+  id: Text,
+  template: Text,
+  summary: Text,
+  author: Text,
+  created: Moment,
+  status: Status,
+  decision: Decision?,
+  blocked_by: Refusal?,  // The error that approving an open request would get now.
+  affected_pages: Int,
+  reviewers_needed: Int,
+  waits_until: Moment?,
+  groups: List<GroupView>,
+}
+
+pub fn RequestView.new(state: State, id: Str, now: Moment) -> RequestView {
+  request = error.found(state.requests.get(id))
+  review = request.review
+  blocked_by: Refusal? = if not review.is_open() {
+    none
+  } else if not state.is_previewed(id) {
+    :preview_pending
+  } else {
+    review.obstacle(now)
+  }
+
+  groups = Kind.all.filter_map(kind => {
+    group = try review.groups.get(kind)
+    GroupView { kind, pages: group.pages, version: group.version, acceptances: group.acceptances }
+  })
+
+  RequestView {
+    id,
+    template: request.template,
+    summary: request.summary,
+    author: review.author,
+    created: request.created,
+    status: request.status(),
+    decision: review.decision,
+    blocked_by,
+    affected_pages: review.affected_pages(),
+    reviewers_needed: review.reviewers_needed(),
+    waits_until: review.waits_until(),
+    groups,
+  }
+}

@@ -1,0 +1,117 @@
+// The routes that make and read edit requests and their previews.
+import error
+import json { Json }
+import settings
+import server/http { Request, Response, SignedIn, WithSlashes }
+import server/verbs { Verbs }
+import ../actions { Proposal }
+import ../difference { Hunk, Kind }
+import ../edit_request { Status, Summary }
+import ../names { Name }
+import ../preview
+import ../review { Policy }
+import ../source { SourceText }
+import ../state { database }
+import ./request_view { RequestView }
+import ./wire { ExpandedView, Limit, Listing }
+
+pub fn add_routes(edit router: http.Router<Text>) {
+  router.write("POST /requests", propose)
+  router.read("GET /requests", list)
+  router.read("GET /requests/:id", show)
+  router.read("GET /requests/:id/text", show_text)
+  router.read("GET /requests/:id/pages", list_affected)
+  router.read("GET /requests/:id/pages/:title*", show_page)
+}
+
+data NewRequest is Json { template: Name, text: SourceText, summary: Summary }
+
+fn propose(caller: SignedIn<Text>, request: Request, new: NewRequest) -> Response {
+  policy = settings.Given<Policy>.get()
+  proposal = Proposal {
+    template: new.template,
+    source: wire.source_of(new.text),
+    summary: new.summary,
+  }
+
+  database.write(request, caller, (state, tx) => {
+    id = actions.propose(edit state, edit tx, proposal, policy)
+    http.json_of(201, RequestView(state, id, tx.now))
+  })
+}
+
+data RequestFilter is http.Query { status: Status = :open, from: Text = "", limit: Limit = 50 }
+
+fn list(_: SignedIn<Text>, request: Request, filter: RequestFilter) -> Listing<RequestView> {
+  now = Clock.now()
+  database.read(request, state => {
+    rows = state.requests.all_with_key(it => it.status, filter.status.name)
+    page = rows.page(filter.from, filter.limit, (id, _) => RequestView(state, id, now))
+    Listing { items: page.items, next: page.next }
+  })
+}
+
+fn show(_: SignedIn<Text>, request: Request, id: Str) -> RequestView {
+  now = Clock.now()
+  database.read(request, state => RequestView(state, id, now))
+}
+
+data TextView is Json { before: Text?, after: Text? }
+
+fn show_text(_: SignedIn<Text>, request: Request, id: Str) -> TextView {
+  database.read(request, state => {
+    comparison = preview.comparison_for(state, id, error.found(state.requests.get(id)))
+    TextView { before: comparison.before, after: comparison.after }
+  })
+}
+
+data PageFilter is http.Query { kind: Kind? = none, from: Text = "", limit: Limit = 50 }
+data AffectedPage is Json { title: Text, kind: Kind }
+
+// A list that's still being worked out is refused, so that nobody takes it for the whole.
+fn list_affected(
+  _: SignedIn<Text>,
+  request: Request,
+  id: Str,
+  filter: PageFilter,
+) -> Listing<AffectedPage> {
+  database.read(request, state => {
+    actions.check_previewed(state, id)
+    page = if filter.kind is some(kind) {
+      rows = state.affected.all_with_key(it => it.group, (id, kind.name))
+      rows.page(filter.from, filter.limit, ((_, title), _) => AffectedPage { title, kind })
+    } else {
+      rows = state.affected.all().under(id)
+      rows.page(filter.from, filter.limit, ((_, title), found) => AffectedPage {
+        title,
+        kind: found.kind,
+      })
+    }
+
+    Listing { items: page.items, next: page.next }
+  })
+}
+
+// `kind` is none for a page that the request doesn't affect.
+data PagePreview is Json {
+  kind: Kind?,
+  before: ExpandedView,
+  after: ExpandedView,
+  changes: List<Hunk>,
+}
+
+fn show_page(_: SignedIn<Text>, request: Request, id: Str, title: WithSlashes) -> PagePreview {
+  database.read(request, state => {
+    actions.check_previewed(state, id)
+    page = error.found(state.wiki.pages.get(title.text))
+    comparison = preview.comparison_for(state, id, error.found(state.requests.get(id)))
+    var work = 0
+    (before, after) = comparison.expand(state.wiki, page.source, edit work)
+    PagePreview {
+      kind: difference.between(before, after)?.kind,
+      changes: difference.hunks(before, after),
+      before: wire.view_of(before),
+      after: wire.view_of(after),
+    }
+  })
+}
