@@ -1,7 +1,8 @@
 // What members do to the stored data. Each of these is one change.
 import error
 import server/saved_state { Tx }
-import ./edit_request { EditRequest, Summary }
+import ./difference { Kind }
+import ./edit_request { EditRequest, Status, Summary }
 import ./names { Name }
 import ./preview
 import ./review { Policy, Refusal, Review }
@@ -49,4 +50,24 @@ fn refused(refusal: Refusal) -> error.Error {
 pub fn check_previewed(state: State, id: Str) {
   if not error.found(state.requests.get(id)).review.is_open() { fail refused(:closed) }
   if not state.is_previewed(id) { fail refused(:preview_pending) }
+}
+
+// Takes a step of the preview first, so that a steady trickle of page edits can't hold off review.
+fn catch_up(edit state: State, id: Str, now: Moment) {
+  preview.advance(edit state, id, now)
+  check_previewed(state, id)
+}
+
+pub fn accept(edit state: State, tx: Tx, id: Str, kind: Kind, version: Int) {
+  catch_up(edit state, id, tx.now)
+  var request = error.found(state.requests.get(id))
+  request.review.accept(kind, version, tx.user_id, tx.now) catch e { fail refused(e) }
+  state.requests.put(id, request)
+}
+
+// What a former reviewer accepted no longer counts toward any open request.
+pub fn void_acceptances(edit state: State, reviewer: Str) {
+  for id in state.requests.all_with_key(it => it.status, Status.open.name).keys() {
+    _ = state.requests.update(id, request => request.review.void_acceptances(reviewer))
+  }
 }

@@ -2,9 +2,7 @@
 import json
 import server/scenarios { Reply, TestClient, anonymous, as_user }
 
-pub fn sign_up(name: Str) -> TestClient {
-  as_user(name).with_login(anonymous().post("/join", "name={name}&password={name}+password", :form))
-}
+pub fn sign_up(name: Str) -> TestClient { as_user(name).with_login(send_password("/join", name)) }
 
 pub fn save_page(editor: TestClient, title: Str, text: Str) -> Reply {
   editor.put("/pages/{title.percent_encode()}", json.object().put("text", text).finish())
@@ -36,4 +34,47 @@ pub fn affected(client: TestClient, request: Str) -> List<Text> {
     list.int_at("items.size"),
     i => "{list.text_at("items.{i}.title")} {list.text_at("items.{i}.kind")}",
   )
+}
+
+// Ann is an editor, and Bo and Cy are reviewers.
+pub data Team { admin: TestClient, ann: TestClient, bo: TestClient, cy: TestClient }
+
+pub fn Team.new() -> Team {
+  Team {
+    admin: log_in("admin"),
+    ann: sign_up("ann"),
+    bo: new_reviewer("bo"),
+    cy: new_reviewer("cy"),
+  }
+}
+
+fn send_password(path: Str, name: Str) -> Reply {
+  anonymous().post(path, "name={name}&password={name}+password", :form)
+}
+
+pub fn log_in(name: Str) -> TestClient { as_user(name).with_login(send_password("/login", name)) }
+
+pub fn new_reviewer(name: Str) -> TestClient {
+  joined = send_password("/join", name)
+  expect set_role(log_in("admin"), joined.text_at("id"), "reviewer").status() == 204
+  as_user(name).with_login(joined)
+}
+
+pub fn set_role(client: TestClient, member_id: Str, role: Str) -> Reply {
+  client.put("/members/{member_id}/role", json.object().put("role", role).finish())
+}
+
+// Accepts one of the groups that the request had in `seen`.
+pub fn accept(reviewer: TestClient, seen: Reply, group: Int) -> Reply {
+  body = json.object()
+    .put("kind", seen.text_at("groups.{group}.kind"))
+    .put("version", seen.int_at("groups.{group}.version"))
+  reviewer.post("/requests/{seen.text_at("id")}/accept", body.finish())
+}
+
+pub fn accept_all(reviewer: TestClient, request: Str) {
+  seen = previewed(reviewer, request)
+  for group in 0..seen.int_at("groups.size") {
+    expect accept(reviewer, seen, group).status() == 200
+  }
 }

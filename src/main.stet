@@ -13,14 +13,17 @@ import server/saved_state
 import ./api/accounts
 import ./api/pages
 import ./api/requests
+import ./api/reviews
 import ./preview
 import ./review { Policy }
+import ./roles
 import ./state { database }
 
 fn add_routes(edit router: http.Router<Text>) {
   accounts.add_routes(edit router)
   pages.add_routes(edit router)
   requests.add_routes(edit router)
+  reviews.add_routes(edit router)
   router.background(
     () => jobs.when_due(
       database,
@@ -46,13 +49,15 @@ fn main() {
   }
 
   http_config = http.Config {
-    max_body: 1_250_000,    // The longest text fits, even if JSON escapes every byte of it.
+    max_body: 1_250_000,  // The longest text fits, even if JSON escapes every byte of it.
+    staff_role: roles.administrator,
     logged_params: ["id"],  // The log shows each write's :id, so it mustn't be a secret.
   }
 
   // Check the settings first, since opening the data may upgrade it, and that can't be undone.
   http_config.validate(host)
   with saved_state.Store = database.open(), settings.Given = settings.give(policy) {
+    members.add_admin_from_env("ADMIN_NAME", "ADMIN_PASSWORD", database, roles.administrator)
     cores.each(config.core_count(port), _ => {
       http.serve(
         host,

@@ -1,10 +1,18 @@
 // These tests run the real server on a simulated network, disk and clock.
 import server/scenarios { anonymous, kill, start }
-import ./clients { affected, propose, save_page, sign_up }
+import ./clients {
+  Team, accept, accept_all, affected, previewed, propose, save_page, set_role, sign_up,
+}
 
 with scenarios
 
-fn with_server(scene: fn()) { scenarios.run(main, scene) }
+fn with_server(scene: fn()) {
+  scenarios.run(
+    main,
+    settings: ["ADMIN_NAME=admin", "ADMIN_PASSWORD=admin password", "WIDE_PAGES=3"],
+    scene,
+  )
+}
 
 test "a member saves a page, and it survives a crash" {
   with_server(() => {
@@ -51,5 +59,36 @@ test "a proposal's preview groups the pages by their kind of difference" {
     first = ann.get("{request}/pages?kind=replaced&limit=1")
     rest = ann.get("{request}/pages?kind=replaced&from={first.text_at("next")}")
     expect rest.body == `{"items":[{"title":"B","kind":"replaced"}]}`
+  })
+}
+
+test "only a reviewer who isn't the author accepts, and only the version that they saw" {
+  with_server(() => {
+    Team { ann, bo, cy, .. } = Team()
+    _ = save_page(ann, "A", `{{Box}}`)
+    request = propose(bo, "Box", "box")
+    seen = previewed(cy, request)
+    expect accept(ann, seen, 0).status() == 403
+    expect accept(bo, seen, 0).text_at("error") == "own_request"
+
+    _ = save_page(ann, "B", `{{Box}}`)
+    expect accept(cy, seen, 0).text_at("error") == "group_changed"
+    expect not accept(cy, previewed(cy, request), 0).contains("blocked_by")
+  })
+}
+
+test "an administrator sets roles, and a former reviewer's acceptances stop counting" {
+  with_server(() => {
+    Team { admin, ann, bo, cy } = Team()
+    _ = save_page(ann, "A", `{{Box}}`)
+    request = propose(ann, "Box", "box")
+    accept_all(bo, request)
+    bo_id = ann.get(request).text_at("groups.0.acceptances.0.reviewer")
+    expect ann.get("/members/{bo_id}").text_at("role") == "reviewer"
+    expect set_role(cy, bo_id, "editor").status() == 403
+
+    expect set_role(admin, bo_id, "editor").status() == 204
+    expect ann.get(request).text_at("blocked_by") == "needs_review"
+    expect accept(bo, bo.get(request), 0).status() == 403
   })
 }

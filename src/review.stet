@@ -123,6 +123,14 @@ pub fn Review.accept(edit self, kind: Kind, version: Int, reviewer: Str, now: Mo
   }
 }
 
+pub fn Review.void_acceptances(edit self, reviewer: Str) {
+  require @is_open()
+
+  for _, edit group in @groups {
+    group.acceptances.retain(given => given.reviewer != reviewer)
+  }
+}
+
 fn Review.check_reviewer(self, reviewer: Str) {
   if not @is_open() { fail Refusal.closed }
   if reviewer == @author { fail Refusal.own_request }

@@ -1,11 +1,17 @@
-// Signing up, and logging in and out.
+// Signing up, logging in and out, and members' roles.
+import error
+import json { Json }
 import server/http { Anyone, NoLimit, Request, Response, SignedIn }
 import server/members
 import server/verbs { Verbs }
+import ../actions
+import ../roles { Administrator, Role }
 import ../state { database }
 
 pub fn add_routes(edit router: http.Router<Text>) {
   router.write("POST /logout", log_out)
+  router.read("GET /members/:id", show)
+  router.write("PUT /members/:id/role", set_role)
 
   // These hash a password, so they get a longer time limit.
   router.with(members.slow, group => {
@@ -25,4 +31,21 @@ fn log_in(_: Anyone<NoLimit>, request: Request) -> Response {
 
 fn log_out(caller: SignedIn<Text>, request: Request) -> Response {
   members.log_out(request, caller, database)
+}
+
+data MemberView is Json { id: Text, name: Text, role: Role }
+
+fn show(_: SignedIn<Text>, id: Str) -> MemberView {
+  member = error.found(database.members().get(id))
+  MemberView { id, name: member.name, role: Role.all[member.role] }
+}
+
+data NewRole is Json { role: Role }
+
+fn set_role(caller: Administrator, request: Request, id: Str, new: NewRole) -> Response {
+  database.write(request, caller, (state, tx) => {
+    members.set_role(edit tx, id, Int(new.role), members.as_staff(caller), database)
+    if new.role is :editor { actions.void_acceptances(edit state, id) }
+    http.empty(204)
+  })
 }

@@ -1,0 +1,22 @@
+// The routes that review and decide requests.
+import json { Json }
+import server/http { Request, Response }
+import server/verbs { Verbs }
+import ../actions
+import ../difference { Kind }
+import ../roles { Reviewer }
+import ../state { database }
+import ./request_view { RequestView }
+
+pub fn add_routes(edit router: http.Router<Text>) {
+  router.write("POST /requests/:id/accept", accept)
+}
+
+data SeenGroup is Json { kind: Kind, version: Int }
+
+fn accept(reviewer: Reviewer, request: Request, id: Str, seen: SeenGroup) -> Response {
+  database.write(request, reviewer.caller, (state, tx) => {
+    actions.accept(edit state, tx, id, seen.kind, seen.version)
+    http.json_of(200, RequestView(state, id, tx.now))
+  })
+}
