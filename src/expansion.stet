@@ -52,6 +52,7 @@ fn Expander.parse(edit self, source: Str) -> List<Node> {
 fn Expander.nodes(edit self, nodes: [Node], values: Values, lookup: Lookup) -> Text {
   var output = ""
   for node in nodes {
+    // allow(may-not-terminate): Calls stop at `max_call_depth`, and the parser limits nesting.
     piece = @node(node, values, lookup)
     @spend(node_work + piece.size)
     output.add(piece)

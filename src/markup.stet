@@ -42,6 +42,7 @@ fn parse_nodes(edit input: Scanner, nesting: Int) -> List<Node> {
     start = input.offset()
     if nesting > 0 and is_at_part_end(input) { break }
     if input.eat("\{\{") {
+      // allow(may-not-terminate): `parse_braces` stops at `max_nesting`.
       nodes.push(parse_braces(edit input, start, nesting + 1))
     } else if input.eat("<nowiki>") {
       nodes.push(:text(input.eat_until_text("</nowiki>")))
