@@ -2,12 +2,13 @@
 import error
 import server/saved_state { Tx }
 import ./difference { Kind }
-import ./edit_request { EditRequest, Status, Summary }
+import ./edit_request { EditRequest, Summary }
 import ./names { Name }
 import ./preview
 import ./review { Policy, Refusal, Review }
 import ./source { Source }
 import ./state { State }
+import ./wiki { Revision }
 
 // Returns the page's new revision.
 pub fn save_page(edit state: State, tx: Tx, title: Name, take source: Source) -> Int {
@@ -67,7 +68,26 @@ pub fn accept(edit state: State, tx: Tx, id: Str, kind: Kind, version: Int) {
 
 // What a former reviewer accepted no longer counts toward any open request.
 pub fn void_acceptances(edit state: State, reviewer: Str) {
-  for id in state.requests.all_with_key(it => it.status, Status.open.name).keys() {
+  for id in state.open_ids() {
     _ = state.requests.update(id, request => request.review.void_acceptances(reviewer))
   }
+}
+
+pub fn approve(edit state: State, tx: Tx, id: Str) {
+  catch_up(edit state, id, tx.now)
+  var request = error.found(state.requests.get(id))
+  request.review.approve(tx.user_id, tx.now) catch e { fail refused(e) }
+  close(edit state, id, request, tx.now)
+  source = state.proposed.get(id) else panic("a proposal has a text")
+  publish(edit state, request.template, Revision { source, request: id, at: tx.now })
+}
+
+fn close(edit state: State, id: Str, take decided: EditRequest, now: Moment) {
+  base = decided.base else state.wiki.revision_of(decided.template)
+  state.requests.put(id, EditRequest { ..decided, base, discard_preview_at: now })
+}
+
+fn publish(edit state: State, template: Name, take revision: Revision) {
+  preview.restart_all(edit state, revision.at)
+  state.wiki.save_template(template, revision)
 }

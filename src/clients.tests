@@ -78,3 +78,25 @@ pub fn accept_all(reviewer: TestClient, request: Str) {
     expect accept(reviewer, seen, group).status() == 200
   }
 }
+
+// Sends one of a request's actions, and returns its new status or the error's code.
+pub fn decide(client: TestClient, request: Str, action: Str) -> Text {
+  reply = client.post("{request}/{action}", "")
+  reply.text_at(if reply.status() == 200 { "status" } else { "error" })
+}
+
+pub fn approve(reviewer: TestClient, request: Str) -> Text { decide(reviewer, request, "approve") }
+
+// Takes an edit through its whole review.
+pub fn Team.publish(self, template: Str, text: Str) {
+  request = propose(@ann, template, text)
+  accept_all(@bo, request)
+  if @bo.get(request).int_at("reviewers_needed") == 2 {
+    accept_all(@cy, request)
+    scenarios.wait(24h)
+  }
+
+  expect approve(@bo, request) == "approved"
+}
+
+pub fn page_text(title: Str) -> Text { anonymous().get("/pages/{title}").text_at("expanded.text") }

@@ -6,7 +6,18 @@ import ./review { Review }
 
 pub type Summary = Text where 1 <= it.size <= 2_000
 
-pub data EditRequest { template: Name, summary: Summary, created: Moment, review: Review }
+pub data EditRequest {
+  template: Name,
+  summary: Summary,
+  created: Moment,
+  review: Review,
+
+  // The revision that the new text is compared with. An open proposal has none, and is compared
+  // with the latest.
+  base: Int? = none,
+
+  discard_preview_at: Moment? = none,
+}
 
 pub type Status = open | approved | rejected | withdrawn
 
@@ -19,10 +30,15 @@ pub fn EditRequest.status(self) -> Status {
   }
 }
 
-pub data RequestIndexes { status: store.Index<Text>, open_by_template: store.Index<Text> }
+pub data RequestIndexes {
+  status: store.Index<Text>,
+  open_by_template: store.Index<Text>,
+  discard_preview: store.Due,
+}
 
 pub RequestIndexes is store.Indexes<Text, EditRequest> {
   fn add_keys(edit self, _id: Text, request: EditRequest) {
+    @discard_preview.add(request.discard_preview_at)
     @status.add(request.status().name)
     if request.review.is_open() { @open_by_template.add(request.template) }
   }

@@ -7,13 +7,13 @@ import system
 import server/auth
 import server/config
 import server/http
-import server/jobs
 import server/members
 import server/saved_state
 import ./api/accounts
 import ./api/pages
 import ./api/requests
 import ./api/reviews
+import ./api/templates
 import ./preview
 import ./review { Policy }
 import ./roles
@@ -24,13 +24,8 @@ fn add_routes(edit router: http.Router<Text>) {
   pages.add_routes(edit router)
   requests.add_routes(edit router)
   reviews.add_routes(edit router)
-  router.background(
-    () => jobs.when_due(
-      database,
-      state => state.scans.times(it => it.due),
-      (state, tx, id) => preview.advance(edit state, id, tx.now),
-    )
-  )
+  templates.add_routes(edit router)
+  preview.add_jobs(edit router)
   router.health("/healthz", () => true)
 }
 

@@ -1,7 +1,8 @@
 // These tests run the real server on a simulated network, disk and clock.
-import server/scenarios { anonymous, kill, start }
+import server/scenarios { anonymous, kill, start, wait }
 import ./clients {
-  Team, accept, accept_all, affected, previewed, propose, save_page, set_role, sign_up,
+  Team, accept, accept_all, affected, approve, page_text, previewed, propose, save_page, set_role,
+  sign_up,
 }
 
 with scenarios
@@ -90,5 +91,89 @@ test "an administrator sets roles, and a former reviewer's acceptances stop coun
     expect set_role(admin, bo_id, "editor").status() == 204
     expect ann.get(request).text_at("blocked_by") == "needs_review"
     expect accept(bo, bo.get(request), 0).status() == 403
+  })
+}
+
+test "an approved edit reaches the pages, and is kept in the template's history" {
+  with_server(() => {
+    Team { ann, bo, .. } = Team()
+    _ = save_page(ann, "A", `{{Box/Small}}`)
+    request = propose(ann, "Box/Small", "box")
+    expect approve(bo, request) == "needs_review"
+    accept_all(bo, request)
+    expect ann.post("{request}/approve", "").status() == 403
+    expect approve(bo, request) == "approved"
+    expect approve(bo, request) == "closed"
+
+    expect page_text("A") == "box"
+    expect ann.get("{request}/text").body == `{"after":"box"}`
+    expect anonymous().get("/templates/Box%2FSmall").text_at("text") == "box"
+    expect request.ends_with(ann.get("/templates/Box%2FSmall/history").text_at("items.0.request"))
+    expect clients.try_propose(ann, "Box/Small", "box").text_at("error") == "no_change"
+  })
+}
+
+test "a wide edit needs a second reviewer, and then a day's wait" {
+  with_server(() => {
+    Team { ann, bo, cy, .. } = Team()
+    for title in ["A", "B", "C"] { _ = save_page(ann, title, `{{Box}}`) }
+    request = propose(ann, "Box", "box")
+    accept_all(bo, request)
+    wait(48h)
+    expect approve(bo, request) == "needs_review"
+    accept_all(cy, request)
+    expect ann.get(request).is_time_near("waits_until", 24h)
+    wait(24h - 1m)
+    expect approve(bo, request) == "waiting"
+    wait(1m)
+    expect approve(bo, request) == "approved"
+  })
+}
+
+test "of two edits that make a loop together, the second can't be approved" {
+  with_server(() => {
+    Team { ann, bo, .. } = Team()
+    _ = save_page(ann, "Page", `{{A}}`)
+    (first, second) = (propose(ann, "A", `{{B}}`), propose(ann, "B", `{{A}}`))
+    for request in [first, second] { accept_all(bo, request) }
+    expect approve(bo, first) == "approved"
+    expect approve(bo, second) == "template_loop"
+    expect affected(bo, second) == ["Page new_loop"]
+    expect bo.get("{second}/pages/Page").text_at("after.loops.0") == "A > B > A"
+  })
+}
+
+test "a loop that no page reaches may be approved, but no page may then reach it" {
+  with_server(() => {
+    team = Team()
+    _ = save_page(team.ann, "Page", `{{A}}`)
+    team.publish("A", `a{{#if:{{{1|}}}|{{A}}}}`)
+    expect save_page(team.ann, "Page", `{{A|go}}`).text_at("error") == "template_loop"
+    expect page_text("Page") == "a"
+  })
+}
+
+test "another edit sends just the groups that it alters back for review" {
+  with_server(() => {
+    team = Team()
+    Team { ann, bo, .. } = team
+    team.publish("Unit", "km")
+    team.publish("Box", `{{{old}}}`)
+    _ = save_page(ann, "Grows", `{{Box|old=5|new=5 {{Unit}}}}`)
+    _ = save_page(ann, "Shrinks", "Intro\n" + `{{Box|old=a b|new=a}}`)
+    request = propose(ann, "Box", `{{{new}}}`)
+    accept_all(bo, request)
+
+    _ = save_page(ann, "Shrinks", "Preface\n" + `{{Box|old=a b|new=a}}`)
+    team.publish("Unit", "mi")
+    expect approve(bo, request) == "needs_review"
+    expect affected(bo, request) == ["Grows added", "Shrinks removed"]
+    seen = bo.get(request)
+    expect seen.int_at("groups.0.acceptances.size") == 0
+    expect seen.int_at("groups.1.acceptances.size") == 1
+
+    _ = accept(bo, seen, 0)
+    expect approve(bo, request) == "approved"
+    expect page_text("Grows") == "5 mi"
   })
 }

@@ -3,11 +3,13 @@
 // A preview may cover every page, and other writers wait for a change, so it's made in short steps.
 // They go through the pages in the order that those were last saved. Saving a page moves it to the
 // end, where the scan will meet it again, and editing a template sends the scan back to the start.
+import server/http
+import server/jobs
 import ./difference { Difference }
 import ./edit_request { EditRequest, Scan }
 import ./expansion { Expanded }
 import ./source { Source }
-import ./state { State }
+import ./state { State, database }
 import ./wiki { Wiki }
 
 // A step ends with the page that takes it past this, in the units of `expansion.expand`.
@@ -18,10 +20,11 @@ const work_per_page = 100
 pub data Comparison { template: Text, before: Text?, after: Text? }
 
 pub fn comparison_for(state: State, id: Str, request: EditRequest) -> Comparison {
+  base = request.base else state.wiki.revision_of(request.template)
   proposed = state.proposed.get(id) else panic("a proposal has a text")
   Comparison {
     template: request.template,
-    before: state.wiki.text_of(request.template),
+    before: state.wiki.source_at(request.template, base)?.text,
     after: proposed.text,
   }
 }
@@ -39,7 +42,7 @@ pub fn start(edit state: State, id: Str, now: Moment) {
 // Call this when a template changes. Even an unrelated one can alter a preview, since a page may
 // pass its text to the template under review.
 pub fn restart_all(edit state: State, now: Moment) {
-  for id in state.scans.all().keys() { start(edit state, id, now) }
+  for id in state.open_ids() { start(edit state, id, now) }
 }
 
 // Call this when a page changes, with the templates that its old and its new text call.
@@ -69,7 +72,7 @@ pub fn advance(edit state: State, id: Str, now: Moment, max_work: Int = work_per
   }
 
   state.requests.put(id, request)
-  next_due: Moment? = if batch.is_last { none } else { max(now, due + 1ms) }
+  next_due: Moment? = if batch.is_last { none } else { next_step(due, now) }
   state.scans.put(id, Scan { through: batch.through, due: next_due })
 }
 
@@ -96,4 +99,36 @@ fn compare_pages(wiki: Wiki, comparison: Comparison, after: Int, max_work: Int) 
 
   batch.is_last = true
   batch
+}
+
+// Removes a batch of a decided request's affected list. Its groups' sizes and acceptances are kept.
+pub fn discard(edit state: State, id: Str, now: Moment, max_rows: Int = 5_000) {
+  _ = state.affected.remove_range(:under(id), max_rows)
+  has_more = state.affected.count_under(id) > 0
+  state.scans.remove(id)
+  _ = state.requests.update(id, request => {
+    due = request.discard_preview_at else panic("only a preview that's due is discarded")
+    request.discard_preview_at = if has_more { next_step(due, now) } else { none }
+  })
+}
+
+// A step has to move its time on, and going behind the others that are due gives each a turn.
+fn next_step(due: Moment, now: Moment) -> Moment { max(now, due + 1ms) }
+
+pub fn add_jobs(edit router: http.Router<Text>) {
+  router.background(
+    () => jobs.when_due(
+      database,
+      state => state.scans.times(it => it.due),
+      (state, tx, id) => advance(edit state, id, tx.now),
+    )
+  )
+
+  router.background(
+    () => jobs.when_due(
+      database,
+      state => state.requests.times(it => it.discard_preview),
+      (state, tx, id) => discard(edit state, id, tx.now),
+    )
+  )
 }

@@ -64,3 +64,16 @@ test "saving an unrelated page leaves the preview up to date" {
   set_page(edit state, "Other", `{{Map}}`)
   expect state.is_previewed(id)
 }
+
+test "a decided request's list is discarded in batches" {
+  var (state, id) = proposed_unit()
+  tx = saved_state.fake_tx("bo", now)
+  actions.accept(edit state, tx, id, :replaced, 2)
+  actions.approve(edit state, tx, id)
+  for left in [1, 0] {
+    discard(edit state, id, now, max_rows: 1)
+    expect state.affected.size() == left
+  }
+
+  expect state.scans.size() == 0 and state.requests.get(id)?.discard_preview_at is none
+}

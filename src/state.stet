@@ -2,7 +2,7 @@
 import server/saved_state { Tx }
 import server/store { InMemory }
 import ./difference { Difference }
-import ./edit_request { AffectedIndexes, EditRequest, RequestIndexes, Scan, ScanIndexes }
+import ./edit_request { AffectedIndexes, EditRequest, RequestIndexes, Scan, ScanIndexes, Status }
 import ./source { Source }
 import ./wiki { Wiki }
 
@@ -36,4 +36,8 @@ pub State is saved_state.Stored {
 // Whether this request's affected list is right for the wiki as it is now.
 pub fn State.is_previewed(self, id: Str) -> Bool {
   @scans.get(id) is some(scan) and scan.due is none
+}
+
+pub fn State.open_ids(self) -> List<Text> {
+  @requests.all_with_key(it => it.status, Status.open.name).keys()
 }

@@ -71,6 +71,12 @@ pub fn Wiki.text_of(self, template: Str) -> Text? {
   try @templates.read(template, stored => stored.source?.text)
 }
 
+// Returns none if the template didn't exist at that revision.
+pub fn Wiki.source_at(self, template: Str, revision: Int) -> Source? {
+  if revision == 0 { return none }
+  (@history.get((template, revision)) else panic("a template's history has no gaps")).source
+}
+
 pub fn Wiki.expand(self, page: Source) -> Expanded {
   var work = 0
   expansion.expand(page.text, name => @text_of(name), edit work)

@@ -10,6 +10,7 @@ import ./request_view { RequestView }
 
 pub fn add_routes(edit router: http.Router<Text>) {
   router.write("POST /requests/:id/accept", accept)
+  router.write("POST /requests/:id/approve", approve)
 }
 
 data SeenGroup is Json { kind: Kind, version: Int }
@@ -17,6 +18,13 @@ data SeenGroup is Json { kind: Kind, version: Int }
 fn accept(reviewer: Reviewer, request: Request, id: Str, seen: SeenGroup) -> Response {
   database.write(request, reviewer.caller, (state, tx) => {
     actions.accept(edit state, tx, id, seen.kind, seen.version)
+    http.json_of(200, RequestView(state, id, tx.now))
+  })
+}
+
+fn approve(reviewer: Reviewer, request: Request, id: Str) -> Response {
+  database.write(request, reviewer.caller, (state, tx) => {
+    actions.approve(edit state, tx, id)
     http.json_of(200, RequestView(state, id, tx.now))
   })
 }
