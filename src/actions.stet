@@ -82,6 +82,18 @@ pub fn approve(edit state: State, tx: Tx, id: Str) {
   publish(edit state, request.template, Revision { source, request: id, at: tx.now })
 }
 
+pub fn reject(edit state: State, tx: Tx, id: Str) {
+  var request = error.found(state.requests.get(id))
+  request.review.reject(tx.user_id, tx.now) catch e { fail refused(e) }
+  close(edit state, id, request, tx.now)
+}
+
+pub fn withdraw(edit state: State, tx: Tx, id: Str) {
+  var request = error.found(state.requests.get(id))
+  request.review.withdraw(tx.user_id, tx.now) catch e { fail refused(e) }
+  close(edit state, id, request, tx.now)
+}
+
 fn close(edit state: State, id: Str, take decided: EditRequest, now: Moment) {
   base = decided.base else state.wiki.revision_of(decided.template)
   state.requests.put(id, EditRequest { ..decided, base, discard_preview_at: now })

@@ -1,8 +1,8 @@
 // These tests run the real server on a simulated network, disk and clock.
 import server/scenarios { anonymous, kill, start, wait }
 import ./clients {
-  Team, accept, accept_all, affected, approve, page_text, previewed, propose, save_page, set_role,
-  sign_up,
+  Team, accept, accept_all, affected, approve, decide, page_text, previewed, propose, save_page,
+  set_role, sign_up,
 }
 
 with scenarios
@@ -175,5 +175,24 @@ test "another edit sends just the groups that it alters back for review" {
     _ = accept(bo, seen, 0)
     expect approve(bo, request) == "approved"
     expect page_text("Grows") == "5 mi"
+  })
+}
+
+test "a reviewer rejects a request, or its author withdraws it, and that's final" {
+  with_server(() => {
+    Team { ann, bo, .. } = Team()
+    _ = save_page(ann, "A", `{{Box}}`)
+    (first, second) = (propose(ann, "Box", "one"), propose(ann, "Box", "two"))
+    for request in [first, second] { accept_all(bo, request) }
+    expect decide(bo, first, "withdraw") == "not_author"
+    expect decide(ann, first, "withdraw") == "withdrawn"
+    expect decide(bo, second, "reject") == "rejected"
+
+    _ = save_page(ann, "B", `{{Box}}`)
+    for request in [first, second] { expect approve(bo, request) == "closed" }
+    expect ann.get("{first}/pages").text_at("error") == "closed"
+    expect ann.get("/requests").int_at("items.size") == 0
+    expect ann.get("/requests?status=rejected").int_at("items.0.affected_pages") == 1
+    expect ann.get("/templates/Box").status() == 404
   })
 }

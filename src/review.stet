@@ -20,6 +20,7 @@ pub table Refusal | status: u16 | message: Literal {
   closed          | 409         | "the request has already been decided"
   preview_pending | 409         | "the preview is being brought up to date, so try again shortly"
   own_request     | 403         | "nobody may review their own request"
+  not_author      | 403         | "only its author may withdraw a request"
   no_such_group   | 404         | "no page has that kind of difference"
   group_changed   | 409         | "the group has changed since that version"
   template_loop   | 409         | "the edit creates a template loop on a stored page"
@@ -168,4 +169,15 @@ pub fn Review.approve(edit self, reviewer: Str, now: Moment) {
   @check_reviewer(reviewer)
   if @obstacle(now) is some(refusal) { fail refusal }
   @decision = Decision { outcome: :approved, by: reviewer, at: now }
+}
+
+pub fn Review.reject(edit self, reviewer: Str, now: Moment) {
+  @check_reviewer(reviewer)
+  @decision = Decision { outcome: :rejected, by: reviewer, at: now }
+}
+
+pub fn Review.withdraw(edit self, member: Str, now: Moment) {
+  if not @is_open() { fail Refusal.closed }
+  if member != @author { fail Refusal.not_author }
+  @decision = Decision { outcome: :withdrawn, by: member, at: now }
 }
