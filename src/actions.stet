@@ -43,6 +43,33 @@ pub fn propose(edit state: State, edit tx: Tx, take proposal: Proposal, policy: 
   id
 }
 
+// `from` has to be the latest revision, so that nobody undoes an edit that they haven't seen.
+pub data Revert { template: Name, from: Int, to: Int, summary: Summary }
+
+// Returns the id of the revert's review. It expands no page, so that no page can hold it up.
+pub fn revert(edit state: State, edit tx: Tx, wanted: Revert, policy: Policy) -> Text {
+  latest = error.found(state.wiki.templates.get(wanted.template)).revision
+  if wanted.from != latest {
+    fail error.conflict("the latest revision is {latest}", code: "not_latest")
+  }
+
+  error.check(0 <= wanted.to < latest, "that isn't an earlier revision", code: "bad_revision")
+
+  id = tx.new_id()
+  request = EditRequest {
+    template: wanted.template,
+    summary: wanted.summary,
+    created: tx.now,
+    review: Review(tx.user_id, Policy { ..policy, waiting_period: 0s }),
+    reverted_to: wanted.to,
+    base: latest,
+  }
+
+  state.requests.insert(id, request)
+  publish(edit state, id, request, tx.now)
+  id
+}
+
 fn refused(refusal: Refusal) -> error.Error {
   error.new(refusal.status, "{refusal.message}", code: "{refusal}")
 }
@@ -78,8 +105,7 @@ pub fn approve(edit state: State, tx: Tx, id: Str) {
   var request = error.found(state.requests.get(id))
   request.review.approve(tx.user_id, tx.now) catch e { fail refused(e) }
   close(edit state, id, request, tx.now)
-  source = state.proposed.get(id) else panic("a proposal has a text")
-  publish(edit state, request.template, Revision { source, request: id, at: tx.now })
+  if request.reverted_to is none { publish(edit state, id, request, tx.now) }
 }
 
 pub fn reject(edit state: State, tx: Tx, id: Str) {
@@ -90,6 +116,7 @@ pub fn reject(edit state: State, tx: Tx, id: Str) {
 
 pub fn withdraw(edit state: State, tx: Tx, id: Str) {
   var request = error.found(state.requests.get(id))
+  if request.reverted_to is not none { fail refused(:is_revert) }
   request.review.withdraw(tx.user_id, tx.now) catch e { fail refused(e) }
   close(edit state, id, request, tx.now)
 }
@@ -99,7 +126,8 @@ fn close(edit state: State, id: Str, take decided: EditRequest, now: Moment) {
   state.requests.put(id, EditRequest { ..decided, base, discard_preview_at: now })
 }
 
-fn publish(edit state: State, template: Name, take revision: Revision) {
-  preview.restart_all(edit state, revision.at)
-  state.wiki.save_template(template, revision)
+fn publish(edit state: State, id: Str, request: EditRequest, now: Moment) {
+  source = state.new_source(id, request)
+  state.wiki.save_template(request.template, Revision { source, request: id, at: now })
+  preview.restart_all(edit state, now)
 }

@@ -100,3 +100,13 @@ pub fn Team.publish(self, template: Str, text: Str) {
 }
 
 pub fn page_text(title: Str) -> Text { anonymous().get("/pages/{title}").text_at("expanded.text") }
+
+pub fn try_revert(client: TestClient, template: Str, from: Int, to: Int) -> Reply {
+  body = json.object().put("from", from).put("to", to).put("summary", "Broken")
+  client.post("/templates/{template}/revert", body.finish())
+}
+
+// Returns the path of the revert's review.
+pub fn revert(admin: TestClient, template: Str, from: Int, to: Int) -> Text {
+  "/requests/{try_revert(admin, template, from, to).text_at("id")}"
+}

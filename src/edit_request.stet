@@ -12,6 +12,9 @@ pub data EditRequest {
   created: Moment,
   review: Review,
 
+  // A revert has already restored this revision, and its review changes no template.
+  reverted_to: Int? = none,
+
   // The revision that the new text is compared with. An open proposal has none, and is compared
   // with the latest.
   base: Int? = none,

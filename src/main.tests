@@ -1,8 +1,8 @@
 // These tests run the real server on a simulated network, disk and clock.
 import server/scenarios { anonymous, kill, start, wait }
 import ./clients {
-  Team, accept, accept_all, affected, approve, decide, page_text, previewed, propose, save_page,
-  set_role, sign_up,
+  Team, accept, accept_all, affected, approve, decide, page_text, previewed, propose, revert,
+  try_revert, save_page, set_role, sign_up,
 }
 
 with scenarios
@@ -194,5 +194,62 @@ test "a reviewer rejects a request, or its author withdraws it, and that's final
     expect ann.get("/requests").int_at("items.size") == 0
     expect ann.get("/requests?status=rejected").int_at("items.0.affected_pages") == 1
     expect ann.get("/templates/Box").status() == 404
+  })
+}
+
+test "an administrator reverts a wide edit at once, and two others review that afterward" {
+  with_server(() => {
+    team = Team()
+    Team { admin, ann, bo, cy } = team
+    for text in ["good", "bad"] { team.publish("Box", text) }
+    for title in ["A", "B", "C"] { _ = save_page(ann, title, `{{Box}}`) }
+    expect try_revert(bo, "Box", 2, 1).status() == 403
+    expect try_revert(admin, "Box", 1, 0).text_at("error") == "not_latest"
+    for to in [-1, 2, 3] { expect try_revert(admin, "Box", 2, to).status() == 400 }
+
+    review = revert(admin, "Box", 2, 1)
+    expect page_text("A") == "good"
+    expect affected(bo, review) == ["A replaced", "B replaced", "C replaced"]
+    expect decide(admin, review, "withdraw") == "is_revert"
+    for action in ["approve", "reject"] { expect decide(admin, review, action) == "own_request" }
+    accept_all(bo, review)
+    expect approve(bo, review) == "needs_review"
+
+    // Approving the revert later doesn't undo what was published in the meantime.
+    team.publish("Box", "better")
+    expect bo.get("{review}/text").body == `{"before":"bad","after":"good"}`
+    accept_all(cy, review)
+    expect approve(bo, review) == "approved"
+    expect page_text("A") == "better"
+  })
+}
+
+test "reverting a template's creation removes it, and alters the previews of open requests" {
+  with_server(() => {
+    team = Team()
+    team.publish("Box", "box")
+    _ = save_page(team.ann, "A", `{{Box}}`)
+    request = propose(team.ann, "Box", "big box")
+    accept_all(team.bo, request)
+
+    review = revert(team.admin, "Box", 1, 0)
+    expect approve(team.bo, request) == "needs_review"
+    expect decide(team.bo, review, "reject") == "rejected"
+    expect anonymous().get("/templates/Box").status() == 404
+    expect page_text("A") == "[[Template:Box]]"
+  })
+}
+
+test "a page that would loop doesn't stop a revert, but its review can't be approved" {
+  with_server(() => {
+    team = Team()
+    for text in [`{{#if:{{{1|}}}|{{Box}}}}`, "bad"] { team.publish("Box", text) }
+    _ = save_page(team.ann, "Trap", `{{Box|go}}`)
+    review = revert(team.admin, "Box", 2, 1)
+    expect anonymous().get("/pages/Trap").text_at("expanded.error") == "template_loop"
+    expect approve(team.bo, review) == "template_loop"
+
+    _ = save_page(team.ann, "Trap", "")
+    expect approve(team.bo, review) == "approved"
   })
 }

@@ -21,11 +21,10 @@ pub data Comparison { template: Text, before: Text?, after: Text? }
 
 pub fn comparison_for(state: State, id: Str, request: EditRequest) -> Comparison {
   base = request.base else state.wiki.revision_of(request.template)
-  proposed = state.proposed.get(id) else panic("a proposal has a text")
   Comparison {
     template: request.template,
     before: state.wiki.source_at(request.template, base)?.text,
-    after: proposed.text,
+    after: state.new_source(id, request)?.text,
   }
 }
 

@@ -21,6 +21,7 @@ pub table Refusal | status: u16 | message: Literal {
   preview_pending | 409         | "the preview is being brought up to date, so try again shortly"
   own_request     | 403         | "nobody may review their own request"
   not_author      | 403         | "only its author may withdraw a request"
+  is_revert       | 409         | "a revert has to be reviewed, so it can't be withdrawn"
   no_such_group   | 404         | "no page has that kind of difference"
   group_changed   | 409         | "the group has changed since that version"
   template_loop   | 409         | "the edit creates a template loop on a stored page"

@@ -41,3 +41,9 @@ pub fn State.is_previewed(self, id: Str) -> Bool {
 pub fn State.open_ids(self) -> List<Text> {
   @requests.all_with_key(it => it.status, Status.open.name).keys()
 }
+
+// The text that a request proposes or has restored. None means that it removed the template.
+pub fn State.new_source(self, id: Str, request: EditRequest) -> Source? {
+  if request.reverted_to is some(revision) { return @wiki.source_at(request.template, revision) }
+  some(@proposed.get(id) else panic("a proposal has a text"))
+}

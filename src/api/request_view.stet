@@ -12,6 +12,7 @@ pub data RequestView is Json {
   id: Text,
   template: Text,
   summary: Text,
+  reverted_to: Int?,
   author: Text,
   created: Moment,
   status: Status,
@@ -43,6 +44,7 @@ pub fn RequestView.new(state: State, id: Str, now: Moment) -> RequestView {
     id,
     template: request.template,
     summary: request.summary,
+    reverted_to: request.reverted_to,
     author: review.author,
     created: request.created,
     status: request.status(),

@@ -1,14 +1,21 @@
 // The routes for templates. They're protected, so none of these saves a new text.
 import error
 import json { Json }
-import server/http { Anyone, Request, WithSlashes }
+import settings
+import server/http { Anyone, Request, Response, WithSlashes }
 import server/verbs { Verbs }
+import ../actions { Revert }
+import ../edit_request { Summary }
+import ../review { Policy }
+import ../roles { Administrator }
 import ../state { database }
 import ./wire { Listing, Paging }
+import ./request_view
 
 pub fn add_routes(edit router: http.Router<Text>) {
   router.read("GET /templates/:name*", show)
   router.read("GET /templates/:name*/history", list_history)
+  router.write("POST /templates/:name*/revert", revert)
 }
 
 data TemplateView is Json { name: Text, revision: Int, text: Text }
@@ -38,5 +45,16 @@ fn list_history(
     })
 
     Listing { items: page.items, next: page.next }
+  })
+}
+
+data NewRevert is Json { from: Int, to: Int, summary: Summary }
+
+fn revert(caller: Administrator, request: Request, name: WithSlashes, new: NewRevert) -> Response {
+  policy = settings.Given<Policy>.get()
+  wanted = Revert { template: wire.name_in(name), from: new.from, to: new.to, summary: new.summary }
+  database.write(request, caller, (state, tx) => {
+    id = actions.revert(edit state, edit tx, wanted, policy)
+    http.json_of(201, request_view.RequestView(state, id, tx.now))
   })
 }
