@@ -6,6 +6,7 @@ import ./edit_request { EditRequest, Summary }
 import ./names { Name }
 import ./preview
 import ./review { Policy, Refusal, Review }
+import ./roles
 import ./source { Source }
 import ./state { State }
 import ./wiki { Revision }
@@ -48,6 +49,7 @@ pub data Revert { template: Name, from: Int, to: Int, summary: Summary }
 
 // Returns the id of the revert's review. It expands no page, so that no page can hold it up.
 pub fn revert(edit state: State, edit tx: Tx, wanted: Revert, policy: Policy) -> Text {
+  if tx.role < roles.administrator { fail error.forbidden() }
   latest = error.found(state.wiki.templates.get(wanted.template)).revision
   if wanted.from != latest {
     fail error.conflict("the latest revision is {latest}", code: "not_latest")

@@ -1,10 +1,13 @@
-// The stored data, and the rules that every change to it has to pass.
+// The stored data.
+part state_rules
+
 import server/saved_state { Tx }
 import server/store { InMemory }
-import ./difference { Difference }
+import ./difference { Difference, Kind }
 import ./edit_request { AffectedIndexes, EditRequest, RequestIndexes, Scan, ScanIndexes, Status }
+import ./roles
 import ./source { Source }
-import ./wiki { Wiki }
+import ./wiki { Template, Wiki }
 
 // Apart from the wiki, tables are keyed by a request's id, and `affected` by a page's title too. A
 // proposed text is kept apart from its request, which each step of a preview rewrites.
@@ -19,19 +22,6 @@ pub type State {
 pub State is store.Tables
 
 pub const database = saved_state.Database<State>.new()
-
-pub State is saved_state.Stored {
-  keeps_members = true
-
-  fn rules(before: State, after: State, edit tx: Tx) {
-    tx.guard_rule(
-      "a member's pages take at most 256 MB",
-      after.wiki.bytes_saved_by(tx.user_id)
-        <= max(256_000_000, before.wiki.bytes_saved_by(tx.user_id)),
-      message: "The pages that you have saved take too much room.",
-    )
-  }
-}
 
 // Whether this request's affected list is right for the wiki as it is now.
 pub fn State.is_previewed(self, id: Str) -> Bool {

@@ -1,13 +1,16 @@
 // These tests break each rule on purpose. The routes never do, so nothing else would notice if a
 // rule were weakened or removed.
-import ./source { Source }
+import ./actions { Proposal, Revert }
+import ./preview
+import ./review { Policy }
+import ./wiki { Revision }
 
 // Returns the rule that refuses this edit, if any.
-fn broken_rule(before: State, take tx: Tx, make_edit: fn(edit State)) -> Text? {
+fn broken_rule<E>(before: State, take tx: Tx, make_edit: fn(edit State) fails E) -> Text? {
   var after = copy before
   make_edit(edit after)
   saved_state.run_rules(before, after, edit tx)
-  tx.broken_rule.map(rule => rule.public_message())
+  tx.broken_rule.map(rule => "{rule.text()}")
 }
 
 fn as_member(id: Str) -> Tx { saved_state.fake_tx(id, Moment.epoch()) }
@@ -20,4 +23,79 @@ test "a member's pages take at most 256 MB" {
   expect broken_rule(full, as_member("ann"), state => {
     _ = state.wiki.save_page("More", Source(""), "ann")
   }) == "The pages that you have saved take too much room."
+}
+
+const now = Moment.epoch()
+const policy = Policy { wide_from: 9, waiting_period: 1h }
+
+// Box has been published once, and Bo has accepted the one group of a request to change it again.
+fn ready_request() -> (State, Text) {
+  var state = State {}, tx = as_member("ann")
+  state.wiki.save_template("Box", Revision { source: Source("old"), request: "", at: now })
+  _ = actions.save_page(edit state, tx, "A", Source(`{{Box}}`))
+  proposal = Proposal { template: "Box", source: Source("new"), summary: "Tidy" }
+  id = actions.propose(edit state, edit tx, proposal, policy)
+  actions.accept(edit state, as_member("bo"), id, :replaced, 1)
+  (take state, id)
+}
+
+test "a template changes only by an approval of that very text" {
+  (ready, id) = ready_request()
+  expect broken_rule(
+    ready,
+    as_member("bo"),
+    state => actions.approve(edit state, as_member("bo"), id),
+  ) is none
+
+  (text, approves) = each((Source("new"), false), (Source("other"), true))
+  expect broken_rule(ready, as_member("bo"), state => {
+    if approves {
+      _ = state.requests.update(id, request => request.review.approve("bo", now))
+    }
+
+    state.wiki.save_template("Box", Revision { source: text, request: id, at: now })
+  }) == "a template changes only by an approval or a revert"
+}
+
+test "only an administrator's change may hold a revert" {
+  (ready, _) = ready_request()
+  role = each(roles.reviewer, roles.administrator)
+  refusal = broken_rule(ready, saved_state.fake_tx("al", now, role), state => {
+    var tx = saved_state.fake_tx("al", now + 1s, roles.administrator)
+    _ = actions.revert(
+      edit state,
+      edit tx,
+      Revert { template: "Box", from: 1, to: 0, summary: "Bad" },
+      policy,
+    )
+  })
+
+  expect (refusal is none) == (role == roles.administrator)
+}
+
+test "a stale preview can't be approved" {
+  (ready, id) = ready_request()
+  expect broken_rule(ready, as_member("bo"), state => {
+    preview.restart_all(edit state, now)
+    _ = state.requests.update(id, request => request.review.approve("bo", now))
+  }) == "a request is approved only while its preview is up to date"
+}
+
+test "a proposed text can't be swapped, nor a decided request reopened" {
+  (ready, id) = ready_request()
+  rule = "proposed texts, decisions and history never change"
+  expect broken_rule(ready, as_member("ann"), state => state.proposed.put(id, Source("x"))) == rule
+
+  var decided = copy ready
+  actions.reject(edit decided, as_member("bo"), id)
+  open = ready.requests.get(id) else panic("it was just made")
+  expect broken_rule(decided, as_member("bo"), state => state.requests.put(id, open)) == rule
+}
+
+test "a group's pages can't change under its acceptances" {
+  (ready, id) = ready_request()
+  other = Difference { kind: :replaced, digest: [0; 32] }
+  title = each("A", "B")
+  expect broken_rule(ready, as_member("ann"), state => state.affected.put((id, title), other))
+    == "a group whose pages change gets a new version and the right count"
 }

@@ -10,7 +10,7 @@ import ../review { Policy }
 import ../roles { Administrator }
 import ../state { database }
 import ./wire { Listing, Paging }
-import ./request_view
+import ./request_view { RequestView }
 
 pub fn add_routes(edit router: http.Router<Text>) {
   router.read("GET /templates/:name*", show)
@@ -55,6 +55,6 @@ fn revert(caller: Administrator, request: Request, name: WithSlashes, new: NewRe
   wanted = Revert { template: wire.name_in(name), from: new.from, to: new.to, summary: new.summary }
   database.write(request, caller, (state, tx) => {
     id = actions.revert(edit state, edit tx, wanted, policy)
-    http.json_of(201, request_view.RequestView(state, id, tx.now))
+    http.json_of(201, RequestView(state, id, tx.now))
   })
 }

@@ -1,0 +1,88 @@
+// The rules that every change has to pass, whichever route or job makes it.
+part of state
+
+pub State is saved_state.Stored {
+  keeps_members = true
+
+  fn rules(before: State, after: State, edit tx: Tx) {
+    State { wiki, requests, proposed, affected, scans: _ } = after
+
+    is_protected = tx.keeps_rule(
+      "a template changes only by an approval or a revert",
+      wiki.templates.all_changes(before.wiki.templates, (name, _, new) => {
+        new is some(template) and is_authorized(before, after, tx.role, name, template)
+      }),
+    )
+    proved require is_protected
+
+    is_previewed = tx.keeps_rule(
+      "a request is approved only while its preview is up to date",
+      requests.all_changes(before.requests, (id, was, new) => {
+        is_approved(was) or not is_approved(new) or after.is_previewed(id)
+      }),
+    )
+    proved require is_previewed
+
+    is_final = tx.keeps_rule(
+      "proposed texts, decisions and history never change",
+      proposed.all_old_rows(before.proposed, _ => false)
+        and wiki.history.all_old_rows(before.wiki.history, _ => false)
+        and requests.all_changes(before.requests, (_, was, new) => {
+          if was is some(request) {
+            request.review.is_open() or new?.review == some(request.review)
+          } else {
+            true
+          }
+        }),
+    )
+    proved require is_final
+
+    tx.guard_rule(
+      "a group whose pages change gets a new version and the right count",
+      affected.all_changes(before.affected, ((id, _), was, new) => {
+        is_regrouped(before, after, id, was?.kind) and is_regrouped(before, after, id, new?.kind)
+      }),
+    )
+
+    tx.guard_rule(
+      "a member's pages take at most 256 MB",
+      wiki.bytes_saved_by(tx.user_id) <= 256_000_000,
+      message: "The pages that you have saved take too much room.",
+    )
+  }
+}
+
+fn is_approved(request: EditRequest?) -> Bool {
+  request is some(found) and found.review.is_approved()
+}
+
+// Whether this change approves a request for just this text, or is an administrator's revert to an
+// earlier text that's now up for review.
+fn is_authorized(before: State, after: State, role: Int, name: Text, template: Template) -> Bool {
+  revision = after.wiki.history.get((name, template.revision)) else return false
+  id = revision.request
+  request = after.requests.get(id) else return false
+  if request.template != name { return false }
+  if request.reverted_to is some(earlier) {
+    role >= roles.administrator
+      and not before.requests.has(id)
+      and request.review.is_open()
+      and template.source == before.wiki.source_at(name, earlier)
+  } else {
+    request.review.is_approved()
+      and not is_approved(before.requests.get(id))
+      and template.source == before.proposed.get(id)
+  }
+}
+
+fn is_regrouped(before: State, after: State, id: Text, changed: Kind?) -> Bool {
+  kind = changed else return true
+  request = after.requests.get(id) else return false
+
+  // It's being discarded.
+  if not request.review.is_open() and not after.scans.has(id) { return true }
+  pages = after.affected.count_by(it => it.group, (id, kind.name))
+  group = request.review.groups.get(kind) else return pages == 0
+  group.pages == pages
+    and before.requests.get(id)?.review.groups.get(kind)?.version != some(group.version)
+}
