@@ -2,7 +2,7 @@
 import error
 import server/saved_state { Tx }
 import ./difference { Kind }
-import ./edit_request { EditRequest, Summary }
+import ./edit_request { EditRequest, Status, Summary }
 import ./names { Name }
 import ./preview
 import ./review { Policy, Refusal, Review }
@@ -33,6 +33,7 @@ pub fn propose(edit state: State, edit tx: Tx, take proposal: Proposal, policy: 
     fail error.conflict("the template already has that text", code: "no_change")
   }
 
+  check_quotas(state, tx.user_id, tx.now)
   id = tx.new_id()
   review = Review(tx.user_id, policy)
   state.requests.insert(id, EditRequest { template, summary, created: tx.now, review })
@@ -42,6 +43,22 @@ pub fn propose(edit state: State, edit tx: Tx, take proposal: Proposal, policy: 
   // One step finishes most previews, so that the reply can show the groups.
   preview.advance(edit state, id, tx.now)
   id
+}
+
+// Each open request keeps an affected list, and every template edit has it previewed again.
+fn check_quotas(state: State, author: Str, now: Moment) {
+  if state.requests.count_by(it => it.open_by_author, author) >= 50 {
+    fail error.new(429, "you have too many open requests", code: "too_many")
+  }
+
+  if state.requests.count_by(it => it.status, Status.open.name) >= 2_000 {
+    fail error.new(429, "too many requests are waiting for review", code: "too_many")
+  }
+
+  recent = state.requests.all_by(it => it.author_and_time).under(author).after((author, now - 24h))
+  if recent.count() >= 500 {
+    fail error.new(429, "you have made too many requests today", code: "too_many")
+  }
 }
 
 // `from` has to be the latest revision, so that nobody undoes an edit that they haven't seen.

@@ -36,6 +36,8 @@ pub fn EditRequest.status(self) -> Status {
 pub data RequestIndexes {
   status: store.Index<Text>,
   open_by_template: store.Index<Text>,
+  open_by_author: store.Index<Text>,
+  author_and_time: store.Index<(Text, Moment)>,
   discard_preview: store.Due,
 }
 
@@ -43,7 +45,11 @@ pub RequestIndexes is store.Indexes<Text, EditRequest> {
   fn add_keys(edit self, _id: Text, request: EditRequest) {
     @discard_preview.add(request.discard_preview_at)
     @status.add(request.status().name)
-    if request.review.is_open() { @open_by_template.add(request.template) }
+    @author_and_time.add((request.review.author, request.created))
+    if request.review.is_open() {
+      @open_by_template.add(request.template)
+      @open_by_author.add(request.review.author)
+    }
   }
 }
 

@@ -1,5 +1,6 @@
 // These tests break each rule on purpose. The routes never do, so nothing else would notice if a
 // rule were weakened or removed.
+import error
 import ./actions { Proposal, Revert }
 import ./preview
 import ./review { Policy }
@@ -98,4 +99,45 @@ test "a group's pages can't change under its acceptances" {
   title = each("A", "B")
   expect broken_rule(ready, as_member("ann"), state => state.affected.put((id, title), other))
     == "a group whose pages change gets a new version and the right count"
+}
+
+// Makes `count` proposals, and withdraws them unless they're to stay open.
+fn propose_many(edit state: State, edit tx: Tx, count: Int, stay_open: Bool = true) {
+  for _ in 0..count {
+    id = actions.propose(
+      edit state,
+      edit tx,
+      Proposal { template: "Box", source: Source("x"), summary: "x" },
+      policy,
+    )
+    if not stay_open { actions.withdraw(edit state, tx, id) }
+  }
+}
+
+test "a member has 50 open requests, the wiki has 2,000, and neither limit stops a revert" {
+  var state = State {}, tx = saved_state.fake_tx("al", now, roles.administrator)
+  state.wiki.save_template("Box", Revision { source: Source("old"), request: "", at: now })
+  propose_many(edit state, edit tx, 50)
+  expect propose_many(edit state, edit tx, 1) fails error.Error { status: 429, .. }
+  for member in 1..40 {
+    saved_state.act_as(edit tx, "{member}")
+    propose_many(edit state, edit tx, 50)
+  }
+
+  saved_state.act_as(edit tx, "late")
+  expect propose_many(edit state, edit tx, 1) fails error.Error { status: 429, .. }
+  saved_state.act_as(edit tx, "al")
+  _ = actions.revert(
+    edit state,
+    edit tx,
+    Revert { template: "Box", from: 1, to: 0, summary: "Bad" },
+    policy,
+  )
+}
+
+test "a member makes 500 requests a day" {
+  var state = State {}, today = as_member("ann"), tomorrow = saved_state.fake_tx("ann", now + 24h)
+  propose_many(edit state, edit today, 500, stay_open: false)
+  expect propose_many(edit state, edit today, 1) fails error.Error { status: 429, .. }
+  propose_many(edit state, edit tomorrow, 1)
 }
