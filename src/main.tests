@@ -1,8 +1,11 @@
 // These tests run the real server on a simulated network, disk and clock.
+import tasks
+import server/access_test { Customer }
+import server/request_search
 import server/scenarios { anonymous, kill, start, wait }
 import ./clients {
-  Team, accept, accept_all, affected, approve, decide, page_text, previewed, propose, revert,
-  try_revert, save_page, set_role, sign_up,
+  Team, accept, accept_all, affected, approve, decide, log_in, new_reviewer, page_text, previewed,
+  propose, revert, try_revert, save_page, set_role, sign_up,
 }
 
 with scenarios
@@ -252,4 +255,112 @@ test "a page that would loop doesn't stop a revert, but its review can't be appr
     _ = save_page(team.ann, "Trap", "")
     expect approve(team.bo, review) == "approved"
   })
+}
+
+test "when two halves of a loop are approved at the same time, only one lands" {
+  with_server(() => {
+    Team { ann, bo, .. } = Team()
+    _ = save_page(ann, "Page", `{{A}}`)
+    halves = [propose(ann, "A", `{{B}}`), propose(ann, "B", `{{A}}`)]
+    for half in halves { accept_all(bo, half) }
+    outcomes = simulate(only: [], () => tasks.map_index(2, i => approve(bo, halves[i])))
+    expect outcomes.sorted() == ["approved", "template_loop"]
+  })
+}
+
+test "an approval that races with a page that it would make loop doesn't leave a loop" {
+  with_server(() => {
+    Team { ann, bo, .. } = Team()
+    request = propose(ann, "A", `{{A}}`)
+    succeeded = simulate(only: [], () => tasks.map_index(2, i => {
+      if i == 0 {
+        approve(bo, request) == "approved"
+      } else {
+        save_page(ann, "Page", `{{A}}`).status() == 201
+      }
+    }))
+
+    expect succeeded[0] != succeeded[1]
+  })
+}
+
+test "a preview of many steps isn't shown or approved until it has reached the last page" {
+  with_server(() => {
+    Team { ann, bo, .. } = Team()
+    for i in 0..12 {
+      _ = save_page(ann, "Long {i}", "a".repeat(190_000) + `{{#if:|{{Box}}}}`)
+    }
+
+    _ = save_page(ann, "Last", `{{Box}}`)
+    request = propose(ann, "Box", `{{Box}}`)
+    expect approve(bo, request) == "preview_pending"
+    expect bo.get("{request}/pages").text_at("error") == "preview_pending"
+
+    kill()
+    start([])
+    expect affected(bo, request) == ["Last new_loop"]
+  })
+}
+
+test "whatever fails, a revert is saved once, along with a review whose preview is finished" {
+  set_time_limit(5m)
+  with_server(() => {
+    team = Team()
+    team.publish("Box", "bad")
+    _ = save_page(team.ann, "A", `{{Box}}`)
+    admin = team.admin.with_header("idempotency-key", "undo")
+    reply = simulate(() => {
+      sent = try_revert(admin, "Box", 1, 0)
+      wait(1s)
+      sent
+    })
+
+    is_reverted = page_text("A") != "bad"
+    if reply.end is :status(201) { expect is_reverted }
+    expect team.bo.get("/requests").int_at("items.size") == if is_reverted { 1 } else { 0 }
+    expect affected(team.bo, revert(admin, "Box", 1, 0)) == ["A unresolved"]
+    expect team.bo.get("/templates/Box/history").int_at("items.size") == 2
+  })
+}
+
+// Passes through every kind of request, for the next two tests to copy and vary.
+fn set_up_member(name: Str) -> Customer {
+  (admin, editor, reviewer) = (log_in("admin"), sign_up(name), new_reviewer("{name}-reviewer"))
+  _ = save_page(editor, name, "\{\{{name}}}")
+  first = propose(editor, name, "{name} one")
+  accept_all(reviewer, first)
+  _ = approve(reviewer, first)
+  _ = revert(admin, name, 1, 0)
+  _ = revert(admin, name, 2, 1)
+  _ = decide(reviewer, propose(editor, name, "\{\{{name}}}"), "reject")
+  _ = decide(editor, propose(editor, name, "{name} two"), "withdraw")
+  open = propose(editor, name, "{name} three")
+  accept_all(reviewer, open)
+  _ = editor.get("{open}/pages/{name}")
+  Customer {
+    people: [reviewer, editor],
+    staff: [admin],
+    staff_only: ["/members/:id/role", "/templates/:name*/revert"],
+    refused: [
+      (editor, "/requests/:id/accept"),
+      (editor, "/requests/:id/approve"),
+      (editor, "/requests/:id/reject"),
+    ],
+  }
+}
+
+test "each route refuses the roles that may not use it" {
+  set_time_limit(5m)
+
+  // All members share one encyclopedia, and its pages and templates are public.
+  access_test.run(with_server, set_up_member, [
+    :shared("/*"),
+    :shared_reply("GET /pages/:title*"),
+    :shared_reply("GET /templates/*"),
+  ])
+}
+
+test "no sequence of requests breaks a rule or gets a 500" (seed: request_search.Seed) {
+  set_time_limit(5m)
+  request_search.run(with_server, seed, set_up_member)
 }

@@ -77,3 +77,11 @@ test "a decided request's list is discarded in batches" {
 
   expect state.scans.size() == 0 and state.requests.get(id)?.discard_preview_at is none
 }
+
+test "a request that's withdrawn in the middle of its scan isn't scanned any further" {
+  var (state, id) = proposed_unit()
+  set_page(edit state, "New", `{{Unit}}`)
+  actions.withdraw(edit state, saved_state.fake_tx("ann", now), id)
+  advance(edit state, id, now)
+  expect not state.affected.has((id, "New"))
+}
