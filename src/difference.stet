@@ -97,10 +97,21 @@ fn digest_of(before: Expanded, after: Expanded) -> [u8; 32] {
   sha256.sha256(json.encode(hunks(before, after)))
 }
 
+// Comparing lines can take a microsecond for each, and a page may expand to a million of them.
+const max_compared_lines = 40_000
+
+pub fn count_lines(before: Expanded, after: Expanded) -> Int {
+  shown(before).count("\n") + shown(after).count("\n")
+}
+
 // Returns the lines that change, which is what a reviewer is shown of a page.
 pub fn hunks(before: Expanded, after: Expanded) -> List<Hunk> {
   old_text = shown(before)
   new_text = shown(after)
+  if count_lines(before, after) > max_compared_lines {
+    return if before == after { [] } else { [Hunk { removed: old_text, added: new_text }] }
+  }
+
   var found = List<Hunk>(), hunk = Hunk {}
   for row in diff.lines(old_text, new_text, 0) {
     match row.kind {

@@ -39,3 +39,9 @@ test "a difference depends on the whole of each changed line, and on no other" {
 test "texts that differ always have a hunk to show" (before: Text, after: Text) {
   expect hunks(:text(before), :text(after)).is_empty() == (before == after)
 }
+
+test "a page with too many lines to compare is shown whole" {
+  long = "a\n".repeat(20_001)
+  expect hunks(:text(long + "b"), :text(long + "c"))
+    == [Hunk { removed: long + "b", added: long + "c" }]
+}

@@ -15,6 +15,7 @@ import ./wiki { Wiki }
 // A step ends with the page that takes it past this, in the units of `expansion.expand`.
 const work_per_step = 1_000_000
 const work_per_page = 100
+const work_per_line = 20
 
 // The two texts of a template that a request compares. None means that it doesn't exist.
 pub data Comparison { template: Text, before: Text?, after: Text? }
@@ -90,6 +91,7 @@ fn compare_pages(wiki: Wiki, comparison: Comparison, after: Int, max_work: Int) 
     if page.source.calls.any(name => callers.has(name)) {
       (old_page, new_page) = comparison.expand(wiki, page.source, edit work)
       found = difference.between(old_page, new_page)
+      work += work_per_line * difference.count_lines(old_page, new_page)
     }
 
     batch.pages.push((row.key(), found))
