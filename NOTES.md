@@ -19,3 +19,45 @@
 5. A wide change needs two different reviewers on every group, and then the waiting period.
 6. If another edit alters the preview, the changed groups need review again, and the others don't.
 7. An administrator's revert takes effect at once, and is always put up for review.
+
+## Other rules
+### Review
+- A new template needs a request too. So does an edit that affects no page, which has no groups but
+  still needs a reviewer's approval.
+- Nothing is published by itself when the waiting period ends. A reviewer has to approve it.
+- A group changes when a page joins or leaves it, or one of its pages' previews is altered. A wide
+  change then waits again.
+- A request replaces a template's whole text. If another edit to that template lands first, the
+  request stays open and is previewed against the new text. The two aren't merged.
+- A request keeps the threshold and the waiting period that were set when it was made.
+- When a reviewer is made an editor, their acceptances of open requests are dropped.
+- An administrator can't change their own role, or another administrator's.
+- A decided request keeps its texts and its groups' sizes and acceptances, but not its affected list.
+
+### Reverts
+- A revert may go to any earlier revision. Revision 0 removes the template.
+- Its review compares the undone text with the restored one, on the pages as they are now. It needs
+  as many reviewers as any edit, none of them its author, but has no waiting period.
+- That review can't be withdrawn. Rejecting it records the objection and changes no template, so
+  bringing the undone text back takes a new request.
+
+### Pages and markup
+- The last save of a page wins. Pages have no history, and can be blanked but not deleted.
+- Malformed markup is refused, and so is saving a page that would loop or be too large.
+- A loop is a call of a template that's already being expanded, even with other arguments. An
+  untaken branch isn't expanded, but every argument is, whether or not it's used.
+- A page that loops or is too large has an error in place of its expanded text, and is affected if
+  that error changes. One that's too large both ways isn't affected, and isn't searched for loops.
+- A missing template expands to `[[Template:Name]]`, and a missing parameter to `{{{name}}}`.
+- Arguments, tests and branches are trimmed of spaces. A template's name can't be computed.
+- Names are compared exactly, case included. They have 1 to 255 bytes, no space at either end, no
+  control characters and none of `{}[]<>|#=`, and aren't `.` or `..`.
+
+### Limits
+- A text has up to 200,000 bytes, and a summary up to 2,000. Braces nest 40 deep, and so do calls.
+- A page is too large if expanding it parses and produces about 2 MB in all.
+- A page with over 40,000 lines, before and after together, is previewed as one change of its whole
+  text.
+- The pages that a member was the last to save may take 256 MB.
+- A member may have 50 open requests and make 500 in a day, and 2,000 may be open in all. None of
+  those stops a revert.
