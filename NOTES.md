@@ -39,7 +39,7 @@
 - Its review compares the undone text with the restored one, on the pages as they are now. It needs
   as many reviewers as any edit, none of them its author, but has no waiting period.
 - That review can't be withdrawn. Rejecting it records the objection and changes no template, so
-  bringing the undone text back takes a new request.
+  bringing the undone text back takes a new request or another revert.
 
 ### Pages and markup
 - The last save of a page wins. Pages have no history, and can be blanked but not deleted.

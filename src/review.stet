@@ -67,7 +67,13 @@ pub Review is store.Row
 pub fn Review.new(author: Str, policy: Policy) -> Review { Review { author, policy } }
 
 pub fn Review.is_open(self) -> Bool { @decision is none }
-pub fn Review.is_approved(self) -> Bool { @decision?.outcome == some(Outcome.approved) }
+
+pub fn Review.is_approved(self) -> Bool {
+  claim result == (@decision is some(Decision { outcome: :approved, .. }))
+
+  @decision?.outcome == some(Outcome.approved)
+}
+
 pub fn Review.affected_pages(self) -> Int { @groups.values().sum(group => group.pages) }
 pub fn Review.is_wide(self) -> Bool { @affected_pages() >= @policy.wide_from }
 

@@ -73,6 +73,8 @@ pub fn Wiki.text_of(self, template: Str) -> Text? {
 
 // Returns none if the template didn't exist at that revision.
 pub fn Wiki.source_at(self, template: Str, revision: Int) -> Source? {
+  claim result == if revision == 0 { none } else { @history.row((template, revision))?.source }
+
   if revision == 0 { return none }
   (@history.get((template, revision)) else panic("a template's history has no gaps")).source
 }
