@@ -5,6 +5,11 @@
   since. The spec says both that a revert happens at once and that a loop can't be approved. Here
   the revert goes through, and its review shows the loop and can't be approved. If it were refused,
   any editor could veto a revert by saving one page that loops under the old text.
+- **What if a page is too large to search for loops?** A revert can leave one that's too large both
+  before and after an edit. Here the edit is blocked if that page could reach both the template and
+  any cycle of calls, whichever way its conditions go, until the page is mended or small enough
+  again. That may hold up a harmless edit, but never lets a loop through. Such a page is in the group
+  `possible_loop`, and isn't in the affected list, since it shows the same error both ways.
 - **When has a page's preview been altered?** Here its preview is the whole of each line that the
   edit changes, before and after. Mending a typo on another line leaves the review standing.
   Otherwise a change to thousands of busy pages would never get through its waiting period.
@@ -47,7 +52,7 @@
 - A loop is a call of a template that's already being expanded, even with other arguments. An
   untaken branch isn't expanded, but every argument is, whether or not it's used.
 - A page that loops or is too large has an error in place of its expanded text, and is affected if
-  that error changes. One that's too large both ways isn't affected, and isn't searched for loops.
+  that error changes. One that's too large both ways isn't affected.
 - A missing template expands to `[[Template:Name]]`, and a missing parameter to `{{{name}}}`.
 - Arguments, tests and branches are trimmed of spaces. A template's name can't be computed.
 - Names are compared exactly, case included. They have 1 to 255 bytes, no space at either end, no

@@ -88,6 +88,9 @@ An affected page is in the group of the first kind that fits it:
 | `added`, `removed` | has only gained some, or only lost some |
 | `replaced` | differs in any other way |
 
+One more group, `possible_loop`, blocks approval too. Its pages aren't affected, since they're too
+large to expand both ways, but the edit may give them a loop. `?kind=possible_loop` lists them.
+
 ## What's proved, and what isn't
 Proved, trusting the server library's store and sign-in:
 - Whatever the route, a template changes only as a request for that very text is approved, or as an

@@ -7,16 +7,19 @@ import unicode
 import ./expansion { Expanded }
 
 // The kinds of difference that pages are grouped by. A page has the first one that fits.
-pub table Kind | blocks_approval: Bool {
-  new_loop     | true
-  too_large    | true
-  repaired     | false  // It had a loop that's now gone, or it was too large.
-  blanked      | false
-  unresolved   | false  // It shows more missing templates or parameters.
-  spacing      | false
-  added        | false
-  removed      | false
-  replaced     | false
+pub table Kind  | blocks_approval: Bool {
+  new_loop      | true
+  too_large     | true
+  repaired      | false  // It had a loop that's now gone, or it was too large.
+  blanked       | false
+  unresolved    | false  // It shows more missing templates or parameters.
+  spacing       | false
+  added         | false
+  removed       | false
+  replaced      | false
+
+  // It's too large both ways, so it isn't affected, but the edit may have given it a loop.
+  possible_loop | true
 }
 
 // A preview may cover many long pages, so it keeps only a digest of each one's changed lines.
@@ -40,6 +43,9 @@ pub fn between(before: Expanded, after: Expanded) -> Difference? {
   if before == after { return none }
   Difference { kind: kind_of(before, after), digest: digest_of(before, after) }
 }
+
+// Such a page has no changed lines.
+pub const possible_loop = Difference { kind: :possible_loop, digest: [0; 32] }
 
 fn kind_of(before: Expanded, after: Expanded) -> Kind {
   match after {

@@ -8,6 +8,7 @@ import server/auth
 import server/config
 import server/http
 import server/members
+import server/rules
 import server/saved_state
 import ./api/accounts
 import ./api/pages
@@ -53,6 +54,10 @@ fn main() {
   http_config.validate(host)
   with saved_state.Store = database.open(), settings.Given = settings.give(policy) {
     members.add_admin_from_env("ADMIN_NAME", "ADMIN_PASSWORD", database, roles.administrator)
+    if preview.is_outdated(database.state()) {
+      database.change(rules.no_caller(), (state, tx) => preview.upgrade(edit state, tx.now))
+    }
+
     cores.each(config.core_count(port), _ => {
       http.serve(
         host,

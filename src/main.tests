@@ -257,6 +257,49 @@ test "a page that would loop doesn't stop a revert, but its review can't be appr
   })
 }
 
+// Saves a page that calls T and Big, and makes it too large by a revert of Big to its revision 1.
+fn Team.save_too_large_page(self, text: Str) {
+  for big in ["x".repeat(150_000), "x"] { @publish("Big", big) }
+  @publish("T", "t")
+  expect save_page(@ann, "Page", text).status() == 201
+  _ = revert(@admin, "Big", 2, 1)
+  expect anonymous().get("/pages/Page").text_at("expanded.error") == "too_large"
+}
+
+test "a page that's too large both ways doesn't hide a new loop" {
+  bulk = `{{Big}}`.repeat(20)
+  text = each(`{{T}}` + bulk, bulk + `{{T}}`)
+  with_server(() => {
+    team = Team()
+    Team { admin, ann, bo, .. } = team
+    team.save_too_large_page(text)
+    request = propose(ann, "T", `{{T}}`)
+    expect approve(bo, request) == "template_loop"
+
+    // The page shows the same error both ways, so it has a group but isn't affected.
+    seen = previewed(bo, request)
+    expect seen.text_at("groups.0.kind") == "possible_loop" and seen.int_at("affected_pages") == 0
+    expect affected(bo, request) == []
+    expect bo.get("{request}/pages?kind=possible_loop").text_at("items.0.title") == "Page"
+    expect bo.get("{request}/pages/Page").text_at("kind") == "possible_loop"
+    expect accept(bo, seen, 0).text_at("error") == "template_loop"
+
+    _ = revert(admin, "Big", 3, 2)
+    expect affected(bo, request) == ["Page new_loop"]
+    expect page_text("Page").contains("t")
+  })
+}
+
+test "a page that's too large both ways doesn't hold up an edit that can't make it loop" {
+  with_server(() => {
+    team = Team()
+    team.save_too_large_page(`{{T}}` + `{{Big}}`.repeat(20))
+    request = propose(team.ann, "T", `{{Big}}{{Other}}`)
+    expect previewed(team.bo, request).int_at("groups.size") == 0
+    expect approve(team.bo, request) == "approved"
+  })
+}
+
 test "when two halves of a loop are approved at the same time, only one lands" {
   with_server(() => {
     Team { ann, bo, .. } = Team()

@@ -18,21 +18,35 @@ const work_per_page = 100
 const work_per_line = 20
 
 // The two texts of a template that a request compares. None means that it doesn't exist.
-pub data Comparison { template: Text, before: Text?, after: Text? }
+pub data Comparison { template: Text, before: Text?, after: Text?, calls_after: List<Text> }
 
 pub fn comparison_for(state: State, id: Str, request: EditRequest) -> Comparison {
   base = request.base else state.wiki.revision_of(request.template)
+  after = state.new_source(id, request)
   Comparison {
     template: request.template,
     before: state.wiki.source_at(request.template, base)?.text,
-    after: state.new_source(id, request)?.text,
+    after: after?.text,
+    calls_after: after?.calls else [],
   }
 }
 
-pub fn Comparison.expand(self, wiki: Wiki, page: Source, edit work: Int) -> (Expanded, Expanded) {
+// `found` is none for a page that's in no group.
+pub data ComparedPage { before: Expanded, after: Expanded, found: Difference? }
+
+pub fn Comparison.compare(self, wiki: Wiki, page: Source, edit work: Int) -> ComparedPage {
   before = wiki.expand_with(page, @template, @before, edit work)
   after = wiki.expand_with(page, @template, @after, edit work)
-  (before, after)
+  var found = difference.between(before, after)
+  work += work_per_line * difference.count_lines(before, after)
+
+  // Expansion gave up on this page both ways, so it can't have seen a new loop.
+  is_unsearched = before is :too_large and after is :too_large
+  if is_unsearched and wiki.may_loop_with(page, @template, @calls_after, edit work) {
+    found = difference.possible_loop
+  }
+
+  ComparedPage { before, after, found }
 }
 
 pub fn start(edit state: State, id: Str, now: Moment) {
@@ -43,6 +57,17 @@ pub fn start(edit state: State, id: Str, now: Moment) {
 // pass its text to the template under review.
 pub fn restart_all(edit state: State, now: Moment) {
   for id in state.open_ids() { start(edit state, id, now) }
+}
+
+// Raise this when a release would preview some page differently, so that no request is approved on
+// what an older release found.
+const version = 1
+
+pub fn is_outdated(state: State) -> Bool { state.preview_version != version }
+
+pub fn upgrade(edit state: State, now: Moment) {
+  restart_all(edit state, now)
+  state.preview_version = version
 }
 
 // Call this when a page changes, with the templates that its old and its new text call.
@@ -89,9 +114,7 @@ fn compare_pages(wiki: Wiki, comparison: Comparison, after: Int, max_work: Int) 
     work += work_per_page + page.source.calls.size
     var found: Difference? = none
     if page.source.calls.any(name => callers.has(name)) {
-      (old_page, new_page) = comparison.expand(wiki, page.source, edit work)
-      found = difference.between(old_page, new_page)
-      work += work_per_line * difference.count_lines(old_page, new_page)
+      found = comparison.compare(wiki, page.source, edit work).found
     }
 
     batch.pages.push((row.key(), found))

@@ -65,6 +65,14 @@ test "saving an unrelated page leaves the preview up to date" {
   expect state.is_previewed(id)
 }
 
+test "an older release's previews are made again, once" {
+  var (state, id) = proposed_unit()
+  expect is_outdated(state)
+  upgrade(edit state, now)
+  expect not is_outdated(state) and not state.is_previewed(id)
+  expect finish(edit state, id) == ["Direct", "Indirect"]
+}
+
 test "a decided request's list is discarded in batches" {
   var (state, id) = proposed_unit()
   tx = saved_state.fake_tx("bo", now)

@@ -24,7 +24,7 @@ pub table Refusal | status: u16 | message: Literal {
   is_revert       | 409         | "a revert has to be reviewed, so it can't be withdrawn"
   no_such_group   | 404         | "no page has that kind of difference"
   group_changed   | 409         | "the group has changed since that version"
-  template_loop   | 409         | "the edit creates a template loop on a stored page"
+  template_loop   | 409         | "the edit creates, or may create, a template loop on a stored page"
   too_large       | 409         | "the edit makes a stored page too large to expand"
   needs_review    | 409         | "a group hasn't been accepted by enough reviewers"
   waiting         | 409         | "the waiting period isn't over"
@@ -53,7 +53,8 @@ spec fn are_independent(acceptances: [Acceptance], author: Text) -> Bool {
 
 spec fn is_ready(groups: Map<Kind, Group>, policy: Policy, now: Moment) -> Bool {
   is_wide = groups.values().sum(group => group.pages) >= policy.wide_from
-  not groups.has(:new_loop) and not groups.has(:too_large) and every _, group in groups {
+  is_safe = not (groups.has(:new_loop) or groups.has(:possible_loop) or groups.has(:too_large))
+  is_safe and every _, group in groups {
     if is_wide {
       group.acceptances.size >= 2 and group.acceptances[1].at + policy.waiting_period <= now
     } else {
@@ -74,7 +75,10 @@ pub fn Review.is_approved(self) -> Bool {
   @decision?.outcome == some(Outcome.approved)
 }
 
-pub fn Review.affected_pages(self) -> Int { @groups.values().sum(group => group.pages) }
+pub fn Review.affected_pages(self) -> Int {
+  @groups.values().sum(group => group.pages) - (@groups.get(:possible_loop)?.pages else 0)
+}
+
 pub fn Review.is_wide(self) -> Bool { @affected_pages() >= @policy.wide_from }
 
 pub fn Review.reviewers_needed(self) -> Int {
@@ -123,7 +127,7 @@ pub fn Review.accept(edit self, kind: Kind, version: Int, reviewer: Str, now: Mo
 
   @check_reviewer(reviewer)
   edit group = @groups.get(kind) else fail Refusal.no_such_group
-  if kind is :new_loop { fail Refusal.template_loop }
+  if kind is :new_loop | :possible_loop { fail Refusal.template_loop }
   if kind is :too_large { fail Refusal.too_large }
   if group.version != version { fail Refusal.group_changed }
   if not group.acceptances.any(given => given.reviewer == reviewer) {
@@ -160,7 +164,7 @@ fn Review.needs_review(self) -> Bool {
 pub fn Review.obstacle(self, now: Moment) -> Refusal? {
   claim (result is none) == is_ready(@groups, @policy, now)
 
-  if @groups.has(:new_loop) { return :template_loop }
+  if @groups.has(:new_loop) or @groups.has(:possible_loop) { return :template_loop }
   if @groups.has(:too_large) { return :too_large }
   if @needs_review() { return :needs_review }
   if @waits_until() is some(end) and now < end { :waiting } else { none }

@@ -42,10 +42,11 @@ test "a wide change waits from its last group's second reviewer" {
 }
 
 test "a loop can't be accepted or approved, until it's gone" {
-  var review = review_of([:new_loop])
-  expect review.accept_as(["bo"], :new_loop) fails :template_loop
+  kind = each(Kind.new_loop, :possible_loop)
+  var review = review_of([kind])
+  expect review.accept_as(["bo"], kind) fails :template_loop
   expect review.approve("bo", start) fails :template_loop
-  review.move_page(:new_loop, none)
+  review.move_page(kind, none)
   review.approve("bo", start)
 }
 

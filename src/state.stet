@@ -17,6 +17,7 @@ pub type State {
   pub proposed: store.Table<Text, Source> = store.Table(),
   pub affected: store.Table<(Text, Text), Difference, InMemory, AffectedIndexes> = store.Table(),
   pub scans: store.Table<Text, Scan, InMemory, ScanIndexes> = store.Table(),
+  pub preview_version: Int = 0,  // See `preview.version`.
 }
 
 pub State is store.Tables

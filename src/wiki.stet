@@ -1,4 +1,5 @@
 // The encyclopedia's content: its pages, its templates and their history, and what depends on what.
+import graph
 import server/store
 import ./expansion { Expanded }
 import ./names { Name }
@@ -20,6 +21,9 @@ pub data TemplateIndexes { calls: store.Index<Text> }
 // What a page and each template that it calls count for in a quota, besides the page's text.
 const page_overhead = 1_000
 const call_overhead = 64
+
+// What following one call costs, in the units of `expansion.expand`.
+const work_per_call = 20
 
 pub PageIndexes is store.Indexes<Text, Page> {
   fn add_keys(edit self, _title: Text, page: Page) {
@@ -99,9 +103,34 @@ pub fn Wiki.expand_with(
   )
 }
 
+// Whether giving `template` a text with these calls could make the page loop, whichever way its
+// conditions go. The loop needn't pass through `template`, whose text may only decide a condition.
+// This expands nothing, so it also covers a page that's too large. Adds what it cost to `work`.
+pub fn Wiki.may_loop_with(
+  self,
+  page: Source,
+  template: Str,
+  calls: List<Text>,
+  edit work: Int,
+) -> Bool {
+  var edges = List<(Text, Text)>()
+  reached = reachable(page.calls, name => {
+    called = if name == template { calls } else { @calls_of(name) }
+    for next in called { edges.push((name, next)) }
+    called
+  })
+
+  work += work_per_call * edges.size
+  reached.has(template) and graph.dependency_order(reached.keys(), edges) is :cycle(_)
+}
+
+fn Wiki.calls_of(self, template: Str) -> List<Text> {
+  @templates.get(template)?.source?.calls else []
+}
+
 // Returns these templates, and all that they may call, directly or through others.
 pub fn Wiki.called_by(self, templates: [Text]) -> Set<Text> {
-  reachable(templates, name => @templates.get(name)?.source?.calls else [])
+  reachable(templates, name => @calls_of(name))
 }
 
 // Returns this template, and all that may call it, directly or through others.

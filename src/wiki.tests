@@ -22,3 +22,20 @@ test "dependencies are followed both ways, through cycles and edits" {
   expect wiki.called_by(["A"]).keys().sorted() == ["A", "B"]
   expect wiki.callers_of("Missing").keys() == ["Missing"]
 }
+
+fn Wiki.may_loop(self, page: source.SourceText, new_t: source.SourceText) -> Bool {
+  var work = 0
+  @may_loop_with(Source(page), "T", Source(new_t).calls, edit work)
+}
+
+test "a page may loop if it reaches both the edited template and a cycle of calls" {
+  var wiki = Wiki()
+  wiki.set("T", `{{T}}`)
+  wiki.set("Outer", `{{T}}`)
+  wiki.set("Guarded", `{{#if:{{{1}}}|{{Guarded}}}}`)
+  expect wiki.may_loop(`{{Outer}}`, each(`{{T}}`, `{{#if:|{{Outer}}}}`, `{{Guarded}}`))
+  expect wiki.may_loop(`{{Guarded|{{T}}}}`, "now it isn't blank")
+
+  expect not wiki.may_loop(`{{Guarded}}`, `{{T}}`)
+  expect not wiki.may_loop(`{{Outer}}{{T}}`, each("", `{{Missing}}{{Missing}}`))
+}

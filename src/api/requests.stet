@@ -8,7 +8,7 @@ import ../actions { Proposal }
 import ../difference { Hunk, Kind }
 import ../edit_request { Status, Summary }
 import ../names { Name }
-import ../preview
+import ../preview { ComparedPage }
 import ../review { Policy }
 import ../source { SourceText }
 import ../state { database }
@@ -82,9 +82,8 @@ fn list_affected(
       rows.page(filter.from, filter.limit, ((_, title), _) => AffectedPage { title, kind })
     } else {
       rows = state.affected.all().under(id)
-      rows.page(filter.from, filter.limit, ((_, title), found) => AffectedPage {
-        title,
-        kind: found.kind,
+      rows.page(filter.from, filter.limit, ((_, title), found) => {
+        if found.kind is :possible_loop { none } else { AffectedPage { title, kind: found.kind } }
       })
     }
 
@@ -92,7 +91,7 @@ fn list_affected(
   })
 }
 
-// `kind` is none for a page that the request doesn't affect.
+// `kind` is none for a page that's in no group.
 data PagePreview is Json {
   kind: Kind?,
   before: ExpandedView,
@@ -106,9 +105,9 @@ fn show_page(_: SignedIn<Text>, request: Request, id: Str, title: WithSlashes) -
     page = error.found(state.wiki.pages.get(title.text))
     comparison = preview.comparison_for(state, id, error.found(state.requests.get(id)))
     var work = 0
-    (before, after) = comparison.expand(state.wiki, page.source, edit work)
+    ComparedPage { before, after, found } = comparison.compare(state.wiki, page.source, edit work)
     PagePreview {
-      kind: difference.between(before, after)?.kind,
+      kind: found?.kind,
       changes: difference.hunks(before, after),
       before: wire.view_of(before),
       after: wire.view_of(after),
