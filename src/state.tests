@@ -3,7 +3,7 @@
 import error
 import ./actions { Proposal, Revert }
 import ./preview
-import ./review { Policy }
+import ./review { Policy, Review }
 import ./wiki { Revision }
 
 // Returns the rule that refuses this edit, if any.
@@ -61,7 +61,7 @@ test "a template changes only by an approval of that very text" {
 test "only an administrator's change may hold a revert" {
   (ready, _) = ready_request()
   role = each(roles.reviewer, roles.administrator)
-  refusal = broken_rule(ready, saved_state.fake_tx("al", now, role), state => {
+  refusal = broken_rule(ready, saved_state.fake_tx("al", now + 1s, role), state => {
     var tx = saved_state.fake_tx("al", now + 1s, roles.administrator)
     _ = actions.revert(
       edit state,
@@ -91,6 +91,68 @@ test "a proposed text can't be swapped, nor a decided request reopened" {
   actions.reject(edit decided, as_member("bo"), id)
   open = ready.requests.get(id) else panic("it was just made")
   expect broken_rule(decided, as_member("bo"), state => state.requests.put(id, open)) == rule
+}
+
+fn State.request(self, id: Str) -> EditRequest {
+  @requests.get(id) else panic("there's no request")
+}
+
+const terms_rule = "a request is made in the caller's name, and keeps its terms"
+
+test "a request can't be removed, or have its terms changed" {
+  (ready, id) = ready_request()
+  was = ready.request(id)
+  changed = each(
+    EditRequest { ..was, template: "Other" },
+    EditRequest { ..was, summary: "Other" },
+    EditRequest { ..was, created: now + 1s },
+    EditRequest { ..was, reverted_to: 0 },
+    EditRequest { ..was, base: 0 },
+    EditRequest { ..was, review: Review("cy", policy) },
+    EditRequest { ..was, review: Review("ann", Policy { ..policy, wide_from: 10 }) },
+    EditRequest { ..was, review: Review("ann", Policy { ..policy, waiting_period: 0s }) },
+  )
+
+  expect broken_rule(ready, as_member("ann"), state => state.requests.put(id, changed))
+    == terms_rule
+  expect broken_rule(ready, as_member("ann"), state => state.requests.remove(id)) == terms_rule
+}
+
+fn new_request(author: Str) -> EditRequest {
+  EditRequest { template: "Box", summary: "Tidy", created: now, review: Review(author, policy) }
+}
+
+test "a request can't be made in another's name, backdated, or compared with an old text" {
+  (ready, _) = ready_request()
+  fair = new_request("ann")
+  forged = each(
+    new_request("bo"),
+    EditRequest { ..fair, created: now - 24h },
+    EditRequest { ..fair, base: 0 },
+  )
+
+  expect broken_rule(ready, as_member("ann"), state => state.requests.put("new", fair)) is none
+  expect broken_rule(ready, as_member("ann"), state => state.requests.put("new", forged))
+    == terms_rule
+}
+
+test "an approval has to publish, and a revert has to restore and be reviewed for what it undid" {
+  (ready, id) = ready_request()
+  rule = "a revert or an approved edit takes effect at once"
+  expect broken_rule(ready, as_member("bo"), state => {
+    _ = state.requests.update(id, request => request.review.approve("bo", now))
+  }) == rule
+
+  (base, restores) = each((1, true), (1, false), (0, true))
+  refusal = broken_rule(ready, saved_state.fake_tx("al", now, roles.administrator), state => {
+    state.requests.put("new", EditRequest { ..new_request("al"), reverted_to: 0, base })
+    if restores {
+      state.wiki.save_template("Box", Revision { source: none, request: "new", at: now })
+      preview.restart_all(edit state, now)
+    }
+  })
+
+  expect refusal == if base == 1 and restores { none } else { some(Text(rule)) }
 }
 
 test "a group's pages can't change under its acceptances" {

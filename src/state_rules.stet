@@ -37,6 +37,30 @@ pub State is saved_state.Stored {
     )
     proved require is_final
 
+    has_fixed_terms = tx.keeps_rule(
+      "a request is made in the caller's name, and keeps its terms",
+      requests.all_changes(before.requests, (_, was, new) => {
+        request = new else return false
+        if was is some(earlier) { keeps_terms(earlier, request) } else { is_fresh(request, tx) }
+      }),
+    )
+    proved require has_fixed_terms
+
+    takes_effect = tx.keeps_rule(
+      "a revert or an approved edit takes effect at once",
+      requests.all_changes(before.requests, (id, was, new) => {
+        request = new else return true
+        is_due = if request.reverted_to is none {
+          is_approved(new) and not is_approved(was)
+        } else {
+          was is none
+        }
+
+        not is_due or is_published(before, after, id, request)
+      }),
+    )
+    proved require takes_effect
+
     tx.guard_rule(
       "a group whose pages change gets a new version and the right count",
       affected.all_changes(before.affected, ((id, _), was, new) => {
@@ -56,13 +80,41 @@ fn is_approved(request: EditRequest?) -> Bool {
   request is some(found) and found.review.is_approved()
 }
 
+// Only a revert has a `base` while it's open, so a proposal is previewed against the latest text.
+fn is_fresh(request: EditRequest, tx: Tx) -> Bool {
+  request.review.author == tx.user_id
+    and request.created == tx.now
+    and request.review.is_open()
+    and (request.base is none) == (request.reverted_to is none)
+}
+
+fn keeps_terms(was: EditRequest, new: EditRequest) -> Bool {
+  new.template == was.template
+    and new.summary == was.summary
+    and new.created == was.created
+    and new.reverted_to == was.reverted_to
+    and new.review.author == was.review.author
+    and new.review.policy == was.review.policy
+    and (new.base == was.base or (was.base is none and not new.review.is_open()))
+}
+
+// Whether this change makes the request the template's next revision. Its `base` has to be the one
+// that it replaces, or a revert's review would be of some other edit.
+fn is_published(before: State, after: State, id: Text, request: EditRequest) -> Bool {
+  replaced = before.wiki.templates.get(request.template)?.revision else 0
+  template = after.wiki.templates.get(request.template) else return false
+  template.revision == replaced + 1
+    and after.wiki.history.get((request.template, template.revision))?.request == some(id)
+    and (request.reverted_to is none or request.base == some(replaced))
+}
+
 // Whether this change approves a request for just this text, or is an administrator's revert to an
 // earlier text that's now up for review.
 fn is_authorized(before: State, after: State, role: Int, name: Text, template: Template) -> Bool {
   revision = after.wiki.history.get((name, template.revision)) else return false
   id = revision.request
   request = after.requests.get(id) else return false
-  if request.template != name { return false }
+  if request.template != name or revision.source != template.source { return false }
   if request.reverted_to is some(earlier) {
     role >= roles.administrator
       and not before.requests.has(id)
