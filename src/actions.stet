@@ -93,6 +93,10 @@ fn refused(refusal: Refusal) -> error.Error {
   error.new(refusal.status, "{refusal.message}", code: "{refusal}")
 }
 
+fn check_reviewer(tx: Tx) {
+  if tx.role < roles.reviewer { fail error.forbidden() }
+}
+
 // Fails unless the request is open and its preview is up to date.
 pub fn check_previewed(state: State, id: Str) {
   if not error.found(state.requests.get(id)).review.is_open() { fail refused(:closed) }
@@ -106,6 +110,7 @@ fn catch_up(edit state: State, id: Str, now: Moment) {
 }
 
 pub fn accept(edit state: State, tx: Tx, id: Str, kind: Kind, version: Int) {
+  check_reviewer(tx)
   catch_up(edit state, id, tx.now)
   var request = error.found(state.requests.get(id))
   request.review.accept(kind, version, tx.user_id, tx.now) catch e { fail refused(e) }
@@ -114,12 +119,18 @@ pub fn accept(edit state: State, tx: Tx, id: Str, kind: Kind, version: Int) {
 
 // What a former reviewer accepted no longer counts toward any open request.
 pub fn void_acceptances(edit state: State, reviewer: Str) {
-  for id in state.open_ids() {
+  ids = state.open_ids()
+  for done, id in ids {
+    invariant every i in done..ids.size {
+      identical(state.requests.row(ids[i]), (old state).requests.row(ids[i]))
+    }
+
     _ = state.requests.update(id, request => request.review.void_acceptances(reviewer))
   }
 }
 
 pub fn approve(edit state: State, tx: Tx, id: Str) {
+  check_reviewer(tx)
   catch_up(edit state, id, tx.now)
   var request = error.found(state.requests.get(id))
   request.review.approve(tx.user_id, tx.now) catch e { fail refused(e) }
@@ -128,6 +139,7 @@ pub fn approve(edit state: State, tx: Tx, id: Str) {
 }
 
 pub fn reject(edit state: State, tx: Tx, id: Str) {
+  check_reviewer(tx)
   var request = error.found(state.requests.get(id))
   request.review.reject(tx.user_id, tx.now) catch e { fail refused(e) }
   close(edit state, id, request, tx.now)

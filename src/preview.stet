@@ -8,6 +8,7 @@ import server/jobs
 import ./difference { Difference }
 import ./edit_request { EditRequest, Scan }
 import ./expansion { Expanded }
+import ./review
 import ./source { Source }
 import ./state { State, database }
 import ./wiki { Wiki }
@@ -85,7 +86,10 @@ pub fn advance(edit state: State, id: Str, now: Moment, max_work: Int = work_per
   due = scan.due else return
   var request = state.requests.get(id) else panic("a scan has a request")
   batch = compare_pages(state.wiki, comparison_for(state, id, request), scan.through, max_work)
+  spec groups = request.review.groups
   for (title, found) in batch.pages {
+    invariant review.are_kept_or_cleared(groups, request.review.groups)
+
     known = state.affected.get((id, title))
     if known == found { continue }
     request.review.move_page(known?.kind, found?.kind)

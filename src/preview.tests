@@ -2,6 +2,7 @@ import server/saved_state
 import ./actions { Proposal }
 import ./names { Name }
 import ./review { Policy }
+import ./roles
 import ./source { SourceText }
 import ./wiki { Revision }
 
@@ -75,7 +76,7 @@ test "an older release's previews are made again, once" {
 
 test "a decided request's list is discarded in batches" {
   var (state, id) = proposed_unit()
-  tx = saved_state.fake_tx("bo", now)
+  tx = saved_state.fake_tx("bo", now, roles.reviewer)
   actions.accept(edit state, tx, id, :replaced, 2)
   actions.approve(edit state, tx, id)
   for left in [1, 0] {

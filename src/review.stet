@@ -63,6 +63,54 @@ spec fn is_ready(groups: Map<Kind, Group>, policy: Policy, now: Moment) -> Bool 
   }
 }
 
+// Whether the acceptances differ from those in `was` only by dropping some, or by adding `own`.
+pub fn Review.accepts_only(self, was: Map<Kind, Group>, own: Acceptance?) -> Bool {
+  claim result == adds_only(was, @groups, own)
+
+  @groups.all((kind, group) => {
+    earlier = was.get(kind)
+    every at, given in group.acceptances {
+      (own == some(given) and at == group.acceptances.size - 1)
+        or (earlier is some(known) and known.version == group.version and is_from(known, at, given))
+    }
+  })
+}
+
+fn is_from(group: Group, start: Size, given: Acceptance) -> Bool {
+  claim result == any at in start..group.acceptances.size { group.acceptances[at] == given }
+
+  start < group.acceptances.size and group.acceptances[start..].has(given)
+}
+
+// An acceptance can't be carried over to another version. Nor can it move down its list, since the
+// waiting period runs from the second.
+pub spec fn adds_only(was: Map<Kind, Group>, groups: Map<Kind, Group>, own: Acceptance?) -> Bool {
+  every kind, group in groups {
+    every at, given in group.acceptances {
+      (own == some(given) and at == group.acceptances.size - 1)
+        or (was.get(kind) is some(known)
+          and known.version == group.version
+          and any from in at..known.acceptances.size { known.acceptances[from] == given })
+    }
+  }
+}
+
+pub proof fn clearing_adds_nothing(
+  was: Map<Kind, Group>,
+  groups: Map<Kind, Group>,
+  own: Acceptance?,
+) {
+  about adds_only
+  claim if identical(was, groups) or are_kept_or_cleared(was, groups) {
+    adds_only(was, groups, own)
+  }
+}
+
+// Each group is as it was, or has no acceptances.
+pub spec fn are_kept_or_cleared(was: Map<Kind, Group>, groups: Map<Kind, Group>) -> Bool {
+  every kind, group in groups { group.acceptances.is_empty() or was.get(kind) == some(group) }
+}
+
 pub Review is store.Row
 
 pub fn Review.new(author: Str, policy: Policy) -> Review { Review { author, policy } }
@@ -125,6 +173,12 @@ pub fn Review.accept(edit self, kind: Kind, version: Int, reviewer: Str, now: Mo
     @groups.get(kind) is some(group) and group.acceptances.any(given => given.reviewer == reviewer)
   }
 
+  claim every was: Map<Kind, Group> {
+    if are_kept_or_cleared(was, old @groups) {
+      adds_only(was, @groups, Acceptance { reviewer, at: now })
+    }
+  }
+
   @check_reviewer(reviewer)
   edit group = @groups.get(kind) else fail Refusal.no_such_group
   if kind is :new_loop | :possible_loop { fail Refusal.template_loop }
@@ -138,8 +192,16 @@ pub fn Review.accept(edit self, kind: Kind, version: Int, reviewer: Str, now: Mo
 pub fn Review.void_acceptances(edit self, reviewer: Str) {
   require @is_open()
 
+  claim every _, group in @groups {
+    every given in group.acceptances { given.reviewer != reviewer }
+  }
+
+  claim every own: Acceptance? { adds_only(old @groups, @groups, own) }
+
   for _, edit group in @groups {
-    group.acceptances.retain(given => given.reviewer != reviewer)
+    if group.acceptances.find_where(given => given.reviewer == reviewer) is some(at) {
+      _ = group.acceptances.remove(at)
+    }
   }
 }
 

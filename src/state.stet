@@ -5,6 +5,7 @@ import server/saved_state { Tx }
 import server/store { InMemory }
 import ./difference { Difference, Kind }
 import ./edit_request { AffectedIndexes, EditRequest, RequestIndexes, Scan, ScanIndexes, Status }
+import ./review { Acceptance, Decision }
 import ./roles
 import ./source { Source }
 import ./wiki { Template, Wiki }
@@ -30,6 +31,14 @@ pub fn State.is_previewed(self, id: Str) -> Bool {
 }
 
 pub fn State.open_ids(self) -> List<Text> {
+  claim every id: Text {
+    result.has(id) == (@requests.row(id) is some(request) and request.review.is_open())
+  }
+
+  claim every j in 0..result.size {
+    every i in 0..j { result[i] != result[j] }
+  }
+
   @requests.all_with_key(it => it.status, Status.open.name).keys()
 }
 

@@ -15,6 +15,7 @@ fn broken_rule<E>(before: State, take tx: Tx, make_edit: fn(edit State) fails E)
 }
 
 fn as_member(id: Str) -> Tx { saved_state.fake_tx(id, Moment.epoch()) }
+fn as_reviewer(id: Str) -> Tx { saved_state.fake_tx(id, Moment.epoch(), roles.reviewer) }
 
 test "a member's pages take at most 256 MB" {
   var full = State {}
@@ -36,7 +37,7 @@ fn ready_request() -> (State, Text) {
   _ = actions.save_page(edit state, tx, "A", Source(`{{Box}}`))
   proposal = Proposal { template: "Box", source: Source("new"), summary: "Tidy" }
   id = actions.propose(edit state, edit tx, proposal, policy)
-  actions.accept(edit state, as_member("bo"), id, :replaced, 1)
+  actions.accept(edit state, as_reviewer("bo"), id, :replaced, 1)
   (take state, id)
 }
 
@@ -44,12 +45,12 @@ test "a template changes only by an approval of that very text" {
   (ready, id) = ready_request()
   expect broken_rule(
     ready,
-    as_member("bo"),
-    state => actions.approve(edit state, as_member("bo"), id),
+    as_reviewer("bo"),
+    state => actions.approve(edit state, as_reviewer("bo"), id),
   ) is none
 
   (text, approves) = each((Source("new"), false), (Source("other"), true))
-  expect broken_rule(ready, as_member("bo"), state => {
+  expect broken_rule(ready, as_reviewer("bo"), state => {
     if approves {
       _ = state.requests.update(id, request => request.review.approve("bo", now))
     }
@@ -76,7 +77,7 @@ test "only an administrator's change may hold a revert" {
 
 test "a stale preview can't be approved" {
   (ready, id) = ready_request()
-  expect broken_rule(ready, as_member("bo"), state => {
+  expect broken_rule(ready, as_reviewer("bo"), state => {
     preview.restart_all(edit state, now)
     _ = state.requests.update(id, request => request.review.approve("bo", now))
   }) == "a request is approved only while its preview is up to date"
@@ -88,9 +89,9 @@ test "a proposed text can't be swapped, nor a decided request reopened" {
   expect broken_rule(ready, as_member("ann"), state => state.proposed.put(id, Source("x"))) == rule
 
   var decided = copy ready
-  actions.reject(edit decided, as_member("bo"), id)
+  actions.reject(edit decided, as_reviewer("bo"), id)
   open = ready.requests.get(id) else panic("it was just made")
-  expect broken_rule(decided, as_member("bo"), state => state.requests.put(id, open)) == rule
+  expect broken_rule(decided, as_reviewer("bo"), state => state.requests.put(id, open)) == rule
 }
 
 fn State.request(self, id: Str) -> EditRequest {
@@ -139,7 +140,7 @@ test "a request can't be made in another's name, backdated, or compared with an 
 test "an approval has to publish, and a revert has to restore and be reviewed for what it undid" {
   (ready, id) = ready_request()
   rule = "a revert or an approved edit takes effect at once"
-  expect broken_rule(ready, as_member("bo"), state => {
+  expect broken_rule(ready, as_reviewer("bo"), state => {
     _ = state.requests.update(id, request => request.review.approve("bo", now))
   }) == rule
 
@@ -153,6 +154,72 @@ test "an approval has to publish, and a revert has to restore and be reviewed fo
   })
 
   expect refusal == if base == 1 and restores { none } else { some(Text(rule)) }
+}
+
+const acceptance_rule = "only a reviewer accepts a group, in their own name and at the present time"
+
+test "an acceptance can't be an editor's, in another's name, or dated at another time" {
+  (ready, id) = ready_request()
+  (role, name, at) = (each(0, roles.reviewer), each("cy", "di"), each(now - 1h, now, now + 1h))
+  refusal = broken_rule(ready, saved_state.fake_tx("cy", now, role), state => {
+    _ = state.requests.update(id, request => request.review.accept(:replaced, 1, name, at))
+  })
+
+  is_fair = role == roles.reviewer and name == "cy" and at == now
+  expect refusal == if is_fair { none } else { some(Text(acceptance_rule)) }
+}
+
+test "acceptances can be dropped, but not reordered or carried over to a new version" {
+  var (ready, id) = ready_request()
+  actions.accept(edit ready, saved_state.fake_tx("cy", now + 1h, roles.reviewer), id, :replaced, 1)
+  expect broken_rule(ready, as_member("al"), state => actions.void_acceptances(edit state, "bo"))
+    is none
+
+  expect broken_rule(ready, as_member("al"), state => {
+    actions.void_acceptances(edit state, "bo")
+    _ = state.requests.update(id, request => request.review.accept(:replaced, 1, "bo", now))
+  }) == acceptance_rule
+
+  expect broken_rule(ready, as_member("al"), state => {
+    _ = state.requests.update(id, request => {
+      request.review.move_page(:replaced, :replaced)
+      request.review.accept(:replaced, 2, "bo", now)
+    })
+  }) == acceptance_rule
+}
+
+const decision_rule =
+  "only a reviewer decides, or the author withdraws, in their own name and at the present time"
+
+test "a decision can't be an editor's, in another's name, or dated at another time" {
+  (ready, id) = ready_request()
+  (role, name, at) = (each(0, roles.reviewer), each("cy", "di"), each(now - 1h, now, now + 1h))
+  decider = saved_state.fake_tx(name, at, roles.reviewer)
+  approves = each(true, false)
+  refusal = broken_rule(ready, saved_state.fake_tx("cy", now, role), state => {
+    if approves {
+      actions.approve(edit state, decider, id)
+    } else {
+      actions.reject(edit state, decider, id)
+    }
+  })
+
+  is_fair = role == roles.reviewer and name == "cy" and at == now
+  expect refusal == if is_fair { none } else { some(Text(decision_rule)) }
+}
+
+test "nobody withdraws another's request, or a revert's review" {
+  var (ready, id) = ready_request()
+  var admin = saved_state.fake_tx("al", now + 1s, roles.administrator)
+  expect broken_rule(ready, as_reviewer("bo"), state => {
+    actions.withdraw(edit state, as_member("ann"), id)
+  }) == decision_rule
+
+  wanted = Revert { template: "Box", from: 1, to: 0, summary: "Bad" }
+  review = actions.revert(edit ready, edit admin, wanted, policy)
+  expect broken_rule(ready, saved_state.fake_tx("al", now, roles.administrator), state => {
+    _ = state.requests.update(review, request => request.review.withdraw("al", now))
+  }) == decision_rule
 }
 
 test "a group's pages can't change under its acceptances" {

@@ -46,6 +46,25 @@ pub State is saved_state.Stored {
     )
     proved require has_fixed_terms
 
+    is_accepted_in_person = tx.keeps_rule(
+      "only a reviewer accepts a group, in their own name and at the present time",
+      requests.all_changes(before.requests, (_, was, new) => {
+        request = new else return true
+        has_genuine_acceptances(was, request, tx)
+      }),
+    )
+    proved require is_accepted_in_person
+
+    is_decided_in_person = tx.keeps_rule(
+      "only a reviewer decides, or the author withdraws, in their own name and at the present time",
+      requests.all_changes(before.requests, (_, was, new) => {
+        request = new else return true
+        decision = request.review.decision else return true
+        was?.review.decision is not none or may_decide(request, decision, tx)
+      }),
+    )
+    proved require is_decided_in_person
+
     takes_effect = tx.keeps_rule(
       "a revert or an approved edit takes effect at once",
       requests.all_changes(before.requests, (id, was, new) => {
@@ -96,6 +115,28 @@ fn keeps_terms(was: EditRequest, new: EditRequest) -> Bool {
     and new.review.author == was.review.author
     and new.review.policy == was.review.policy
     and (new.base == was.base or (was.base is none and not new.review.is_open()))
+}
+
+fn has_genuine_acceptances(was: EditRequest?, request: EditRequest, tx: Tx) -> Bool {
+  own: Acceptance? = if tx.role >= roles.reviewer {
+    Acceptance { reviewer: tx.user_id, at: tx.now }
+  } else {
+    none
+  }
+
+  if was is some(earlier) {
+    request.review.accepts_only(earlier.review.groups, own)
+  } else {
+    request.review.groups.all((_, group) => group.acceptances.is_empty())
+  }
+}
+
+fn may_decide(request: EditRequest, decision: Decision, tx: Tx) -> Bool {
+  is_author = tx.user_id == request.review.author
+  decision.by == tx.user_id and decision.at == tx.now and match decision.outcome {
+    :approved | :rejected => tx.role >= roles.reviewer and not is_author
+    :withdrawn => is_author and request.reverted_to is none
+  }
 }
 
 // Whether this change makes the request the template's next revision. Its `base` has to be the one
