@@ -66,6 +66,8 @@ pub AffectedIndexes is store.Indexes<(Text, Text), Difference> {
 // is none when no later page can matter, and so the preview is up to date.
 pub data Scan { through: Int, due: Moment? }
 
+pub fn Scan.is_at_start(self) -> Bool { @through == 0 and @due is not none }
+
 pub data ScanIndexes { due: store.Due }
 
 pub ScanIndexes is store.Indexes<Text, Scan> {

@@ -57,7 +57,28 @@ pub fn start(edit state: State, id: Str, now: Moment) {
 // Call this when a template changes. Even an unrelated one can alter a preview, since a page may
 // pass its text to the template under review.
 pub fn restart_all(edit state: State, now: Moment) {
-  for id in state.open_ids() { start(edit state, id, now) }
+  claim identical(state, State { ..old state, scans: state.scans })
+  claim every id: Text {
+    if state.requests.row(id) is some(request) and request.review.is_open() {
+      state.scans.row(id) == some(Scan { through: 0, due: now })
+    } else {
+      state.scans.row(id) == (old state).scans.row(id)
+    }
+  }
+
+  ids = state.open_ids()
+  for done, id in ids {
+    invariant every other: Text {
+      state.scans.row(other)
+        == if ids[..done].has(other) {
+          some(Scan { through: 0, due: now })
+        } else {
+          (old state).scans.row(other)
+        }
+    }
+
+    start(edit state, id, now)
+  }
 }
 
 // Raise this when a release would preview some page differently, so that no request is approved on
@@ -73,8 +94,19 @@ pub fn upgrade(edit state: State, now: Moment) {
 
 // Call this when a page changes, with the templates that its old and its new text call.
 pub fn resume_for_page(edit state: State, calls: [Text], now: Moment) {
-  for template in state.wiki.called_by(calls) {
-    for id in state.requests.all_with_key(it => it.open_by_template, template).keys() {
+  claim identical(state, State { ..old state, scans: state.scans })
+  claim every template in state.wiki.called_by(calls) { state.are_pending_for(template) }
+
+  templates = state.wiki.called_by(calls).keys()
+  for at, template in templates {
+    invariant every i in 0..at { state.are_pending_for(templates[i]) }
+
+    ids = state.open_ids_for(template)
+    spec earlier = state
+    for done, id in ids {
+      invariant every i in 0..done { not state.is_previewed(ids[i]) }
+      invariant every other: Text { earlier.is_previewed(other) or not state.is_previewed(other) }
+
       _ = state.scans.update(id, scan => { scan.due = scan.due else now })
     }
   }

@@ -27,6 +27,8 @@ pub const database = saved_state.Database<State>.new()
 
 // Whether this request's affected list is right for the wiki as it is now.
 pub fn State.is_previewed(self, id: Str) -> Bool {
+  claim result == (@scans.row(id) is some(Scan { due: none, .. }))
+
   @scans.get(id) is some(scan) and scan.due is none
 }
 
@@ -40,6 +42,28 @@ pub fn State.open_ids(self) -> List<Text> {
   }
 
   @requests.all_with_key(it => it.status, Status.open.name).keys()
+}
+
+pub fn State.open_ids_for(self, template: Str) -> List<Text> {
+  claim every id: Text {
+    result.has(id)
+      == (@requests.row(id) is some(request)
+        and request.review.is_open()
+        and request.template == template)
+  }
+
+  @requests.all_with_key(it => it.open_by_template, template).keys()
+}
+
+// Whether no open request for this template has a preview that counts as up to date.
+pub spec fn State.are_pending_for(self, template: Text) -> Bool {
+  every id: Text {
+    if @requests.row(id) is some(request)
+        and request.review.is_open()
+        and request.template == template {
+      not @is_previewed(id)
+    }
+  }
 }
 
 // The text that a request proposes or has restored. None means that it removed the template.

@@ -2,8 +2,10 @@
 // rule were weakened or removed.
 import error
 import ./actions { Proposal, Revert }
+import ./names { Name }
 import ./preview
 import ./review { Policy, Review }
+import ./source { SourceText }
 import ./wiki { Revision }
 
 // Returns the rule that refuses this edit, if any.
@@ -81,6 +83,45 @@ test "a stale preview can't be approved" {
     preview.restart_all(edit state, now)
     _ = state.requests.update(id, request => request.review.approve("bo", now))
   }) == "a request is approved only while its preview is up to date"
+}
+
+test "the change that approves a request can't also save a page or another template" {
+  var (ready, id) = ready_request(), tx = saved_state.fake_tx("ann", now + 1s)
+  proposal = Proposal { template: "Other", source: Source("new"), summary: "Tidy" }
+  other = actions.propose(edit ready, edit tx, proposal, policy)
+  saves_page = each(true, false)
+  expect broken_rule(ready, as_reviewer("bo"), state => {
+    actions.approve(edit state, as_reviewer("bo"), id)
+    if saves_page {
+      _ = actions.save_page(edit state, as_reviewer("bo"), "B", Source(`{{Box}}`))
+    } else {
+      actions.approve(edit state, as_reviewer("bo"), other)
+    }
+  }) == "a request is approved only while its preview is up to date"
+}
+
+test "a template can't be saved without restarting the other requests' previews" {
+  var (ready, id) = ready_request(), tx = saved_state.fake_tx("ann", now + 1s)
+  proposal = Proposal { template: "Other", source: Source("new"), summary: "Tidy" }
+  other = actions.propose(edit ready, edit tx, proposal, policy)
+  left = each(Scan { through: 1, due: none }, Scan { through: 1, due: now })
+  expect broken_rule(ready, as_reviewer("bo"), state => {
+    actions.approve(edit state, as_reviewer("bo"), other)
+    state.scans.put(id, left)
+  }) == "a change to a template sends every open preview back to the start"
+}
+
+test "a page that reaches a template, or used to, can't be saved without telling its previews" {
+  var (ready, _) = ready_request()
+  ready.wiki.save_template("Outer", Revision { source: Source(`{{Box}}`), request: "", at: now })
+  (title, text): (Name, SourceText) = each(("A", "No calls"), ("B", `{{Box}}`), ("B", `{{Outer}}`))
+  expect broken_rule(ready, as_member("ann"), state => {
+    _ = state.wiki.save_page(title, Source(text), "ann")
+  }) == "a saved page is pending in every preview that it may alter"
+
+  expect broken_rule(ready, as_member("ann"), state => {
+    _ = actions.save_page(edit state, as_member("ann"), title, Source(text))
+  }) is none
 }
 
 test "a proposed text can't be swapped, nor a decided request reopened" {

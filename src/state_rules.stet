@@ -5,7 +5,7 @@ pub State is saved_state.Stored {
   keeps_members = true
 
   fn rules(before: State, after: State, edit tx: Tx) {
-    State { wiki, requests, proposed, affected, scans: _, preview_version: _ } = after
+    State { wiki, requests, proposed, affected, scans, preview_version: _ } = after
 
     is_protected = tx.keeps_rule(
       "a template changes only by an approval or a revert",
@@ -18,10 +18,28 @@ pub State is saved_state.Stored {
     is_previewed = tx.keeps_rule(
       "a request is approved only while its preview is up to date",
       requests.all_changes(before.requests, (id, was, new) => {
-        is_approved(was) or not is_approved(new) or after.is_previewed(id)
+        is_approved(was) or not is_approved(new) or was_previewed(before, after, id)
       }),
     )
     proved require is_previewed
+
+    is_restarted = tx.keeps_rule(
+      "a change to a template sends every open preview back to the start",
+      wiki.templates.all_changes(before.wiki.templates, (_, _, _) => {
+        after.open_ids().all(id => scans.get(id) is some(scan) and scan.is_at_start())
+      }),
+    )
+    proved require is_restarted
+
+    is_resumed = tx.keeps_rule(
+      "a saved page is pending in every preview that it may alter",
+      wiki.pages.all_changes(before.wiki.pages, (_, was, new) => {
+        new is some(page)
+          and before.wiki.last_page_revision < page.revision <= wiki.last_page_revision
+          and are_pending(before, after, (was?.source.calls else []) + page.source.calls)
+      }),
+    )
+    proved require is_resumed
 
     is_final = tx.keeps_rule(
       "proposed texts, decisions and history never change",
@@ -97,6 +115,24 @@ pub State is saved_state.Stored {
 
 fn is_approved(request: EditRequest?) -> Bool {
   request is some(found) and found.review.is_approved()
+}
+
+// A decided request's preview isn't kept up to date, so the change that approves one can't also
+// save a page or another template.
+fn was_previewed(before: State, after: State, id: Text) -> Bool {
+  own_revisions = if after.requests.get(id)?.reverted_to is none { 1 } else { 0 }
+  after.is_previewed(id)
+    and after.wiki.last_page_revision == before.wiki.last_page_revision
+    and after.wiki.history.size() <= before.wiki.history.size() + own_revisions
+}
+
+// Whether each open request for a template that these calls may reach has its preview pending.
+fn are_pending(before: State, after: State, calls: [Text]) -> Bool {
+  claim result == every template in before.wiki.called_by(calls) { after.are_pending_for(template) }
+
+  before.wiki.called_by(calls).all(template => {
+    after.open_ids_for(template).all(id => not after.is_previewed(id))
+  })
 }
 
 // Only a revert has a `base` while it's open, so a proposal is previewed against the latest text.

@@ -46,7 +46,7 @@ pub type Wiki {
   pub readonly templates: store.Table<Text, Template, store.InMemory, TemplateIndexes> =
     store.Table(),
   pub readonly history: store.Table<(Text, Int), Revision> = store.Table(),
-  last_page_revision: Int = 0,
+  pub readonly last_page_revision: Int = 0,
 }
 
 pub Wiki is store.Tables { may edit }
@@ -113,12 +113,13 @@ pub fn Wiki.may_loop_with(
   calls: List<Text>,
   edit work: Int,
 ) -> Bool {
+  reached = reachable(page.calls, name => if name == template { calls } else { @calls_of(name) })
   var edges = List<(Text, Text)>()
-  reached = reachable(page.calls, name => {
-    called = if name == template { calls } else { @calls_of(name) }
-    for next in called { edges.push((name, next)) }
-    called
-  })
+  for name in reached {
+    for called in if name == template { calls } else { @calls_of(name) } {
+      edges.push((name, called))
+    }
+  }
 
   work += work_per_call * edges.size
   reached.has(template) and graph.dependency_order(reached.keys(), edges) is :cycle(_)
@@ -130,6 +131,13 @@ fn Wiki.calls_of(self, template: Str) -> List<Text> {
 
 // Returns these templates, and all that they may call, directly or through others.
 pub fn Wiki.called_by(self, templates: [Text]) -> Set<Text> {
+  claim every name in templates { result.has(name) }
+  claim every name in result {
+    if @templates.row(name) is some(Template { source: some(source), .. }) {
+      every called in source.calls { result.has(called) }
+    }
+  }
+
   reachable(templates, name => @calls_of(name))
 }
 
@@ -139,9 +147,26 @@ pub fn Wiki.callers_of(self, template: Text) -> Set<Text> {
 }
 
 fn reachable(start: [Text], neighbors: fn(Str) -> List<Text>) -> Set<Text> {
+  claim every name in start { result.has(name) }
+  claim every name in result {
+    every next in neighbors(name) { result.has(next) }
+  }
+
   var found = Set.of(start), waiting = found.keys()
   while waiting.pop() is some(name) {
-    for next in neighbors(name) {
+    invariant every first in start { found.has(first) }
+    invariant every seen in found {
+      waiting.has(seen) or every next in neighbors(seen) { found.has(next) }
+    }
+
+    called = neighbors(name)
+    for done, next in called {
+      invariant every first in start { found.has(first) }
+      invariant every i in 0..done { found.has(called[i]) }
+      invariant every seen in found {
+        seen == name or waiting.has(seen) or every other in neighbors(seen) { found.has(other) }
+      }
+
       if found.has(next) { continue }
       found.add(next)
       waiting.push(next)
