@@ -133,11 +133,12 @@ pub fn advance(edit state: State, id: Str, now: Moment, max_work: Int = work_per
   }
 
   state.requests.put(id, request)
-  next_due: Moment? = if batch.is_last { none } else { next_step(due, now) }
+  is_finished = state.wiki.saved_after(batch.through, 1).is_empty()
+  next_due: Moment? = if is_finished { none } else { next_step(due, now) }
   state.scans.put(id, Scan { through: batch.through, due: next_due })
 }
 
-data Batch { pages: List<(Text, Difference?)> = [], through: Int, is_last: Bool = false }
+data Batch { pages: List<(Text, Difference?)> = [], through: Int }
 
 // Compares the pages that were saved after the revision `after`, until it has done `max_work`.
 fn compare_pages(wiki: Wiki, comparison: Comparison, after: Int, max_work: Int) -> Batch {
@@ -157,7 +158,6 @@ fn compare_pages(wiki: Wiki, comparison: Comparison, after: Int, max_work: Int) 
     batch.through = page.revision
   }
 
-  batch.is_last = true
   batch
 }
 

@@ -124,6 +124,15 @@ test "a page that reaches a template, or used to, can't be saved without telling
   }) is none
 }
 
+test "a preview can't be marked as finished with pages still to compare" {
+  var (ready, id) = ready_request()
+  _ = actions.save_page(edit ready, as_member("ann"), "B", Source(`{{Box}}`))
+  early = Scan { through: each(0, 1), due: none }
+  expect broken_rule(ready, as_member("ann"), state => state.scans.put(id, early))
+    == "a preview is finished only once it has passed the last page"
+  expect broken_rule(ready, as_member("ann"), state => preview.advance(edit state, id, now)) is none
+}
+
 test "a proposed text can't be swapped, nor a decided request reopened" {
   (ready, id) = ready_request()
   rule = "proposed texts, decisions and history never change"
@@ -269,6 +278,13 @@ test "a group's pages can't change under its acceptances" {
   title = each("A", "B")
   expect broken_rule(ready, as_member("ann"), state => state.affected.put((id, title), other))
     == "a group whose pages change gets a new version and the right count"
+}
+
+test "a group can't be dropped while its pages are still in the preview" {
+  (ready, id) = ready_request()
+  expect broken_rule(ready, as_member("ann"), state => {
+    _ = state.requests.update(id, request => request.review.move_page(:replaced, none))
+  }) == "an open request has a group for every page in its preview"
 }
 
 // Makes `count` proposals, and withdraws them unless they're to stay open.

@@ -41,6 +41,15 @@ pub State is saved_state.Stored {
     )
     proved require is_resumed
 
+    is_finished = tx.keeps_rule(
+      "a preview is finished only once it has passed the last page",
+      scans.all_changes(before.scans, (_, _, new) => {
+        scan = new else return true
+        scan.due is not none or wiki.saved_after(scan.through, 1).is_empty()
+      }),
+    )
+    proved require is_finished
+
     is_final = tx.keeps_rule(
       "proposed texts, decisions and history never change",
       proposed.all_old_rows(before.proposed, _ => false)
@@ -102,6 +111,16 @@ pub State is saved_state.Stored {
       "a group whose pages change gets a new version and the right count",
       affected.all_changes(before.affected, ((id, _), was, new) => {
         is_regrouped(before, after, id, was?.kind) and is_regrouped(before, after, id, new?.kind)
+      }),
+    )
+
+    tx.guard_rule(
+      "an open request has a group for every page in its preview",
+      requests.all_changes(before.requests, (id, was, new) => {
+        was?.review.decision is not none or Kind.all.all(kind => {
+          counted = new?.review.groups.get(kind)?.pages else 0
+          counted == affected.count_by(it => it.group, (id, kind.name))
+        })
       }),
     )
 

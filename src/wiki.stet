@@ -60,6 +60,24 @@ pub fn Wiki.save_page(edit self, title: Name, take source: Source, editor: Str) 
   @last_page_revision
 }
 
+pub spec fn Wiki.page_revision(self, title: Text) -> Int { @pages.row(title)?.revision else 0 }
+
+// Returns the titles of the first `limit` pages that were saved after this revision, oldest first.
+pub fn Wiki.saved_after(self, revision: Int, limit: Int) -> List<Text> {
+  claim every title in result { @pages.row(title) is some(page) and page.revision > revision }
+  claim every j in 0..result.size {
+    every i in 0..j { @page_revision(result[i]) <= @page_revision(result[j]) }
+  }
+
+  claim every title: Text {
+    if @pages.row(title) is some(page) and page.revision > revision and not result.has(title) {
+      result.size >= limit and every listed in result { @page_revision(listed) <= page.revision }
+    }
+  }
+
+  @pages.all_by(it => it.revision).after(revision).limit(limit).keys()
+}
+
 // The size of the pages that this member was the last to save.
 pub fn Wiki.bytes_saved_by(self, editor: Str) -> Int { @pages.sum_by(it => it.editor, editor) }
 
