@@ -1,14 +1,18 @@
 // Takes random actions on both the real state and a plain model, and compares them.
 import random { Rng }
 import server/saved_state
-import ./model { Change, Markup, PlainWiki, pick, random_markup, template_names }
+import ./difference { Hunk }
+import ./model { Markup, PagePreview, PlainWiki, pick, random_markup, template_names }
 import ./source { SourceText }
 
 const policy = Policy { wide_from: 2, waiting_period: 2h }
 const reviewers: List<Text> = ["bo", "cy"]
 
-// A reviewer's acceptance of exactly these changes.
-data Seen { kind: Kind, changes: List<Change>, reviewer: Text, at: Moment }
+// A page in a group, and the lines that a reviewer is shown of it.
+data Entry { page: PagePreview, kind: Kind, hunks: List<Hunk> }
+
+// A reviewer's acceptance of exactly these entries.
+data Seen { kind: Kind, entries: List<Entry>, reviewer: Text, at: Moment }
 
 data OpenRequest {
   id: Text,
@@ -21,99 +25,146 @@ data OpenRequest {
 type World {
   rng: Rng,
   state: State = State {},
-  tx: Tx,
   now: Moment = Moment.epoch(),
   plain: PlainWiki = PlainWiki {},
   open: List<OpenRequest> = [],
-  outcomes: Set<Text> = Set(),
+  met: Set<Text> = Set(),  // The cases that have come up.
 }
 
-fn source_of(markup: Markup) -> Source {
-  Source(SourceText.of(markup.written()) else panic("it's short"))
-}
-
+fn source_of(text: Str) -> Source { Source(SourceText.of(text) else panic("it's short")) }
 fn name_of(text: Str) -> Name { Name.of(text) else panic("it's a name") }
 
-fn World.act_as(edit self, member: Str) {
+// Starts with some history, so that there's something to revert to.
+fn World.new(seed: u64) -> World {
+  var world = World { rng: random.new(seed) }
+  world.add_revision("Ten", model.tenfold)
+  for _ in 0..world.rng.below(10) {
+    (template, text) = (pick(edit world.rng, template_names), random_markup(edit world.rng))
+    world.add_revision(template, text.written())
+    world.plain.edits.push((template, text))
+  }
+
+  world
+}
+
+fn World.add_revision(edit self, template: Str, text: Str) {
+  revision = Revision { source: source_of(text), request: "", at: @now }
+  @state.wiki.save_template(name_of(template), revision)
+}
+
+// Makes one change as the store would, so the rules on stored data have to let it through.
+fn World.change<E>(edit self, member: Str, make: fn(edit State, edit Tx) fails E) {
   @now += 10m
-  @tx = saved_state.fake_tx(member, @now, roles.administrator)
+  var after = copy @state, tx = saved_state.fake_tx(member, @now, role_of(member))
+  make(edit after, edit tx)
+  saved_state.run_rules(@state, after, edit tx)
+  expect tx.broken_rule.map(rule => "{rule.text()}") is none
+  @state = after
 }
 
-fn World.changes(self, request: OpenRequest) -> List<Change> {
+fn role_of(member: Str) -> Int {
+  match member {
+    "admin" => roles.administrator
+    "bo" | "cy" => roles.reviewer
+    else => 0
+  }
+}
+
+fn World.pages(self, request: OpenRequest) -> List<PagePreview> {
   history = @plain.history(request.template)
-  @plain.changes(
-    request.template,
-    history[request.reverted_from else (history.size - 1)],
-    request.text,
-  )
+  from = history[request.reverted_from else (history.size - 1)]
+  @plain.preview(request.template, from, request.text)
 }
 
-// The model takes each page's kind from the real list. difference.tests covers the kinds.
-fn World.group(self, request: OpenRequest, kind: Kind) -> List<Change> {
-  @changes(request).filter(change => @state.affected.get((request.id, change.title))?.kind == kind)
+// Where lines repeat there may be several right diffs, so the model checks the real one and uses
+// it.
+fn World.entries(self, request: OpenRequest) -> List<Entry> {
+  @pages(request).filter_map(page => {
+    kind = try page.kind()
+    hunks = difference.hunks(:text(page.before.visible()), :text(page.after.visible()))
+    expect page.is_shown_by(hunks)
+    Entry { page, kind, hunks }
+  })
 }
 
+// Rewrites, adds or removes one line of a page.
 fn World.edit_page(edit self) {
-  @act_as("ann")
   title = pick(edit @rng, ["P", "Q", "R", "S"])
-  text = random_markup(edit @rng)
-  _ = save_page(
-    edit @state,
-    @tx,
-    name_of(title),
-    source_of(text),
-  ) catch error.Error { status: 422, .. } {
+  var lines = copy @plain.pages.get(title) else []
+  at = @rng.below(3)
+  if at < lines.size { _ = lines.remove(at) }
+  if @rng.below(8) != 0 { lines.insert(min(at, lines.size), random_markup(edit @rng)) }
+
+  source = source_of(lines.map(line => line.written()).join("\n"))
+  shown = @plain.show(lines)
+  expected = if shown.is_too_large {
+    "too_large"
+  } else if shown.loops.is_empty() {
+    "saved"
+  } else {
+    "template_loop"
+  }
+
+  @change("ann", (state, tx) => { _ = save_page(edit state, tx, name_of(title), source) }) catch e {
+    expect e.code == expected
     return
   }
 
-  @plain.pages[title] = text
+  expect expected == "saved" and @state.wiki.expand(source) == :text(shown.text)
+  @plain.pages[title] = lines
 }
 
 fn World.propose_edit(edit self) {
-  @act_as("ann")
   template = pick(edit @rng, template_names)
   text = random_markup(edit @rng)
   if @plain.latest(template)?.written() == text.written() { return }
-  proposal = Proposal { template: name_of(template), source: source_of(text), summary: "Edit" }
-  @open.push(OpenRequest { id: propose(edit @state, edit @tx, proposal, policy), template, text })
+  source = source_of(text.written())
+  proposal = Proposal { template: name_of(template), source, summary: "Edit" }
+  var id = ""
+  @change("ann", (state, tx) => { id = propose(edit state, edit tx, proposal, policy) })
+  @open.push(OpenRequest { id, template, text })
 }
 
 fn World.revert_edit(edit self) {
-  @act_as("admin")
   template = pick(edit @rng, template_names)
   history = @plain.history(template)
   from = history.size - 1
   if from == 0 { return }
   to = @rng.below(from)
-  id = revert(
-    edit @state,
-    edit @tx,
-    Revert { template: name_of(template), from, to, summary: "Undo" },
-    policy,
-  )
+  wanted = Revert { template: name_of(template), from, to, summary: "Undo" }
+  var id = ""
+  @change("admin", (state, tx) => { id = revert(edit state, edit tx, wanted, policy) })
   @plain.edits.push((template, history[to]))
   @open.push(OpenRequest { id, template, text: history[to], reverted_from: from })
 }
 
 fn World.accept_groups(edit self, index: Int) {
   reviewer = pick(edit @rng, reviewers)
-  @act_as(reviewer)
   request = copy @open[index]
+  entries = @entries(request)
   for kind, group in error.found(@state.requests.get(request.id)).review.groups {
-    if kind is :new_loop or @rng.below(5) == 0 { continue }
-    accept(edit @state, @tx, request.id, kind, group.version)
-    seen = Seen { kind, changes: @group(request, kind), reviewer, at: @now }
+    if kind is :new_loop | :possible_loop | :too_large or @rng.below(5) == 0 { continue }
+    @change(reviewer, (state, tx) => accept(edit state, tx, request.id, kind, group.version))
+    if request.seen.any(seen => seen.kind == kind and seen.reviewer == reviewer) { continue }
+    seen = Seen { kind, entries: entries.filter(entry => entry.kind == kind), reviewer, at: @now }
     @open[index].seen.push(seen)
   }
 }
 
-fn World.expected_outcome(self, request: OpenRequest) -> Text {
-  changes = @changes(request)
-  if changes.any(change => change.creates_loop()) { return "template_loop" }
-  is_wide = changes.size >= 2
+fn World.void_reviewer(edit self) {
+  reviewer = pick(edit @rng, reviewers)
+  @change("admin", (state, _) => void_acceptances(edit state, reviewer))
+  for edit request in @open { request.seen.retain(seen => seen.reviewer != reviewer) }
+}
+
+fn World.expected_outcome(self, request: OpenRequest, now: Moment) -> Text {
+  kinds = @entries(request).map(entry => entry.kind)
+  if kinds.has(:new_loop) or kinds.has(:possible_loop) { return "template_loop" }
+  if kinds.has(:too_large) { return "too_large" }
+  is_wide = kinds.size >= 2
   wait = if is_wide and request.reverted_from is none { 2h } else { 0s }
-  for (deadline, refusal) in [(@now, "needs_review"), (@now - wait, "waiting")] {
-    for kind in Kind.all.filter(kind => not @group(request, kind).is_empty()) {
+  for (deadline, refusal) in [(now, "needs_review"), (now - wait, "waiting")] {
+    for kind in kinds {
       in_time = request.seen.filter(seen => seen.kind == kind and seen.at <= deadline)
       if Set.of(in_time.map(seen => seen.reviewer)).size < if is_wide { 2 } else { 1 } {
         return refusal
@@ -125,40 +176,52 @@ fn World.expected_outcome(self, request: OpenRequest) -> Text {
 }
 
 fn World.try_approval(edit self, index: Int) {
-  @act_as("bo")
   request = copy @open[index]
-  expected = @expected_outcome(request)
-  @outcomes.add(expected)
-  approve(edit @state, @tx, request.id) catch e {
+  expected = @expected_outcome(request, @now + 10m)
+  @met.add(expected)
+  @change("bo", (state, tx) => approve(edit state, tx, request.id)) catch e {
     expect e.code == expected
     return
   }
 
   expect expected == "approved"
+
+  // This doesn't go by the groups, so it would notice a loop that they all missed.
+  expect not @pages(request).any(page => page.creates_loop())
   if request.reverted_from is none { @plain.edits.push((request.template, request.text)) }
   _ = @open.remove(index)
 }
 
+fn World.reject_request(edit self, index: Int) {
+  id = @open.remove(index).id
+  @change("cy", (state, tx) => reject(edit state, tx, id))
+  @change("", (state, tx) => preview.discard(edit state, id, tx.now))
+}
+
+// Compares one page. It takes no time, so that long scans don't use up the waiting periods.
+fn World.advance(edit self, id: Str) {
+  @change("", (state, tx) => preview.advance(edit state, id, tx.now, max_work: 1))
+  @now -= 10m
+}
+
 // Leaves the previews partway through, so that the next edit comes in the middle of a scan.
 fn World.advance_a_little(edit self) {
-  for request in @open {
-    for _ in 0..@rng.below(3) { preview.advance(edit @state, request.id, @now, max_work: 1) }
+  for request in copy @open {
+    for _ in 0..@rng.below(3) { @advance(request.id) }
   }
 }
 
-// Finishes every preview, checks its list, and forgets the acceptances of groups that have changed.
+// Finishes every preview, and checks its list.
 fn World.settle(edit self) {
-  for index, request in copy @open {
-    while not @state.is_previewed(request.id) {
-      preview.advance(edit @state, request.id, @now, max_work: 1)
+  for request in copy @open {
+    while not @state.is_previewed(request.id) { @advance(request.id) }
+    listed = @state.affected.all().under(request.id).map(row => (row.key().1, row.value().kind))
+    entries = @entries(request)
+    expect listed == entries.map(entry => (entry.page.title, entry.kind))
+    for entry in entries {
+      @met.add(entry.kind.name)
+      if entry.kind is :possible_loop and entry.page.creates_loop() { @met.add("hidden loop") }
     }
-
-    listed = @state.affected.all()
-      .under(request.id)
-      .map(row => (row.key().1, row.value().kind is :new_loop))
-    expect listed == @changes(request).map(change => (change.title, change.creates_loop()))
-    standing = request.seen.filter(seen => seen.changes == @group(request, seen.kind))
-    @open[index].seen = standing
   }
 
   for name in template_names {
@@ -166,29 +229,83 @@ fn World.settle(edit self) {
   }
 }
 
+fn changed_lines(entries: [Entry]) -> List<(Text, List<Hunk>)> {
+  entries.map(entry => (entry.page.title, entry.hunks))
+}
+
+fn whole_texts(entries: [Entry]) -> List<Text> { entries.map(entry => entry.page.after.visible()) }
+
+// Forgets the acceptances of groups whose previews have changed, and checks that the rest stand.
+fn World.check_acceptances(edit self) {
+  for index, request in copy @open {
+    entries = @entries(request)
+    var standing = List<Seen>()
+    for seen in request.seen {
+      group = entries.filter(entry => entry.kind == seen.kind)
+      if changed_lines(group) == changed_lines(seen.entries) {
+        standing.push(seen)
+        if whole_texts(group) != whole_texts(seen.entries) {
+          @met.add("kept through an edit to another line")
+        }
+      } else if group.map(entry => entry.page.title)
+          == seen.entries.map(entry => entry.page.title) {
+        @met.add("cleared by an edit to a changed line")
+      }
+    }
+
+    groups = error.found(@state.requests.get(request.id)).review.groups
+    for kind in Kind.all {
+      given = (groups.get(kind)?.acceptances else []).map(it => (it.reviewer, it.at))
+      expect given == standing.filter(seen => seen.kind == kind).map(it => (it.reviewer, it.at))
+    }
+
+    @open[index].seen = standing
+  }
+}
+
 fn world_after(seed: u64, steps: Int) -> World {
-  var world = World { rng: random.new(seed), tx: saved_state.fake_tx("ann", Moment.epoch()) }
+  var world = World(seed)
   for _ in 0..steps {
-    if world.open.size < 3 { world.propose_edit() }
+    if world.open.size < 3 {
+      world.propose_edit()
+      world.settle()
+    }
+
     if world.open.is_empty() { continue }
     index = world.rng.below(world.open.size)
-    match world.rng.below(20) {
-      0 => world.revert_edit()
-      1..=5 => world.edit_page()
-      6..=13 => world.accept_groups(index)
+    match world.rng.below(40) {
+      0 | 1 => world.revert_edit()
+      2 => world.reject_request(index)
+      3 => world.void_reviewer()
+      4..=15 => world.edit_page()
+      16..=29 => world.accept_groups(index)
       else => world.try_approval(index)
     }
 
     world.settle()
+    world.check_acceptances()
   }
 
   world
 }
 
-test "affected lists and approvals agree with the plain model" {
-  var outcomes = Set<Text>()
-  for seed in 0..150 { outcomes.add_all(world_after(u64(seed), 100).outcomes) }
-  expect outcomes.keys().sorted() == ["approved", "needs_review", "template_loop", "waiting"]
+test "affected lists, acceptances and approvals agree with the plain model" {
+  set_time_limit(5m)
+  var met = Set<Text>()
+  for seed in 0..150 { met.add_all(world_after(u64(seed), 100).met) }
+
+  // If one of these stopped coming up, the comparison would pass without trying it.
+  cases: List<Text> = [
+    "approved",
+    "needs_review",
+    "template_loop",
+    "waiting",
+    "hidden loop",
+    "kept through an edit to another line",
+    "cleared by an edit to a changed line",
+  ]
+
+  expect met == Set.of(cases + Kind.all.map(kind => copy kind.name))
 }
 
 test "edits in the middle of a scan leave the affected lists exact" (seed: u64) {

@@ -1,29 +1,44 @@
-// A slow, plain wiki, which shares no code with the real one. It holds markup as trees, knows
-// nothing of dependencies, and expands every page for every question.
+// A slow, plain wiki, which shares no code with the real one. It holds markup as trees, keeps no
+// record of dependencies, and expands every page for every question.
 import random { Rng }
+import ./difference { Hunk, Kind }
+
+pub data Argument { name: Text?, value: Markup }
 
 pub type Markup =
   | word(Text)
+  | flood  // Ten million z's, which no page has room for.
   | pair(Markup, Markup)
-  | parameter(default: Markup)
-  | call(template: Text, argument: Markup?)
+  | parameter(name: Text, default: Markup?)
+  | call(template: Text, arguments: List<Argument>)
   | unless_blank(Markup, Markup, Markup)
   | if_equal(Markup, Markup, Markup)
 
 pub const template_names: List<Text> = ["A", "B", "C"]
 
+// The real wiki needs this template, under the name Ten, to expand a `flood`.
+pub const tenfold = `{{{1}}}`.repeat(10)
+
 pub fn pick(edit rng: Rng, choices: [Text]) -> Text { choices[rng.below(choices.size)] }
 
 pub fn random_markup(edit rng: Rng, depth: Int = 2) -> Markup {
-  if depth <= 0 { return :word(pick(edit rng, ["", "x", "y", "-"])) }
+  if depth <= 0 {
+    return :word(pick(edit rng, ["", "x", "y", "-", " ", "\n", " x\n"]))
+  }
+
   parts = List.filled_by(3, _ => random_markup(edit rng, depth - 1))
-  match rng.below(8) {
-    0 => random_markup(edit rng, 0)
-    1 | 2 => :pair(parts[0], parts[1])
-    3 => :parameter(parts[0])
-    4 => :call(pick(edit rng, template_names), none)
-    5 => :call(pick(edit rng, template_names), parts[0])
-    6 => :unless_blank(parts[0], parts[1], parts[2])
+  match rng.below(20) {
+    0 | 1 => random_markup(edit rng, 0)
+    2 => :flood
+    3..=7 => :pair(parts[0], parts[1])
+    8 | 9 => :parameter(pick(edit rng, ["1", "2", "n"]), parts[0])
+    10 => :parameter(pick(edit rng, ["1", "2", "n"]), none)
+    11..=16 => {
+      names: List<Text?> = [none, none, "1", "n"]
+      arguments = parts[..rng.below(3)].map(value => Argument { name: names[rng.below(4)], value })
+      :call(pick(edit rng, template_names), arguments)
+    }
+    17 | 18 => :unless_blank(parts[0], parts[1], parts[2])
     else => :if_equal(parts[0], parts[1], parts[2])
   }
 }
@@ -31,60 +46,171 @@ pub fn random_markup(edit rng: Rng, depth: Int = 2) -> Markup {
 pub fn Markup.written(self) -> Text {
   match self {
     :word(text) => text
+    :flood => `{{Ten|`.repeat(7) + "z" + "}}".repeat(7)
     :pair(a, b) => a.written() + b.written()
-    :parameter(default) => "\{\{\{1|{default.written()}}}}"
-    :call(name, none) => "\{\{{name}}}"
-    :call(name, some(argument)) => "\{\{{name}|{argument.written()}}}"
+    :parameter(name, none) => "\{\{\{{name}}}}"
+    :parameter(name, some(default)) => "\{\{\{{name}|{default.written()}}}}"
+    :call(name, arguments) => "\{\{ {name}{arguments.map(given => given.written()).join("")}}}"
     :unless_blank(test, a, b) => "\{\{#if:{test.written()}|{a.written()}|{b.written()}}}"
     :if_equal(a, b, then) => "\{\{#ifeq:{a.written()}|{b.written()}|{then.written()}}}"
   }
 }
 
-// A page that has loops has no text.
-pub data Shown { text: Text, loops: Set<Text> }
+fn Argument.written(self) -> Text {
+  if @name is some(name) { "| {name} ={@value.written()}" } else { "|{@value.written()}" }
+}
 
-type Frame { templates: Map<Text, Markup>, stack: List<Text> = [], argument: Text? = none }
+// The templates that it names, in any branch.
+fn Markup.calls(self) -> List<Text> {
+  match self {
+    :word(_) | :flood | :parameter(_, none) => []
+    :pair(a, b) => a.calls() + b.calls()
+    :parameter(_, some(default)) => default.calls()
+    :call(name, arguments) => arguments.flat_map(given => given.value.calls()) + [name]
+    :unless_blank(a, b, c) | :if_equal(a, b, c) => a.calls() + b.calls() + c.calls()
+  }
+}
 
-fn Frame.run(self, markup: Markup, edit loops: Set<Text>) -> Text {
+type Templates = Map<Text, Markup>
+
+// Unlike the real wiki, the model never gives up, so it knows a page's loops however large it is.
+pub data Shown { text: Text = "", loops: Set<Text> = Set(), is_too_large: Bool = false }
+
+type Frame { templates: Templates, stack: List<Text> = [], values: Map<Text, Text> = Map() }
+
+fn Frame.run(self, markup: Markup, edit shown: Shown) -> Text {
   match markup {
     :word(text) => text
-    :pair(a, b) => @run(a, edit loops) + @run(b, edit loops)
-    :parameter(default) => @argument else @run(default, edit loops)
-    :unless_blank(test, a, b) => if @run(test, edit loops) != "" {
-      @run(a, edit loops)
-    } else {
-      @run(b, edit loops)
+    :flood => {
+      shown.is_too_large = true
+      "z"
     }
-    :if_equal(a, b, then) => if @run(a, edit loops) == @run(b, edit loops) {
-      @run(then, edit loops)
-    } else {
-      ""
+    :pair(a, b) => @run(a, edit shown) + @run(b, edit shown)
+    :parameter(name, none) => @values.get(name) else "\{\{\{{name}}}}"
+    :parameter(name, some(default)) => @values.get(name) else @run(default, edit shown)
+    :unless_blank(test, a, b) => {
+      is_blank = @trimmed(test, edit shown) == ""
+      @trimmed(if is_blank { b } else { a }, edit shown)
     }
-    :call(name, given) => {
-      argument = given.map(value => @run(value, edit loops))
+    :if_equal(a, b, then) => {
+      are_equal = @trimmed(a, edit shown) == @trimmed(b, edit shown)
+      if are_equal { @trimmed(then, edit shown) } else { "" }
+    }
+    :call(name, arguments) => {
+      var values = Map<Text, Text>()
+      for at, given in arguments {
+        position = arguments[..at].count(earlier => earlier.name is none) + 1
+        values[given.name else "{position}"] = @trimmed(given.value, edit shown)
+      }
+
       stack = @stack + [name]
       if @stack.find(name) is some(start) {
-        loops.add(stack[start..].join(" "))
+        shown.loops.add(stack[start..].join(" > "))
         return ""
       }
 
       body = @templates.get(name) else return "[[Template:{name}]]"
-      Frame { templates: @templates, stack, argument }.run(body, edit loops)
+      Frame { templates: @templates, stack, values }.run(body, edit shown)
     }
   }
 }
 
-fn show(page: Markup, templates: Map<Text, Markup>) -> Shown {
-  var loops = Set<Text>()
-  text = Frame { templates }.run(page, edit loops)
-  Shown { text: if loops.is_empty() { text } else { "" }, loops }
+fn Frame.trimmed(self, markup: Markup, edit shown: Shown) -> Text {
+  @run(markup, edit shown).trim()
 }
 
-pub data Change { title: Text, before: Shown, after: Shown }
+fn show(lines: [Markup], templates: Templates) -> Shown {
+  var shown = Shown {}
+  text = lines.map(line => Frame { templates }.run(line, edit shown)).join("\n")
+  Shown { ..shown, text }
+}
 
-pub fn Change.creates_loop(self) -> Bool { not @before.loops.has_all(@after.loops) }
+fn Shown.has_error(self) -> Bool { @is_too_large or not @loops.is_empty() }
 
-pub data PlainWiki { pages: Map<Text, Markup> = Map(), edits: List<(Text, Markup?)> = [] }
+// What a reviewer sees of the page.
+pub fn Shown.visible(self) -> Text {
+  if @is_too_large { return "Too large to expand\n" }
+  if @loops.is_empty() { return @text }
+  @loops.keys().sorted().map(path => "Template loop: {path}\n").join("")
+}
+
+// Every chain of calls that could be made from here, up to its first repeat.
+fn chains(markup: Markup, templates: Templates, made: List<Text>) -> List<List<Text>> {
+  markup.calls().flat_map(name => {
+    chain = made + [name]
+    body = if made.has(name) { none } else { templates.get(name) }
+    if body is some(next) { chains(next, templates, chain) + [chain] } else { [chain] }
+  })
+}
+
+pub data PagePreview { title: Text, before: Shown, after: Shown, may_loop: Bool }
+
+pub fn PagePreview.creates_loop(self) -> Bool { not @before.loops.has_all(@after.loops) }
+
+// The page's group, by the table in README.md.
+pub fn PagePreview.kind(self) -> Kind? {
+  if @before.visible() == @after.visible() {
+    return if @after.is_too_large and @may_loop { :possible_loop } else { none }
+  }
+
+  if @after.is_too_large { return :too_large }
+  if @creates_loop() or (@before.is_too_large and @after.has_error()) { return :new_loop }
+  if @before.has_error() { return :repaired }
+  (was, is_now) = (words_of(@before.text), words_of(@after.text))
+  if is_now.is_empty() and not was.is_empty() { return :blanked }
+  if count_missing(@after.text) > count_missing(@before.text) { return :unresolved }
+  if was == is_now { return :spacing }
+  common = count_common(was, is_now)
+  if common == was.size { :added } else if common == is_now.size { :removed } else { :replaced }
+}
+
+fn count_missing(text: Str) -> Int { text.count("]]") + text.count("}}}") }
+
+fn words_of(text: Str) -> List<Text> {
+  var spaced = copy text
+  for mark in ["-", "[", "]", ":", `{`, "}"] { spaced = spaced.replace(mark, " {mark} ") }
+  spaced.words().map(word => copy word)
+}
+
+// The length of the longest sequence that both have.
+fn count_common(a: [Text], b: [Text]) -> Int {
+  var row = List.filled(b.size + 1, 0)
+  for item in a {
+    above = copy row
+    for at, other in b {
+      row[at + 1] = if item == other { above[at] + 1 } else { max(above[at + 1], row[at]) }
+    }
+  }
+
+  row[b.size]
+}
+
+// A line includes its line break.
+fn lines_of(text: Str) -> List<Text> {
+  text.replace("\n", "\n\r").split('\r').filter(line => line != "").map(line => copy line)
+}
+
+// Whether these hunks make the whole edit, with as few lines as can be. Where lines repeat, there
+// may be several right answers.
+pub fn PagePreview.is_shown_by(self, hunks: [Hunk]) -> Bool {
+  (was, is_now) = (lines_of(@before.visible()), lines_of(@after.visible()))
+  removed = hunks.sum(hunk => lines_of(hunk.removed).size)
+  turns_into(was, is_now, hunks) and was.size - removed == count_common(was, is_now)
+}
+
+fn turns_into(was: [Text], is_now: [Text], hunks: [Hunk]) -> Bool {
+  hunk = hunks.first() else return was == is_now
+  (removed, added) = (lines_of(hunk.removed), lines_of(hunk.added))
+  starts_here = was.first_items(removed.size) == removed and is_now.first_items(added.size) == added
+  if starts_here and turns_into(was[removed.size..], is_now[added.size..], hunks[1..]) {
+    return true
+  }
+
+  not was.is_empty() and was.first() == is_now.first() and turns_into(was[1..], is_now[1..], hunks)
+}
+
+// A page is a list of lines, each of which may expand to several.
+pub data PlainWiki { pages: Map<Text, List<Markup>> = Map(), edits: List<(Text, Markup?)> = [] }
 
 // A template's texts by revision, from 0.
 pub fn PlainWiki.history(self, template: Str) -> List<Markup?> {
@@ -101,7 +227,7 @@ pub fn PlainWiki.latest(self, template: Str) -> Markup? {
   texts[texts.size - 1]
 }
 
-fn PlainWiki.templates_with(self, template: Str, text: Markup?) -> Map<Text, Markup> {
+fn PlainWiki.templates_with(self, template: Str, text: Markup?) -> Templates {
   Map.of_pairs(
     template_names.filter_map(
       name => some((name, try if name == template { text } else { @latest(name) }))
@@ -109,14 +235,21 @@ fn PlainWiki.templates_with(self, template: Str, text: Markup?) -> Map<Text, Mar
   )
 }
 
-// The pages that differ between two texts of a template, by title.
-pub fn PlainWiki.changes(self, template: Str, from: Markup?, to: Markup?) -> List<Change> {
+pub fn PlainWiki.show(self, page: [Markup]) -> Shown { show(page, @templates_with("", none)) }
+
+// Every page under two texts of a template, by title.
+pub fn PlainWiki.preview(self, template: Text, from: Markup?, to: Markup?) -> List<PagePreview> {
+  (old_templates, new_templates) = (@templates_with(template, from), @templates_with(template, to))
   @pages
-    .map((title, page) => Change {
-      title,
-      before: show(page, @templates_with(template, from)),
-      after: show(page, @templates_with(template, to)),
+    .map((title, page) => {
+      possible = page.flat_map(line => chains(line, new_templates, []))
+      PagePreview {
+        title,
+        before: show(page, old_templates),
+        after: show(page, new_templates),
+        may_loop: possible.any(chain => chain.has(template))
+          and possible.any(chain => Set.of(chain).size < chain.size),
+      }
     })
-    .filter(change => change.before != change.after)
-    .sorted_by(change => change.title)
+    .sorted_by(page => page.title)
 }
