@@ -3,12 +3,14 @@
 // A preview may cover every page, and other writers wait for a change, so it's made in short steps.
 // They go through the pages in the order that those were last saved. Saving a page moves it to the
 // end, where the scan will meet it again, and editing a template sends the scan back to the start.
+part preview_spec
+
 import server/http
 import server/jobs
-import ./difference { Difference }
+import ./difference { Difference, Kind }
 import ./edit_request { EditRequest, Scan }
 import ./expansion { Expanded }
-import ./review
+import ./review { Review }
 import ./source { Source }
 import ./state { State, database }
 import ./wiki { Wiki }
@@ -22,6 +24,8 @@ const work_per_line = 20
 pub data Comparison { template: Text, before: Text?, after: Text?, calls_after: List<Text> }
 
 pub fn comparison_for(state: State, id: Str, request: EditRequest) -> Comparison {
+  claim result == comparison_of(state.wiki, request, state.proposed.row(id))
+
   base = request.base else state.wiki.revision_of(request.template)
   after = state.new_source(id, request)
   Comparison {
@@ -32,10 +36,23 @@ pub fn comparison_for(state: State, id: Str, request: EditRequest) -> Comparison
   }
 }
 
-// `found` is none for a page that's in no group.
-pub data ComparedPage { before: Expanded, after: Expanded, found: Difference? }
+// `found` is none for a page that's in no group. `work` is what comparing it cost.
+pub data ComparedPage { before: Expanded, after: Expanded, found: Difference?, work: Int }
 
-pub fn Comparison.compare(self, wiki: Wiki, page: Source, edit work: Int) -> ComparedPage {
+pub fn Comparison.compare(self, wiki: Wiki, page: Source) -> ComparedPage {
+  // A page that changes is in a group, and one that doesn't is at most a possible loop.
+  claim (result.before == result.after)
+    == (result.found is none or result.found?.kind == some(Kind.possible_loop))
+
+  // A loop that the page didn't have always blocks approval.
+  claim if result.after is :loops(loops) {
+    every path in loops {
+      (result.before is :loops(known) and known.has(path))
+        or result.found?.kind == some(Kind.new_loop)
+    }
+  }
+
+  var work = 0
   before = wiki.expand_with(page, @template, @before, edit work)
   after = wiki.expand_with(page, @template, @after, edit work)
   var found = difference.between(before, after)
@@ -47,7 +64,7 @@ pub fn Comparison.compare(self, wiki: Wiki, page: Source, edit work: Int) -> Com
     found = difference.possible_loop
   }
 
-  ComparedPage { before, after, found }
+  ComparedPage { before, after, found, work }
 }
 
 pub fn start(edit state: State, id: Str, now: Moment) {
@@ -96,6 +113,9 @@ pub fn upgrade(edit state: State, now: Moment) {
 pub fn resume_for_page(edit state: State, calls: [Text], now: Moment) {
   claim identical(state, State { ..old state, scans: state.scans })
   claim every template in state.wiki.called_by(calls) { state.are_pending_for(template) }
+  claim every id: Text {
+    state.scans.row(id)?.through == (old state).scans.row(id)?.through
+  }
 
   templates = state.wiki.called_by(calls).keys()
   for at, template in templates {
@@ -114,47 +134,96 @@ pub fn resume_for_page(edit state: State, calls: [Text], now: Moment) {
 
 // Takes one step, unless the preview is up to date.
 pub fn advance(edit state: State, id: Str, now: Moment, max_work: Int = work_per_step) {
+  claim lists_follow_scans(old state, state)
+
   scan = state.scans.get(id) else return
   due = scan.due else return
   var request = state.requests.get(id) else panic("a scan has a request")
   batch = compare_pages(state.wiki, comparison_for(state, id, request), scan.through, max_work)
-  spec groups = request.review.groups
-  for (title, found) in batch.pages {
-    invariant review.are_kept_or_cleared(groups, request.review.groups)
-
-    known = state.affected.get((id, title))
-    if known == found { continue }
-    request.review.move_page(known?.kind, found?.kind)
-    if found is some(difference) {
-      state.affected.put((id, title), difference)
-    } else {
-      state.affected.remove((id, title))
-    }
-  }
-
+  record(edit state, edit request.review, id, batch.pages)
   state.requests.put(id, request)
   is_finished = state.wiki.saved_after(batch.through, 1).is_empty()
   next_due: Moment? = if is_finished { none } else { next_step(due, now) }
   state.scans.put(id, Scan { through: batch.through, due: next_due })
 }
 
-data Batch { pages: List<(Text, Difference?)> = [], through: Int }
+// Saves these pages' entries in a request's list, and has the groups that change reviewed again.
+fn record(edit state: State, edit reviewed: Review, id: Str, entries: Map<Text, Difference?>) {
+  claim identical(state, State { ..old state, affected: state.affected })
+  claim review.are_kept_or_cleared(old reviewed.groups, reviewed.groups)
+  claim every key: (Text, Text) {
+    state.affected.row(key)
+      == if key.0 == id and entries.get(key.1) is some(found) {
+        found
+      } else {
+        (old state).affected.row(key)
+      }
+  }
+
+  for title, found in entries {
+    invariant review.are_kept_or_cleared(old reviewed.groups, reviewed.groups)
+    invariant every key: (Text, Text) {
+      state.affected.row(key)
+        == if key.0 == id and not _rest.has(key.1) and entries.get(key.1) is some(entry) {
+          entry
+        } else {
+          (old state).affected.row(key)
+        }
+    }
+
+    known = state.affected.get((id, title))
+    if known == found { continue }
+    reviewed.move_page(known?.kind, found?.kind)
+    if found is some(difference) {
+      state.affected.put((id, title), difference)
+    } else {
+      state.affected.remove((id, title))
+    }
+  }
+}
+
+data Batch { pages: Map<Text, Difference?> = Map(), through: Int }
 
 // Compares the pages that were saved after the revision `after`, until it has done `max_work`.
 fn compare_pages(wiki: Wiki, comparison: Comparison, after: Int, max_work: Int) -> Batch {
+  claim result.through >= after
+  claim result.through == after
+    or any title: Text { wiki.pages.row(title)?.revision == some(result.through) }
+  claim every title: Text {
+    if wiki.pages.row(title) is some(page) and after < page.revision <= result.through {
+      result.pages.get(title) is some(found) and is_entry(found, wiki, comparison, page.source)
+    } else {
+      not result.pages.has(title)
+    }
+  }
+
   // A page reaches the template before it meets either text, so the same pages depend on both.
   callers = wiki.callers_of(comparison.template)
   var batch = Batch { through: after }, work = 0
-  for row in wiki.pages.all_by(it => it.revision).after(after) {
-    if work >= max_work { return batch }
-    page = row.value()
+  max_pages = max(max_work / work_per_page, 1)
+  titles = wiki.saved_after(after, max_pages + 1)
+  for done, title in titles {
+    invariant done <= max_pages
+    invariant batch.through == if done == 0 { after } else { wiki.page_revision(titles[done - 1]) }
+    invariant every i in 0..done { batch.pages.has(titles[i]) }
+    invariant every other, found in batch.pages {
+      wiki.pages.row(other) is some(page)
+        and after < page.revision <= batch.through
+        and is_entry(found, wiki, comparison, page.source)
+    }
+
+    page = wiki.pages.get(title) else panic("it was just listed")
+    if page.revision <= batch.through { panic("no two pages share a revision") }
+    if work >= max_work or done == max_pages { break }
     work += work_per_page + page.source.calls.size
     var found: Difference? = none
     if page.source.calls.any(name => callers.has(name)) {
-      found = comparison.compare(wiki, page.source, edit work).found
+      compared = comparison.compare(wiki, page.source)
+      found = compared.found
+      work += compared.work
     }
 
-    batch.pages.push((row.key(), found))
+    batch.pages[title] = found
     batch.through = page.revision
   }
 

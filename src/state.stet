@@ -5,6 +5,7 @@ import server/saved_state { Tx }
 import server/store { InMemory }
 import ./difference { Difference, Kind }
 import ./edit_request { AffectedIndexes, EditRequest, RequestIndexes, Scan, ScanIndexes, Status }
+import ./preview
 import ./review { Acceptance, Decision }
 import ./roles
 import ./source { Source }

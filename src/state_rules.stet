@@ -129,8 +129,31 @@ pub State is saved_state.Stored {
       wiki.bytes_saved_by(tx.user_id) <= 256_000_000,
       message: "The pages that you have saved take too much room.",
     )
+
+    // These are only proved, since checking the lists would mean expanding every page again.
+    if not tx.skips_proof {
+      proved require if before.is_valid() { after.is_valid() }
+      proved require if before.is_valid() {
+        after.has_scans_within(before.wiki.last_page_revision)
+          and preview.lists_follow_scans(before, after)
+      }
+    }
   }
 }
+
+// The page that's saved next will be ahead of every scan.
+spec fn State.is_valid(self) -> Bool {
+  last = @wiki.last_page_revision
+  last >= 0 and @has_scans_within(last) and every title: Text { @wiki.page_revision(title) <= last }
+}
+
+spec fn State.has_scans_within(self, revision: Int) -> Bool {
+  every id: Text {
+    if @scans.row(id) is some(scan) { 0 <= scan.through <= revision }
+  }
+}
+
+pub proof fn new_state_is_valid() { claim State {}.is_valid() }
 
 fn is_approved(request: EditRequest?) -> Bool {
   request is some(found) and found.review.is_approved()

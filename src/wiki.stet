@@ -35,6 +35,11 @@ pub PageIndexes is store.Indexes<Text, Page> {
 
 pub TemplateIndexes is store.Indexes<Text, Template> {
   fn add_keys(edit self, _name: Text, template: Template) {
+    claim every name: Text {
+      @calls.has(name)
+        == ((old @calls).has(name) or (template.source is some(source) and source.calls.has(name)))
+    }
+
     if template.source is some(source) {
       for called in source.calls { @calls.add(called) }
     }
@@ -161,7 +166,22 @@ pub fn Wiki.called_by(self, templates: [Text]) -> Set<Text> {
 
 // Returns this template, and all that may call it, directly or through others.
 pub fn Wiki.callers_of(self, template: Text) -> Set<Text> {
-  reachable([template], name => @templates.all_with_key(it => it.calls, name).keys())
+  claim result.has(template)
+  claim every name in result {
+    every caller in @direct_callers_of(name) { result.has(caller) }
+  }
+
+  reachable([template], name => @direct_callers_of(name))
+}
+
+fn Wiki.direct_callers_of(self, template: Str) -> List<Text> {
+  claim every name: Text {
+    if @templates.row(name) is some(Template { source: some(source), .. }) {
+      result.has(name) == source.calls.has(template)
+    }
+  }
+
+  @templates.all_with_key(it => it.calls, template).keys()
 }
 
 fn reachable(start: [Text], neighbors: fn(Str) -> List<Text>) -> Set<Text> {

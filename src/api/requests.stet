@@ -104,8 +104,7 @@ fn show_page(_: SignedIn<Text>, request: Request, id: Str, title: WithSlashes) -
     actions.check_previewed(state, id)
     page = error.found(state.wiki.pages.get(title.text))
     comparison = preview.comparison_for(state, id, error.found(state.requests.get(id)))
-    var work = 0
-    ComparedPage { before, after, found } = comparison.compare(state.wiki, page.source, edit work)
+    ComparedPage { before, after, found, work: _ } = comparison.compare(state.wiki, page.source)
     PagePreview {
       kind: found?.kind,
       changes: difference.hunks(before, after),
