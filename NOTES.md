@@ -8,11 +8,12 @@
 - **What if a page is too large to search for loops?** A revert can leave one that's too large both
   before and after an edit. Here the edit is blocked if that page could reach both the template and
   any cycle of calls, whichever way its conditions go, until the page is mended or small enough
-  again. That may hold up a harmless edit, but never lets a loop through. Such a page is in the group
-  `possible_loop`, and isn't in the affected list, since it shows the same error both ways.
+  again. That may hold up a harmless edit, but never lets a loop through. Such a page is in the
+  group `possible_loop`, and isn't in the affected list, since it shows the same error both ways.
 - **When has a page's preview been altered?** Here its preview is the whole of each line that the
   edit changes, before and after. Mending a typo on another line leaves the review standing.
-  Otherwise a change to thousands of busy pages would never get through its waiting period.
+  Otherwise a change to thousands of busy pages would never get through its waiting period. A line
+  includes its line break, so adding a line below a changed last line does alter the preview.
 - **What is wide, and how long is the wait?** The spec gives no numbers. Here they're settings,
   which start at 100 affected pages and 24 hours.
 
@@ -24,6 +25,8 @@
 5. A wide change needs two different reviewers on every group, and then the waiting period.
 6. If another edit alters the preview, the changed groups need review again, and the others don't.
 7. An administrator's revert takes effect at once, and is always put up for review.
+8. An acceptance or an approval is the caller's own, made as a reviewer at the present time.
+9. A request keeps the author, template, threshold and waiting period that it was made with.
 
 ## Other rules
 ### Review
@@ -34,10 +37,11 @@
   change then waits again.
 - A request replaces a template's whole text. If another edit to that template lands first, the
   request stays open and is previewed against the new text. The two aren't merged.
-- A request keeps the threshold and the waiting period that were set when it was made.
+- A release that changes how pages are compared makes every open preview again when it first starts.
 - When a reviewer is made an editor, their acceptances of open requests are dropped.
 - An administrator can't change their own role, or another administrator's.
-- A decided request keeps its texts and its groups' sizes and acceptances, but not its affected list.
+- A decided request keeps its texts and its groups' sizes and acceptances, but not its affected
+  list.
 
 ### Reverts
 - A revert may go to any earlier revision. Revision 0 removes the template.

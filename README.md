@@ -92,25 +92,52 @@ One more group, `possible_loop`, blocks approval too. Its pages aren't affected,
 large to expand both ways, but the edit may give them a loop. `?kind=possible_loop` lists them.
 
 ## What's proved, and what isn't
-Proved, trusting the server library's store and sign-in:
-- Whatever the route, a template changes only as a request for that very text is approved, or as an
-  administrator restores one of its revisions and a review of that is opened.
-- No approved request has a `new_loop` or a `too_large` group. Its approver isn't its author, and
-  someone other than its author accepted each group. If it's wide, two different people did, and the
-  waiting period had passed since the second. A complete review is never judged incomplete.
+The proofs trust the server library's store and sign-in, and take each change's caller, role and time
+from it. The rules that they're about are in src/state_rules.stet.
+
+Proved of every route and job:
+- A template changes only as a request for that very text is approved, or as an administrator
+  restores one of its revisions and a review of that is opened. Both take effect in the same change.
+- A request is made in the caller's name, and keeps its author, template, text, threshold and
+  waiting period. Decisions and templates' past revisions never change.
+- An acceptance, an approval or a rejection is the caller's own, made as a reviewer at the present
+  time. Only its author withdraws a request, and nobody withdraws a revert's review. No acceptance
+  carries over to another version of its group.
+- No approved request has a `new_loop`, `possible_loop` or `too_large` group. Its approver isn't its
+  author, and someone other than its author accepted each group. If it's wide, two different people
+  did, and the waiting period had passed since the second.
+- Nothing is approved while its preview is pending. A change to a template sends every open preview
+  back to the start. Saving a page marks as pending the previews of each template that it may call,
+  or used to, directly or through others. A preview is finished only once it has passed the last
+  page.
+- When a preview passes a page, it records the result of comparing it under the request's two texts,
+  or no difference if the page can't call the template. Its list changes in no other way. This is
+  the one rule here that isn't also enforced as the server runs. It supposes that no stored page or
+  preview is ahead of the count of saves, which every change keeps true.
+
+Proved of the functions that decide:
+- A complete review is never judged incomplete.
 - Given a page's two expansions, it counts as affected exactly when they differ, and a loop that
   only the second has makes it `new_loop`.
 - Recording a change in a page's difference clears the acceptances of the groups that it left and
   joined, and leaves the other groups alone.
-- Nothing is approved while its preview is marked as pending. Proposed texts, decisions and
-  templates' past revisions never change.
+- Given the calls that were found in each text, following them misses no template, in either
+  direction.
 
-Checked on every change: a group whose pages change gets a new version and the right count.
+Checked on every change, but not proved:
+- An open request's groups have the right counts of the pages in its preview, and a group whose
+  pages change gets a new version. This is what ties the proofs about groups to those about pages.
+- A member's pages take at most 256 MB.
 
 Only tested:
-- Parsing, expansion, finding loops, and which of the other kinds a difference has.
-- Finding the dependent pages, and noticing that another edit alters a preview. The affected list's
-  exactness rests on these, and so does finding a loop on *any* stored page. They're compared with a
-  plain model that expands every page, over thousands of random edits, reviews and reverts.
-- That only reviewers accept and approve, that a revert is never held up, the quotas, races, crashes
-  and what the replies hold.
+- Parsing, finding a text's calls, and expanding a page under each text, including that a page which
+  can't call a template doesn't depend on it. Finding loops, also on a page that's too large. A
+  page's changed lines, and which of the other kinds its difference has.
+- So the affected list's exactness, finding a loop on *any* stored page, and which edits alter a
+  preview all rest partly on tests. They're compared with a plain model over thousands of random
+  edits, reviews and reverts. Its pages have several lines and named arguments, and it knows the
+  loops of a page that's too large. Where several diffs are equally short, it follows the real one.
+- That a new request gets the threshold and the waiting period in the settings, and that a former
+  reviewer's acceptances are dropped.
+- That valid requests succeed, previews finish and a revert is never held up. The quotas on
+  requests, races, crashes and what the replies hold.
