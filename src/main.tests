@@ -181,6 +181,27 @@ test "another edit sends just the groups that it alters back for review" {
   })
 }
 
+test "an edit that moves a request's change to another line sends its group back for review" {
+  with_server(() => {
+    team = Team()
+    Team { ann, bo, .. } = team
+    team.publish("Who", "Alice")
+    team.publish("Status", "living")
+    _ = save_page(
+      ann,
+      "Family",
+      ["Alice", `{{Status|Alice}}`, "Bob", `{{Status|Bob}}`, ""].join("\n"),
+    )
+    request = propose(ann, "Status", `{{#ifeq:{{{1}}}|{{Who}}|dead|living}}`)
+    expect bo.get("{request}/pages/Family").text_at("after.text") == "Alice\ndead\nBob\nliving\n"
+    accept_all(bo, request)
+
+    // This affects no page yet, so its own review shows nothing.
+    team.publish("Who", "Bob")
+    expect approve(bo, request) == "needs_review"
+  })
+}
+
 test "a reviewer rejects a request, or its author withdraws it, and that's final" {
   with_server(() => {
     Team { ann, bo, .. } = Team()
