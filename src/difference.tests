@@ -36,6 +36,24 @@ test "a difference depends on the whole of each changed line, and on no other" {
   expect of_texts("Intro\nIt is 6 km", "Intro\nIt is 6 mi") != reviewed
 }
 
+// Every text of up to this many characters, each of which is a, b or a line break.
+fn small_texts(size: Int) -> List<Text> {
+  if size <= 0 { return [""] }
+  small_texts(size - 1).flat_map(rest => ["a{rest}", "b{rest}", "\n{rest}"]) + [""]
+}
+
+// Acceptances stand for as long as the difference does, so otherwise a text that no reviewer saw
+// could be published.
+test "a page's text and its difference leave only one text that the edit can give it" {
+  for before in small_texts(4) {
+    var outcomes = Map<[u8; 32], Text>()
+    for after in small_texts(6) {
+      found = of_texts(before, after) else continue
+      expect (before, outcomes.get_or_insert(found.digest, after)) == (before, after)
+    }
+  }
+}
+
 test "texts that differ always have a hunk to show" (before: Text, after: Text) {
   expect hunks(:text(before), :text(after)).is_empty() == (before == after)
 }
