@@ -11,9 +11,11 @@
   again. That may hold up a harmless edit, but never lets a loop through. Such a page is in the
   group `possible_loop`, and isn't in the affected list, since it shows the same error both ways.
 - **When has a page's preview been altered?** Here its preview is the whole of each line that the
-  edit changes, before and after. Mending a typo on another line leaves the review standing.
-  Otherwise a change to thousands of busy pages would never get through its waiting period. A line
-  includes its line break, so adding a line below a changed last line does alter the preview.
+  edit changes, before and after, and where it is: which of several equal lines it is or, where
+  lines are only added, which line they follow. Mending a typo on another line leaves the review
+  standing. Otherwise a change to thousands of busy pages would never get through its waiting
+  period. A line includes its line break, so adding a line below a changed last line does alter the
+  preview.
 - **What is wide, and how long is the wait?** The spec gives no numbers. Here they're settings,
   which start at 100 affected pages and 24 hours.
 

@@ -66,7 +66,7 @@ as `%2F`.
 | `GET /requests/:id` | editor | Its `groups`, `reviewers_needed`, `waits_until` and `blocked_by` |
 | `GET /requests/:id/text` | editor | The template before and after |
 | `GET /requests/:id/pages?kind=` | editor | The affected list, or one group of it |
-| `GET /requests/:id/pages/:title` | editor | A page before and after, and its changed lines |
+| `GET /requests/:id/pages/:title` | editor | A page before and after, and its `changes`, each with its `line` in the old text |
 | `POST /requests/:id/accept` | reviewer | The `kind` and `version` of the group that they looked at |
 | `POST /requests/:id/approve`, `…/reject` | reviewer | Approval publishes the text |
 | `POST /requests/:id/withdraw` | its author | |

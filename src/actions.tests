@@ -229,8 +229,15 @@ fn World.settle(edit self) {
   }
 }
 
-fn changed_lines(entries: [Entry]) -> List<(Text, List<Hunk>)> {
-  entries.map(entry => (entry.page.title, entry.hunks))
+data Change { title: Text, place: List<Text>, removed: Text, added: Text }
+
+fn changed_lines(entries: [Entry]) -> List<Change> {
+  entries.flat_map(entry => entry.hunks.map(hunk => Change {
+    title: entry.page.title,
+    place: entry.page.place_of(hunk),
+    removed: hunk.removed,
+    added: hunk.added,
+  }))
 }
 
 fn whole_texts(entries: [Entry]) -> List<Text> { entries.map(entry => entry.page.after.visible()) }

@@ -22,11 +22,12 @@ pub table Kind  | blocks_approval: Bool {
   possible_loop | true
 }
 
-// A preview may cover many long pages, so it keeps only a digest of each one's changed lines.
+// A preview may cover many long pages, so it keeps only a digest of what changes in each, and
+// where.
 pub data Difference { kind: Kind, digest: [u8; 32] }
 
-// A run of whole lines that changed.
-pub data Hunk is Json { removed: Text = "", added: Text = "" }
+// A run of whole lines that changed. `line` is where it starts in the old text, counting from 1.
+pub data Hunk is Json { line: Int, removed: Text = "", added: Text = "" }
 
 pub fn between(before: Expanded, after: Expanded) -> Difference? {
   claim (result is none) == (before == after)
@@ -99,8 +100,26 @@ fn next_word(edit input: Scanner) -> Str? {
 
 fn is_word_char(char: Char) -> Bool { char.is_digit() or unicode.is_letter(char) }
 
+// A hunk, placed by its anchor: the first line that it removes or, if it only adds, the line above.
+// `occurrence` tells equal lines apart. A line number would change with most edits further up.
+data AnchoredHunk is Json { anchor: Text, occurrence: Int, removed: Text, added: Text }
+
 fn digest_of(before: Expanded, after: Expanded) -> [u8; 32] {
-  sha256.sha256(json.encode(hunks(before, after)))
+  old_text = shown(before)
+  lines = old_text.split('\n').list()
+  var anchored = List<AnchoredHunk>(), occurrences = Map<Text, Int>(), counted = 0
+  for Hunk { line, removed, added } in hunks(before, after) {
+    anchor_line = if removed.is_empty() { line - 1 } else { line }
+    for text in lines[counted..anchor_line] { occurrences.increment(text) }
+    counted = anchor_line
+
+    // Lines that are added at the very top have no anchor.
+    anchor = if anchor_line == 0 { "" } else { lines[anchor_line - 1] }
+    occurrence = occurrences.get(anchor) else 0
+    anchored.push(AnchoredHunk { anchor, occurrence, removed, added })
+  }
+
+  sha256.sha256(json.encode(anchored))
 }
 
 // Comparing lines can take a microsecond for each, and a page may expand to a million of them.
@@ -115,20 +134,19 @@ pub fn hunks(before: Expanded, after: Expanded) -> List<Hunk> {
   old_text = shown(before)
   new_text = shown(after)
   if count_lines(before, after) > max_compared_lines {
-    return if before == after { [] } else { [Hunk { removed: old_text, added: new_text }] }
+    return if before == after { [] } else { [Hunk { line: 1, removed: old_text, added: new_text }] }
   }
 
-  var found = List<Hunk>(), hunk = Hunk {}
-  for row in diff.lines(old_text, new_text, 0) {
-    match row.kind {
-      :removed => hunk.removed.add(line_of(row))
-      :added => hunk.added.add(line_of(row))
-      :same | :collapsed => if hunk != Hunk {} { found.push(replace(edit hunk, Hunk {})) }
+  rows = diff.lines(old_text, new_text, 0)
+  rows.split_where(row => row.kind is :same | :collapsed).filter_map(changed => {
+    var hunk = Hunk { line: (try changed.first()).old_line }
+    for row in changed {
+      edit side = if row.kind is :removed { hunk.removed } else { hunk.added }
+      side.add(line_of(row))
     }
-  }
 
-  if hunk != Hunk {} { found.push(hunk) }
-  found
+    hunk
+  })
 }
 
 fn line_of(row: diff.Row) -> Str { row.text.utf8() else panic("a line of a text is UTF-8") }

@@ -27,13 +27,25 @@ test "a page that quotes a loop's message doesn't hide a real loop" {
 
 test "hunks hold just the lines that change" {
   expect hunks(:text("a\nb\nc\nd"), :text("a\nB\nc\nd!"))
-    == [Hunk { removed: "b\n", added: "B\n" }, Hunk { removed: "d", added: "d!" }]
+    == [Hunk { line: 2, removed: "b\n", added: "B\n" }, Hunk { line: 4, removed: "d", added: "d!" }]
 }
 
 test "a difference depends on the whole of each changed line, and on no other" {
   reviewed = of_texts("Intro\nIt is 5 km", "Intro\nIt is 5 mi")
   expect of_texts("Preface\nIt is 5 km", "Preface\nIt is 5 mi") == reviewed
   expect of_texts("Intro\nIt is 6 km", "Intro\nIt is 6 mi") != reviewed
+}
+
+test "a difference depends on which of several equal lines changes, and not on its number" {
+  reviewed = of_texts("Ann\nyes\nBo\nyes\n", "Ann\nyes\nBo\nno\n")
+  expect of_texts("Intro\nAnn\nyes\nBob\nyes\n", "Intro\nAnn\nyes\nBob\nno\n") == reviewed
+  expect of_texts("Ann\nyes\nBo\nyes\n", "Ann\nno\nBo\nyes\n") != reviewed
+}
+
+test "an added line's difference depends on the line above it, and not on its number" {
+  reviewed = of_texts("Ann\nBo\n", "Ann\nwon\nBo\n")
+  expect of_texts("Intro\nAnn\nBob\n", "Intro\nAnn\nwon\nBob\n") == reviewed
+  expect of_texts("Bo\nAnn\n", "Bo\nwon\nAnn\n") != reviewed
 }
 
 // Every text of up to this many characters, each of which is a, b or a line break.
@@ -61,5 +73,5 @@ test "texts that differ always have a hunk to show" (before: Text, after: Text) 
 test "a page with too many lines to compare is shown whole" {
   long = "a\n".repeat(20_001)
   expect hunks(:text(long + "b"), :text(long + "c"))
-    == [Hunk { removed: long + "b", added: long + "c" }]
+    == [Hunk { line: 1, removed: long + "b", added: long + "c" }]
 }

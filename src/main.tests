@@ -56,7 +56,7 @@ test "a proposal's preview groups the pages by their kind of difference" {
     expect ann.get("/requests").int_at("items.size") == 1
     expect ann.get("{request}/text").body == `{"after":"{{{1|}}}"}`
     expect ann.get("{request}/pages/A").json_at("changes")
-      == `[{"removed":"[[Template:Box]]","added":"a"}]`
+      == `[{"line":1,"removed":"[[Template:Box]]","added":"a"}]`
     expect ann.get("{request}/pages/D").json_at("changes") == "[]"
     expect ann.get("/pages/A").text_at("expanded.text") == "[[Template:Box]]"
 

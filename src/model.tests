@@ -199,14 +199,22 @@ pub fn PagePreview.is_shown_by(self, hunks: [Hunk]) -> Bool {
 }
 
 fn turns_into(was: [Text], is_now: [Text], hunks: [Hunk]) -> Bool {
-  hunk = hunks.first() else return was == is_now
-  (removed, added) = (lines_of(hunk.removed), lines_of(hunk.added))
-  starts_here = was.first_items(removed.size) == removed and is_now.first_items(added.size) == added
-  if starts_here and turns_into(was[removed.size..], is_now[added.size..], hunks[1..]) {
-    return true
+  var lines: List<Text> = copy was
+  for hunk in hunks.reversed() {
+    (start, removed) = (hunk.line - 1, lines_of(hunk.removed))
+    if lines[start..].first_items(removed.size) != removed { return false }
+    lines = lines[..start] + lines_of(hunk.added) + lines[start + removed.size..]
   }
 
-  not was.is_empty() and was.first() == is_now.first() and turns_into(was[1..], is_now[1..], hunks)
+  lines == is_now
+}
+
+// Where a hunk is, by NOTES.md: the line that it's at, and every equal line above that.
+pub fn PagePreview.place_of(self, hunk: Hunk) -> List<Text> {
+  text = @before.visible()
+  lines = text.split('\n').map(line => copy line)
+  above = lines[..if hunk.removed == "" { hunk.line - 1 } else { hunk.line }]
+  above.filter(line => above.last() == some(line))
 }
 
 // A page is a list of lines, each of which may expand to several.

@@ -100,7 +100,7 @@ pub fn restart_all(edit state: State, now: Moment) {
 
 // Raise this when a release would preview some page differently, so that no request is approved on
 // what an older release found.
-const version = 1
+const version = 2
 
 pub fn is_outdated(state: State) -> Bool { state.preview_version != version }
 
