@@ -103,7 +103,7 @@ pub fn page_text(title: Str) -> Text { anonymous().get("/pages/{title}").text_at
 
 pub fn try_revert(client: TestClient, template: Str, from: Int, to: Int) -> Reply {
   body = json.object().put("from", from).put("to", to).put("summary", "Broken")
-  client.post("/templates/{template}/revert", body.finish())
+  client.post("/templates/{template.percent_encode()}/revert", body.finish())
 }
 
 // Returns the path of the revert's review.

@@ -264,6 +264,14 @@ test "reverting a template's creation removes it, and alters the previews of ope
   })
 }
 
+test "a template can't be proposed under a name that it couldn't be reverted by" {
+  with_server(() => {
+    Team { admin, ann, .. } = Team()
+    expect try_revert(admin, "../Header", 1, 0).text_at("error") == "odd_path"
+    expect clients.try_propose(ann, "../Header", "text").text_at("error") == "bad_name"
+  })
+}
+
 test "a page that would loop doesn't stop a revert, but its review can't be approved" {
   with_server(() => {
     team = Team()
