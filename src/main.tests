@@ -272,6 +272,36 @@ test "a template can't be proposed under a name that it couldn't be reverted by"
   })
 }
 
+// These mean something in a URL, or in one of the routes.
+const name_pieces: List<Text> = [".", "..", "/", `\`, ";", "?", "%2e", "+", " é", "/history"]
+
+test "a name works in every route that takes one, or in none" {
+  set_time_limit(5m)
+  pairs = name_pieces.flat_map(first => name_pieces.map(second => first + second))
+  with_server(() => {
+    team = Team()
+    Team { admin, ann, bo, .. } = team
+    for name in name_pieces + pairs {
+      if save_page(ann, name, "").status() == 400 {
+        expect (name, clients.try_propose(ann, name, "text").status()) == (name, 400)
+        continue
+      }
+
+      escaped = name.percent_encode()
+      team.publish(name, "text")
+      expect ann.get("/templates/{escaped}").text_at("name") == name
+      expect ann.get("/templates/{escaped}/history").int_at("items.size") == 1
+      expect save_page(ann, name, "\{\{{name}}}").text_at("title") == name
+      expect page_text(escaped) == "text"
+
+      review = revert(admin, name, 1, 0)
+      expect affected(bo, review) == ["{name} unresolved"]
+      expect bo.get("{review}/pages/{escaped}").text_at("kind") == "unresolved"
+      expect decide(bo, review, "reject") == "rejected"
+    }
+  })
+}
+
 test "a page that would loop doesn't stop a revert, but its review can't be approved" {
   with_server(() => {
     team = Team()
