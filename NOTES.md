@@ -63,6 +63,9 @@
 - Arguments, tests and branches are trimmed of spaces. A template's name can't be computed.
 - Names are compared exactly, case included. They have 1 to 255 bytes, no space at either end, no
   control characters and none of `{}[]<>|#=`, and aren't `.` or `..`.
+- A page or a new template can't have a name that no URL can hold: one with `.` or `..` as a whole
+  part between `/`, `\` or `;`, such as `../Header`. If an older release published such a template,
+  requests can still change it, but it can't be read or reverted.
 
 ### Limits
 - A text has up to 200,000 bytes, and a summary up to 2,000. Braces nest 40 deep, and so do calls.

@@ -33,6 +33,7 @@ pub fn propose(edit state: State, edit tx: Tx, take proposal: Proposal, policy: 
     fail error.conflict("the template already has that text", code: "no_change")
   }
 
+  check_new_name(state, template)
   check_quotas(state, tx.user_id, tx.now)
   id = tx.new_id()
   review = Review(tx.user_id, policy)
@@ -43,6 +44,14 @@ pub fn propose(edit state: State, edit tx: Tx, take proposal: Proposal, policy: 
   // One step finishes most previews, so that the reply can show the groups.
   preview.advance(edit state, id, tx.now)
   id
+}
+
+// A template that no route could name couldn't be read or reverted. If an older release has
+// published one, a request is the only way to mend it.
+fn check_new_name(state: State, template: Name) {
+  if not (names.fits_in_path(template) or state.wiki.templates.has(template)) {
+    fail error.bad_request("a URL can't hold that name", code: "bad_name")
+  }
 }
 
 // Each open request keeps an affected list, and every template edit has it previewed again.
@@ -133,6 +142,7 @@ pub fn approve(edit state: State, tx: Tx, id: Str) {
   check_reviewer(tx)
   catch_up(edit state, id, tx.now)
   var request = error.found(state.requests.get(id))
+  check_new_name(state, request.template)  // An older release may have let it be proposed.
   request.review.approve(tx.user_id, tx.now) catch e { fail refused(e) }
   close(edit state, id, request, tx.now)
   if request.reverted_to is none { publish(edit state, id, request, tx.now) }

@@ -326,3 +326,16 @@ test "edits in the middle of a scan leave the affected lists exact" (seed: u64) 
     world.settle()
   }
 }
+
+test "an older release's template whose name no URL can hold is mended, but no other is created" {
+  var state = State {}, now = Moment.epoch(), tx = saved_state.fake_tx("ann", now)
+  reviewer = saved_state.fake_tx("bo", now, roles.reviewer)
+  state.wiki.save_template("../Old", Revision { source: Source("bad"), request: "", at: now })
+  proposal = Proposal { template: "../Old", source: Source("good"), summary: "Mend" }
+  approve(edit state, reviewer, propose(edit state, edit tx, proposal, policy))
+  expect state.wiki.text_of("../Old") == "good"
+
+  id = propose(edit state, edit tx, Proposal { ..proposal, template: "New" }, policy)
+  _ = state.requests.update(id, request => { request.template = "../New" })
+  expect approve(edit state, reviewer, id) fails error.Error { status: 400, .. }
+}

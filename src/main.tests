@@ -281,7 +281,7 @@ test "a name works in every route that takes one, or in none" {
   with_server(() => {
     team = Team()
     Team { admin, ann, bo, .. } = team
-    for name in name_pieces + pairs {
+    for name in Set.of(name_pieces + pairs) {
       if save_page(ann, name, "").status() == 400 {
         expect (name, clients.try_propose(ann, name, "text").status()) == (name, 400)
         continue

@@ -18,3 +18,14 @@ pub fn is_name(text: Str) -> Bool {
 
 expect is_name(each("Paris", "AC/DC", "São Paulo (state)", "a".repeat(255)))
 expect not is_name(each("", " a", "a ", "..", "a|b", "#if", "a\nb", "a\tb", "a".repeat(256)))
+
+const path_separators = ascii_set(`/\;`)
+
+// The server refuses a path that has . or .. between these separators, even if they're escaped.
+// This isn't part of `is_name`, since stored markup that calls such a name still has to parse.
+pub fn fits_in_path(name: Name) -> Bool {
+  not name.split_in(path_separators).any(part => part is "." | "..")
+}
+
+expect fits_in_path(each("AC/DC", "/dev/null", "a/...", ".NET", "Mr./Ms."))
+expect not fits_in_path(each("../a", "a/./b", "a/..", `..\a`, "a;."))
