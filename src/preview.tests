@@ -1,3 +1,4 @@
+import tasks
 import server/saved_state
 import ./actions { Proposal }
 import ./names { Name }
@@ -93,4 +94,17 @@ test "a request that's withdrawn in the middle of its scan isn't scanned any fur
   actions.withdraw(edit state, saved_state.fake_tx("ann", now), id)
   advance(edit state, id, now)
   expect not state.affected.has((id, "New"))
+}
+
+// A step's work doesn't count the text of a page that it passes over, so it mustn't copy that.
+test "a scan passes over a long page that can't call the template without copying it" {
+  var (state, id) = proposed_unit()
+  set_page(edit state, "Long", "a".repeat(200_000))
+  comparison = comparison_for(state, id, state.requests.get(id) else panic("it was just made"))
+  batch = tasks.isolated(
+    limits: tasks.Limits { memory: 50_000 },
+    () => compare_pages(state.wiki, comparison, 4, work_per_step),
+  )
+
+  expect batch.pages.keys() == ["Long"]
 }

@@ -1,3 +1,5 @@
+import tasks
+
 fn Wiki.set(edit self, name: Name, text: source.SourceText) {
   @save_template(name, Revision { source: Source(text), request: "r", at: Moment.epoch() })
 }
@@ -38,4 +40,11 @@ test "a page may loop if it reaches both the edited template and a cycle of call
 
   expect not wiki.may_loop(`{{Guarded}}`, `{{T}}`)
   expect not wiki.may_loop(`{{Outer}}{{T}}`, each("", `{{Missing}}{{Missing}}`))
+}
+
+test "following a long template's calls doesn't copy its text" {
+  var wiki = Wiki()
+  wiki.set("Long", `{{B}}` + "a".repeat(199_000))
+  reached = tasks.isolated(limits: tasks.Limits { memory: 50_000 }, () => wiki.called_by(["Long"]))
+  expect reached.has("B")
 }
