@@ -212,19 +212,22 @@ fn compare_pages(wiki: Wiki, comparison: Comparison, after: Int, max_work: Int) 
         and is_entry(found, wiki, comparison, page.source)
     }
 
-    page = wiki.pages.get(title) else panic("it was just listed")
-    if page.revision <= batch.through { panic("no two pages share a revision") }
+    // Most pages are passed over, so this doesn't copy the text.
+    (revision, calls) = wiki.pages.read(title, page => (page.revision, page.source.calls))
+      else panic("it was just listed")
+    if revision <= batch.through { panic("no two pages share a revision") }
     if work >= max_work or done == max_pages { break }
-    work += work_per_page + page.source.calls.size
+    work += work_per_page + calls.size
     var found: Difference? = none
-    if page.source.calls.any(name => callers.has(name)) {
+    if calls.any(name => callers.has(name)) {
+      page = wiki.pages.get(title) else panic("it was just read")
       compared = comparison.compare(wiki, page.source)
       found = compared.found
       work += compared.work
     }
 
     batch.pages[title] = found
-    batch.through = page.revision
+    batch.through = revision
   }
 
   batch

@@ -149,7 +149,7 @@ pub fn Wiki.may_loop_with(
 }
 
 fn Wiki.calls_of(self, template: Str) -> List<Text> {
-  @templates.get(template)?.source?.calls else []
+  @templates.read(template, stored => copy stored.source?.calls else []) else []
 }
 
 // Returns these templates, and all that they may call, directly or through others.
