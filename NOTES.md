@@ -16,6 +16,20 @@
   standing. Otherwise a change to thousands of busy pages would never get through its waiting
   period. A line includes its line break, so adding a line below a changed last line does alter the
   preview.
+- **May an editor make a wide change narrow?** Here a change is as wide as its affected list is when
+  it's approved. So its author can take the template off most pages, have one reviewer approve it
+  with no wait, and put it back. Pages have no history that would show that. The alternative is that
+  a request stays wide once it has been, though any editor could then make one wide for good.
+- **May a request undo an edit to the same template that landed first?** Here it replaces the whole
+  text. Its groups are reviewed again only if some page shows the difference, so a fix to a branch
+  that no page takes yet is lost without warning. The alternative is to refuse to approve a request
+  once its template has changed, so that its author has to propose it again.
+- **Is everyone who joins trusted?** Anyone may join, and one member can hold up review. They can
+  clear a group's acceptances by saving a page, or slow every preview with 50 requests that are
+  costly to preview, until a reviewer rejects those. Affected lists take memory and count toward no
+  quota, and 40 members can use up all 2,000 open requests. None of that stops a revert. The
+  alternatives are joining by invitation, or a share of the previews' time and memory for each
+  member.
 - **What is wide, and how long is the wait?** The spec gives no numbers. Here they're settings,
   which start at 100 affected pages and 24 hours.
 
@@ -37,13 +51,14 @@
 - Nothing is published by itself when the waiting period ends. A reviewer has to approve it.
 - A group changes when a page joins or leaves it, or one of its pages' previews is altered. A wide
   change then waits again.
-- A request replaces a template's whole text. If another edit to that template lands first, the
-  request stays open and is previewed against the new text. The two aren't merged.
+- If another edit to a request's template lands first, the request stays open and is previewed
+  against the new text. The two aren't merged.
 - A release that changes how pages are compared makes every open preview again when it first starts.
 - When a reviewer is made an editor, their acceptances of open requests are dropped.
 - An administrator can't change their own role, or another administrator's.
 - A decided request keeps its texts and its groups' sizes and acceptances, but not its affected
-  list.
+  list. If it was rejected or withdrawn while its preview was pending, those are the provisional
+  ones.
 
 ### Reverts
 - A revert may go to any earlier revision. Revision 0 removes the template.

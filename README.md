@@ -132,7 +132,7 @@ Checked on every change, but not proved:
 Only tested:
 - Parsing, finding a text's calls, and expanding a page under each text, including that a page which
   can't call a template doesn't depend on it. Finding loops, also on a page that's too large. A
-  page's changed lines, and which of the other kinds its difference has.
+  page's changed lines and where they are, and which of the other kinds its difference has.
 - So the affected list's exactness, finding a loop on *any* stored page, and which edits alter a
   preview all rest partly on tests. They're compared with a plain model over thousands of random
   edits, reviews and reverts. Its pages have several lines and named arguments, and it knows the
