@@ -202,6 +202,26 @@ test "an edit that moves a request's change to another line sends its group back
   })
 }
 
+test "a request can't undo an edit that landed first, even one that no page shows" {
+  with_server(() => {
+    team = Team()
+    Team { ann, bo, .. } = team
+    team.publish("T", `{{#if:{{{1|}}}|olde|plain}} foo`)
+    _ = save_page(ann, "P", `{{T}}`)
+    request = propose(ann, "T", `{{#if:{{{1|}}}|olde|plain}} bar`)
+    accept_all(bo, request)
+    team.publish("T", `{{#if:{{{1|}}}|old|plain}} foo`)
+
+    for _ in 0..2 {
+      expect approve(bo, request) == "outdated"
+      expect previewed(bo, request).text_at("blocked_by") == "outdated"
+      expect bo.get("/templates/T").int_at("revision") == 2
+      kill()
+      start([])
+    }
+  })
+}
+
 test "a reviewer rejects a request, or its author withdraws it, and that's final" {
   with_server(() => {
     Team { ann, bo, .. } = Team()
