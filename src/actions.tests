@@ -18,6 +18,7 @@ data OpenRequest {
   id: Text,
   template: Text,
   text: Markup?,
+  written_against: Int? = none,  // Only a proposal has this.
   reverted_from: Int? = none,
   seen: List<Seen> = [],
 }
@@ -122,7 +123,12 @@ fn World.propose_edit(edit self) {
   proposal = Proposal { template: name_of(template), source, summary: "Edit" }
   var id = ""
   @change("ann", (state, tx) => { id = propose(edit state, edit tx, proposal, policy) })
-  @open.push(OpenRequest { id, template, text })
+  written_against = @plain.history(template).size - 1
+  @open.push(OpenRequest { id, template, text, written_against })
+}
+
+fn World.has_text_of(self, template: Str, revision: Int) -> Bool {
+  @plain.history(template)[revision]?.written() == @plain.latest(template)?.written()
 }
 
 fn World.revert_edit(edit self) {
@@ -158,6 +164,10 @@ fn World.void_reviewer(edit self) {
 }
 
 fn World.expected_outcome(self, request: OpenRequest, now: Moment) -> Text {
+  if request.written_against is some(revision) and not @has_text_of(request.template, revision) {
+    return "outdated"
+  }
+
   kinds = @entries(request).map(entry => entry.kind)
   if kinds.has(:new_loop) or kinds.has(:possible_loop) { return "template_loop" }
   if kinds.has(:too_large) { return "too_large" }
@@ -181,10 +191,17 @@ fn World.try_approval(edit self, index: Int) {
   @met.add(expected)
   @change("bo", (state, tx) => approve(edit state, tx, request.id)) catch e {
     expect e.code == expected
+
+    // Otherwise these would soon be the only open requests.
+    if expected == "outdated" and @rng.below(3) == 0 { @reject_request(index) }
     return
   }
 
   expect expected == "approved"
+  if request.written_against is some(revision)
+      and revision < @plain.history(request.template).size - 1 {
+    @met.add("approved once its text was restored")
+  }
 
   // This doesn't go by the groups, so it would notice a loop that they all missed.
   expect not @pages(request).any(page => page.creates_loop())
@@ -304,6 +321,8 @@ test "affected lists, acceptances and approvals agree with the plain model" {
   // If one of these stopped coming up, the comparison would pass without trying it.
   cases: List<Text> = [
     "approved",
+    "approved once its text was restored",
+    "outdated",
     "needs_review",
     "template_loop",
     "waiting",
