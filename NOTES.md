@@ -20,10 +20,6 @@
   it's approved. So its author can take the template off most pages, have one reviewer approve it
   with no wait, and put it back. Pages have no history that would show that. The alternative is that
   a request stays wide once it has been, though any editor could then make one wide for good.
-- **May a request undo an edit to the same template that landed first?** Here it replaces the whole
-  text. Its groups are reviewed again only if some page shows the difference, so a fix to a branch
-  that no page takes yet is lost without warning. The alternative is to refuse to approve a request
-  once its template has changed, so that its author has to propose it again.
 - **Is everyone who joins trusted?** Anyone may join, and one member can hold up review. They can
   clear a group's acceptances by saving a page, or slow every preview with 50 requests that are
   costly to preview, until a reviewer rejects those. Affected lists take memory and count toward no
@@ -42,7 +38,8 @@
 6. If another edit alters the preview, the changed groups need review again, and the others don't.
 7. An administrator's revert takes effect at once, and is always put up for review.
 8. An acceptance or an approval is the caller's own, made as a reviewer at the present time.
-9. A request keeps the author, template, threshold and waiting period that it was made with.
+9. A request keeps the author, template, `from`, threshold and waiting period that it was made with.
+10. An approval replaces only the very text that the proposal was written against.
 
 ## Other rules
 ### Review
@@ -51,8 +48,10 @@
 - Nothing is published by itself when the waiting period ends. A reviewer has to approve it.
 - A group changes when a page joins or leaves it, or one of its pages' previews is altered. A wide
   change then waits again.
-- If another edit to a request's template lands first, the request stays open and is previewed
-  against the new text. The two aren't merged.
+- An outdated proposal stays open, is previewed against the template's new text, and can still be
+  accepted. The two edits aren't merged. A revert's review has no `from`, and is never outdated.
+- Approving is refused for `preview_pending`, then `own_request`, then `outdated`, and then the other
+  reasons. Proposing is refused for `bad_revision`, then `no_change`, and then `outdated`.
 - A release that changes how pages are compared makes every open preview again when it first starts.
 - When a reviewer is made an editor, their acceptances of open requests are dropped.
 - An administrator can't change their own role, or another administrator's.

@@ -61,7 +61,7 @@ as `%2F`.
 | `PUT /pages/:title` | editor | `text` |
 | `GET /templates/:name`, `…/history` | anyone | Its text, or a list of its revisions |
 | `POST /templates/:name/revert` | administrator | `from` (the latest revision), `to`, `summary`. Returns its review |
-| `POST /requests` | editor | `template`, `text`, `summary` |
+| `POST /requests` | editor | `template`, `text`, `summary`, and optionally `from` |
 | `GET /requests?status=` | editor | Lists those that are `open` (the default), `approved`, `rejected` or `withdrawn` |
 | `GET /requests/:id` | editor | Its `groups`, `reviewers_needed`, `waits_until` and `blocked_by` |
 | `GET /requests/:id/text` | editor | The template before and after |
@@ -70,6 +70,11 @@ as `%2F`.
 | `POST /requests/:id/accept` | reviewer | The `kind` and `version` of the group that they looked at |
 | `POST /requests/:id/approve`, `…/reject` | reviewer | Approval publishes the text |
 | `POST /requests/:id/withdraw` | its author | |
+
+A proposal is written against one revision, which it shows as `from`. That's the latest unless it
+names another, and 0 means no template. While the template's text differs from that revision's, the
+proposal is `outdated`, and making or approving it gets 409 with that code. Only texts count, so a
+revert to that text ends it. An empty text isn't the same as no template.
 
 A large preview is made in the background, at about 10,000 ordinary pages a second. Until it's done,
 `blocked_by` is `preview_pending`, the groups are provisional, and reading the affected list,

@@ -24,20 +24,25 @@ pub fn save_page(edit state: State, tx: Tx, title: Name, take source: Source) ->
   state.wiki.save_page(title, source, tx.user_id)
 }
 
-pub data Proposal { template: Name, source: Source, summary: Summary }
+// `from` is the revision that it was written against. None means the latest.
+pub data Proposal { template: Name, source: Source, summary: Summary, from: Int? = none }
 
 // Returns the new request's id.
 pub fn propose(edit state: State, edit tx: Tx, take proposal: Proposal, policy: Policy) -> Text {
-  Proposal { template, source, summary } = take proposal
+  Proposal { template, source, summary, from: given } = take proposal
+  latest = state.wiki.revision_of(template)
+  from = given else latest
+  error.check(0 <= from <= latest, "the template never had that revision", code: "bad_revision")
   if state.wiki.text_of(template) == source.text {
     fail error.conflict("the template already has that text", code: "no_change")
   }
 
+  if not state.wiki.has_text_of(template, from) { fail refused(:outdated) }
   check_new_name(state, template)
   check_quotas(state, tx.user_id, tx.now)
   id = tx.new_id()
   review = Review(tx.user_id, policy)
-  state.requests.insert(id, EditRequest { template, summary, created: tx.now, review })
+  state.requests.insert(id, EditRequest { template, summary, created: tx.now, review, from })
   state.proposed.insert(id, source)
   preview.start(edit state, id, tx.now)
 
@@ -143,6 +148,8 @@ pub fn approve(edit state: State, tx: Tx, id: Str) {
   catch_up(edit state, id, tx.now)
   var request = error.found(state.requests.get(id))
   check_new_name(state, request.template)  // An older release may have let it be proposed.
+  request.review.check_reviewer(tx.user_id) catch e { fail refused(e) }
+  if state.is_outdated(request) { fail refused(:outdated) }
   request.review.approve(tx.user_id, tx.now) catch e { fail refused(e) }
   close(edit state, id, request, tx.now)
   if request.reverted_to is none { publish(edit state, id, request, tx.now) }

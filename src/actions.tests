@@ -120,10 +120,17 @@ fn World.propose_edit(edit self) {
   text = random_markup(edit @rng)
   if @plain.latest(template)?.written() == text.written() { return }
   source = source_of(text.written())
-  proposal = Proposal { template: name_of(template), source, summary: "Edit" }
+  latest = @plain.history(template).size - 1
+  from: Int? = if @rng.below(4) == 0 { @rng.below(latest + 1) } else { none }
+  written_against = from else latest
+  proposal = Proposal { template: name_of(template), source, summary: "Edit", from }
   var id = ""
-  @change("ann", (state, tx) => { id = propose(edit state, edit tx, proposal, policy) })
-  written_against = @plain.history(template).size - 1
+  @change("ann", (state, tx) => { id = propose(edit state, edit tx, proposal, policy) }) catch e {
+    expect e.code == "outdated" and not @has_text_of(template, written_against)
+    return
+  }
+
+  expect @has_text_of(template, written_against)
   @open.push(OpenRequest { id, template, text, written_against })
 }
 

@@ -1,5 +1,5 @@
 // The calls that the scenes make.
-import json
+import json { Json }
 import server/scenarios { Reply, TestClient, anonymous, as_user }
 
 pub fn sign_up(name: Str) -> TestClient { as_user(name).with_login(send_password("/join", name)) }
@@ -8,16 +8,15 @@ pub fn save_page(editor: TestClient, title: Str, text: Str) -> Reply {
   editor.put("/pages/{title.percent_encode()}", json.object().put("text", text).finish())
 }
 
-pub fn try_propose(editor: TestClient, template: Str, text: Str) -> Reply {
-  editor.post(
-    "/requests",
-    json.object().put("template", template).put("text", text).put("summary", "Tidy").finish(),
-  )
+data Proposal is Json { template: Text, text: Text, summary: Text = "Tidy", from: Int? }
+
+pub fn try_propose(editor: TestClient, template: Str, text: Str, from: Int? = none) -> Reply {
+  editor.post("/requests", json.encode(Proposal { template, text, from }))
 }
 
 // Returns the new request's path.
-pub fn propose(editor: TestClient, template: Str, text: Str) -> Text {
-  "/requests/{try_propose(editor, template, text).text_at("id")}"
+pub fn propose(editor: TestClient, template: Str, text: Str, from: Int? = none) -> Text {
+  "/requests/{try_propose(editor, template, text, from).text_at("id")}"
 }
 
 // Waits for the request's preview, and returns the request.

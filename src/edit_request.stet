@@ -12,6 +12,9 @@ pub data EditRequest {
   created: Moment,
   review: Review,
 
+  // The revision that a proposal was written against. A revert has none.
+  from: Int? = none,
+
   // A revert has already restored this revision, and its review changes no template.
   reverted_to: Int? = none,
 

@@ -5,7 +5,7 @@ import server/request_search
 import server/scenarios { anonymous, kill, start, wait }
 import ./clients {
   Team, accept, accept_all, affected, approve, decide, log_in, new_reviewer, page_text, previewed,
-  propose, revert, try_revert, save_page, set_role, sign_up,
+  propose, revert, try_propose, try_revert, save_page, set_role, sign_up,
 }
 
 with scenarios
@@ -112,7 +112,7 @@ test "an approved edit reaches the pages, and is kept in the template's history"
     expect ann.get("{request}/text").body == `{"after":"box"}`
     expect anonymous().get("/templates/Box%2FSmall").text_at("text") == "box"
     expect request.ends_with(ann.get("/templates/Box%2FSmall/history").text_at("items.0.request"))
-    expect clients.try_propose(ann, "Box/Small", "box").text_at("error") == "no_change"
+    expect try_propose(ann, "Box/Small", "box").text_at("error") == "no_change"
   })
 }
 
@@ -205,7 +205,7 @@ test "an edit that moves a request's change to another line sends its group back
 test "a request can't undo an edit that landed first, even one that no page shows" {
   with_server(() => {
     team = Team()
-    Team { ann, bo, .. } = team
+    Team { admin, ann, bo, .. } = team
     team.publish("T", `{{#if:{{{1|}}}|olde|plain}} foo`)
     _ = save_page(ann, "P", `{{T}}`)
     request = propose(ann, "T", `{{#if:{{{1|}}}|olde|plain}} bar`)
@@ -219,6 +219,63 @@ test "a request can't undo an edit that landed first, even one that no page show
       kill()
       start([])
     }
+
+    // Only texts count, so a revert to the one that it was written against lets it through.
+    review = revert(admin, "T", 2, 1)
+    seen = previewed(bo, request)
+    expect seen.int_at("from") == 1 and seen.int_at("groups.0.acceptances.size") == 1
+    expect not seen.contains("blocked_by")
+    expect approve(bo, request) == "approved"
+    expect bo.get("/templates/T").int_at("revision") == 4 and page_text("P") == "plain bar"
+    expect not bo.get(review).contains(`"from"`)
+    expect approve(bo, review) == "approved"
+  })
+}
+
+test "a proposal says which revision it was written against, and can't start out outdated" {
+  with_server(() => {
+    team = Team()
+    Team { admin, ann, .. } = team
+    for text in ["one", "two"] { team.publish("T", text) }
+    _ = revert(admin, "T", 2, 1)
+    expect ann.get(propose(ann, "T", "x", from: 1)).int_at("from") == 1
+    team.publish("T", "four")
+
+    for from in 0..=3 {
+      refused = try_propose(ann, "T", "x", from)
+      expect (refused.status(), refused.text_at("error")) == (409, "outdated")
+    }
+
+    for from in [5, -1] {
+      refused = try_propose(ann, "T", "x", from)
+      expect (refused.status(), refused.text_at("error")) == (400, "bad_revision")
+    }
+
+    expect try_propose(ann, "T", "four", from: 3).text_at("error") == "no_change"
+    expect ann.get("/requests").int_at("items.size") == 2
+    expect try_propose(ann, "T", "x", from: 4).status() == 201
+  })
+}
+
+test "a proposal for a new template is outdated by an empty one, until that's removed" {
+  with_server(() => {
+    Team { admin, ann, bo, cy } = Team()
+    (empty, other) = (propose(ann, "U", "", from: 0), propose(cy, "U", "u"))
+    for request in [empty, other] { expect bo.get(request).int_at("from") == 0 }
+    expect approve(bo, empty) == "approved"
+    expect approve(cy, other) == "own_request"
+    expect approve(bo, other) == "outdated"
+    _ = revert(admin, "U", 1, 0)
+    expect approve(bo, other) == "approved"
+  })
+}
+
+test "when two edits of one template are approved at the same time, only one lands" {
+  with_server(() => {
+    Team { ann, bo, .. } = Team()
+    edits = [propose(ann, "T", "one"), propose(ann, "T", "two")]
+    outcomes = simulate(only: [], () => tasks.map_index(2, i => approve(bo, edits[i])))
+    expect outcomes.sorted() == ["approved", "outdated"]
   })
 }
 
@@ -277,7 +334,8 @@ test "reverting a template's creation removes it, and alters the previews of ope
     accept_all(team.bo, request)
 
     review = revert(team.admin, "Box", 1, 0)
-    expect approve(team.bo, request) == "needs_review"
+    expect approve(team.bo, request) == "outdated"
+    expect team.bo.get(request).int_at("groups.0.acceptances.size") == 0
     expect decide(team.bo, review, "reject") == "rejected"
     expect anonymous().get("/templates/Box").status() == 404
     expect page_text("A") == "[[Template:Box]]"
@@ -288,7 +346,7 @@ test "a template can't be proposed under a name that it couldn't be reverted by"
   with_server(() => {
     Team { admin, ann, .. } = Team()
     expect try_revert(admin, "../Header", 1, 0).text_at("error") == "odd_path"
-    expect clients.try_propose(ann, "../Header", "text").text_at("error") == "bad_name"
+    expect try_propose(ann, "../Header", "text").text_at("error") == "bad_name"
   })
 }
 
@@ -303,7 +361,7 @@ test "a name works in every route that takes one, or in none" {
     Team { admin, ann, bo, .. } = team
     for name in Set.of(name_pieces + pairs) {
       if save_page(ann, name, "").status() == 400 {
-        expect (name, clients.try_propose(ann, name, "text").status()) == (name, 400)
+        expect (name, try_propose(ann, name, "text").status()) == (name, 400)
         continue
       }
 

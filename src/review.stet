@@ -22,6 +22,7 @@ pub table Refusal | status: u16 | message: Literal {
   own_request     | 403         | "nobody may review their own request"
   not_author      | 403         | "only its author may withdraw a request"
   is_revert       | 409         | "a revert has to be reviewed, so it can't be withdrawn"
+  outdated        | 409         | "the template has changed since the proposal was written"
   no_such_group   | 404         | "no page has that kind of difference"
   group_changed   | 409         | "the group has changed since that version"
   template_loop   | 409         | "the edit creates, or may create, a template loop on a stored page"
@@ -205,7 +206,7 @@ pub fn Review.void_acceptances(edit self, reviewer: Str) {
   }
 }
 
-fn Review.check_reviewer(self, reviewer: Str) {
+pub fn Review.check_reviewer(self, reviewer: Str) {
   if not @is_open() { fail Refusal.closed }
   if reviewer == @author { fail Refusal.own_request }
 }

@@ -33,6 +33,11 @@ pub fn State.is_previewed(self, id: Str) -> Bool {
   @scans.get(id) is some(scan) and scan.due is none
 }
 
+// Whether publishing this request would undo an edit that it wasn't written against.
+pub fn State.is_outdated(self, request: EditRequest) -> Bool {
+  request.from is some(from) and not @wiki.has_text_of(request.template, from)
+}
+
 pub fn State.open_ids(self) -> List<Text> {
   claim every id: Text {
     result.has(id) == (@requests.row(id) is some(request) and request.review.is_open())

@@ -157,6 +157,8 @@ test "a request can't be removed, or have its terms changed" {
     EditRequest { ..was, template: "Other" },
     EditRequest { ..was, summary: "Other" },
     EditRequest { ..was, created: now + 1s },
+    EditRequest { ..was, from: 0 },
+    EditRequest { ..was, from: none },
     EditRequest { ..was, reverted_to: 0 },
     EditRequest { ..was, base: 0 },
     EditRequest { ..was, review: Review("cy", policy) },
@@ -170,7 +172,8 @@ test "a request can't be removed, or have its terms changed" {
 }
 
 fn new_request(author: Str) -> EditRequest {
-  EditRequest { template: "Box", summary: "Tidy", created: now, review: Review(author, policy) }
+  review = Review(author, policy)
+  EditRequest { template: "Box", summary: "Tidy", created: now, review, from: 1 }
 }
 
 test "a request can't be made in another's name, backdated, or compared with an old text" {
@@ -180,6 +183,7 @@ test "a request can't be made in another's name, backdated, or compared with an 
     new_request("bo"),
     EditRequest { ..fair, created: now - 24h },
     EditRequest { ..fair, base: 0 },
+    EditRequest { ..fair, from: none },
   )
 
   expect broken_rule(ready, as_member("ann"), state => state.requests.put("new", fair)) is none
@@ -196,7 +200,7 @@ test "an approval has to publish, and a revert has to restore and be reviewed fo
 
   (base, restores) = each((1, true), (1, false), (0, true))
   refusal = broken_rule(ready, saved_state.fake_tx("al", now, roles.administrator), state => {
-    state.requests.put("new", EditRequest { ..new_request("al"), reverted_to: 0, base })
+    state.requests.put("new", EditRequest { ..new_request("al"), from: none, reverted_to: 0, base })
     if restores {
       state.wiki.save_template("Box", Revision { source: none, request: "new", at: now })
       preview.restart_all(edit state, now)
@@ -204,6 +208,19 @@ test "an approval has to publish, and a revert has to restore and be reviewed fo
   })
 
   expect refusal == if base == 1 and restores { none } else { some(Text(rule)) }
+}
+
+test "an approval can't replace another text than the one that its proposal was written against" {
+  var (ready, id) = ready_request()
+  landed: Source? = each(some(Source("old")), some(Source("fixed")), some(Source("")), none)
+  ready.wiki.save_template("Box", Revision { source: landed, request: "", at: now })
+  refusal = broken_rule(ready, as_reviewer("bo"), state => {
+    _ = state.requests.update(id, request => request.review.approve("bo", now))
+    state.wiki.save_template("Box", Revision { source: Source("new"), request: id, at: now })
+  })
+
+  rule = Text("an approval replaces only the text that the proposal was written against")
+  expect refusal == if landed?.text == "old" { none } else { some(rule) }
 }
 
 const acceptance_rule = "only a reviewer accepts a group, in their own name and at the present time"

@@ -107,6 +107,16 @@ pub State is saved_state.Stored {
     )
     proved require takes_effect
 
+    loses_no_edit = tx.keeps_rule(
+      "an approval replaces only the text that the proposal was written against",
+      requests.all_changes(before.requests, (_, was, new) => {
+        request = new else return true
+        is_published_now = request.reverted_to is none and is_approved(new) and not is_approved(was)
+        not is_published_now or was_written_against(before.wiki, request)
+      }),
+    )
+    proved require loses_no_edit
+
     tx.guard_rule(
       "a group whose pages change gets a new version and the right count",
       affected.all_changes(before.affected, ((id, _), was, new) => {
@@ -183,12 +193,14 @@ fn is_fresh(request: EditRequest, tx: Tx) -> Bool {
     and request.created == tx.now
     and request.review.is_open()
     and (request.base is none) == (request.reverted_to is none)
+    and (request.from is none) != (request.reverted_to is none)
 }
 
 fn keeps_terms(was: EditRequest, new: EditRequest) -> Bool {
   new.template == was.template
     and new.summary == was.summary
     and new.created == was.created
+    and new.from == was.from
     and new.reverted_to == was.reverted_to
     and new.review.author == was.review.author
     and new.review.policy == was.review.policy
@@ -225,6 +237,19 @@ fn is_published(before: State, after: State, id: Text, request: EditRequest) -> 
   template.revision == replaced + 1
     and after.wiki.history.get((request.template, template.revision))?.request == some(id)
     and (request.reverted_to is none or request.base == some(replaced))
+}
+
+// Whether the template's text in this wiki is the one that the proposal was written against.
+fn was_written_against(wiki: Wiki, request: EditRequest) -> Bool {
+  from = request.from else return false
+  latest = wiki.templates.get(request.template)
+  written_against = if from == 0 {
+    none
+  } else {
+    wiki.history.get((request.template, from))?.source
+  }
+
+  from == (latest?.revision else 0) or written_against?.text == latest?.source?.text
 }
 
 // Whether this change approves a request for just this text, or is an administrator's revert to an

@@ -106,6 +106,11 @@ pub fn Wiki.source_at(self, template: Str, revision: Int) -> Source? {
   (@history.get((template, revision)) else panic("a template's history has no gaps")).source
 }
 
+// Whether the template's text is the one that it had at this revision.
+pub fn Wiki.has_text_of(self, template: Str, revision: Int) -> Bool {
+  revision == @revision_of(template) or @source_at(template, revision)?.text == @text_of(template)
+}
+
 pub fn Wiki.expand(self, page: Source) -> Expanded {
   var work = 0
   expansion.expand(page.text, name => @text_of(name), edit work)

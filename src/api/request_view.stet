@@ -12,6 +12,7 @@ pub data RequestView is Json {
   id: Text,
   template: Text,
   summary: Text,
+  from: Int?,
   reverted_to: Int?,
   author: Text,
   created: Moment,
@@ -31,6 +32,8 @@ pub fn RequestView.new(state: State, id: Str, now: Moment) -> RequestView {
     none
   } else if not state.is_previewed(id) {
     :preview_pending
+  } else if state.is_outdated(request) {
+    :outdated
   } else {
     review.obstacle(now)
   }
@@ -44,6 +47,7 @@ pub fn RequestView.new(state: State, id: Str, now: Moment) -> RequestView {
     id,
     template: request.template,
     summary: request.summary,
+    from: request.from,
     reverted_to: request.reverted_to,
     author: review.author,
     created: request.created,

@@ -24,7 +24,7 @@ pub fn add_routes(edit router: http.Router<Text>) {
   router.read("GET /requests/:id/pages/:title*", show_page)
 }
 
-data NewRequest is Json { template: Name, text: SourceText, summary: Summary }
+data NewRequest is Json { template: Name, text: SourceText, summary: Summary, from: Int? = none }
 
 fn propose(caller: SignedIn<Text>, request: Request, new: NewRequest) -> Response {
   policy = settings.Given<Policy>.get()
@@ -32,6 +32,7 @@ fn propose(caller: SignedIn<Text>, request: Request, new: NewRequest) -> Respons
     template: new.template,
     source: wire.source_of(new.text),
     summary: new.summary,
+    from: new.from,
   }
 
   database.write(request, caller, (state, tx) => {
