@@ -50,6 +50,8 @@
   change then waits again.
 - An outdated proposal stays open, is previewed against the template's new text, and can still be
   accepted. The two edits aren't merged. A revert's review has no `from`, and is never outdated.
+- An older release's proposal was written against the revision that was latest when it was made. A
+  revision from that very millisecond counts only if its own request was made first.
 - Approving is refused for `preview_pending`, then `own_request`, then `outdated`, and then the other
   reasons. Proposing is refused for `bad_revision`, then `no_change`, and then `outdated`.
 - A release that changes how pages are compared makes every open preview again when it first starts.

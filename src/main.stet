@@ -15,6 +15,7 @@ import ./api/pages
 import ./api/requests
 import ./api/reviews
 import ./api/templates
+import ./older_proposals
 import ./preview
 import ./review { Policy }
 import ./roles
@@ -54,6 +55,7 @@ fn main() {
   http_config.validate(host)
   with saved_state.Store = database.open(), settings.Given = settings.give(policy) {
     members.add_admin_from_env("ADMIN_NAME", "ADMIN_PASSWORD", database, roles.administrator)
+    older_proposals.upgrade()
     if preview.is_outdated(database.state()) {
       database.change(rules.no_caller(), (state, tx) => preview.upgrade(edit state, tx.now))
     }

@@ -200,7 +200,7 @@ fn keeps_terms(was: EditRequest, new: EditRequest) -> Bool {
   new.template == was.template
     and new.summary == was.summary
     and new.created == was.created
-    and new.from == was.from
+    and (new.from == was.from or was.lacks_from())
     and new.reverted_to == was.reverted_to
     and new.review.author == was.review.author
     and new.review.policy == was.review.policy
