@@ -1,7 +1,9 @@
 // Takes an edit to thousands of pages, and to the largest that can be stored, through the built
-// server: its preview, a crash, its review, its waiting period and its revert.
+// server: its preview, a crash, its review, its waiting period and its revert. Then times previews
+// beside another member's costly ones.
 import exec
 import json { Json }
+import random { Rng }
 import settings
 import tasks
 import unix
@@ -57,10 +59,10 @@ fn save_page(editor: web.Client, title: Str, text: Str) {
 }
 
 fn wait_while(client: web.Client, id: Str, obstacle: Str) -> Request {
-  for _ in 0..600 {
+  for _ in 0..6_000 {
     request = client.get_json<Request>("/requests/{id}")
     if request.blocked_by != obstacle { return request }
-    _ = Timer.sleep(100ms)
+    _ = Timer.sleep(10ms)
   }
 
   panic("the request is still blocked after a minute")
@@ -68,6 +70,61 @@ fn wait_while(client: web.Client, id: Str, obstacle: Str) -> Request {
 
 fn check_page(client: web.Client, expected: Str) {
   if client.get_json<Page>("/pages/P7").expanded.text != expected { panic("the page is wrong") }
+}
+
+fn propose(author: web.Client, template: Str, text: Str) -> Text {
+  author.post_json<Request>("/requests", json.encode(Proposal { template, text })).id
+}
+
+fn decide(member: web.Client, id: Str, action: Str) {
+  _ = member.request("/requests/{id}/{action}", web.Request { method: "POST" })
+}
+
+// It's about as slow to compare with another like it as a text can be.
+fn random_lines(edit rng: Rng) -> Text {
+  List.filled_by(19_000, _ => "{Char(u8(97 + rng.below(26)))}").join("\n")
+}
+
+// Returns how long the request that `make` returns takes to preview, at the best of three tries.
+fn preview_time<E>(reviewer: web.Client, make: fn(Int) -> Text fails E) -> Duration {
+  var best = 1h
+  for attempt in 0..3 {
+    started = Clock.monotonic()
+    request = wait_while(reviewer, make(attempt), "preview_pending")
+    best = min(best, Clock.monotonic() - started)
+    if request.affected_pages != page_count { panic("the preview missed some pages") }
+    decide(reviewer, request.id, "reject")
+  }
+
+  best
+}
+
+fn check_sharing(admin: web.Client, ann: web.Client, bo: web.Client) {
+  (mal, _) = enter("join", "mal")
+  var rng = random.new(1)
+  for text in ["a small town", "a big town"] { decide(bo, propose(ann, "Town", text), "approve") }
+  decide(bo, propose(ann, "Long", random_lines(edit rng)), "approve")
+  lines = List.filled_by(39, line => "This is line {line}.\n").join("")
+  _ = tasks.map_index(page_count, 16, i => save_page(ann, "P{i}", lines + `{{Town}}`))
+  for i in 0..300 { save_page(ann, "L{i}", `{{Long}}`) }
+
+  var costly: List<Text> = [propose(mal, "Long", random_lines(edit rng))]
+  beside_one = preview_time(bo, _ => propose(ann, "Town", "a fine town"))
+  for _ in 1..50 { costly.push(propose(mal, "Long", random_lines(edit rng))) }
+  compared = costly.sum(id => mal.get_json<Request>("/requests/{id}").affected_pages)
+  beside_fifty = preview_time(bo, _ => propose(ann, "Town", "a fine town"))
+  if costly.sum(id => mal.get_json<Request>("/requests/{id}").affected_pages) <= compared {
+    panic("the costly previews stood still")
+  }
+
+  of_revert = preview_time(bo, attempt => {
+    body = json.object().put("from", attempt + 2).put("to", attempt + 1).put("summary", "Undo")
+    admin.post_json<Request>("/templates/Town/revert", body.finish()).id
+  })
+
+  if max(beside_fifty, of_revert) > beside_one * 3 {
+    panic("previews took {beside_fifty} and {of_revert} beside 50, and {beside_one} beside one")
+  }
 }
 
 fn main() {
@@ -82,8 +139,7 @@ fn main() {
 
   _ = tasks.map_index(page_count, 16, i => save_page(ann, "P{i}", "\{\{Box|{i}}}"))
   save_page(ann, "Longest", `{{Box|a` + "\n".repeat(longest_text - 10) + "a}}")
-  proposal = Proposal { template: "Box", text: `{{{1}}}, {{{1}}}, {{{1}}}` }
-  id = ann.post_json<Request>("/requests", json.encode(proposal)).id
+  id = propose(ann, "Box", `{{{1}}}, {{{1}}}, {{{1}}}`)
 
   _ = exec.stop(server, :kill, 0s)
   server = start()
@@ -93,7 +149,7 @@ fn main() {
   accept_all(bo, request)
 
   _ = wait_while(ann, id, "waiting")
-  _ = bo.request("/requests/{id}/approve", web.Request { method: "POST" })
+  decide(bo, id, "approve")
   check_page(ann, "7, 7, 7")
 
   review = admin.post_json<Request>("/templates/Box/revert", `{"from":1,"to":0,"summary":"Undo"}`)
@@ -101,6 +157,8 @@ fn main() {
   if wait_while(ann, review.id, "preview_pending").affected_pages != page_count + 1 {
     panic("the revert's preview missed some pages")
   }
+
+  check_sharing(admin, ann, bo)
 
   // On Windows, :term is a kill.
   stopped = exec.stop(server, :term, 10s)
