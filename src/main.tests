@@ -2,7 +2,7 @@
 import tasks
 import server/access_test { Customer }
 import server/request_search
-import server/scenarios { anonymous, kill, start, wait }
+import server/scenarios { TestClient, anonymous, kill, start, wait }
 import ./clients {
   Team, accept, accept_all, affected, approve, decide, log_in, new_reviewer, page_text, previewed,
   propose, revert, try_propose, try_revert, save_page, set_role, sign_up,
@@ -479,6 +479,48 @@ test "a preview of many steps isn't shown or approved until it has reached the l
     kill()
     start([])
     expect affected(bo, request) == ["Last new_loop"]
+  })
+}
+
+type Author = Int where 0 <= it < 3
+type Authors = List<Author> where it.size <= 20
+
+// How many pages each author's previews have compared, or none once one of them isn't waiting.
+fn pages_compared(client: TestClient, authors: [Text]) -> List<Int>? {
+  list = client.get("/requests")
+  var pages = List.filled(authors.size, 0), waiting = Set<Int>()
+  for i in 0..list.int_at("items.size") {
+    author = authors.find(list.text_at("items.{i}.author")) else panic("nobody else proposes")
+    pages[author] += list.int_at("items.{i}.affected_pages")
+    if list.text_at("items.{i}.blocked_by") == "preview_pending" { waiting.add(author) }
+  }
+
+  if waiting.size == authors.size { pages } else { none }
+}
+
+test "waiting authors get equal shares, however many requests each makes" (more: Authors) {
+  set_time_limit(5m)
+  with_server(() => {
+    members = ["ann", "bo", "cy"].map(name => sign_up(name))
+    for i in 0..40 { _ = save_page(members[0], "Page {i}", `{{Box}}`) }
+
+    // Each page takes a whole step, and each step takes time to save.
+    text = "\n".repeat(52_000)
+    scenarios.set_disk_fault(:slow(5ms))
+    authors = members.map(member => try_propose(member, "Box", text).text_at("author"))
+    first = pages_compared(members[0], authors) else panic("the previews have only begun")
+    _ = tasks.map_index(more.size, i => propose(members[more[i]], "Box", text))
+
+    var most = 0
+    while pages_compared(members[0], authors) is some(pages) {
+      shares = List.filled_by(3, author => pages[author] - first[author]).sorted()
+      expect shares[2] - shares[0] <= 2
+      most = shares[2]
+      wait(20ms)
+    }
+
+    expect most >= 20
+    expect scenarios.becomes_true(5m, () => not members[0].get("/requests").contains("pending"))
   })
 }
 
