@@ -21,8 +21,8 @@
   with no wait, and put it back. Pages have no history that would show that. The alternative is that
   a request stays wide once it has been, though any editor could then make one wide for good.
 - **Is everyone who joins trusted?** Anyone may join, and one member can hold up review. They can
-  clear a group's acceptances by saving a page, or slow every preview with 50 requests that are
-  costly to preview, until a reviewer rejects those. Affected lists take memory and count toward no
+  clear a group's acceptances by saving a page.
+  Affected lists take memory and count toward no
   quota, and 40 members can use up all 2,000 open requests. None of that stops a revert. The
   alternatives are joining by invitation, or a share of the previews' time and memory for each
   member.
@@ -40,6 +40,7 @@
 8. An acceptance or an approval is the caller's own, made as a reviewer at the present time.
 9. A request keeps the author, template, `from`, threshold and waiting period that it was made with.
 10. An approval replaces only the very text that the proposal was written against.
+11. More requests don't give a member more of the time for previews, while another member waits.
 
 ## Other rules
 ### Review
@@ -60,6 +61,15 @@
 - A decided request keeps its texts and its groups' sizes and acceptances, but not its affected
   list. If it was rejected or withdrawn while its preview was pending, those are the provisional
   ones.
+
+### Time for previews
+- Authors with a pending preview get equal time, and one author's previews take turns in it. A
+  revert's review is its administrator's. A page is never compared by halves, so an author can get
+  one step ahead, and then waits for the others to catch up.
+- Proposing takes a step of the preview at once, unless it's another author's turn. The reply then
+  says `preview_pending`, however small the preview is.
+- Accepting or approving takes a step of a pending preview, whoever's turn it is.
+- A step that fails is logged, and tried again after 10 seconds. The other previews go on.
 
 ### Reverts
 - A revert may go to any earlier revision. Revision 0 removes the template.

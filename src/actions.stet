@@ -7,6 +7,7 @@ import ./names { Name }
 import ./preview
 import ./review { Policy, Refusal, Review }
 import ./roles
+import ./scheduler
 import ./source { Source }
 import ./state { State }
 import ./wiki { Revision }
@@ -47,7 +48,7 @@ pub fn propose(edit state: State, edit tx: Tx, take proposal: Proposal, policy: 
   preview.start(edit state, id, tx.now)
 
   // One step finishes most previews, so that the reply can show the groups.
-  preview.advance(edit state, id, tx.now)
+  scheduler.step_if_in_turn(edit state, id, tx.now)
   id
 }
 

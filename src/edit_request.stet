@@ -74,8 +74,10 @@ pub data Scan { through: Int, due: Moment? }
 
 pub fn Scan.is_at_start(self) -> Bool { @through == 0 and @due is not none }
 
-pub data ScanIndexes { due: store.Due }
+pub data ScanIndexes { due: store.Index<Moment> }
 
 pub ScanIndexes is store.Indexes<Text, Scan> {
-  fn add_keys(edit self, _id: Text, scan: Scan) { @due.add(scan.due) }
+  fn add_keys(edit self, _id: Text, scan: Scan) {
+    if scan.due is some(due) { @due.add(due) }
+  }
 }

@@ -11,6 +11,7 @@ import ./difference { Difference, Kind }
 import ./edit_request { EditRequest, Scan }
 import ./expansion { Expanded }
 import ./review { Review }
+import ./scheduler
 import ./source { Source }
 import ./state { State, database }
 import ./wiki { Wiki }
@@ -137,13 +138,13 @@ pub fn advance(edit state: State, id: Str, now: Moment, max_work: Int = work_per
   claim lists_follow_scans(old state, state)
 
   scan = state.scans.get(id) else return
-  due = scan.due else return
+  if scan.due is none { return }
   var request = state.requests.get(id) else panic("a scan has a request")
   batch = compare_pages(state.wiki, comparison_for(state, id, request), scan.through, max_work)
   record(edit state, edit request.review, id, batch.pages)
   state.requests.put(id, request)
   is_finished = state.wiki.saved_after(batch.through, 1).is_empty()
-  next_due: Moment? = if is_finished { none } else { next_step(due, now) }
+  next_due: Moment? = if is_finished { none } else { now }
   state.scans.put(id, Scan { through: batch.through, due: next_due })
 }
 
@@ -248,14 +249,7 @@ pub fn discard(edit state: State, id: Str, now: Moment, max_rows: Int = 5_000) {
 fn next_step(due: Moment, now: Moment) -> Moment { max(now, due + 1ms) }
 
 pub fn add_jobs(edit router: http.Router<Text>) {
-  router.background(
-    () => jobs.when_due(
-      database,
-      state => state.scans.times(it => it.due),
-      (state, tx, id) => advance(edit state, id, tx.now),
-    )
-  )
-
+  router.background(() => scheduler.run())
   router.background(
     () => jobs.when_due(
       database,

@@ -9,10 +9,11 @@ import ./preview
 import ./review { Acceptance, Decision }
 import ./roles
 import ./source { Source }
+import ./turns { Turns }
 import ./wiki { Template, Wiki }
 
-// Apart from the wiki, tables are keyed by a request's id, and `affected` by a page's title too. A
-// proposed text is kept apart from its request, which each step of a preview rewrites.
+// The tables here are keyed by a request's id, and `affected` by a page's title too. A proposed
+// text is kept apart from its request, which each step of a preview rewrites.
 pub type State {
   pub wiki: Wiki = Wiki(),
   pub requests: store.Table<Text, EditRequest, InMemory, RequestIndexes> = store.Table(),
@@ -20,6 +21,7 @@ pub type State {
   pub affected: store.Table<(Text, Text), Difference, InMemory, AffectedIndexes> = store.Table(),
   pub scans: store.Table<Text, Scan, InMemory, ScanIndexes> = store.Table(),
   pub preview_version: Int = 0,  // See `preview.version`.
+  pub turns: Turns = Turns(),
 }
 
 pub State is store.Tables

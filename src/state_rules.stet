@@ -5,7 +5,7 @@ pub State is saved_state.Stored {
   keeps_members = true
 
   fn rules(before: State, after: State, edit tx: Tx) {
-    State { wiki, requests, proposed, affected, scans, preview_version: _ } = after
+    State { wiki, requests, proposed, affected, scans, preview_version: _, turns: _ } = after
 
     is_protected = tx.keeps_rule(
       "a template changes only by an approval or a revert",
