@@ -482,6 +482,33 @@ test "a preview of many steps isn't shown or approved until it has reached the l
   })
 }
 
+// Comparing one page that shows this takes a whole step.
+const step_long_text = "\n".repeat(52_000)
+
+test "a request that's rejected in the middle of its preview says that its record is provisional" {
+  with_server(() => {
+    Team { ann, bo, .. } = Team()
+    for i in 0..40 { _ = save_page(ann, "Page {i}", `{{Box}}`) }
+    cut_short = propose(ann, "Box", step_long_text)
+    rejected = bo.post("{cut_short}/reject", "")
+    expect rejected.int_at("affected_pages") < 40 and rejected.json_at("provisional") == "true"
+
+    whole = propose(ann, "Box", step_long_text)
+    expect bo.get(whole).contains("preview_pending") and not bo.get(whole).contains("provisional")
+    _ = previewed(ann, whole)
+    expect decide(ann, whole, "withdraw") == "withdrawn"
+
+    for _ in 0..2 {
+      expect bo.get(cut_short).body == rejected.body
+      expect bo.get("/requests?status=rejected").json_at("items.0.provisional") == "true"
+      expect bo.get(whole).int_at("affected_pages") == 40
+      expect not bo.get(whole).contains("provisional")
+      kill()
+      start([])
+    }
+  })
+}
+
 type Author = Int where 0 <= it < 3
 type Authors = List<Author> where it.size <= 20
 
@@ -504,12 +531,10 @@ test "waiting authors get equal shares, however many requests each makes" (more:
     members = ["ann", "bo", "cy"].map(name => sign_up(name))
     for i in 0..40 { _ = save_page(members[0], "Page {i}", `{{Box}}`) }
 
-    // Each page takes a whole step, and each step takes time to save.
-    text = "\n".repeat(52_000)
-    scenarios.set_disk_fault(:slow(5ms))
-    authors = members.map(member => try_propose(member, "Box", text).text_at("author"))
+    scenarios.set_disk_fault(:slow(5ms))  // Otherwise a step would take next to no time.
+    authors = members.map(member => try_propose(member, "Box", step_long_text).text_at("author"))
     first = pages_compared(members[0], authors) else panic("the previews have only begun")
-    _ = tasks.map_index(more.size, i => propose(members[more[i]], "Box", text))
+    _ = tasks.map_index(more.size, i => propose(members[more[i]], "Box", step_long_text))
 
     var most = 0
     while pages_compared(members[0], authors) is some(pages) {
