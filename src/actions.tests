@@ -1,6 +1,8 @@
 // Takes random actions on both the real state and a plain model, and compares them.
+import json
 import random { Rng }
 import server/saved_state
+import ./api/request_view { RequestView }
 import ./difference { Hunk }
 import ./model { Markup, PagePreview, PlainWiki, pick, random_markup, template_names }
 import ./source { SourceText }
@@ -350,6 +352,35 @@ test "edits in the middle of a scan leave the affected lists exact" (seed: u64) 
     }
 
     world.settle()
+  }
+}
+
+fn World.record_of(self, id: Str) -> Text { json.encode(RequestView(@state, id, @now)) }
+
+test "a record is provisional if its preview was pending, and otherwise has the right count" (
+  seed: u64,
+) {
+  var world = world_after(seed, 20)
+  if world.rng.below(4) == 0 { world.revert_edit() } else { world.edit_page() }
+  world.advance_a_little()
+  for request in copy world.open {
+    was_pending = world.record_of(request.id).contains("preview_pending")
+    if request.reverted_from is none and world.rng.below(2) == 0 {
+      world.change("ann", (state, tx) => withdraw(edit state, tx, request.id))
+    } else {
+      world.change("cy", (state, tx) => reject(edit state, tx, request.id))
+    }
+
+    record = world.record_of(request.id)
+    if was_pending {
+      expect record.contains(`"provisional":true`)
+    } else {
+      pages = world.entries(request).count(entry => entry.kind is not :possible_loop)
+      expect record.contains("\"affected_pages\":{pages},") and not record.contains("provisional")
+    }
+
+    world.change("", (state, tx) => preview.discard(edit state, request.id, tx.now))
+    expect world.record_of(request.id) == record
   }
 }
 
