@@ -59,8 +59,7 @@
 - When a reviewer is made an editor, their acceptances of open requests are dropped.
 - An administrator can't change their own role, or another administrator's.
 - A decided request keeps its texts and its groups' sizes and acceptances, but not its affected
-  list. If it was rejected or withdrawn while its preview was pending, those are the provisional
-  ones.
+  list. One that an older release decided never shows `provisional`, even if it was cut short.
 
 ### Time for previews
 - Authors with a pending preview get equal time, and one author's previews take turns in it. A

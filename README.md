@@ -78,8 +78,9 @@ revert to that text ends it. An empty text isn't the same as no template.
 
 A large preview is made in the background, at about 10,000 ordinary pages a second. Until it's done,
 `blocked_by` is `preview_pending`, the groups are provisional, and reading the affected list,
-accepting and approving get 409 with that code. Authors share the time for previews equally, however
-many requests each has pending.
+accepting and approving get 409 with that code. A request that's rejected or withdrawn in that time
+shows `"provisional": true` from then on, and no other has that field. Authors share the time for
+previews equally, however many requests each has pending.
 
 An affected page is in the group of the first kind that fits it:
 

@@ -22,6 +22,9 @@ pub data EditRequest {
   // with the latest.
   base: Int? = none,
 
+  // It was rejected or withdrawn while its preview was pending, so its groups may be partial.
+  is_provisional: Bool = false,
+
   discard_preview_at: Moment? = none,
 }
 

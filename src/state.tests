@@ -289,6 +289,18 @@ test "nobody withdraws another's request, or a revert's review" {
   }) == decision_rule
 }
 
+test "a request can't be dropped with the wrong mark on its record, or be marked at another time" {
+  var (ready, id) = ready_request()
+  (is_pending, rejects, is_marked) = (each(true, false), each(true, false), each(true, false))
+  if is_pending { preview.restart_all(edit ready, now) }
+  refusal = broken_rule(ready, as_reviewer("bo"), state => {
+    if rejects { actions.reject(edit state, as_reviewer("bo"), id) }
+    _ = state.requests.update(id, request => { request.is_provisional = is_marked })
+  })
+
+  expect (refusal is none) == (is_marked == (is_pending and rejects))
+}
+
 test "a group's pages can't change under its acceptances" {
   (ready, id) = ready_request()
   other = Difference { kind: :replaced, digest: [0; 32] }

@@ -117,6 +117,18 @@ pub State is saved_state.Stored {
     )
     proved require loses_no_edit
 
+    is_marked = tx.keeps_rule(
+      "a request is provisional just if it was rejected or withdrawn while its preview was pending",
+      requests.all_changes(before.requests, (id, was, new) => {
+        request = new else return true
+        earlier = was else return not request.is_provisional
+        is_dropped = earlier.review.is_open() and request.status() is :rejected | :withdrawn
+        request.is_provisional
+          == if is_dropped { not before.is_previewed(id) } else { earlier.is_provisional }
+      }),
+    )
+    proved require is_marked
+
     tx.guard_rule(
       "a group whose pages change gets a new version and the right count",
       affected.all_changes(before.affected, ((id, _), was, new) => {

@@ -19,6 +19,7 @@ pub data RequestView is Json {
   status: Status,
   decision: Decision?,
   blocked_by: Refusal?,  // The error that approving an open request would get now.
+  provisional: Bool?,    // It's either true or left out.
   affected_pages: Int,
   reviewers_needed: Int,
   waits_until: Moment?,
@@ -54,6 +55,7 @@ pub fn RequestView.new(state: State, id: Str, now: Moment) -> RequestView {
     status: request.status(),
     decision: review.decision,
     blocked_by,
+    provisional: if request.is_provisional { true } else { none },
     affected_pages: review.affected_pages(),
     reviewers_needed: review.reviewers_needed(),
     waits_until: review.waits_until(),
