@@ -202,6 +202,28 @@ test "an edit that moves a request's change to another line sends its group back
   })
 }
 
+test "writing below a page's last line leaves the review standing, but writing on it doesn't" {
+  with_server(() => {
+    team = Team()
+    Team { ann, bo, .. } = team
+    team.publish("N", "a")
+    page = "Intro\n" + `{{N}}`
+    _ = save_page(ann, "Q", page)
+    expect affected(bo, propose(ann, "N", "a\n")) == ["Q spacing"]
+
+    request = propose(ann, "N", "b")
+    accept_all(bo, request)
+    accepted = bo.get(request).json_at("groups")
+    for text in [page + "\nMore.", page] {
+      _ = save_page(ann, "Q", text)
+      expect previewed(bo, request).json_at("groups") == accepted
+    }
+
+    _ = save_page(ann, "Q", page + "!")
+    expect previewed(bo, request).text_at("blocked_by") == "needs_review"
+  })
+}
+
 test "a request can't undo an edit that landed first, even one that no page shows" {
   with_server(() => {
     team = Team()
