@@ -81,12 +81,18 @@ fn World.pages(self, request: OpenRequest) -> List<PagePreview> {
 
 // Where lines repeat there may be several right diffs, so the model checks the real one and uses
 // it.
+fn checked_hunks(page: PagePreview) -> List<Hunk> {
+  hunks = difference.hunks(:text(page.before.visible()), :text(page.after.visible()))
+  expect page.is_shown_by(hunks)
+  hunks
+}
+
 fn World.entries(self, request: OpenRequest) -> List<Entry> {
-  @pages(request).filter_map(page => {
-    kind = try page.kind()
-    hunks = difference.hunks(:text(page.before.visible()), :text(page.after.visible()))
-    expect page.is_shown_by(hunks)
-    Entry { page, kind, hunks }
+  @pages(request).filter_map(shown => {
+    kind = try shown.kind()
+    _ = checked_hunks(shown)
+    page = shown.with_last_break()
+    Entry { page, kind, hunks: checked_hunks(page) }
   })
 }
 

@@ -1,3 +1,5 @@
+import ./model { small_texts }
+
 fn of_texts(before: Str, after: Str) -> Difference? { between(:text(before), :text(after)) }
 
 test "differences in text are told apart by their words" {
@@ -46,12 +48,6 @@ test "an added line's difference depends on the line above it, and not on its nu
   reviewed = of_texts("Ann\nBo\n", "Ann\nwon\nBo\n")
   expect of_texts("Intro\nAnn\nBob\n", "Intro\nAnn\nwon\nBob\n") == reviewed
   expect of_texts("Bo\nAnn\n", "Bo\nwon\nAnn\n") != reviewed
-}
-
-// Every text of up to this many characters, each of which is a, b or a line break.
-fn small_texts(size: Int) -> List<Text> {
-  if size <= 0 { return [""] }
-  small_texts(size - 1).flat_map(rest => ["a{rest}", "b{rest}", "\n{rest}"]) + [""]
 }
 
 // Acceptances stand for as long as the difference does, so otherwise a text that no reviewer saw

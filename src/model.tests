@@ -21,6 +21,12 @@ pub const tenfold = `{{{1}}}`.repeat(10)
 
 pub fn pick(edit rng: Rng, choices: [Text]) -> Text { choices[rng.below(choices.size)] }
 
+// Every text of up to this many characters, each of which is a, b or a line break.
+pub fn small_texts(size: Int) -> List<Text> {
+  if size <= 0 { return [""] }
+  small_texts(size - 1).flat_map(rest => ["a{rest}", "b{rest}", "\n{rest}"]) + [""]
+}
+
 pub fn random_markup(edit rng: Rng, depth: Int = 2) -> Markup {
   if depth <= 0 {
     return :word(pick(edit rng, ["", "x", "y", "-", " ", "\n", " x\n"]))
@@ -143,7 +149,18 @@ fn chains(markup: Markup, templates: Templates, made: List<Text>) -> List<List<T
   })
 }
 
-pub data PagePreview { title: Text, before: Shown, after: Shown, may_loop: Bool }
+pub data PagePreview { title: Text, written: Text, before: Shown, after: Shown, may_loop: Bool }
+
+// For review, a page's last line is like any other, whether or not it's written with a line break.
+pub fn PagePreview.with_last_break(self) -> PagePreview {
+  var page = copy self
+  if not @written.ends_with("\n") {
+    page.before.text += "\n"
+    page.after.text += "\n"
+  }
+
+  page
+}
 
 pub fn PagePreview.creates_loop(self) -> Bool { not @before.loops.has_all(@after.loops) }
 
@@ -253,6 +270,7 @@ pub fn PlainWiki.preview(self, template: Text, from: Markup?, to: Markup?) -> Li
       possible = page.flat_map(line => chains(line, new_templates, []))
       PagePreview {
         title,
+        written: page.map(line => line.written()).join("\n"),
         before: show(page, old_templates),
         after: show(page, new_templates),
         may_loop: possible.any(chain => chain.has(template))

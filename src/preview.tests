@@ -1,6 +1,7 @@
 import tasks
 import server/saved_state
 import ./actions { Proposal }
+import ./model { small_texts }
 import ./names { Name }
 import ./review { Policy }
 import ./roles
@@ -65,6 +66,26 @@ test "saving an unrelated page leaves the preview up to date" {
   var (state, id) = proposed_unit()
   set_page(edit state, "Other", `{{Map}}`)
   expect state.is_previewed(id)
+}
+
+// A page, before and after N goes from one text to another.
+fn compare_under(before: Text, after: Text, page: Str) -> ComparedPage {
+  comparison = Comparison { template: "N", before, after, calls_after: [] }
+  comparison.compare(Wiki(), Source(SourceText.of(page) else panic("it's short")))
+}
+
+test "whatever an edit does to a page's end, a new line below that doesn't alter its preview" {
+  page = each("", "Intro\n", "a", "a\n", "\n") + `{{N}}`
+  for before in small_texts(3) {
+    for after in small_texts(4) {
+      reviewed = compare_under(before, after, page).found?.digest
+      expect (reviewed is none) == (before == after)
+      for below in ["\n", "\nMore.", "\nMore.\n", "\nMore.\n\na"] {
+        found = compare_under(before, after, page + below).found
+        expect (before, after, below, found?.digest) == (before, after, below, reviewed)
+      }
+    }
+  }
 }
 
 test "an older release's previews are made again, once" {
