@@ -14,8 +14,9 @@
   edit changes, before and after, and where it is: which of several equal lines it is or, where
   lines are only added, which line they follow. Mending a typo on another line leaves the review
   standing. Otherwise a change to thousands of busy pages would never get through its waiting
-  period. A line includes its line break, so adding a line below a changed last line does alter the
-  preview.
+  period. A page is previewed as if a line were written below it, so adding one below
+  its last, or removing that again, leaves the review standing too. An edit that itself adds or
+  removes a final line break still affects the page.
 - **May an editor make a wide change narrow?** Here a change is as wide as its affected list is when
   it's approved. So its author can take the template off most pages, have one reviewer approve it
   with no wait, and put it back. Pages have no history that would show that. The alternative is that

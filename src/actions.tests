@@ -91,7 +91,7 @@ fn World.entries(self, request: OpenRequest) -> List<Entry> {
   @pages(request).filter_map(shown => {
     kind = try shown.kind()
     _ = checked_hunks(shown)
-    page = shown.with_last_break()
+    page = shown.with_line_below()
     Entry { page, kind, hunks: checked_hunks(page) }
   })
 }

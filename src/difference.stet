@@ -29,7 +29,8 @@ pub data Difference { kind: Kind, digest: [u8; 32] }
 // A run of whole lines that changed. `line` is where it starts in the old text, counting from 1.
 pub data Hunk is Json { line: Int, removed: Text = "", added: Text = "" }
 
-pub fn between(before: Expanded, after: Expanded) -> Difference? {
+// `lacks_break` means that the page's own text doesn't end with a line break.
+pub fn between(before: Expanded, after: Expanded, lacks_break: Bool = false) -> Difference? {
   claim (result is none) == (before == after)
 
   // A loop that the page didn't have always blocks approval, and a page that expands never does.
@@ -42,7 +43,7 @@ pub fn between(before: Expanded, after: Expanded) -> Difference? {
   claim if after is :text(_) and result is some(found) { not found.kind.blocks_approval }
 
   if before == after { return none }
-  Difference { kind: kind_of(before, after), digest: digest_of(before, after) }
+  Difference { kind: kind_of(before, after), digest: digest_of(before, after, lacks_break) }
 }
 
 // Such a page has no changed lines.
@@ -104,11 +105,14 @@ fn is_word_char(char: Char) -> Bool { char.is_digit() or unicode.is_letter(char)
 // `occurrence` tells equal lines apart. A line number would change with most edits further up.
 data AnchoredHunk is Json { anchor: Text, occurrence: Int, removed: Text, added: Text }
 
-fn digest_of(before: Expanded, after: Expanded) -> [u8; 32] {
-  old_text = shown(before)
+// A page is digested as if a line had been written below it, so that writing one alters nothing. A
+// line break alone wouldn't do, since a diff places a repeated line differently at a text's end.
+fn digest_of(before: Expanded, after: Expanded, lacks_break: Bool) -> [u8; 32] {
+  ending = if lacks_break { "\n(end of page)\n" } else { "(end of page)\n" }
+  old_text = shown(before) + ending
   lines = old_text.split('\n').list()
   var anchored = List<AnchoredHunk>(), occurrences = Map<Text, Int>(), counted = 0
-  for Hunk { line, removed, added } in hunks(before, after) {
+  for Hunk { line, removed, added } in hunks(before, after, ending) {
     anchor_line = if removed.is_empty() { line - 1 } else { line }
     for text in lines[counted..anchor_line] { occurrences.increment(text) }
     counted = anchor_line
@@ -129,10 +133,11 @@ pub fn count_lines(before: Expanded, after: Expanded) -> Int {
   shown(before).count("\n") + shown(after).count("\n")
 }
 
-// Returns the lines that change, which is what a reviewer is shown of a page.
-pub fn hunks(before: Expanded, after: Expanded) -> List<Hunk> {
-  old_text = shown(before)
-  new_text = shown(after)
+// Returns the lines that change, which is what a reviewer is shown of a page. Both texts are
+// compared with `ending` added.
+pub fn hunks(before: Expanded, after: Expanded, ending: Str = "") -> List<Hunk> {
+  old_text = shown(before) + ending
+  new_text = shown(after) + ending
   if count_lines(before, after) > max_compared_lines {
     return if before == after { [] } else { [Hunk { line: 1, removed: old_text, added: new_text }] }
   }

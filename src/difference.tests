@@ -56,8 +56,10 @@ test "a page's text and its difference leave only one text that the edit can giv
   for before in small_texts(4) {
     var outcomes = Map<[u8; 32], Text>()
     for after in small_texts(6) {
-      found = of_texts(before, after) else continue
-      expect (before, outcomes.get_or_insert(found.digest, after)) == (before, after)
+      for lacks_break in [false, true] {
+        found = between(:text(before), :text(after), lacks_break) else continue
+        expect (before, outcomes.get_or_insert(found.digest, after)) == (before, after)
+      }
     }
   }
 }

@@ -151,14 +151,12 @@ fn chains(markup: Markup, templates: Templates, made: List<Text>) -> List<List<T
 
 pub data PagePreview { title: Text, written: Text, before: Shown, after: Shown, may_loop: Bool }
 
-// For review, a page's last line is like any other, whether or not it's written with a line break.
-pub fn PagePreview.with_last_break(self) -> PagePreview {
+// Writing a line below a page alters nothing, so this is what its review stands for.
+pub fn PagePreview.with_line_below(self) -> PagePreview {
   var page = copy self
-  if not @written.ends_with("\n") {
-    page.before.text += "\n"
-    page.after.text += "\n"
-  }
-
+  below = if @written.ends_with("\n") { "More." } else { "\nMore." }
+  page.before.text += below
+  page.after.text += below
   page
 }
 

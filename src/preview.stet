@@ -56,7 +56,7 @@ pub fn Comparison.compare(self, wiki: Wiki, page: Source) -> ComparedPage {
   var work = 0
   before = wiki.expand_with(page, @template, @before, edit work)
   after = wiki.expand_with(page, @template, @after, edit work)
-  var found = difference.between(before, after)
+  var found = difference.between(before, after, lacks_break: not page.text.ends_with("\n"))
   work += work_per_line * difference.count_lines(before, after)
 
   // Expansion gave up on this page both ways, so it can't have seen a new loop.
@@ -101,7 +101,7 @@ pub fn restart_all(edit state: State, now: Moment) {
 
 // Raise this when a release would preview some page differently, so that no request is approved on
 // what an older release found.
-const version = 2
+const version = 3
 
 pub fn is_outdated(state: State) -> Bool { state.preview_version != version }
 

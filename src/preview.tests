@@ -1,3 +1,4 @@
+import random
 import tasks
 import server/saved_state
 import ./actions { Proposal }
@@ -85,6 +86,16 @@ test "whatever an edit does to a page's end, a new line below that doesn't alter
         expect (before, after, below, found?.digest) == (before, after, below, reviewed)
       }
     }
+  }
+}
+
+// Past 500 changed lines, a diff is found in another way.
+test "nor does a new line below alter the preview of a long edit" {
+  var rng = random.new(1)
+  for size in [10, 100, 1_000, 5_000] {
+    texts = List.filled_by(2, _ => List.filled_by(size, _ => "{rng.below(size / 2)}").join("\n"))
+    reviewed = compare_under(texts[0], texts[1], `{{N}}`).found
+    expect compare_under(texts[0], texts[1], `{{N}}` + "\nMore.").found == reviewed
   }
 }
 
