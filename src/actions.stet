@@ -171,12 +171,14 @@ pub fn withdraw(edit state: State, tx: Tx, id: Str) {
 }
 
 fn close(edit state: State, id: Str, take decided: EditRequest, now: Moment) {
-  is_provisional = not state.is_previewed(id)
-
   // Only an approval waits for the scan to finish.
-  if not decided.review.is_approved() { state.scans.remove(id) }
+  if not decided.review.is_approved() {
+    decided.is_provisional = not state.is_previewed(id)
+    state.scans.remove(id)
+  }
+
   base = decided.base else state.wiki.revision_of(decided.template)
-  state.requests.put(id, EditRequest { ..decided, base, is_provisional, discard_preview_at: now })
+  state.requests.put(id, EditRequest { ..decided, base, discard_preview_at: now })
 }
 
 fn publish(edit state: State, id: Str, request: EditRequest, now: Moment) {

@@ -136,6 +136,7 @@ pub fn resume_for_page(edit state: State, calls: [Text], now: Moment) {
 // Takes one step, unless the preview is up to date.
 pub fn advance(edit state: State, id: Str, now: Moment, max_work: Int = work_per_step) {
   claim lists_follow_scans(old state, state)
+  claim has_only_scanned(old state, state)
 
   scan = state.scans.get(id) else return
   if scan.due is none { return }
@@ -152,6 +153,7 @@ pub fn advance(edit state: State, id: Str, now: Moment, max_work: Int = work_per
 fn record(edit state: State, edit reviewed: Review, id: Str, entries: Map<Text, Difference?>) {
   claim identical(state, State { ..old state, affected: state.affected })
   claim review.are_kept_or_cleared(old reviewed.groups, reviewed.groups)
+  claim reviewed.is_open() or identical(reviewed, old reviewed)
   claim every key: (Text, Text) {
     state.affected.row(key)
       == if key.0 == id and entries.get(key.1) is some(found) {
@@ -163,6 +165,7 @@ fn record(edit state: State, edit reviewed: Review, id: Str, entries: Map<Text, 
 
   for title, found in entries {
     invariant review.are_kept_or_cleared(old reviewed.groups, reviewed.groups)
+    invariant reviewed.is_open() or identical(reviewed, old reviewed)
     invariant every key: (Text, Text) {
       state.affected.row(key)
         == if key.0 == id and not _rest.has(key.1) and entries.get(key.1) is some(entry) {

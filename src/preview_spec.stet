@@ -20,6 +20,49 @@ pub spec fn lists_follow_scans(before: State, after: State) -> Bool {
   }
 }
 
+// Steps only move scans on and regroup open requests, so several can be taken as one change.
+pub spec fn has_only_scanned(before: State, after: State) -> Bool {
+  identical(after.wiki, before.wiki)
+    and identical(after.proposed, before.proposed)
+    and every id: Text {
+      differs_only_in_groups(before.requests.row(id), after.requests.row(id))
+    }
+    and every id: Text {
+      is_moved_on(before.wiki, before.scans.row(id), after.scans.row(id))
+    }
+}
+
+spec fn differs_only_in_groups(before: EditRequest?, after: EditRequest?) -> Bool {
+  if before is some(was) and was.review.decision is none {
+    after is some(new)
+      and identical(new, EditRequest { ..was, review: new.review })
+      and new.review.decision is none
+      and new.review.author == was.review.author
+      and new.review.policy == was.review.policy
+      and review.are_kept_or_cleared(was.review.groups, new.review.groups)
+  } else {
+    identical(before, after)
+  }
+}
+
+spec fn is_moved_on(wiki: Wiki, before: Scan?, after: Scan?) -> Bool {
+  if before is some(was) {
+    after is some(new)
+      and was.through <= new.through
+      and (new.through == was.through
+        or any title: Text { wiki.pages.row(title)?.revision == some(new.through) })
+      and (new == was or new.due is not none or is_past_last_page(wiki, new))
+  } else {
+    after is none
+  }
+}
+
+spec fn is_past_last_page(wiki: Wiki, scan: Scan) -> Bool {
+  every title: Text {
+    if wiki.pages.row(title) is some(page) { page.revision <= scan.through }
+  }
+}
+
 // A proposal is compared with the latest text, and a revert with the one that it undid.
 pub spec fn comparison_of(wiki: Wiki, request: EditRequest, proposed: Source?) -> Comparison {
   template = request.template

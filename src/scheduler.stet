@@ -57,9 +57,15 @@ fn pop_next(edit waiting: List<Queue>, state: State) -> Text? {
 }
 
 fn take_turns(edit state: State, now: Moment) {
+  claim preview.has_only_scanned(old state, state)
+  claim preview.lists_follow_scans(old state, state)
+
   var waiting = queues(state, now)
   started = Clock.monotonic()
   for _ in 0..steps_per_change {
+    invariant preview.has_only_scanned(old state, state)
+    invariant preview.lists_follow_scans(old state, state)
+
     step(edit state, pop_next(edit waiting, state) else break, now)
     if Clock.monotonic() - started >= time_per_change { break }
   }

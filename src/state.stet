@@ -37,7 +37,9 @@ pub fn State.is_previewed(self, id: Str) -> Bool {
 
 // Whether publishing this request would undo an edit that it wasn't written against.
 pub fn State.is_outdated(self, request: EditRequest) -> Bool {
-  request.from is some(from) and not @wiki.has_text_of(request.template, from)
+  if request.reverted_to is not none { return false }
+  from = request.from else panic("every proposal has a `from` before the server starts")
+  not @wiki.has_text_of(request.template, from)
 }
 
 pub fn State.open_ids(self) -> List<Text> {

@@ -108,6 +108,12 @@ pub fn Wiki.source_at(self, template: Str, revision: Int) -> Source? {
 
 // Whether the template's text is the one that it had at this revision.
 pub fn Wiki.has_text_of(self, template: Str, revision: Int) -> Bool {
+  claim result == {
+    then = if revision == 0 { none } else { @history.row((template, revision))?.source }
+    latest = @templates.row(template)
+    revision == (latest?.revision else 0) or then?.text == latest?.source?.text
+  }
+
   revision == @revision_of(template) or @source_at(template, revision)?.text == @text_of(template)
 }
 
