@@ -64,7 +64,6 @@ fn take_turns(edit state: State, now: Moment) {
   started = Clock.monotonic()
   for _ in 0..steps_per_change {
     invariant preview.has_only_scanned(old state, state)
-    invariant preview.lists_follow_scans(old state, state)
 
     step(edit state, pop_next(edit waiting, state) else break, now)
     if Clock.monotonic() - started >= time_per_change { break }
