@@ -1,34 +1,7 @@
 # Notes
 
 ## Open questions about the spec
-- **May a revert create a loop?** An old text can loop with templates or pages that were written
-  since. The spec says both that a revert happens at once and that a loop can't be approved. Here
-  the revert goes through, and its review shows the loop and can't be approved. If it were refused,
-  any editor could veto a revert by saving one page that loops under the old text.
-- **What if a page is too large to search for loops?** A revert can leave one that's too large both
-  before and after an edit. Here the edit is blocked if that page could reach both the template and
-  any cycle of calls, whichever way its conditions go, until the page is mended or small enough
-  again. That may hold up a harmless edit, but never lets a loop through. Such a page is in the
-  group `possible_loop`, and isn't in the affected list, since it shows the same error both ways.
-- **When has a page's preview been altered?** Here its preview is the whole of each line that the
-  edit changes, before and after, and where it is: which of several equal lines it is or, where
-  lines are only added, which line they follow. Mending a typo on another line leaves the review
-  standing. Otherwise a change to thousands of busy pages would never get through its waiting
-  period. A page is previewed as if a line were written below it, so adding one below
-  its last, or removing that again, leaves the review standing too. An edit that itself adds or
-  removes a final line break still affects the page.
-- **May an editor make a wide change narrow?** Here a change is as wide as its affected list is when
-  it's approved. So its author can take the template off most pages, have one reviewer approve it
-  with no wait, and put it back. Pages have no history that would show that. The alternative is that
-  a request stays wide once it has been, though any editor could then make one wide for good.
-- **Is everyone who joins trusted?** Anyone may join, and one member can hold up review. They can
-  clear a group's acceptances by saving a page.
-  Affected lists take memory and count toward no
-  quota, and 40 members can use up all 2,000 open requests. None of that stops a revert. The
-  alternatives are joining by invitation, or a share of the previews' time and memory for each
-  member.
-- **What is wide, and how long is the wait?** The spec gives no numbers. Here they're settings,
-  which start at 100 affected pages and 24 hours.
+None.
 
 ## Rules that must always hold
 1. A template changes only when a request is approved, or an administrator reverts it.
@@ -42,20 +15,32 @@
 9. A request keeps the author, template, `from`, threshold and waiting period that it was made with.
 10. An approval replaces only the very text that the proposal was written against.
 11. More requests don't give a member more of the time for previews, while another member waits.
+12. An acceptance never stands for a change that its reviewer wasn't shown.
 
 ## Other rules
 ### Review
 - A new template needs a request too. So does an edit that affects no page, which has no groups but
   still needs a reviewer's approval.
+- A change is wide from 100 affected pages, and then waits 24 hours. Both are settings.
+- A change is as wide as its affected list is at approval. Whoever can take a template off those
+  pages could have rewritten them anyway.
 - Nothing is published by itself when the waiting period ends. A reviewer has to approve it.
+- A page's preview is the whole of each line that the edit changes, before and after, and its place:
+  which of several equal lines it is or, where lines are only added, which line they follow. Writing
+  on other lines leaves the review standing, unless it changes that place or the page's kind.
+- That includes adding a line below a page's last, and removing it again. An edit that itself adds
+  or removes a final line break still affects the page.
 - A group changes when a page joins or leaves it, or one of its pages' previews is altered. A wide
   change then waits again.
+- `possible_loop` blocks approval, even of an edit that may be harmless. A page is in that group if
+  it's too large both ways, and could reach both the template and any cycle of calls, whichever way
+  its conditions go. It stays there until it's mended or small enough again.
 - An outdated proposal stays open, is previewed against the template's new text, and can still be
   accepted. The two edits aren't merged. A revert's review has no `from`, and is never outdated.
 - An older release's proposal was written against the revision that was latest when it was made. A
   revision from that very millisecond counts only if its own request was made first.
-- Approving is refused for `preview_pending`, then `own_request`, then `outdated`, and then the other
-  reasons. Proposing is refused for `bad_revision`, then `no_change`, and then `outdated`.
+- Approving is refused for `preview_pending`, then `own_request`, then `outdated`, and then the
+  other reasons. Proposing is refused for `bad_revision`, then `no_change`, and then `outdated`.
 - A release that changes how pages are compared makes every open preview again when it first starts.
 - When a reviewer is made an editor, their acceptances of open requests are dropped.
 - An administrator can't change their own role, or another administrator's.
@@ -73,6 +58,7 @@
 
 ### Reverts
 - A revert may go to any earlier revision. Revision 0 removes the template.
+- A revert goes through even if it makes a loop. Its review shows the loop, and can't be approved.
 - Its review compares the undone text with the restored one, on the pages as they are now. It needs
   as many reviewers as any edit, none of them its author, but has no waiting period.
 - That review can't be withdrawn. Rejecting it records the objection and changes no template, so
@@ -94,6 +80,8 @@
   requests can still change it, but it can't be read or reverted.
 
 ### Limits
+- Anyone may join. Any member can clear a group's acceptances by saving one of its pages, and 40 of
+  them can use up the open requests.
 - A text has up to 200,000 bytes, and a summary up to 2,000. Braces nest 40 deep, and so do calls.
 - A page is too large if expanding it parses and produces about 2 MB in all.
 - A page with over 40,000 lines, before and after together, is previewed as one change of its whole

@@ -15,6 +15,10 @@ the differences, and scales review to their reach.
 | `WAITING_PERIOD` | 24h | How long a wide change waits once every group has two reviewers |
 | `HOST`, `PORT`, `DATA` | 127.0.0.1, 8080, data | Where it listens, and the folder for its data |
 
+Each open request keeps its affected list in memory, at about 90 MB for a million entries. No quota
+covers that: one member's 50 requests, each affecting 100,000 pages, take about 450 MB until they're
+decided.
+
 Here Ann writes a page and proposes the template that it calls, and the administrator reviews it:
 
 ```sh
@@ -105,8 +109,11 @@ from it. The rules that they're about are in src/state_rules.stet.
 Proved of every route and job:
 - A template changes only as a request for that very text is approved, or as an administrator
   restores one of its revisions and a review of that is opened. Both take effect in the same change.
-- A request is made in the caller's name, and keeps its author, template, text, threshold and
-  waiting period. Decisions and templates' past revisions never change.
+- A request is made in the caller's name, and keeps its author, template, text, `from`, threshold
+  and waiting period. Decisions and templates' past revisions never change.
+- A proposal is approved only while the template's text is that of its `from` revision.
+- A request is stored as provisional just if it's rejected or withdrawn while its preview is
+  pending, and it stays so.
 - An acceptance, an approval or a rejection is the caller's own, made as a reviewer at the present
   time. Only its author withdraws a request, and nobody withdraws a revert's review. No acceptance
   carries over to another version of its group.
@@ -139,12 +146,15 @@ Checked on every change, but not proved:
 Only tested:
 - Parsing, finding a text's calls, and expanding a page under each text, including that a page which
   can't call a template doesn't depend on it. Finding loops, also on a page that's too large. A
-  page's changed lines and where they are, and which of the other kinds its difference has.
+  page's changed lines and where they are, that writing below its end alters neither, and which of
+  the other kinds its difference has.
 - So the affected list's exactness, finding a loop on *any* stored page, and which edits alter a
   preview all rest partly on tests. They're compared with a plain model over thousands of random
   edits, reviews and reverts. Its pages have several lines and named arguments, and it knows the
   loops of a page that's too large. Where several diffs are equally short, it follows the real one.
 - That a new request gets the threshold and the waiting period in the settings, and that a former
   reviewer's acceptances are dropped.
+- That a proposal gets the right `from`, also if an older release made it.
+- That authors get equal time for previews, and that a step which fails holds up no others.
 - That valid requests succeed, previews finish and a revert is never held up. The quotas on
   requests, races, crashes and what the replies hold.
