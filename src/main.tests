@@ -571,6 +571,18 @@ test "waiting authors get equal shares, however many requests each makes" (more:
   })
 }
 
+test "a preview goes on once a clock that was set back is put right" {
+  with_server(() => {
+    ann = sign_up("ann")
+    for i in 0..40 { _ = save_page(ann, "Page {i}", `{{Box}}`) }
+    request = propose(ann, "Box", step_long_text)
+    scenarios.move_clock(0s - 5h)
+    wait(1s)
+    scenarios.move_clock(5h)
+    expect previewed(ann, request).int_at("affected_pages") == 40
+  })
+}
+
 test "whatever fails, a revert is saved once, along with a review whose preview is finished" {
   set_time_limit(5m)
   with_server(() => {

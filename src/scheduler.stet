@@ -20,7 +20,9 @@ const retry_after = 10s
 pub fn run() {
   while not tasks.is_canceled() {
     due = first_due(database.state())
-    wait = if due is some(time) { time - Clock.now() } else { forever }
+
+    // A longer wait means that the clock was set back, and it may yet be put right.
+    wait = if due is some(time) { min(time - Clock.now(), retry_after) } else { forever }
     if wait > 0s {
       _ = store.on_sync.wait_until(wait, () => first_due(database.state()) != due)
     } else {
