@@ -1,14 +1,19 @@
 # Notes
 
 ## Open questions about the spec
-None.
+1. A group that already has a start gets two new acceptances, and then loses that start to a change
+   of role. Do the new two become its start? Here they don't, which gives the longer wait: it waits
+   from its second standing acceptance, and starts again if it's cleared.
+2. Should `GET /requests/:id/groups` be refused while the preview is pending? Here it isn't. It shows
+   the same provisional groups as the request does.
 
 ## Rules that must always hold
 1. A template changes only when a request is approved, or an administrator reverts it.
 2. An edit that creates a template loop on any stored page can't be approved.
 3. The affected list holds exactly the pages whose expanded text changes.
 4. Nothing is approved until a reviewer other than its author has accepted every group.
-5. A wide change needs two different reviewers on every group, and then the waiting period.
+5. A wide change is approved only when two different reviewers accept every group as it now is, and
+   each group has had its whole wait.
 6. If another edit alters the preview, the changed groups need review again, and the others don't.
 7. An administrator's revert takes effect at once, and is always put up for review.
 8. An acceptance or an approval is the caller's own, made as a reviewer at the present time.
@@ -16,6 +21,8 @@ None.
 10. An approval replaces only the very text that the proposal was written against.
 11. More requests don't give a member more of the time for previews, while another member waits.
 12. An acceptance never stands for a change that its reviewer wasn't shown.
+13. Two affected pages share a group exactly when they have the same kind and pattern.
+14. A saved page clears only the groups that it leaves, joins or is altered in.
 
 ## Other rules
 ### Review
@@ -30,8 +37,8 @@ None.
   on other lines leaves the review standing, unless it changes that place or the page's kind.
 - That includes adding a line below a page's last, and removing it again. An edit that itself adds
   or removes a final line break still affects the page.
-- A group changes when a page joins or leaves it, or one of its pages' previews is altered. A wide
-  change then waits again.
+- A group changes when a page joins or leaves it, or one of its pages' previews is altered. That
+  clears its acceptances, and gives it a new version.
 - `possible_loop` blocks approval, even of an edit that may be harmless. A page is in that group if
   it's too large both ways, and could reach both the template and any cycle of calls, whichever way
   its conditions go. It stays there until it's mended or small enough again.
@@ -44,8 +51,30 @@ None.
 - A release that changes how pages are compared makes every open preview again when it first starts.
 - When a reviewer is made an editor, their acceptances of open requests are dropped.
 - An administrator can't change their own role, or another administrator's.
-- A decided request keeps its texts and its groups' sizes and acceptances, but not its affected
-  list. One that an older release decided never shows `provisional`, even if it was cut short.
+- A decided request keeps its texts and its groups' sizes, words and acceptances, but not its
+  affected list. One that an older release decided never shows `provisional`, even if it was cut
+  short.
+
+### Groups
+- A page's pattern is the set of words that its expanded text has fewer of after the edit, and the
+  set that it has more of. A word that's in neither template text, as written, counts as `(other)`.
+  Both sets are empty unless the page expands to text both ways.
+- Accepting takes 1 to 200 groups, and accepts all or none. A group may be named twice. A body with
+  both `groups` and `kind` or `version` gets 400.
+- `?group=` and `?kind=` together list the pages that fit both.
+- An older release's open requests are regrouped, and lose their acceptances. Its decided ones keep
+  their groups, with empty patterns.
+
+### The wait
+- A group's start is when it got its second acceptance, if the request was wide then and the group
+  had no start. Its wait runs on from then, even when it's cleared or the request is narrow for a
+  while.
+- The start is forgotten when the group's last page leaves, or either of those two reviewers is made
+  an editor. A page that's altered and stays in its group hasn't left it.
+- Pages leave and join in the order that they were last saved, as the preview reaches them. So if one
+  template edit replaces all of a group's pages, that order decides whether it keeps its start.
+- A group with no start waits from its second standing acceptance. A request waits for its last
+  group.
 
 ### Time for previews
 - Authors with a pending preview get equal time, and one author's previews take turns in it. A
