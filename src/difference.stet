@@ -1,10 +1,10 @@
 // Compares one page's expansions before and after an edit.
 import diff
 import json { Json }
-import scan { Scanner }
+import scan
 import sha256
-import unicode
 import ./expansion { Expanded }
+import ./words
 
 // The kinds of difference that pages are grouped by. A page has the first one that fits.
 pub table Kind  | blocks_approval: Bool {
@@ -81,25 +81,15 @@ fn kind_of_text(before: Str, after: Str) -> Kind {
 // Returns whether `whole` has all the words of `part`, in the same order.
 fn has_words_of(whole: Str, part: Str) -> Bool {
   var whole_left = scan.new(whole), part_left = scan.new(part)
-  while next_word(edit part_left) is some(wanted) {
+  while words.next(edit part_left) is some(wanted) {
     loop {
-      word = next_word(edit whole_left) else return false
+      word = words.next(edit whole_left) else return false
       if word == wanted { break }
     }
   }
 
   true
 }
-
-// A word is a run of letters and digits, or any other single character but a space.
-fn next_word(edit input: Scanner) -> Str? {
-  _ = input.eat_chars_while(char => char.is_space())
-  start = input.offset()
-  if is_word_char(try input.next()) { _ = input.eat_chars_while(is_word_char) }
-  input.text_since(start)
-}
-
-fn is_word_char(char: Char) -> Bool { char.is_digit() or unicode.is_letter(char) }
 
 // A hunk, placed by its anchor: the first line that it removes or, if it only adds, the line above.
 // `occurrence` tells equal lines apart. A line number would change with most edits further up.

@@ -2,6 +2,7 @@
 // record of dependencies, and expands every page for every question.
 import random { Rng }
 import ./difference { Hunk, Kind }
+import ./patterns { Pattern }
 
 pub data Argument { name: Text?, value: Markup }
 
@@ -182,9 +183,25 @@ pub fn PagePreview.kind(self) -> Kind? {
 fn count_missing(text: Str) -> Int { text.count("]]") + text.count("}}}") }
 
 fn words_of(text: Str) -> List<Text> {
-  var spaced = copy text
-  for mark in ["-", "[", "]", ":", `{`, "}"] { spaced = spaced.replace(mark, " {mark} ") }
+  var spaced = ""
+  for char in text.chars {
+    spaced.add(if char is 'a'..='z' | 'A'..='Z' | '0'..='9' | 'é' { "{char}" } else { " {char} " })
+  }
+
   spaced.words().map(word => copy word)
+}
+
+// `templates` has both of the template's texts, as written.
+pub fn plain_pattern(before: Str, after: Str, templates: Str) -> Pattern {
+  (was, is_now, known) = (words_of(before), words_of(after), words_of(templates))
+  Pattern { lost: surplus(was, is_now, known), gained: surplus(is_now, was, known) }
+}
+
+// The words that `a` has more of than `b`.
+fn surplus(a: [Text], b: [Text], known: [Text]) -> List<Text> {
+  more = a.filter(word => a.count(it => it == word) > b.count(it => it == word))
+  names = Set.of(more.map(word => if known.has(word) { copy word } else { Text("(other)") }))
+  names.keys().sorted_by(name => (name != "(other)", copy name))
 }
 
 // The length of the longest sequence that both have.
