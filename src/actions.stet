@@ -3,7 +3,9 @@ import error
 import server/saved_state { Tx }
 import ./difference { Kind }
 import ./edit_request { EditRequest, Status, Summary }
+import ./group { Acceptance, GroupId }
 import ./names { Name }
+import ./patterns
 import ./preview
 import ./review { Policy, Refusal, Review }
 import ./roles
@@ -127,21 +129,15 @@ fn catch_up(edit state: State, id: Str, now: Moment) {
 pub fn accept(edit state: State, tx: Tx, id: Str, kind: Kind, version: Int) {
   check_reviewer(tx)
   catch_up(edit state, id, tx.now)
-  var request = error.found(state.requests.get(id))
-  request.review.accept(kind, version, tx.user_id, tx.now) catch e { fail refused(e) }
-  state.requests.put(id, request)
+  review = error.found(state.requests.get(id)).review
+  seen = GroupId { kind, pattern: patterns.empty_id }
+  given = Acceptance { reviewer: tx.user_id, at: tx.now }
+  review.accept(edit state.groups, id, seen, version, given) catch e { fail refused(e) }
 }
 
 // What a former reviewer accepted no longer counts toward any open request.
 pub fn void_acceptances(edit state: State, reviewer: Str) {
-  ids = state.open_ids()
-  for done, id in ids {
-    invariant every i in done..ids.size {
-      identical(state.requests.row(ids[i]), (old state).requests.row(ids[i]))
-    }
-
-    _ = state.requests.update(id, request => request.review.void_acceptances(reviewer))
-  }
+  for id in state.open_ids() { state.groups.void_acceptances(id, reviewer) }
 }
 
 pub fn approve(edit state: State, tx: Tx, id: Str) {
@@ -151,7 +147,7 @@ pub fn approve(edit state: State, tx: Tx, id: Str) {
   check_new_name(state, request.template)  // An older release may have let it be proposed.
   request.review.check_reviewer(tx.user_id) catch e { fail refused(e) }
   if state.is_outdated(request) { fail refused(:outdated) }
-  request.review.approve(tx.user_id, tx.now) catch e { fail refused(e) }
+  request.review.approve(state.groups, id, tx.user_id, tx.now) catch e { fail refused(e) }
   close(edit state, id, request, tx.now)
   if request.reverted_to is none { publish(edit state, id, request, tx.now) }
 }

@@ -163,7 +163,8 @@ fn World.accept_groups(edit self, index: Int) {
   reviewer = pick(edit @rng, reviewers)
   request = copy @open[index]
   entries = @entries(request)
-  for kind, group in error.found(@state.requests.get(request.id)).review.groups {
+  for (key, group) in @state.groups.rows.all().under(request.id).to_list() {
+    kind = GroupId.of_key(key).kind
     if kind is :new_loop | :possible_loop | :too_large or @rng.below(5) == 0 { continue }
     @change(reviewer, (state, tx) => accept(edit state, tx, request.id, kind, group.version))
     if request.seen.any(seen => seen.kind == kind and seen.reviewer == reviewer) { continue }
@@ -247,7 +248,8 @@ fn World.advance_a_little(edit self) {
 fn World.settle(edit self) {
   for request in copy @open {
     while not @state.is_previewed(request.id) { @advance(request.id) }
-    listed = @state.affected.all().under(request.id).map(row => (row.key().1, row.value().kind))
+    listed =
+      @state.affected.all().under(request.id).map(row => (row.key().1, row.value().difference.kind))
     entries = @entries(request)
     expect listed == entries.map(entry => (entry.page.title, entry.kind))
     for entry in entries {
@@ -292,9 +294,9 @@ fn World.check_acceptances(edit self) {
       }
     }
 
-    groups = error.found(@state.requests.get(request.id)).review.groups
     for kind in Kind.all {
-      given = (groups.get(kind)?.acceptances else []).map(it => (it.reviewer, it.at))
+      group = @state.groups.rows.get(GroupId { kind, pattern: patterns.empty_id }.key(request.id))
+      given = (group?.acceptances else []).map(it => (it.reviewer, it.at))
       expect given == standing.filter(seen => seen.kind == kind).map(it => (it.reviewer, it.at))
     }
 

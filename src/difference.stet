@@ -4,6 +4,8 @@ import json { Json }
 import scan
 import sha256
 import ./expansion { Expanded }
+import ./group { GroupId }
+import ./patterns { Pattern, PatternId }
 import ./words
 
 // The kinds of difference that pages are grouped by. A page has the first one that fits.
@@ -24,7 +26,9 @@ pub table Kind  | blocks_approval: Bool {
 
 // A preview may cover many long pages, so it keeps only a digest of what changes in each, and
 // where.
-pub data Difference { kind: Kind, digest: [u8; 32] }
+pub data Difference { kind: Kind, pattern: PatternId = patterns.empty_id, digest: [u8; 32] }
+
+pub fn Difference.group(self) -> GroupId { GroupId { kind: @kind, pattern: @pattern } }
 
 // A run of whole lines that changed. `line` is where it starts in the old text, counting from 1.
 pub data Hunk is Json { line: Int, removed: Text = "", added: Text = "" }

@@ -1,6 +1,7 @@
 // The stored rows of an edit request and its preview.
 import server/store
 import ./difference { Difference }
+import ./group { GroupKey }
 import ./names { Name }
 import ./review { Review }
 
@@ -62,12 +63,17 @@ pub RequestIndexes is store.Indexes<Text, EditRequest> {
   }
 }
 
-// A group's key is its request's id and its kind's name.
-pub data AffectedIndexes { group: store.Index<(Text, Text)> }
+// A page in an affected list. `version` is the one that it gave its group, by joining it or by
+// being altered.
+pub data Entry { difference: Difference, version: Int }
 
-pub AffectedIndexes is store.Indexes<(Text, Text), Difference> {
-  fn add_keys(edit self, key: (Text, Text), difference: Difference) {
-    @group.add((key.0, difference.kind.name))
+// `kind` is a request's id and a kind's name.
+pub data AffectedIndexes { kind: store.Index<(Text, Text)>, group: store.Index<GroupKey> }
+
+pub AffectedIndexes is store.Indexes<(Text, Text), Entry> {
+  fn add_keys(edit self, key: (Text, Text), entry: Entry) {
+    @kind.add((key.0, entry.difference.kind.name))
+    @group.add(entry.difference.group().key(key.0))
   }
 }
 

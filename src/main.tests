@@ -10,13 +10,13 @@ import ./clients {
 
 with scenarios
 
-fn with_server(scene: fn()) {
-  scenarios.run(
-    main,
-    settings: ["ADMIN_NAME=admin", "ADMIN_PASSWORD=admin password", "WIDE_PAGES=3"],
-    scene,
-  )
-}
+const usual_settings: List<Str> = [
+  "ADMIN_NAME=admin",
+  "ADMIN_PASSWORD=admin password",
+  "WIDE_PAGES=3",
+]
+
+fn with_server(scene: fn()) { scenarios.run(main, settings: usual_settings, scene) }
 
 test "a member saves a page, and it survives a crash" {
   with_server(() => {
@@ -602,6 +602,41 @@ test "whatever fails, a revert is saved once, along with a review whose preview 
     expect affected(team.bo, revert(admin, "Box", 1, 0)) == ["A unresolved"]
     expect team.bo.get("/templates/Box/history").int_at("items.size") == 2
   })
+}
+
+// The last release without patterns wrote this. It has pages A to D and an approved request that
+// made Town. Bo and Cy have accepted the one group of an open request to change Town.
+const older_data = embed "older_data/"
+
+test "an older release's open request is regrouped, and its decided one keeps its groups" {
+  files = older_data.map(((name, bytes)) => ("data/{name}", bytes))
+  scenarios.run(
+    main,
+    settings: usual_settings,
+    files: files.map(((name, bytes)) => (name[..], bytes)),
+    () => {
+      dee = new_reviewer("dee")
+      open = "/requests/{dee.get("/requests").text_at("items.0.id")}"
+      for _ in 0..2 {
+        regrouped = previewed(dee, open)
+        expect regrouped.int_at("affected_pages") == 4
+        expect regrouped.text_at("blocked_by") == "needs_review"
+        expect not regrouped.contains(`"reviewer"`) and regrouped.int_at("groups.0.version") > 4
+
+        decided = dee.get("/requests/{dee.get("/requests?status=approved").text_at("items.0.id")}")
+        expect decided.int_at("affected_pages") == 4 and decided.int_at("reviewers_needed") == 2
+        expect decided.text_at("waits_until") == "2027-01-08T17:31:06.933Z"
+        expect decided.int_at("groups.size") == 1 and decided.int_at("groups.0.pages") == 4
+        expect decided.int_at("groups.0.acceptances.size") == 2
+        kill()
+        start([])
+      }
+
+      for reviewer in [dee, new_reviewer("eve")] { accept_all(reviewer, open) }
+      wait(1s)
+      expect approve(dee, open) == "approved"
+    },
+  )
 }
 
 // Passes through every kind of request, for the next two tests to copy and vary.

@@ -15,6 +15,8 @@ pub type PatternId = [u8; 32]
 
 pub fn Pattern.id(self) -> PatternId { sha256.sha256(json.encode(self)) }
 
+pub const empty_id = Pattern {}.id()
+
 // The words of two template texts, as written. None means that the template doesn't exist.
 pub fn vocabulary_of(before: Text?, after: Text?) -> Set<Text> {
   var vocabulary = Set<Text>()

@@ -8,8 +8,10 @@ part preview_spec
 import server/http
 import server/jobs
 import ./difference { Difference, Kind }
-import ./edit_request { EditRequest, Scan }
+import ./edit_request { EditRequest, Entry, Scan }
 import ./expansion { Expanded }
+import ./group { GroupKey }
+import ./groups { Groups }
 import ./review { Review }
 import ./scheduler
 import ./source { Source }
@@ -101,7 +103,7 @@ pub fn restart_all(edit state: State, now: Moment) {
 
 // Raise this when a release would preview some page differently, so that no request is approved on
 // what an older release found.
-const version = 3
+const version = 4
 
 pub fn is_outdated(state: State) -> Bool { state.preview_version != version }
 
@@ -151,35 +153,38 @@ pub fn advance(edit state: State, id: Str, now: Moment, max_work: Int = work_per
 
 // Saves these pages' entries in a request's list, and has the groups that change reviewed again.
 fn record(edit state: State, edit reviewed: Review, id: Str, entries: Map<Text, Difference?>) {
-  claim identical(state, State { ..old state, affected: state.affected })
-  claim review.are_kept_or_cleared(old reviewed.groups, reviewed.groups)
+  claim identical(state, State { ..old state, affected: state.affected, groups: state.groups })
   claim reviewed.is_open() or identical(reviewed, old reviewed)
+  claim has_only_cleared((old state).groups, state.groups, id, reviewed)
   claim every key: (Text, Text) {
-    state.affected.row(key)
-      == if key.0 == id and entries.get(key.1) is some(found) {
-        found
-      } else {
-        (old state).affected.row(key)
-      }
+    if key.0 == id and entries.get(key.1) is some(found) {
+      state.affected.row(key)?.difference == found
+    } else {
+      state.affected.row(key) == (old state).affected.row(key)
+    }
   }
 
   for title, found in entries {
-    invariant review.are_kept_or_cleared(old reviewed.groups, reviewed.groups)
     invariant reviewed.is_open() or identical(reviewed, old reviewed)
+    invariant has_only_cleared((old state).groups, state.groups, id, reviewed)
     invariant every key: (Text, Text) {
-      state.affected.row(key)
-        == if key.0 == id and not _rest.has(key.1) and entries.get(key.1) is some(entry) {
-          entry
-        } else {
-          (old state).affected.row(key)
-        }
+      if key.0 == id and not _rest.has(key.1) and entries.get(key.1) is some(entry) {
+        state.affected.row(key)?.difference == entry
+      } else {
+        state.affected.row(key) == (old state).affected.row(key)
+      }
     }
 
-    known = state.affected.get((id, title))
+    known = state.affected.get((id, title))?.difference
     if known == found { continue }
-    reviewed.move_page(known?.kind, found?.kind)
+    reviewed.move_page(
+      edit state.groups,
+      id,
+      known.map(it => it.group()),
+      found.map(it => it.group()),
+    )
     if found is some(difference) {
-      state.affected.put((id, title), difference)
+      state.affected.put((id, title), Entry { difference, version: reviewed.last_version })
     } else {
       state.affected.remove((id, title))
     }

@@ -11,7 +11,7 @@ pub spec fn lists_follow_scans(before: State, after: State) -> Bool {
       if before.wiki.pages.row(title) is some(page) and start < page.revision <= scan.through {
         (before.requests.row(id) else after.requests.row(id)) is some(request) and {
           comparison = comparison_of(before.wiki, request, after.proposed.row(id))
-          is_entry(found, before.wiki, comparison, page.source)
+          is_entry(found?.difference, before.wiki, comparison, page.source)
         }
       } else {
         found == before.affected.row((id, title))
@@ -27,6 +27,11 @@ pub spec fn has_only_scanned(before: State, after: State) -> Bool {
     and every id: Text {
       differs_only_in_groups(before.requests.row(id), after.requests.row(id))
     }
+    and every key: GroupKey {
+      after.groups.rows.row(key) == before.groups.rows.row(key)
+        or (before.requests.row(key.0)?.review.decision is none
+          and group.is_cleared(after.groups.rows.row(key)))
+    }
     and every id: Text {
       is_moved_on(before.wiki, before.scans.row(id), after.scans.row(id))
     }
@@ -39,9 +44,16 @@ spec fn differs_only_in_groups(before: EditRequest?, after: EditRequest?) -> Boo
       and new.review.decision is none
       and new.review.author == was.review.author
       and new.review.policy == was.review.policy
-      and review.are_kept_or_cleared(was.review.groups, new.review.groups)
   } else {
     identical(before, after)
+  }
+}
+
+// Each group is as it was, or is one of this open request's and has been cleared.
+spec fn has_only_cleared(before: Groups, after: Groups, id: Text, reviewed: Review) -> Bool {
+  every key: GroupKey {
+    after.rows.row(key) == before.rows.row(key)
+      or (key.0 == id and reviewed.decision is none and group.is_cleared(after.rows.row(key)))
   }
 }
 

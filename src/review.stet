@@ -1,17 +1,12 @@
-// The review of one request: its groups of pages, who has accepted each, and how it was decided.
+// The review of one request: how its groups change and are accepted, and how it was decided.
 import server/store
 import ./difference { Kind }
-
-pub type PageCount = Int where it >= 1
+import ./group { Acceptance, Group, GroupId, GroupKey, PageCount }
+import ./groups { Groups }
+import ./older_groups { OlderGroup }
 
 // A change that affects `wide_from` pages or more is wide.
 pub data Policy { wide_from: PageCount, waiting_period: Duration }
-
-pub data Acceptance { reviewer: Text, at: Moment }
-
-// The pages that have one kind of difference. A reviewer names the `version` that they looked at,
-// so that they can't accept pages that joined or changed since.
-pub data Group { pages: PageCount, version: Int, acceptances: List<Acceptance> = [] }
 
 pub type Outcome = approved | rejected | withdrawn
 pub data Decision { outcome: Outcome, by: Text, at: Moment }
@@ -31,88 +26,51 @@ pub table Refusal | status: u16 | message: Literal {
   waiting         | 409         | "the waiting period isn't over"
 }
 
+// Its groups are in a `Groups`, so its methods take that, and the `id` of its request.
 pub type Review {
   pub readonly author: Text,
   pub readonly policy: Policy,
-  pub readonly groups: Map<Kind, Group> = Map(),
   pub readonly decision: Decision? = none,
+  pub readonly last_version: Int = 0,
+  pages: Int = 0,  // Those in `possible_loop` aren't counted.
+
+  // If an older release decided it, its groups are here instead.
+  pub readonly older_groups: Map<Kind, OlderGroup> = Map(),
+}
+
+pub Review is store.Row {
+  version = 2
+
+  // An open request loses its groups, and `preview.upgrade` has them found again.
+  fn upgrade(take old: ReviewV1) -> Review {
+    ReviewV1 { author, policy, groups, decision, last_version } = take old
+    older_groups = if decision is none { Map<Kind, OlderGroup>() } else { groups }
+    Review { author, policy, decision, last_version, older_groups }
+  }
+}
+
+data ReviewV1 {
+  author: Text,
+  policy: Policy,
+  groups: Map<Kind, OlderGroup> = Map(),
+  decision: Decision? = none,
   last_version: Int = 0,
 }
-  // Nobody accepts a group of their own request, or counts twice for one.
-  claim every _, group in @groups { are_independent(group.acceptances, @author) }
-  // Whatever has been approved met every condition at that time.
-  claim if @decision is some(Decision { outcome: :approved, by, at }) {
-    by != @author and is_ready(@groups, @policy, at)
-  }
 
-spec fn are_independent(acceptances: [Acceptance], author: Text) -> Bool {
-  every i in 0..acceptances.size {
-    acceptances[i].reviewer != author
-      and every j in 0..i { acceptances[j].reviewer != acceptances[i].reviewer }
-  }
-}
+pub ReviewV1 is store.Row
 
-spec fn is_ready(groups: Map<Kind, Group>, policy: Policy, now: Moment) -> Bool {
-  is_wide = groups.values().sum(group => group.pages) >= policy.wide_from
-  is_safe = not (groups.has(:new_loop) or groups.has(:possible_loop) or groups.has(:too_large))
-  is_safe and every _, group in groups {
-    if is_wide {
-      group.acceptances.size >= 2 and group.acceptances[1].at + policy.waiting_period <= now
-    } else {
-      group.acceptances.size >= 1
+pub spec fn Review.is_ready(self, groups: Groups, id: Text, now: Moment) -> Bool {
+  every key: GroupKey {
+    if key.0 == id and groups.rows.row(key) is some(group) {
+      key.1 is not "new_loop" | "possible_loop" | "too_large"
+        and if @affected_pages() >= @policy.wide_from {
+          group.acceptances.size >= 2 and group.acceptances[1].at + @policy.waiting_period <= now
+        } else {
+          group.acceptances.size >= 1
+        }
     }
   }
 }
-
-// Whether the acceptances differ from those in `was` only by dropping some, or by adding `own`.
-pub fn Review.accepts_only(self, was: Map<Kind, Group>, own: Acceptance?) -> Bool {
-  claim result == adds_only(was, @groups, own)
-
-  @groups.all((kind, group) => {
-    earlier = was.get(kind)
-    every at, given in group.acceptances {
-      (own == some(given) and at == group.acceptances.size - 1)
-        or (earlier is some(known) and known.version == group.version and is_from(known, at, given))
-    }
-  })
-}
-
-fn is_from(group: Group, start: Size, given: Acceptance) -> Bool {
-  claim result == any at in start..group.acceptances.size { group.acceptances[at] == given }
-
-  start < group.acceptances.size and group.acceptances[start..].has(given)
-}
-
-// An acceptance can't be carried over to another version. Nor can it move down its list, since the
-// waiting period runs from the second.
-pub spec fn adds_only(was: Map<Kind, Group>, groups: Map<Kind, Group>, own: Acceptance?) -> Bool {
-  every kind, group in groups {
-    every at, given in group.acceptances {
-      (own == some(given) and at == group.acceptances.size - 1)
-        or (was.get(kind) is some(known)
-          and known.version == group.version
-          and any from in at..known.acceptances.size { known.acceptances[from] == given })
-    }
-  }
-}
-
-pub proof fn clearing_adds_nothing(
-  was: Map<Kind, Group>,
-  groups: Map<Kind, Group>,
-  own: Acceptance?,
-) {
-  about adds_only
-  claim if identical(was, groups) or are_kept_or_cleared(was, groups) {
-    adds_only(was, groups, own)
-  }
-}
-
-// Each group is as it was, or has no acceptances.
-pub spec fn are_kept_or_cleared(was: Map<Kind, Group>, groups: Map<Kind, Group>) -> Bool {
-  every kind, group in groups { group.acceptances.is_empty() or was.get(kind) == some(group) }
-}
-
-pub Review is store.Row
 
 pub fn Review.new(author: Str, policy: Policy) -> Review { Review { author, policy } }
 
@@ -125,7 +83,11 @@ pub fn Review.is_approved(self) -> Bool {
 }
 
 pub fn Review.affected_pages(self) -> Int {
-  @groups.values().sum(group => group.pages) - (@groups.get(:possible_loop)?.pages else 0)
+  @pages + @older_groups.map((kind, group) => affected_by(kind) * group.pages).sum()
+}
+
+fn affected_by(kind: Kind?) -> Int {
+  if kind is none | some(:possible_loop) { 0 } else { 1 }
 }
 
 pub fn Review.is_wide(self) -> Bool { @affected_pages() >= @policy.wide_from }
@@ -135,75 +97,65 @@ pub fn Review.reviewers_needed(self) -> Int {
 }
 
 // Records that a page's difference has changed. None means that it wasn't, or isn't, affected.
-pub fn Review.move_page(edit self, from: Kind?, to: Kind?) {
+pub fn Review.move_page(edit self, edit groups: Groups, id: Str, from: GroupId?, to: GroupId?) {
   require @is_open()
-  require if from is some(kind) { @groups.has(kind) }
 
   // The groups that the page left and joined need review again, and the others are untouched.
-  claim every kind: Kind {
-    if from == some(kind) or to == some(kind) {
-      if @groups.get(kind) is some(group) {
+  claim every key: GroupKey {
+    if (from is some(left) and left.key(id) == key)
+        or (to is some(joined) and joined.key(id) == key) {
+      if groups.rows.row(key) is some(group) {
         group.acceptances.is_empty() and group.version > old @last_version
       }
     } else {
-      @groups.get(kind) == (old @groups).get(kind)
+      groups.rows.row(key) == (old groups).rows.row(key)
     }
   }
 
+  @pages += affected_by(to?.kind) - affected_by(from?.kind)
+  if from is some(left) {
+    groups.resize(left.key(id), if from == to { 0 } else { -1 }, @next_version())
+  }
+
+  if to is some(joined) and from != to {
+    key = joined.key(id)
+    if groups.rows.has(key) {
+      groups.resize(key, 1, @next_version())
+    } else {
+      groups.add(key, Group(1, @next_version()))
+    }
+  }
+}
+
+// No two groups ever share a version, so a kind and a version can't come to mean another group.
+fn Review.next_version(edit self) -> Int {
   @last_version += 1
-  if from is some(kind) { resize(edit @groups, kind, -1, @last_version) }
-  if to is some(kind) { resize(edit @groups, kind, 1, @last_version) }
+  @last_version
 }
 
-fn resize(edit groups: Map<Kind, Group>, kind: Kind, change: Int, version: Int) {
-  if PageCount.of((groups.get(kind)?.pages else 0) + change) is some(pages) {
-    groups[kind] = Group { pages, version }
-  } else {
-    _ = groups.swap_remove(kind)
-  }
-}
-
-// Accepting a group a second time changes nothing.
-pub fn Review.accept(edit self, kind: Kind, version: Int, reviewer: Str, now: Moment) {
+pub fn Review.accept(
+  self,
+  edit groups: Groups,
+  id: Str,
+  seen: GroupId,
+  version: Int,
+  given: Acceptance,
+) {
   claim succeeds
-    == (old @decision is none
-      and reviewer != @author
-      and not kind.blocks_approval
-      and (old @groups).get(kind)?.version == some(version))
+    == (@decision is none
+      and given.reviewer != @author
+      and not seen.kind.blocks_approval
+      and (old groups).rows.row(seen.key(id))?.version == some(version))
   claim if succeeds {
-    @groups.get(kind) is some(group) and group.acceptances.any(given => given.reviewer == reviewer)
+    groups.rows.row(seen.key(id)) is some(group) and group.is_accepted_by(given.reviewer)
   }
 
-  claim every was: Map<Kind, Group> {
-    if are_kept_or_cleared(was, old @groups) {
-      adds_only(was, @groups, Acceptance { reviewer, at: now })
-    }
-  }
-
-  @check_reviewer(reviewer)
-  edit group = @groups.get(kind) else fail Refusal.no_such_group
-  if kind is :new_loop | :possible_loop { fail Refusal.template_loop }
-  if kind is :too_large { fail Refusal.too_large }
+  @check_reviewer(given.reviewer)
+  group = groups.rows.get(seen.key(id)) else fail Refusal.no_such_group
+  if seen.kind is :new_loop | :possible_loop { fail Refusal.template_loop }
+  if seen.kind is :too_large { fail Refusal.too_large }
   if group.version != version { fail Refusal.group_changed }
-  if not group.acceptances.any(given => given.reviewer == reviewer) {
-    group.acceptances.push(Acceptance { reviewer, at: now })
-  }
-}
-
-pub fn Review.void_acceptances(edit self, reviewer: Str) {
-  require @is_open()
-
-  claim every _, group in @groups {
-    every given in group.acceptances { given.reviewer != reviewer }
-  }
-
-  claim every own: Acceptance? { adds_only(old @groups, @groups, own) }
-
-  for _, edit group in @groups {
-    if group.acceptances.find_where(given => given.reviewer == reviewer) is some(at) {
-      _ = group.acceptances.remove(at)
-    }
-  }
+  groups.accept(seen.key(id), given)
 }
 
 pub fn Review.check_reviewer(self, reviewer: Str) {
@@ -213,35 +165,33 @@ pub fn Review.check_reviewer(self, reviewer: Str) {
 
 // A wide change's waiting period starts when the last of its groups gets a second reviewer. Returns
 // none if it has no waiting period, or that hasn't started.
-pub fn Review.waits_until(self) -> Moment? {
-  if not @is_wide() or @needs_review() { return none }
-  @groups.values().map(group => group.acceptances[1].at + @policy.waiting_period).max()
+pub fn Review.waits_until(self, groups: Groups, id: Str) -> Moment? {
+  if not @is_wide() or @needs_review(groups, id) { return none }
+  (try groups.last_waits_from(id)) + @policy.waiting_period
 }
 
-fn Review.needs_review(self) -> Bool {
-  needed = @reviewers_needed()
-  @groups.any((_, group) => group.acceptances.size < needed)
+fn Review.needs_review(self, groups: Groups, id: Str) -> Bool {
+  groups.any_has(id, 0) or (@is_wide() and groups.any_has(id, 1))
 }
 
 // Returns what stands in the way of approval.
-pub fn Review.obstacle(self, now: Moment) -> Refusal? {
-  claim (result is none) == is_ready(@groups, @policy, now)
+pub fn Review.obstacle(self, groups: Groups, id: Str, now: Moment) -> Refusal? {
+  claim (result is none) == @is_ready(groups, id, now)
 
-  if @groups.has(:new_loop) or @groups.has(:possible_loop) { return :template_loop }
-  if @groups.has(:too_large) { return :too_large }
-  if @needs_review() { return :needs_review }
-  if @waits_until() is some(end) and now < end { :waiting } else { none }
+  if groups.has_kind(id, :new_loop) or groups.has_kind(id, :possible_loop) { return :template_loop }
+  if groups.has_kind(id, :too_large) { return :too_large }
+  if @needs_review(groups, id) { return :needs_review }
+  if @waits_until(groups, id) is some(end) and now < end { :waiting } else { none }
 }
 
-pub fn Review.approve(edit self, reviewer: Str, now: Moment) {
-  claim succeeds
-    == (old @decision is none and reviewer != @author and is_ready(@groups, @policy, now))
+pub fn Review.approve(edit self, groups: Groups, id: Str, reviewer: Str, now: Moment) {
+  claim succeeds == (old @decision is none and reviewer != @author and @is_ready(groups, id, now))
   claim if succeeds {
     @decision == some(Decision { outcome: :approved, by: reviewer, at: now })
   }
 
   @check_reviewer(reviewer)
-  if @obstacle(now) is some(refusal) { fail refusal }
+  if @obstacle(groups, id, now) is some(refusal) { fail refusal }
   @decision = Decision { outcome: :approved, by: reviewer, at: now }
 }
 

@@ -1,16 +1,37 @@
 const start = Moment.epoch()
 
+// A review, and its groups.
+type Request { review: Review, groups: Groups = Groups() }
+
+fn group_of(kind: Kind) -> GroupId { GroupId { kind, pattern: [0; 32] } }
+
 // Ann's request, with one page of each of these kinds. Three pages are wide.
-fn review_of(kinds: [Kind]) -> Review {
-  var review = Review("ann", Policy { wide_from: 3, waiting_period: 24h })
-  for kind in kinds { review.move_page(none, kind) }
-  review
+fn review_of(kinds: [Kind]) -> Request {
+  var request = Request { review: Review("ann", Policy { wide_from: 3, waiting_period: 24h }) }
+  for kind in kinds { request.move_page(none, kind) }
+  request
 }
 
-fn Review.version_of(self, kind: Kind) -> Int { @groups.get(kind)?.version else panic("no group") }
+fn Request.move_page(edit self, from: Kind?, to: Kind?) {
+  @review.move_page(edit @groups, "1", from.map(group_of), to.map(group_of))
+}
 
-fn Review.accept_as(edit self, reviewers: [Str], kind: Kind, at: Moment = start) {
+fn Request.version_of(self, kind: Kind) -> Int {
+  @groups.rows.get(group_of(kind).key("1"))?.version else panic("no group")
+}
+
+fn Request.accept(edit self, kind: Kind, version: Int, reviewer: Str, at: Moment) {
+  @review.accept(edit @groups, "1", group_of(kind), version, Acceptance { reviewer, at })
+}
+
+fn Request.accept_as(edit self, reviewers: [Str], kind: Kind, at: Moment = start) {
   for reviewer in reviewers { @accept(kind, @version_of(kind), reviewer, at) }
+}
+
+fn Request.obstacle(self, now: Moment) -> Refusal? { @review.obstacle(@groups, "1", now) }
+
+fn Request.approve(edit self, reviewer: Str, now: Moment) {
+  @review.approve(@groups, "1", reviewer, now)
 }
 
 test "a narrow change needs one reviewer on every group, and no wait" {

@@ -3,10 +3,15 @@ part state_rules
 
 import server/saved_state { Tx }
 import server/store { InMemory }
-import ./difference { Difference, Kind }
-import ./edit_request { AffectedIndexes, EditRequest, RequestIndexes, Scan, ScanIndexes, Status }
+import ./difference { Kind }
+import ./edit_request {
+  AffectedIndexes, EditRequest, Entry, RequestIndexes, Scan, ScanIndexes, Status,
+}
+import ./group { Acceptance, GroupKey }
+import ./groups { Groups }
+import ./older_groups
 import ./preview
-import ./review { Acceptance, Decision }
+import ./review { Decision, Review }
 import ./roles
 import ./source { Source }
 import ./turns { Turns }
@@ -18,13 +23,18 @@ pub type State {
   pub wiki: Wiki = Wiki(),
   pub requests: store.Table<Text, EditRequest, InMemory, RequestIndexes> = store.Table(),
   pub proposed: store.Table<Text, Source> = store.Table(),
-  pub affected: store.Table<(Text, Text), Difference, InMemory, AffectedIndexes> = store.Table(),
+  pub affected: store.Table<(Text, Text), Entry, InMemory, AffectedIndexes> = store.Table(),
+  pub groups: Groups = Groups(),
   pub scans: store.Table<Text, Scan, InMemory, ScanIndexes> = store.Table(),
   pub preview_version: Int = 0,  // See `preview.version`.
   pub turns: Turns = Turns(),
 }
 
-pub State is store.Tables
+// An older release's affected lists have no patterns, so `preview.upgrade` has them made again.
+pub State is store.Tables {
+  affected as "entries"
+  removed = ["affected"]
+}
 
 pub const database = saved_state.Database<State>.new()
 
@@ -40,6 +50,15 @@ pub fn State.is_outdated(self, request: EditRequest) -> Bool {
   if request.reverted_to is not none { return false }
   from = request.from else panic("every proposal has a `from` before the server starts")
   not @wiki.has_text_of(request.template, from)
+}
+
+// Returns groups that include this request's, wherever those are kept.
+pub fn State.groups_for(self, id: Str, review: Review) -> Groups {
+  if review.older_groups.is_empty() {
+    copy @groups
+  } else {
+    older_groups.converted(id, review.older_groups)
+  }
 }
 
 pub fn State.open_ids(self) -> List<Text> {

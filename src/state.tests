@@ -2,7 +2,10 @@
 // rule were weakened or removed.
 import error
 import ./actions { Proposal, Revert }
+import ./difference { Difference }
+import ./group { GroupId }
 import ./names { Name }
+import ./patterns
 import ./preview
 import ./review { Policy, Review }
 import ./source { SourceText }
@@ -43,6 +46,18 @@ fn ready_request() -> (State, Text) {
   (take state, id)
 }
 
+// The one group of that request.
+const replaced = GroupId { kind: :replaced, pattern: patterns.empty_id }
+
+// It judges the request by no groups at all, and publishes nothing.
+fn State.mark_approved(edit self, id: Str) {
+  _ = @requests.update(id, request => request.review.approve(Groups(), id, "bo", now))
+}
+
+fn State.add_acceptance(edit self, id: Str, reviewer: Str, at: Moment = now) {
+  @groups.accept(replaced.key(id), Acceptance { reviewer, at })
+}
+
 test "a template changes only by an approval of that very text" {
   (ready, id) = ready_request()
   expect broken_rule(
@@ -53,9 +68,7 @@ test "a template changes only by an approval of that very text" {
 
   (text, approves) = each((Source("new"), false), (Source("other"), true))
   expect broken_rule(ready, as_reviewer("bo"), state => {
-    if approves {
-      _ = state.requests.update(id, request => request.review.approve("bo", now))
-    }
+    if approves { state.mark_approved(id) }
 
     state.wiki.save_template("Box", Revision { source: text, request: id, at: now })
   }) == "a template changes only by an approval or a revert"
@@ -81,7 +94,7 @@ test "a stale preview can't be approved" {
   (ready, id) = ready_request()
   expect broken_rule(ready, as_reviewer("bo"), state => {
     preview.restart_all(edit state, now)
-    _ = state.requests.update(id, request => request.review.approve("bo", now))
+    state.mark_approved(id)
   }) == "a request is approved only while its preview is up to date"
 }
 
@@ -142,6 +155,7 @@ test "a proposed text can't be swapped, nor a decided request reopened" {
   actions.reject(edit decided, as_reviewer("bo"), id)
   open = ready.requests.get(id) else panic("it was just made")
   expect broken_rule(decided, as_reviewer("bo"), state => state.requests.put(id, open)) == rule
+  expect broken_rule(decided, as_reviewer("cy"), state => state.add_acceptance(id, "cy")) == rule
 }
 
 fn State.request(self, id: Str) -> EditRequest {
@@ -194,9 +208,7 @@ test "a request can't be made in another's name, backdated, or compared with an 
 test "an approval has to publish, and a revert has to restore and be reviewed for what it undid" {
   (ready, id) = ready_request()
   rule = "a revert or an approved edit takes effect at once"
-  expect broken_rule(ready, as_reviewer("bo"), state => {
-    _ = state.requests.update(id, request => request.review.approve("bo", now))
-  }) == rule
+  expect broken_rule(ready, as_reviewer("bo"), state => { state.mark_approved(id) }) == rule
 
   (base, restores) = each((1, true), (1, false), (0, true))
   refusal = broken_rule(ready, saved_state.fake_tx("al", now, roles.administrator), state => {
@@ -215,7 +227,7 @@ test "an approval can't replace another text than the one that its proposal was 
   landed: Source? = each(some(Source("old")), some(Source("fixed")), some(Source("")), none)
   ready.wiki.save_template("Box", Revision { source: landed, request: "", at: now })
   refusal = broken_rule(ready, as_reviewer("bo"), state => {
-    _ = state.requests.update(id, request => request.review.approve("bo", now))
+    state.mark_approved(id)
     state.wiki.save_template("Box", Revision { source: Source("new"), request: id, at: now })
   })
 
@@ -229,7 +241,7 @@ test "an acceptance can't be an editor's, in another's name, or dated at another
   (ready, id) = ready_request()
   (role, name, at) = (each(0, roles.reviewer), each("cy", "di"), each(now - 1h, now, now + 1h))
   refusal = broken_rule(ready, saved_state.fake_tx("cy", now, role), state => {
-    _ = state.requests.update(id, request => request.review.accept(:replaced, 1, name, at))
+    state.add_acceptance(id, name, at)
   })
 
   is_fair = role == roles.reviewer and name == "cy" and at == now
@@ -244,15 +256,26 @@ test "acceptances can be dropped, but not reordered or carried over to a new ver
 
   expect broken_rule(ready, as_member("al"), state => {
     actions.void_acceptances(edit state, "bo")
-    _ = state.requests.update(id, request => request.review.accept(:replaced, 1, "bo", now))
+    state.add_acceptance(id, "bo")
   }) == acceptance_rule
 
   expect broken_rule(ready, as_member("al"), state => {
-    _ = state.requests.update(id, request => {
-      request.review.move_page(:replaced, :replaced)
-      request.review.accept(:replaced, 2, "bo", now)
-    })
+    state.groups.resize(replaced.key(id), 0, version: 2)
+    state.add_acceptance(id, "bo")
   }) == acceptance_rule
+}
+
+test "an acceptance can't be the author's" {
+  (ready, id) = ready_request()
+  expect broken_rule(ready, as_reviewer("ann"), state => state.add_acceptance(id, "ann"))
+    == acceptance_rule
+}
+
+test "a request can't be approved while a group needs review" {
+  var (ready, id) = ready_request()
+  actions.void_acceptances(edit ready, "bo")
+  expect broken_rule(ready, as_reviewer("bo"), state => state.mark_approved(id))
+    == "a request is approved only once every group has been accepted and has had its wait"
 }
 
 const decision_rule =
@@ -303,7 +326,7 @@ test "a request can't be dropped with the wrong mark on its record, or be marked
 
 test "a group's pages can't change under its acceptances" {
   (ready, id) = ready_request()
-  other = Difference { kind: :replaced, digest: [0; 32] }
+  other = Entry { difference: Difference { kind: :replaced, digest: [0; 32] }, version: 1 }
   title = each("A", "B")
   expect broken_rule(ready, as_member("ann"), state => state.affected.put((id, title), other))
     == "a group whose pages change gets a new version and the right count"
@@ -312,8 +335,22 @@ test "a group's pages can't change under its acceptances" {
 test "a group can't be dropped while its pages are still in the preview" {
   (ready, id) = ready_request()
   expect broken_rule(ready, as_member("ann"), state => {
-    _ = state.requests.update(id, request => request.review.move_page(:replaced, none))
+    state.groups.resize(replaced.key(id), -1, version: 2)
   }) == "an open request has a group for every page in its preview"
+}
+
+test "a request can't be made narrower or wider than its preview" {
+  (ready, id) = ready_request()
+  var review = ready.request(id).review, unsaved = copy ready.groups
+  if each(true, false) {
+    review.move_page(edit unsaved, id, replaced, none)
+  } else {
+    review.move_page(edit unsaved, id, none, replaced)
+  }
+
+  changed = EditRequest { ..ready.request(id), review }
+  expect broken_rule(ready, as_member("ann"), state => state.requests.put(id, changed))
+    == "an open request counts the pages in its preview"
 }
 
 // Makes `count` proposals, and withdraws them unless they're to stay open.

@@ -5,7 +5,8 @@ pub State is saved_state.Stored {
   keeps_members = true
 
   fn rules(before: State, after: State, edit tx: Tx) {
-    State { wiki, requests, proposed, affected, scans, preview_version: _, turns: _ } = after
+    State { wiki, requests, proposed, affected, groups, scans, preview_version: _, turns: _ } =
+      after
 
     is_protected = tx.keeps_rule(
       "a template changes only by an approval or a revert",
@@ -22,6 +23,17 @@ pub State is saved_state.Stored {
       }),
     )
     proved require is_previewed
+
+    is_reviewed = tx.keeps_rule(
+      "a request is approved only once every group has been accepted and has had its wait",
+      requests.all_changes(before.requests, (id, was, new) => {
+        request = new else return true
+        is_approved(was)
+          or not is_approved(new)
+          or request.review.obstacle(groups, id, tx.now) is none
+      }),
+    )
+    proved require is_reviewed
 
     is_restarted = tx.keeps_rule(
       "a change to a template sends every open preview back to the start",
@@ -60,6 +72,9 @@ pub State is saved_state.Stored {
           } else {
             true
           }
+        })
+        and groups.rows.all_changes(before.groups.rows, (key, _, _) => {
+          before.requests.get(key.0)?.review.decision is none
         }),
     )
     proved require is_final
@@ -75,9 +90,9 @@ pub State is saved_state.Stored {
 
     is_accepted_in_person = tx.keeps_rule(
       "only a reviewer accepts a group, in their own name and at the present time",
-      requests.all_changes(before.requests, (_, was, new) => {
-        request = new else return true
-        has_genuine_acceptances(was, request, tx)
+      groups.rows.all_changes(before.groups.rows, (key, was, new) => {
+        group = new else return true
+        group.accepts_only(was, own_acceptance(before, key.0, tx))
       }),
     )
     proved require is_accepted_in_person
@@ -132,18 +147,25 @@ pub State is saved_state.Stored {
     tx.guard_rule(
       "a group whose pages change gets a new version and the right count",
       affected.all_changes(before.affected, ((id, _), was, new) => {
-        is_regrouped(before, after, id, was?.kind) and is_regrouped(before, after, id, new?.kind)
+        is_regrouped(before, after, id, was) and is_regrouped(before, after, id, new)
       }),
     )
 
     tx.guard_rule(
       "an open request has a group for every page in its preview",
-      requests.all_changes(before.requests, (id, was, new) => {
-        was?.review.decision is not none or Kind.all.all(kind => {
-          counted = new?.review.groups.get(kind)?.pages else 0
-          counted == affected.count_by(it => it.group, (id, kind.name))
-        })
+      groups.rows.all_changes(before.groups.rows, (key, _, new) => {
+        (new?.pages else 0) == affected.count_by(it => it.group, key)
       }),
+    )
+
+    tx.guard_rule(
+      "an open request counts the pages in its preview",
+      requests.all_changes(before.requests, (id, was, _) => {
+        was?.review.decision is not none or has_right_count(after, id)
+      })
+        and affected.all_changes(before.affected, ((id, _), _, _) => {
+          before.requests.get(id)?.review.decision is not none or has_right_count(after, id)
+        }),
     )
 
     tx.guard_rule(
@@ -219,18 +241,11 @@ fn keeps_terms(was: EditRequest, new: EditRequest) -> Bool {
     and (new.base == was.base or (was.base is none and not new.review.is_open()))
 }
 
-fn has_genuine_acceptances(was: EditRequest?, request: EditRequest, tx: Tx) -> Bool {
-  own: Acceptance? = if tx.role >= roles.reviewer {
-    Acceptance { reviewer: tx.user_id, at: tx.now }
-  } else {
-    none
-  }
-
-  if was is some(earlier) {
-    request.review.accepts_only(earlier.review.groups, own)
-  } else {
-    request.review.groups.all((_, group) => group.acceptances.is_empty())
-  }
+// The only acceptance that this change may add to the request's groups.
+fn own_acceptance(before: State, id: Text, tx: Tx) -> Acceptance? {
+  request = try before.requests.get(id)
+  if tx.role < roles.reviewer or tx.user_id == request.review.author { return none }
+  Acceptance { reviewer: tx.user_id, at: tx.now }
 }
 
 fn may_decide(request: EditRequest, decision: Decision, tx: Tx) -> Bool {
@@ -283,14 +298,20 @@ fn is_authorized(before: State, after: State, role: Int, name: Text, template: T
   }
 }
 
-fn is_regrouped(before: State, after: State, id: Text, changed: Kind?) -> Bool {
-  kind = changed else return true
+fn is_regrouped(before: State, after: State, id: Text, changed: Entry?) -> Bool {
+  entry = changed else return true
   request = after.requests.get(id) else return false
 
   // It's being discarded.
   if not request.review.is_open() and not after.scans.has(id) { return true }
-  pages = after.affected.count_by(it => it.group, (id, kind.name))
-  group = request.review.groups.get(kind) else return pages == 0
-  group.pages == pages
-    and before.requests.get(id)?.review.groups.get(kind)?.version != some(group.version)
+  key = entry.difference.group().key(id)
+  pages = after.affected.count_by(it => it.group, key)
+  group = after.groups.rows.get(key) else return pages == 0
+  group.pages == pages and before.groups.rows.get(key)?.version != some(group.version)
+}
+
+fn has_right_count(state: State, id: Text) -> Bool {
+  unaffected = state.affected.count_by(it => it.kind, (id, Kind.possible_loop.name))
+  request = state.requests.get(id) else return false
+  request.review.affected_pages() == state.affected.count_under(id) - unaffected
 }

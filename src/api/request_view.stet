@@ -3,7 +3,8 @@ import error
 import json { Json }
 import ../difference { Kind }
 import ../edit_request { Status }
-import ../review { Acceptance, Decision, Refusal }
+import ../group { Acceptance }
+import ../review { Decision, Refusal }
 import ../state { State }
 
 data GroupView { kind: Kind, pages: Int, version: Int, acceptances: List<Acceptance> }
@@ -29,6 +30,7 @@ pub data RequestView is Json {
 pub fn RequestView.new(state: State, id: Str, now: Moment) -> RequestView {
   request = error.found(state.requests.get(id))
   review = request.review
+  groups = state.groups_for(id, review)
   blocked_by: Refusal? = if not review.is_open() {
     none
   } else if not state.is_previewed(id) {
@@ -36,12 +38,14 @@ pub fn RequestView.new(state: State, id: Str, now: Moment) -> RequestView {
   } else if state.is_outdated(request) {
     :outdated
   } else {
-    review.obstacle(now)
+    review.obstacle(groups, id, now)
   }
 
-  groups = Kind.all.filter_map(kind => {
-    group = try review.groups.get(kind)
-    GroupView { kind, pages: group.pages, version: group.version, acceptances: group.acceptances }
+  shown = groups.page(id, "", Kind.all.size, (group_id, group) => GroupView {
+    kind: group_id.kind,
+    pages: group.pages,
+    version: group.version,
+    acceptances: group.acceptances,
   })
 
   RequestView {
@@ -58,7 +62,7 @@ pub fn RequestView.new(state: State, id: Str, now: Moment) -> RequestView {
     provisional: if request.is_provisional { true } else { none },
     affected_pages: review.affected_pages(),
     reviewers_needed: review.reviewers_needed(),
-    waits_until: review.waits_until(),
-    groups,
+    waits_until: review.waits_until(groups, id),
+    groups: shown.items,
   }
 }

@@ -79,12 +79,13 @@ fn list_affected(
   database.read(request, state => {
     actions.check_previewed(state, id)
     page = if filter.kind is some(kind) {
-      rows = state.affected.all_with_key(it => it.group, (id, kind.name))
+      rows = state.affected.all_with_key(it => it.kind, (id, kind.name))
       rows.page(filter.from, filter.limit, ((_, title), _) => AffectedPage { title, kind })
     } else {
       rows = state.affected.all().under(id)
-      rows.page(filter.from, filter.limit, ((_, title), found) => {
-        if found.kind is :possible_loop { none } else { AffectedPage { title, kind: found.kind } }
+      rows.page(filter.from, filter.limit, ((_, title), entry) => {
+        kind = entry.difference.kind
+        if kind is :possible_loop { none } else { AffectedPage { title, kind } }
       })
     }
 

@@ -1,0 +1,99 @@
+// One group of a request's pages, and who has accepted it.
+import server/store
+import ./difference { Kind }
+import ./patterns { PatternId }
+
+pub type PageCount = Int where it >= 1
+
+// Two of a request's pages are in one group just if this is the same for both.
+pub data GroupId { kind: Kind, pattern: PatternId }
+
+// The request's id, the kind's name and the pattern.
+pub type GroupKey = (Text, Text, PatternId)
+
+pub fn GroupId.key(self, request: Str) -> GroupKey { (request, @kind.name, @pattern) }
+
+pub fn GroupId.of_key(key: GroupKey) -> GroupId {
+  GroupId { kind: Kind.from_name(key.1) else panic("a key has a kind's name"), pattern: key.2 }
+}
+
+pub data Acceptance { reviewer: Text, at: Moment }
+
+// A reviewer names the `version` that they looked at, so that they can't accept pages that joined
+// or changed since.
+pub type Group {
+  pub readonly pages: PageCount,
+  pub readonly version: Int,
+  pub readonly acceptances: List<Acceptance> = [],
+}
+  // Nobody counts twice.
+  // allow(slow-guard): Only those whom an administrator made reviewers can accept.
+  claim every j in 0..@acceptances.size {
+    every i in 0..j { @acceptances[i].reviewer != @acceptances[j].reviewer }
+  }
+
+pub Group is store.Row
+
+pub fn Group.new(pages: PageCount, version: Int) -> Group { Group { pages, version } }
+
+// Call this when its pages change, so that it needs review again.
+pub fn Group.clear(edit self, pages: PageCount, version: Int) {
+  @pages = pages
+  @version = version
+  @acceptances = []
+}
+
+pub fn Group.is_accepted_by(self, reviewer: Str) -> Bool {
+  @acceptances.any(given => given.reviewer == reviewer)
+}
+
+// Accepting a group a second time changes nothing.
+pub fn Group.accept(edit self, given: Acceptance) {
+  claim @is_accepted_by(given.reviewer)
+
+  if not @is_accepted_by(given.reviewer) { @acceptances.push(given) }
+}
+
+pub fn Group.void(edit self, reviewer: Str) {
+  claim not @is_accepted_by(reviewer)
+  claim every own: Acceptance? { adds_only(old self, self, own) }
+
+  if @acceptances.find_where(given => given.reviewer == reviewer) is some(at) {
+    _ = @acceptances.remove(at)
+  }
+}
+
+// When its waiting period began, if it has.
+pub fn Group.waits_from(self) -> Moment? { @acceptances.get(1)?.at }
+
+// Whether its acceptances differ from those of `was` only by dropping some, or by adding `own`.
+pub fn Group.accepts_only(self, was: Group?, own: Acceptance?) -> Bool {
+  claim result == adds_only(was, self, own)
+
+  every at, given in @acceptances {
+    (own == some(given) and at == @acceptances.size - 1)
+      or (was is some(known) and known.version == @version and known.has_from(at, given))
+  }
+}
+
+fn Group.has_from(self, first: Size, given: Acceptance) -> Bool {
+  claim result == any at in first..@acceptances.size { @acceptances[at] == given }
+
+  first < @acceptances.size and @acceptances[first..].has(given)
+}
+
+// An acceptance can't be carried over to another version. Nor can it move down its list, since the
+// waiting period runs from the second.
+pub spec fn adds_only(was: Group?, group: Group, own: Acceptance?) -> Bool {
+  every at, given in group.acceptances {
+    (own == some(given) and at == group.acceptances.size - 1)
+      or (was is some(known)
+        and known.version == group.version
+        and any from in at..known.acceptances.size { known.acceptances[from] == given })
+  }
+}
+
+// The group is gone, or needs review again.
+pub spec fn is_cleared(new: Group?) -> Bool {
+  if new is some(group) { group.acceptances.is_empty() }
+}

@@ -1,0 +1,87 @@
+// The groups of every request. A request may have as many groups as pages, so each is a row of its
+// own, and what's asked about all of them is answered from an index.
+import server/store
+import ./difference { Kind }
+import ./group { Acceptance, Group, GroupId, GroupKey, PageCount }
+
+// Each key begins with the request's id.
+pub data GroupIndexes {
+  order: store.Index<(Text, Int, Int)>,  // By kind, and then smallest first.
+  acceptances: store.Index<(Text, Int)>,
+  waits_from: store.Index<(Text, Moment)>,
+  reviewed: store.Index<Text>,
+}
+
+pub GroupIndexes is store.Indexes<GroupKey, Group> {
+  fn add_keys(edit self, key: GroupKey, group: Group) {
+    if Kind.from_name(key.1) is some(kind) { @order.add((key.0, Int(kind), group.pages)) }
+    @acceptances.add((key.0, group.acceptances.size))
+    if group.waits_from() is some(time) { @waits_from.add((key.0, time)) }
+    if not group.acceptances.is_empty() { @reviewed.add(key.0) }
+  }
+}
+
+pub type Groups {
+  pub readonly rows: store.Table<GroupKey, Group, store.InMemory, GroupIndexes> = store.Table(),
+}
+
+pub Groups is store.Tables { may edit }
+
+pub fn Groups.new() -> Groups { Groups {} }
+
+pub fn Groups.add(edit self, key: GroupKey, take group: Group) { @rows.insert(key, group) }
+
+// Adds `change` to a group's size, and has it reviewed again. Its last page takes it away.
+pub fn Groups.resize(edit self, key: GroupKey, change: Int, version: Int) {
+  var group = @rows.get(key) else panic("a page's group is stored")
+  if PageCount.of(group.pages + change) is some(pages) {
+    group.clear(pages, version)
+    @rows.put(key, group)
+  } else {
+    @rows.remove(key)
+  }
+}
+
+pub fn Groups.accept(edit self, key: GroupKey, given: Acceptance) {
+  _ = @rows.update(key, group => group.accept(given))
+}
+
+pub fn Groups.void_acceptances(edit self, request: Str, reviewer: Str) {
+  claim every key: GroupKey {
+    if key.0 == request and @rows.row(key) is some(group) { not group.is_accepted_by(reviewer) }
+  }
+
+  for key in @rows.all_with_key(it => it.reviewed, request).keys() {
+    var group = @rows.get(key) else panic("it was just listed")
+    if not group.is_accepted_by(reviewer) { continue }
+    group.void(reviewer)
+    @rows.put(key, group)
+  }
+}
+
+pub fn Groups.has_kind(self, request: Str, kind: Kind) -> Bool {
+  @rows.count_under((request, kind.name)) > 0
+}
+
+// Whether one of the request's groups has just this many acceptances.
+pub fn Groups.any_has(self, request: Str, acceptances: Int) -> Bool {
+  @rows.count_by(it => it.acceptances, (request, acceptances)) > 0
+}
+
+// The latest time that one of the request's groups waits from.
+pub fn Groups.last_waits_from(self, request: Str) -> Moment? {
+  last = @rows.all_by(it => it.waits_from).under(request).reversed().limit(1).values()
+  (try last.first()).waits_from()
+}
+
+// The request's groups, in the order that they're shown in.
+pub fn Groups.page<Item: Owned>(
+  self,
+  request: Str,
+  from: Str,
+  limit: Int,
+  to_item: fn(GroupId, Group) -> Item,
+) -> store.Page<Item> {
+  rows = @rows.all_by(it => it.order).under(request)
+  rows.page<Item>(from, limit, (key, group) => to_item(GroupId.of_key(key), group))
+}

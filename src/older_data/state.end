@@ -1,0 +1,2 @@
+
+339599157 12881 25 2 5146
