@@ -1,11 +1,11 @@
 // What members do to the stored data. Each of these is one change.
 import error
+import json { Json }
 import server/saved_state { Tx }
 import ./difference { Kind }
 import ./edit_request { EditRequest, Status, Summary }
 import ./group { Acceptance, GroupId }
 import ./names { Name }
-import ./patterns
 import ./preview
 import ./review { Policy, Refusal, Review }
 import ./roles
@@ -126,13 +126,33 @@ fn catch_up(edit state: State, id: Str, now: Moment) {
   check_previewed(state, id)
 }
 
-pub fn accept(edit state: State, tx: Tx, id: Str, kind: Kind, version: Int) {
+pub data SeenGroup is Json { id: Text, version: Int }
+
+// The groups that a reviewer accepts. A kind stands for its only group.
+pub type Chosen = groups(List<SeenGroup>) | kind(Kind, version: Int)
+
+// If one group is refused then the change fails, so it accepts all of them or none.
+pub fn accept(edit state: State, tx: Tx, id: Str, chosen: Chosen) {
   check_reviewer(tx)
   catch_up(edit state, id, tx.now)
   review = error.found(state.requests.get(id)).review
-  seen = GroupId { kind, pattern: patterns.empty_id }
+  review.check_reviewer(tx.user_id) catch e { fail refused(e) }
   given = Acceptance { reviewer: tx.user_id, at: tx.now }
-  review.accept(edit state.groups, id, seen, version, given) catch e { fail refused(e) }
+  for SeenGroup { id: written, version } in groups_meant(state, id, chosen) {
+    group = GroupId.parse(written) else fail refused(:no_such_group)
+    review.accept(edit state.groups, id, group, version, given) catch e { fail refused(e) }
+  }
+}
+
+fn groups_meant(state: State, id: Str, chosen: Chosen) -> List<SeenGroup> {
+  match chosen {
+    :groups(groups) => groups
+    :kind(kind, version) => match state.groups.of_kind(id, kind, limit: 2)[..] {
+      [] => fail refused(:no_such_group)
+      [only] => [SeenGroup { id: only.written(), version }]
+      else => fail refused(:several_groups)
+    }
+  }
 }
 
 // What a former reviewer accepted no longer counts toward any open request.

@@ -6,6 +6,7 @@ import ./api/request_view { RequestView }
 import ./difference { Hunk }
 import ./model { Markup, PagePreview, PlainWiki, pick, random_markup, template_names }
 import ./source { SourceText }
+import ./patterns
 
 const policy = Policy { wide_from: 2, waiting_period: 2h }
 const reviewers: List<Text> = ["bo", "cy"]
@@ -166,7 +167,7 @@ fn World.accept_groups(edit self, index: Int) {
   for (key, group) in @state.groups.rows.all().under(request.id).to_list() {
     kind = GroupId.of_key(key).kind
     if kind is :new_loop | :possible_loop | :too_large or @rng.below(5) == 0 { continue }
-    @change(reviewer, (state, tx) => accept(edit state, tx, request.id, kind, group.version))
+    @change(reviewer, (state, tx) => accept(edit state, tx, request.id, :kind(kind, group.version)))
     if request.seen.any(seen => seen.kind == kind and seen.reviewer == reviewer) { continue }
     seen = Seen { kind, entries: entries.filter(entry => entry.kind == kind), reviewer, at: @now }
     @open[index].seen.push(seen)

@@ -63,7 +63,21 @@ pub fn set_role(client: TestClient, member_id: Str, role: Str) -> Reply {
   client.put("/members/{member_id}/role", json.object().put("role", role).finish())
 }
 
-// Accepts one of the groups that the request had in `seen`.
+// A group's id and version.
+pub data Seen is Json { id: Text, version: Int }
+
+pub fn group_at(request: Reply, group: Int) -> Seen {
+  Seen {
+    id: request.text_at("groups.{group}.id"),
+    version: request.int_at("groups.{group}.version"),
+  }
+}
+
+pub fn accept_groups(reviewer: TestClient, request: Str, groups: List<Seen>) -> Reply {
+  reviewer.post("{request}/accept", json.object().put("groups", groups).finish())
+}
+
+// Accepts one of the groups that the request had in `seen`, by its kind.
 pub fn accept(reviewer: TestClient, seen: Reply, group: Int) -> Reply {
   body = json.object()
     .put("kind", seen.text_at("groups.{group}.kind"))
@@ -73,10 +87,13 @@ pub fn accept(reviewer: TestClient, seen: Reply, group: Int) -> Reply {
 
 pub fn accept_all(reviewer: TestClient, request: Str) {
   seen = previewed(reviewer, request)
-  for group in 0..seen.int_at("groups.size") {
-    expect accept(reviewer, seen, group).status() == 200
+  groups = List.filled_by(seen.int_at("groups.size"), group => group_at(seen, group))
+  if not groups.is_empty() {
+    expect accept_groups(reviewer, request, groups).status() == 200
   }
 }
+
+pub fn refusal(reply: Reply) -> (Int, Text) { (reply.status(), reply.text_at("error")) }
 
 // Sends one of a request's actions, and returns its new status or the error's code.
 pub fn decide(client: TestClient, request: Str, action: Str) -> Text {

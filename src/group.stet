@@ -1,4 +1,6 @@
 // One group of a request's pages, and who has accepted it.
+import arrays
+import codec
 import server/store
 import ./difference { Kind }
 import ./patterns { PatternId }
@@ -7,6 +9,17 @@ pub type PageCount = Int where it >= 1
 
 // Two of a request's pages are in one group just if this is the same for both.
 pub data GroupId { kind: Kind, pattern: PatternId }
+
+// What clients call it, as in "replaced-3fa9…". Within a kind, these sort as the keys do.
+pub fn GroupId.written(self) -> Text { "{@kind.name}-{codec.hex(@pattern)}" }
+
+pub fn GroupId.parse(text: Str) -> GroupId? {
+  (name, digits) = text.cut('-')
+  bytes = try codec.from_hex(try digits)
+  if bytes.size != 32 { return none }
+  id = GroupId { kind: try Kind.from_name(name), pattern: arrays.filled_by(i => bytes[i]) }
+  if id.written() == text { id } else { none }
+}
 
 // The request's id, the kind's name and the pattern.
 pub type GroupKey = (Text, Text, PatternId)

@@ -63,6 +63,10 @@ pub fn Groups.has_kind(self, request: Str, kind: Kind) -> Bool {
   @rows.count_under((request, kind.name)) > 0
 }
 
+pub fn Groups.of_kind(self, request: Str, kind: Kind, limit: Int) -> List<GroupId> {
+  @rows.all().under((request, kind.name)).limit(limit).keys().map(key => GroupId.of_key(key))
+}
+
 // Whether one of the request's groups has just this many acceptances.
 pub fn Groups.any_has(self, request: Str, acceptances: Int) -> Bool {
   @rows.count_by(it => it.acceptances, (request, acceptances)) > 0

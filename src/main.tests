@@ -1,11 +1,13 @@
 // These tests run the real server on a simulated network, disk and clock.
+import json
 import tasks
 import server/access_test { Customer }
 import server/request_search
 import server/scenarios { TestClient, anonymous, kill, start, wait }
 import ./clients {
-  Team, accept, accept_all, affected, approve, decide, log_in, new_reviewer, page_text, previewed,
-  propose, revert, try_propose, try_revert, save_page, set_role, sign_up,
+  Seen, Team, accept, accept_all, accept_groups, group_at, refusal, affected, approve, decide,
+  log_in, new_reviewer, page_text, previewed, propose, revert, try_propose, try_revert, save_page,
+  set_role, sign_up,
 }
 
 with scenarios
@@ -78,6 +80,35 @@ test "only a reviewer who isn't the author accepts, and only the version that th
     _ = save_page(ann, "B", `{{Box}}`)
     expect accept(cy, seen, 0).text_at("error") == "group_changed"
     expect not accept(cy, previewed(cy, request), 0).contains("blocked_by")
+  })
+}
+
+test "a reviewer accepts all of a list of groups or none, and gets the first one's error" {
+  with_server(() => {
+    Team { ann, bo, cy, .. } = Team()
+    for (title, text) in [("A", `{{Box|a}}`), ("B", `{{Box}}`)] { _ = save_page(ann, title, text) }
+    request = propose(cy, "Box", `{{{1|}}}`)
+    seen = previewed(bo, request)
+    (first, second) = (group_at(seen, 0), group_at(seen, 1))
+    (stale, unknown) = (Seen { ..second, version: 99 }, Seen { ..first, id: "unknown" })
+    expect refusal(accept_groups(bo, request, [first, stale, unknown])) == (409, "group_changed")
+    expect refusal(accept_groups(bo, request, [first, unknown, stale])) == (404, "no_such_group")
+    expect refusal(accept_groups(cy, request, [unknown])) == (403, "own_request")
+    expect refusal(bo.post("{request}/accept", `{"kind":"added","version":1}`))
+      == (404, "no_such_group")
+
+    for size in [0, 201] {
+      expect accept_groups(bo, request, List.filled(size, first)).status() == 400
+    }
+
+    mixed = json.object().put("groups", List.filled(1, first)).put("version", 1).finish()
+    for body in [`{}`, `{"kind":"blanked"}`, `{"version":1}`, mixed[..]] {
+      expect refusal(bo.post("{request}/accept", body)) == (400, "bad_request")
+    }
+
+    expect bo.get(request).body == seen.body
+    accepted = accept_groups(bo, request, List.filled(199, first) + [second])
+    expect accepted.int_at("groups.0.acceptances.size") == 1 and not accepted.contains("blocked_by")
   })
 }
 

@@ -110,7 +110,7 @@ test "an older release's previews are made again, once" {
 test "a decided request's list is discarded in batches" {
   var (state, id) = proposed_unit()
   tx = saved_state.fake_tx("bo", now, roles.reviewer)
-  actions.accept(edit state, tx, id, :replaced, 2)
+  actions.accept(edit state, tx, id, :kind(:replaced, 2))
   actions.approve(edit state, tx, id)
   for left in [1, 0] {
     discard(edit state, id, now, max_rows: 1)

@@ -18,7 +18,8 @@ pub table Refusal | status: u16 | message: Literal {
   not_author      | 403         | "only its author may withdraw a request"
   is_revert       | 409         | "a revert has to be reviewed, so it can't be withdrawn"
   outdated        | 409         | "the template has changed since the proposal was written"
-  no_such_group   | 404         | "no page has that kind of difference"
+  no_such_group   | 404         | "the request has no such group"
+  several_groups  | 409         | "that kind has several groups, so name them by their ids"
   group_changed   | 409         | "the group has changed since that version"
   template_loop   | 409         | "the edit creates, or may create, a template loop on a stored page"
   too_large       | 409         | "the edit makes a stored page too large to expand"

@@ -42,7 +42,7 @@ fn ready_request() -> (State, Text) {
   _ = actions.save_page(edit state, tx, "A", Source(`{{Box}}`))
   proposal = Proposal { template: "Box", source: Source("new"), summary: "Tidy" }
   id = actions.propose(edit state, edit tx, proposal, policy)
-  actions.accept(edit state, as_reviewer("bo"), id, :replaced, 1)
+  actions.accept(edit state, as_reviewer("bo"), id, :kind(:replaced, 1))
   (take state, id)
 }
 
@@ -250,7 +250,12 @@ test "an acceptance can't be an editor's, in another's name, or dated at another
 
 test "acceptances can be dropped, but not reordered or carried over to a new version" {
   var (ready, id) = ready_request()
-  actions.accept(edit ready, saved_state.fake_tx("cy", now + 1h, roles.reviewer), id, :replaced, 1)
+  actions.accept(
+    edit ready,
+    saved_state.fake_tx("cy", now + 1h, roles.reviewer),
+    id,
+    :kind(:replaced, 1),
+  )
   expect broken_rule(ready, as_member("al"), state => actions.void_acceptances(edit state, "bo"))
     is none
 

@@ -7,7 +7,7 @@ import ../group { Acceptance }
 import ../review { Decision, Refusal }
 import ../state { State }
 
-data GroupView { kind: Kind, pages: Int, version: Int, acceptances: List<Acceptance> }
+data GroupView { id: Text, kind: Kind, pages: Int, version: Int, acceptances: List<Acceptance> }
 
 pub data RequestView is Json {
   id: Text,
@@ -42,6 +42,7 @@ pub fn RequestView.new(state: State, id: Str, now: Moment) -> RequestView {
   }
 
   shown = groups.page(id, "", Kind.all.size, (group_id, group) => GroupView {
+    id: group_id.written(),
     kind: group_id.kind,
     pages: group.pages,
     version: group.version,

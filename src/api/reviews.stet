@@ -1,8 +1,9 @@
 // The routes that review and decide requests.
+import error
 import json { Json }
 import server/http { Request, Response, SignedIn }
 import server/verbs { Verbs }
-import ../actions
+import ../actions { Chosen, SeenGroup }
 import ../difference { Kind }
 import ../roles { Reviewer }
 import ../state { database }
@@ -15,11 +16,27 @@ pub fn add_routes(edit router: http.Router<Text>) {
   router.write("POST /requests/:id/withdraw", withdraw)
 }
 
-data SeenGroup is Json { kind: Kind, version: Int }
+type SeenGroups = List<SeenGroup> where 1 <= it.size <= 200
 
-fn accept(reviewer: Reviewer, request: Request, id: Str, seen: SeenGroup) -> Response {
+// It has either `groups`, or `kind` and `version`.
+data Accepted is Json { groups: SeenGroups?, kind: Kind?, version: Int? }
+
+fn Accepted.chosen(self) -> Chosen {
+  if @groups is some(groups) {
+    error.check(@kind is none and @version is none, "`groups` takes no `kind` or `version`")
+    return :groups(groups)
+  }
+
+  :kind(
+    error.check_field("kind", @kind, "is needed"),
+    error.check_field("version", @version, "is needed"),
+  )
+}
+
+fn accept(reviewer: Reviewer, request: Request, id: Str, accepted: Accepted) -> Response {
+  chosen = accepted.chosen()
   database.write(request, reviewer.caller, (state, tx) => {
-    actions.accept(edit state, tx, id, seen.kind, seen.version)
+    actions.accept(edit state, tx, id, chosen)
     http.json_of(200, RequestView(state, id, tx.now))
   })
 }
