@@ -2,20 +2,23 @@
 import json
 import random { Rng }
 import server/saved_state
-import ./api/request_view { RequestView }
+import ./api/request_view { GroupView, RequestView }
 import ./difference { Hunk }
 import ./model { Markup, PagePreview, PlainWiki, pick, random_markup, template_names }
 import ./source { SourceText }
-import ./patterns
+import ./patterns { Pattern }
 
 const policy = Policy { wide_from: 2, waiting_period: 2h }
 const reviewers: List<Text> = ["bo", "cy"]
 
+// What the pages of one group have in common.
+data Alike { kind: Kind, pattern: Pattern }
+
 // A page in a group, and the lines that a reviewer is shown of it.
-data Entry { page: PagePreview, kind: Kind, hunks: List<Hunk> }
+data Entry { page: PagePreview, group: Alike, hunks: List<Hunk> }
 
 // A reviewer's acceptance of exactly these entries.
-data Seen { kind: Kind, entries: List<Entry>, reviewer: Text, at: Moment }
+data Seen { group: Alike, entries: List<Entry>, reviewer: Text, at: Moment }
 
 data OpenRequest {
   id: Text,
@@ -32,6 +35,7 @@ type World {
   now: Moment = Moment.epoch(),
   plain: PlainWiki = PlainWiki {},
   open: List<OpenRequest> = [],
+  ids: Map<Alike, Text> = Map(),
   met: Set<Text> = Set(),  // The cases that have come up.
 }
 
@@ -93,7 +97,7 @@ fn World.entries(self, request: OpenRequest) -> List<Entry> {
     kind = try shown.kind()
     _ = checked_hunks(shown)
     page = shown.with_line_below()
-    Entry { page, kind, hunks: checked_hunks(page) }
+    Entry { page, group: Alike { kind, pattern: shown.pattern() }, hunks: checked_hunks(page) }
   })
 }
 
@@ -160,17 +164,32 @@ fn World.revert_edit(edit self) {
   @open.push(OpenRequest { id, template, text: history[to], reverted_from: from })
 }
 
+fn World.view_of(self, id: Str) -> RequestView { RequestView(@state, id, @now) }
+
+// No pattern here is long enough to have words left out.
+fn alike(view: GroupView) -> Alike {
+  Alike { kind: view.kind, pattern: Pattern { lost: view.lost, gained: view.gained } }
+}
+
+// Accepts most of the request's groups, in one call or in several.
 fn World.accept_groups(edit self, index: Int) {
   reviewer = pick(edit @rng, reviewers)
   request = copy @open[index]
   entries = @entries(request)
-  for (key, group) in @state.groups.rows.all().under(request.id).to_list() {
-    kind = GroupId.of_key(key).kind
-    if kind is :new_loop | :possible_loop | :too_large or @rng.below(5) == 0 { continue }
-    @change(reviewer, (state, tx) => accept(edit state, tx, request.id, :kind(kind, group.version)))
-    if request.seen.any(seen => seen.kind == kind and seen.reviewer == reviewer) { continue }
-    seen = Seen { kind, entries: entries.filter(entry => entry.kind == kind), reviewer, at: @now }
-    @open[index].seen.push(seen)
+  var chosen = List<GroupView>()
+  for view in @view_of(request.id).groups {
+    if view.kind is :new_loop | :possible_loop | :too_large or @rng.below(5) == 0 { continue }
+    chosen.push(view)
+  }
+
+  for views in chosen.chunks(1 + @rng.below(3)) {
+    named = views.map(view => SeenGroup { id: view.id, version: view.version })
+    @change(reviewer, (state, tx) => accept(edit state, tx, request.id, :groups(named)))
+    for group in views.map(view => alike(view)) {
+      if request.seen.any(seen => seen.group == group and seen.reviewer == reviewer) { continue }
+      pages = entries.filter(entry => entry.group == group)
+      @open[index].seen.push(Seen { group, entries: pages, reviewer, at: @now })
+    }
   }
 }
 
@@ -185,14 +204,15 @@ fn World.expected_outcome(self, request: OpenRequest, now: Moment) -> Text {
     return "outdated"
   }
 
-  kinds = @entries(request).map(entry => entry.kind)
+  groups = @entries(request).map(entry => entry.group)
+  kinds = groups.map(group => group.kind)
   if kinds.has(:new_loop) or kinds.has(:possible_loop) { return "template_loop" }
   if kinds.has(:too_large) { return "too_large" }
   is_wide = kinds.size >= 2
   wait = if is_wide and request.reverted_from is none { 2h } else { 0s }
   for (deadline, refusal) in [(now, "needs_review"), (now - wait, "waiting")] {
-    for kind in kinds {
-      in_time = request.seen.filter(seen => seen.kind == kind and seen.at <= deadline)
+    for group in groups {
+      in_time = request.seen.filter(seen => seen.group == group and seen.at <= deadline)
       if Set.of(in_time.map(seen => seen.reviewer)).size < if is_wide { 2 } else { 1 } {
         return refusal
       }
@@ -252,15 +272,35 @@ fn World.settle(edit self) {
     listed =
       @state.affected.all().under(request.id).map(row => (row.key().1, row.value().difference.kind))
     entries = @entries(request)
-    expect listed == entries.map(entry => (entry.page.title, entry.kind))
+    expect listed == entries.map(entry => (entry.page.title, entry.group.kind))
+    @check_groups(request.id, entries)
     for entry in entries {
-      @met.add(entry.kind.name)
-      if entry.kind is :possible_loop and entry.page.creates_loop() { @met.add("hidden loop") }
+      @met.add(entry.group.kind.name)
+      if entry.group.kind is :possible_loop and entry.page.creates_loop() {
+        @met.add("hidden loop")
+      }
     }
   }
 
   for name in template_names {
     expect @state.wiki.text_of(name) == @plain.latest(name)?.written()
+  }
+}
+
+// Checks that there's one group for each kind and pattern, with just its pages, in the right order.
+fn World.check_groups(edit self, id: Str, entries: [Entry]) {
+  views = @view_of(id).groups
+  expected = entries.group_by(entry => entry.group)
+  expect views.size == expected.size and Set.of(views.map(view => alike(view))).size == views.size
+  expect views.map(view => (Int(view.kind), view.pages, view.id[..])).is_sorted()
+  for view in views {
+    titles = (expected.get(alike(view)) else []).map(entry => entry.page.title)
+    key = GroupId.parse(view.id)?.key(id) else panic("it's a group's id")
+    expect @state.affected.all_with_key(it => it.group, key).keys().map(page => page.1) == titles
+    expect view.pages == titles.size and view.sample == titles[0]
+    expect @ids.get_or_insert(alike(view), view.id) == view.id
+    if view.pages > 1 and not view.lost.is_empty() { @met.add("pages that share a pattern") }
+    if views.count(other => other.kind == view.kind) > 1 { @met.add("a kind with two groups") }
   }
 }
 
@@ -283,7 +323,7 @@ fn World.check_acceptances(edit self) {
     entries = @entries(request)
     var standing = List<Seen>()
     for seen in request.seen {
-      group = entries.filter(entry => entry.kind == seen.kind)
+      group = entries.filter(entry => entry.group == seen.group)
       if changed_lines(group) == changed_lines(seen.entries) {
         standing.push(seen)
         if whole_texts(group) != whole_texts(seen.entries) {
@@ -295,10 +335,9 @@ fn World.check_acceptances(edit self) {
       }
     }
 
-    for kind in Kind.all {
-      group = @state.groups.rows.get(GroupId { kind, pattern: patterns.empty_id }.key(request.id))
-      given = (group?.acceptances else []).map(it => (it.reviewer, it.at))
-      expect given == standing.filter(seen => seen.kind == kind).map(it => (it.reviewer, it.at))
+    for view in @view_of(request.id).groups {
+      expected = standing.filter(seen => seen.group == alike(view))
+      expect view.acceptances == expected.map(it => Acceptance { reviewer: it.reviewer, at: it.at })
     }
 
     @open[index].seen = standing
@@ -345,6 +384,8 @@ test "affected lists, acceptances and approvals agree with the plain model" {
     "template_loop",
     "waiting",
     "hidden loop",
+    "pages that share a pattern",
+    "a kind with two groups",
     "kept through an edit to another line",
     "cleared by an edit to a changed line",
   ]
@@ -364,7 +405,7 @@ test "edits in the middle of a scan leave the affected lists exact" (seed: u64) 
   }
 }
 
-fn World.record_of(self, id: Str) -> Text { json.encode(RequestView(@state, id, @now)) }
+fn World.record_of(self, id: Str) -> Text { json.encode(@view_of(id)) }
 
 test "a record is provisional if its preview was pending, and otherwise has the right count" (
   seed: u64,
@@ -384,7 +425,7 @@ test "a record is provisional if its preview was pending, and otherwise has the 
     if was_pending {
       expect record.contains(`"provisional":true`)
     } else {
-      pages = world.entries(request).count(entry => entry.kind is not :possible_loop)
+      pages = world.entries(request).count(entry => entry.group.kind is not :possible_loop)
       expect record.contains("\"affected_pages\":{pages},") and not record.contains("provisional")
     }
 

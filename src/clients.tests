@@ -35,6 +35,14 @@ pub fn affected(client: TestClient, request: Str) -> List<Text> {
   )
 }
 
+// Returns a request's groups, as in `2 added [] ["km"]`.
+pub fn groups_of(request: Reply) -> List<Text> {
+  List.filled_by(request.int_at("group_count"), i => {
+    words = "{request.json_at("groups.{i}.lost")} {request.json_at("groups.{i}.gained")}"
+    "{request.int_at("groups.{i}.pages")} {request.text_at("groups.{i}.kind")} {words}"
+  })
+}
+
 // Ann is an editor, and Bo and Cy are reviewers.
 pub data Team { admin: TestClient, ann: TestClient, bo: TestClient, cy: TestClient }
 

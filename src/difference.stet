@@ -26,7 +26,7 @@ pub table Kind  | blocks_approval: Bool {
 
 // A preview may cover many long pages, so it keeps only a digest of what changes in each, and
 // where.
-pub data Difference { kind: Kind, pattern: PatternId = patterns.empty_id, digest: [u8; 32] }
+pub data Difference { kind: Kind, pattern: PatternId, digest: [u8; 32] }
 
 pub fn Difference.group(self) -> GroupId { GroupId { kind: @kind, pattern: @pattern } }
 
@@ -34,7 +34,12 @@ pub fn Difference.group(self) -> GroupId { GroupId { kind: @kind, pattern: @patt
 pub data Hunk is Json { line: Int, removed: Text = "", added: Text = "" }
 
 // `lacks_break` means that the page's own text doesn't end with a line break.
-pub fn between(before: Expanded, after: Expanded, lacks_break: Bool = false) -> Difference? {
+pub fn between(
+  before: Expanded,
+  after: Expanded,
+  lacks_break: Bool = false,
+  pattern: Pattern = Pattern {},
+) -> Difference? {
   claim (result is none) == (before == after)
 
   // A loop that the page didn't have always blocks approval, and a page that expands never does.
@@ -47,11 +52,16 @@ pub fn between(before: Expanded, after: Expanded, lacks_break: Bool = false) -> 
   claim if after is :text(_) and result is some(found) { not found.kind.blocks_approval }
 
   if before == after { return none }
-  Difference { kind: kind_of(before, after), digest: digest_of(before, after, lacks_break) }
+  digest = digest_of(before, after, lacks_break)
+  Difference { kind: kind_of(before, after), pattern: pattern.id(), digest }
 }
 
 // Such a page has no changed lines.
-pub const possible_loop = Difference { kind: :possible_loop, digest: [0; 32] }
+pub const possible_loop = Difference {
+  kind: :possible_loop,
+  pattern: patterns.empty_id,
+  digest: [0; 32],
+}
 
 fn kind_of(before: Expanded, after: Expanded) -> Kind {
   match after {

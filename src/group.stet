@@ -30,6 +30,11 @@ pub fn GroupId.of_key(key: GroupKey) -> GroupId {
   GroupId { kind: Kind.from_name(key.1) else panic("a key has a kind's name"), pattern: key.2 }
 }
 
+pub type WordId = [u8; 32]
+
+// As much of its pattern as a group shows, and how many more words the pattern has.
+pub data Words { lost: List<WordId> = [], gained: List<WordId> = [], left_out: Int = 0 }
+
 pub data Acceptance { reviewer: Text, at: Moment }
 
 // A reviewer names the `version` that they looked at, so that they can't accept pages that joined
@@ -37,6 +42,7 @@ pub data Acceptance { reviewer: Text, at: Moment }
 pub type Group {
   pub readonly pages: PageCount,
   pub readonly version: Int,
+  pub readonly words: Words = Words {},
   pub readonly acceptances: List<Acceptance> = [],
 }
   // Nobody counts twice.
@@ -47,7 +53,9 @@ pub type Group {
 
 pub Group is store.Row
 
-pub fn Group.new(pages: PageCount, version: Int) -> Group { Group { pages, version } }
+pub fn Group.new(pages: PageCount, version: Int, take words: Words = Words {}) -> Group {
+  Group { pages, version, words }
+}
 
 // Call this when its pages change, so that it needs review again.
 pub fn Group.clear(edit self, pages: PageCount, version: Int) {

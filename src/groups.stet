@@ -1,12 +1,19 @@
 // The groups of every request. A request may have as many groups as pages, so each is a row of its
 // own, and what's asked about all of them is answered from an index.
+import sha256
 import server/store
 import ./difference { Kind }
-import ./group { Acceptance, Group, GroupId, GroupKey, PageCount }
+import ./group { Acceptance, Group, GroupId, GroupKey, PageCount, WordId, Words }
+import ./patterns { Pattern }
+
+const max_words_shown = 20
+
+// A request's id, a kind's position and a group's size.
+pub type Place = (Text, Int, Int)
 
 // Each key begins with the request's id.
 pub data GroupIndexes {
-  order: store.Index<(Text, Int, Int)>,  // By kind, and then smallest first.
+  order: store.Index<Place>,
   acceptances: store.Index<(Text, Int)>,
   waits_from: store.Index<(Text, Moment)>,
   reviewed: store.Index<Text>,
@@ -23,6 +30,9 @@ pub GroupIndexes is store.Indexes<GroupKey, Group> {
 
 pub type Groups {
   pub readonly rows: store.Table<GroupKey, Group, store.InMemory, GroupIndexes> = store.Table(),
+
+  // A word may be as long as a template, and every group may show it, so it's stored only once.
+  words: store.Table<WordId, Text> = store.Table(),
 }
 
 pub Groups is store.Tables { may edit }
@@ -30,6 +40,29 @@ pub Groups is store.Tables { may edit }
 pub fn Groups.new() -> Groups { Groups {} }
 
 pub fn Groups.add(edit self, key: GroupKey, take group: Group) { @rows.insert(key, group) }
+
+// Adds a group for the first page that has this pattern.
+pub fn Groups.begin(edit self, key: GroupKey, pattern: Pattern, version: Int) {
+  lost = @save_words(pattern.lost.first_items(max_words_shown))
+  gained = @save_words(pattern.gained.first_items(max_words_shown))
+  left_out = pattern.lost.size - lost.size + pattern.gained.size - gained.size
+  @add(key, Group(1, version, Words { lost, gained, left_out }))
+}
+
+fn Groups.save_words(edit self, words: [Text]) -> List<WordId> {
+  var ids = List<WordId>()
+  for word in words {
+    id = sha256.sha256(word)
+    if not @words.has(id) { @words.insert(id, word) }
+    ids.push(id)
+  }
+
+  ids
+}
+
+pub fn Groups.spelled(self, ids: [WordId]) -> List<Text> {
+  ids.map(id => @words.get(id) else panic("a word is never removed"))
+}
 
 // Adds `change` to a group's size, and has it reviewed again. Its last page takes it away.
 pub fn Groups.resize(edit self, key: GroupKey, change: Int, version: Int) {
@@ -79,13 +112,9 @@ pub fn Groups.last_waits_from(self, request: Str) -> Moment? {
 }
 
 // The request's groups, in the order that they're shown in.
-pub fn Groups.page<Item: Owned>(
+pub fn Groups.in_order(
   self,
   request: Str,
-  from: Str,
-  limit: Int,
-  to_item: fn(GroupId, Group) -> Item,
-) -> store.Page<Item> {
-  rows = @rows.all_by(it => it.order).under(request)
-  rows.page<Item>(from, limit, (key, group) => to_item(GroupId.of_key(key), group))
+) -> store.Iter<GroupKey, Group, store.InMemory, store.ByIndex<Place>> {
+  @rows.all_by(it => it.order).under(request)
 }

@@ -5,9 +5,9 @@ import server/access_test { Customer }
 import server/request_search
 import server/scenarios { TestClient, anonymous, kill, start, wait }
 import ./clients {
-  Seen, Team, accept, accept_all, accept_groups, group_at, refusal, affected, approve, decide,
-  log_in, new_reviewer, page_text, previewed, propose, revert, try_propose, try_revert, save_page,
-  set_role, sign_up,
+  Seen, Team, groups_of, accept, accept_all, accept_groups, group_at, refusal, affected, approve,
+  decide, log_in, new_reviewer, page_text, previewed, propose, revert, try_propose, try_revert,
+  save_page, set_role, sign_up,
 }
 
 with scenarios
@@ -80,6 +80,85 @@ test "only a reviewer who isn't the author accepts, and only the version that th
     _ = save_page(ann, "B", `{{Box}}`)
     expect accept(cy, seen, 0).text_at("error") == "group_changed"
     expect not accept(cy, previewed(cy, request), 0).contains("blocked_by")
+  })
+}
+
+fn Team.save_town(self, title: Str, arguments: Str) {
+  expect save_page(@ann, title, "\{\{Town|{arguments}}}").status() is 200 | 201
+}
+
+// Saves the first few of four towns, and proposes an edit that drops the last one's population.
+fn Team.propose_town(self, pages: Size = 4) -> Text {
+  @publish("Town", `Population: {{{population|{{{pop|unknown}}}}}}` + "\n" + `Area: {{{area}}} km2`)
+  towns = [
+    ("A", "population=100|area=5"),
+    ("B", "population=200|area=6"),
+    ("C", "population=300|area=7"),
+    ("D", "pop=400|area=8"),
+  ]
+
+  for (title, arguments) in towns.first_items(pages) { @save_town(title, arguments) }
+  propose(@ann, "Town", `Population: {{{population|unknown}}}` + "\n" + `Area: {{{area}}} sq km`)
+}
+
+const town_groups: List<Text> = [
+  `1 replaced ["(other)","km2"] ["km","sq","unknown"]`,
+  `3 replaced ["km2"] ["km","sq"]`,
+]
+
+test "the pages that lose something else get a group of their own, which comes first" {
+  with_server(() => {
+    team = Team()
+    seen = previewed(team.bo, team.propose_town())
+    expect groups_of(seen) == town_groups and seen.int_at("reviewers_needed") == 2
+    expect seen.text_at("groups.0.sample") == "D" and seen.text_at("groups.1.sample") == "A"
+    expect not seen.contains("words_left_out")
+    expect refusal(accept(team.bo, seen, 0)) == (409, "several_groups")
+  })
+}
+
+test "a pattern misses order, is empty for a loop, and is swapped in a revert's review" {
+  with_server(() => {
+    team = Team()
+    Team { admin, ann, bo, .. } = team
+    team.publish("S", `{{{1}}} to {{{2}}}`)
+    _ = save_page(ann, "P", `{{S|x|y}}`)
+    _ = save_page(ann, "Q", `{{S|x|y}} or {{S|u|v}}`)
+    swapped = previewed(bo, propose(ann, "S", `{{{2}}} to {{{1}}}`))
+    expect groups_of(swapped) == ["2 replaced [] []"] and accept(bo, swapped, 0).status() == 200
+    looping = previewed(bo, propose(ann, "S", `{{S}}`))
+    expect groups_of(looping) == ["2 new_loop [] []"]
+    expect refusal(accept(bo, looping, 0)) == (409, "template_loop")
+
+    request = propose(ann, "S", `{{{1}}} until`)
+    accept_all(bo, request)
+    for approved in [bo.post("{request}/approve", ""), bo.get(request)] {
+      expect groups_of(approved) == [`2 replaced ["(other)","to"] ["until"]`]
+      expect approved.text_at("status") == "approved" and not approved.contains("sample")
+    }
+
+    review = previewed(bo, revert(admin, "S", 2, 1))
+    expect groups_of(review) == [`2 replaced ["until"] ["(other)","to"]`]
+  })
+}
+
+fn numbered_words(first: Int, last: Int) -> List<Text> {
+  List.filled_by(last - first + 1, i => "w{first + i}")
+}
+
+test "each list shows 20 words, and the rest still count for grouping" {
+  with_server(() => {
+    team = Team()
+    team.publish("W", "\{\{#if:|{numbered_words(10, 99).join(" ")}}}" + `{{{1}}}`)
+    (lost, gained) = (numbered_words(10, 30).join(" "), numbered_words(50, 71).join(" "))
+    for (title, last) in [("A", "w98"), ("B", "w99")] {
+      _ = save_page(team.ann, title, "\{\{W|x {lost}|{gained} {last}}}")
+    }
+
+    seen = previewed(team.bo, propose(team.ann, "W", `{{{2}}}`))
+    shown_lost = json.encode([Text("(other)")] + numbered_words(10, 28))
+    shown = "1 replaced {shown_lost} {json.encode(numbered_words(50, 69))}"
+    expect groups_of(seen) == [shown, shown] and seen.int_at("groups.0.words_left_out") == 5
   })
 }
 
@@ -653,11 +732,12 @@ test "an older release's open request is regrouped, and its decided one keeps it
         expect regrouped.int_at("affected_pages") == 4
         expect regrouped.text_at("blocked_by") == "needs_review"
         expect not regrouped.contains(`"reviewer"`) and regrouped.int_at("groups.0.version") > 4
+        expect groups_of(regrouped) == town_groups
 
         decided = dee.get("/requests/{dee.get("/requests?status=approved").text_at("items.0.id")}")
         expect decided.int_at("affected_pages") == 4 and decided.int_at("reviewers_needed") == 2
         expect decided.text_at("waits_until") == "2027-01-08T17:31:06.933Z"
-        expect decided.int_at("groups.size") == 1 and decided.int_at("groups.0.pages") == 4
+        expect groups_of(decided) == ["4 replaced [] []"] and not decided.contains("sample")
         expect decided.int_at("groups.0.acceptances.size") == 2
         kill()
         start([])

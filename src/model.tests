@@ -150,7 +150,15 @@ fn chains(markup: Markup, templates: Templates, made: List<Text>) -> List<List<T
   })
 }
 
-pub data PagePreview { title: Text, written: Text, before: Shown, after: Shown, may_loop: Bool }
+// `templates` has the two texts that are compared, as written.
+pub data PagePreview {
+  title: Text,
+  written: Text,
+  templates: Text,
+  before: Shown,
+  after: Shown,
+  may_loop: Bool,
+}
 
 // Writing a line below a page alters nothing, so this is what its review stands for.
 pub fn PagePreview.with_line_below(self) -> PagePreview {
@@ -163,7 +171,7 @@ pub fn PagePreview.with_line_below(self) -> PagePreview {
 
 pub fn PagePreview.creates_loop(self) -> Bool { not @before.loops.has_all(@after.loops) }
 
-// The page's group, by the table in README.md.
+// The page's kind, by the table in README.md.
 pub fn PagePreview.kind(self) -> Kind? {
   if @before.visible() == @after.visible() {
     return if @after.is_too_large and @may_loop { :possible_loop } else { none }
@@ -178,6 +186,11 @@ pub fn PagePreview.kind(self) -> Kind? {
   if was == is_now { return :spacing }
   common = count_common(was, is_now)
   if common == was.size { :added } else if common == is_now.size { :removed } else { :replaced }
+}
+
+pub fn PagePreview.pattern(self) -> Pattern {
+  if @before.has_error() or @after.has_error() { return Pattern {} }
+  plain_pattern(@before.text, @after.text, @templates)
 }
 
 fn count_missing(text: Str) -> Int { text.count("]]") + text.count("}}}") }
@@ -286,6 +299,7 @@ pub fn PlainWiki.preview(self, template: Text, from: Markup?, to: Markup?) -> Li
       PagePreview {
         title,
         written: page.map(line => line.written()).join("\n"),
+        templates: "{from?.written() else ""} {to?.written() else ""}",
         before: show(page, old_templates),
         after: show(page, new_templates),
         may_loop: possible.any(chain => chain.has(template))

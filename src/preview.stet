@@ -12,6 +12,7 @@ import ./edit_request { EditRequest, Entry, Scan }
 import ./expansion { Expanded }
 import ./group { GroupKey }
 import ./groups { Groups }
+import ./patterns { Pattern, PatternId }
 import ./review { Review }
 import ./scheduler
 import ./source { Source }
@@ -39,10 +40,19 @@ pub fn comparison_for(state: State, id: Str, request: EditRequest) -> Comparison
   }
 }
 
-// `found` is none for a page that's in no group. `work` is what comparing it cost.
-pub data ComparedPage { before: Expanded, after: Expanded, found: Difference?, work: Int }
+pub fn Comparison.vocabulary(self) -> Set<Text> { patterns.vocabulary_of(@before, @after) }
 
-pub fn Comparison.compare(self, wiki: Wiki, page: Source) -> ComparedPage {
+// `found` is none for a page that's in no group. `work` is what comparing it cost.
+pub data ComparedPage {
+  before: Expanded,
+  after: Expanded,
+  found: Difference?,
+  pattern: Pattern,
+  work: Int,
+}
+
+// It takes its own `vocabulary`, so that a step finds that once for all of its pages.
+pub fn Comparison.compare(self, wiki: Wiki, page: Source, vocabulary: Set<Text>) -> ComparedPage {
   // A page that changes is in a group, and one that doesn't is at most a possible loop.
   claim (result.before == result.after)
     == (result.found is none or result.found?.kind == some(Kind.possible_loop))
@@ -58,7 +68,9 @@ pub fn Comparison.compare(self, wiki: Wiki, page: Source) -> ComparedPage {
   var work = 0
   before = wiki.expand_with(page, @template, @before, edit work)
   after = wiki.expand_with(page, @template, @after, edit work)
-  var found = difference.between(before, after, lacks_break: not page.text.ends_with("\n"))
+  pattern = patterns.between(before, after, vocabulary)
+  lacks_break = not page.text.ends_with("\n")
+  var found = difference.between(before, after, lacks_break, pattern)
   work += work_per_line * difference.count_lines(before, after)
 
   // Expansion gave up on this page both ways, so it can't have seen a new loop.
@@ -67,7 +79,7 @@ pub fn Comparison.compare(self, wiki: Wiki, page: Source) -> ComparedPage {
     found = difference.possible_loop
   }
 
-  ComparedPage { before, after, found, work }
+  ComparedPage { before, after, found, pattern, work }
 }
 
 pub fn start(edit state: State, id: Str, now: Moment) {
@@ -103,7 +115,7 @@ pub fn restart_all(edit state: State, now: Moment) {
 
 // Raise this when a release would preview some page differently, so that no request is approved on
 // what an older release found.
-const version = 4
+const version = 5
 
 pub fn is_outdated(state: State) -> Bool { state.preview_version != version }
 
@@ -144,7 +156,7 @@ pub fn advance(edit state: State, id: Str, now: Moment, max_work: Int = work_per
   if scan.due is none { return }
   var request = state.requests.get(id) else panic("a scan has a request")
   batch = compare_pages(state.wiki, comparison_for(state, id, request), scan.through, max_work)
-  record(edit state, edit request.review, id, batch.pages)
+  record(edit state, edit request.review, id, batch.pages, batch.patterns)
   state.requests.put(id, request)
   is_finished = state.wiki.saved_after(batch.through, 1).is_empty()
   next_due: Moment? = if is_finished { none } else { now }
@@ -152,7 +164,13 @@ pub fn advance(edit state: State, id: Str, now: Moment, max_work: Int = work_per
 }
 
 // Saves these pages' entries in a request's list, and has the groups that change reviewed again.
-fn record(edit state: State, edit reviewed: Review, id: Str, entries: Map<Text, Difference?>) {
+fn record(
+  edit state: State,
+  edit reviewed: Review,
+  id: Str,
+  entries: Map<Text, Difference?>,
+  patterns: Map<PatternId, Pattern>,
+) {
   claim identical(state, State { ..old state, affected: state.affected, groups: state.groups })
   claim reviewed.is_open() or identical(reviewed, old reviewed)
   claim has_only_cleared((old state).groups, state.groups, id, reviewed)
@@ -177,21 +195,23 @@ fn record(edit state: State, edit reviewed: Review, id: Str, entries: Map<Text, 
 
     known = state.affected.get((id, title))?.difference
     if known == found { continue }
-    reviewed.move_page(
-      edit state.groups,
-      id,
-      known.map(it => it.group()),
-      found.map(it => it.group()),
-    )
+    left = known.map(it => it.group())
     if found is some(difference) {
+      pattern = patterns.get(difference.pattern) else panic("a batch has its pages' patterns")
+      reviewed.move_page(edit state.groups, id, left, difference.group(), pattern)
       state.affected.put((id, title), Entry { difference, version: reviewed.last_version })
     } else {
+      reviewed.move_page(edit state.groups, id, left, none)
       state.affected.remove((id, title))
     }
   }
 }
 
-data Batch { pages: Map<Text, Difference?> = Map(), through: Int }
+data Batch {
+  pages: Map<Text, Difference?> = Map(),
+  patterns: Map<PatternId, Pattern> = Map(),
+  through: Int,
+}
 
 // Compares the pages that were saved after the revision `after`, until it has done `max_work`.
 fn compare_pages(wiki: Wiki, comparison: Comparison, after: Int, max_work: Int) -> Batch {
@@ -208,6 +228,7 @@ fn compare_pages(wiki: Wiki, comparison: Comparison, after: Int, max_work: Int) 
 
   // A page reaches the template before it meets either text, so the same pages depend on both.
   callers = wiki.callers_of(comparison.template)
+  vocabulary = comparison.vocabulary()
   var batch = Batch { through: after }, work = 0
   max_pages = max(max_work / work_per_page, 1)
   titles = wiki.saved_after(after, max_pages + 1)
@@ -230,9 +251,10 @@ fn compare_pages(wiki: Wiki, comparison: Comparison, after: Int, max_work: Int) 
     var found: Difference? = none
     if calls.any(name => callers.has(name)) {
       page = wiki.pages.get(title) else panic("it was just read")
-      compared = comparison.compare(wiki, page.source)
+      compared = comparison.compare(wiki, page.source, vocabulary)
       found = compared.found
       work += compared.work
+      if found is some(difference) { batch.patterns[difference.pattern] = compared.pattern }
     }
 
     batch.pages[title] = found
@@ -242,7 +264,7 @@ fn compare_pages(wiki: Wiki, comparison: Comparison, after: Int, max_work: Int) 
   batch
 }
 
-// Removes a batch of a decided request's affected list. Its groups' sizes and acceptances are kept.
+// Removes a batch of a decided request's affected list. Its groups are kept.
 pub fn discard(edit state: State, id: Str, now: Moment, max_rows: Int = 5_000) {
   _ = state.affected.remove_range(:under(id), max_rows)
   has_more = state.affected.count_under(id) > 0

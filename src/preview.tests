@@ -72,18 +72,20 @@ test "saving an unrelated page leaves the preview up to date" {
 // A page, before and after N goes from one text to another.
 fn compare_under(before: Text, after: Text, page: Str) -> ComparedPage {
   comparison = Comparison { template: "N", before, after, calls_after: [] }
-  comparison.compare(Wiki(), Source(SourceText.of(page) else panic("it's short")))
+  source = Source(SourceText.of(page) else panic("it's short"))
+  comparison.compare(Wiki(), source, comparison.vocabulary())
 }
 
 test "whatever an edit does to a page's end, a new line below that doesn't alter its preview" {
   page = each("", "Intro\n", "a", "a\n", "\n") + `{{N}}`
   for before in small_texts(3) {
     for after in small_texts(4) {
-      reviewed = compare_under(before, after, page).found?.digest
+      reviewed = compare_under(before, after, page).found
       expect (reviewed is none) == (before == after)
       for below in ["\n", "\nMore.", "\nMore.\n", "\nMore.\n\na"] {
         found = compare_under(before, after, page + below).found
-        expect (before, after, below, found?.digest) == (before, after, below, reviewed)
+        expect (before, after, below, found?.digest, found?.pattern)
+          == (before, after, below, reviewed?.digest, reviewed?.pattern)
       }
     }
   }

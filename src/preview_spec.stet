@@ -101,7 +101,7 @@ spec fn is_entry(found: Difference?, wiki: Wiki, comparison: Comparison, page: S
 fn entry_for(wiki: Wiki, comparison: Comparison, page: Source) -> Difference? {
   callers = wiki.callers_of(comparison.template)
   if page.calls.any(name => callers.has(name)) {
-    comparison.compare(wiki, page).found
+    comparison.compare(wiki, page, comparison.vocabulary()).found
   } else {
     none
   }

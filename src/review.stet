@@ -4,6 +4,7 @@ import ./difference { Kind }
 import ./group { Acceptance, Group, GroupId, GroupKey, PageCount }
 import ./groups { Groups }
 import ./older_groups { OlderGroup }
+import ./patterns { Pattern }
 
 // A change that affects `wide_from` pages or more is wide.
 pub data Policy { wide_from: PageCount, waiting_period: Duration }
@@ -98,7 +99,15 @@ pub fn Review.reviewers_needed(self) -> Int {
 }
 
 // Records that a page's difference has changed. None means that it wasn't, or isn't, affected.
-pub fn Review.move_page(edit self, edit groups: Groups, id: Str, from: GroupId?, to: GroupId?) {
+// `pattern` is that of `to`.
+pub fn Review.move_page(
+  edit self,
+  edit groups: Groups,
+  id: Str,
+  from: GroupId?,
+  to: GroupId?,
+  pattern: Pattern = Pattern {},
+) {
   require @is_open()
 
   // The groups that the page left and joined need review again, and the others are untouched.
@@ -123,7 +132,7 @@ pub fn Review.move_page(edit self, edit groups: Groups, id: Str, from: GroupId?,
     if groups.rows.has(key) {
       groups.resize(key, 1, @next_version())
     } else {
-      groups.add(key, Group(1, @next_version()))
+      groups.begin(key, pattern, @next_version())
     }
   }
 }

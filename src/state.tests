@@ -5,7 +5,7 @@ import ./actions { Proposal, Revert }
 import ./difference { Difference }
 import ./group { GroupId }
 import ./names { Name }
-import ./patterns
+import ./patterns { Pattern }
 import ./preview
 import ./review { Policy, Review }
 import ./source { SourceText }
@@ -47,7 +47,10 @@ fn ready_request() -> (State, Text) {
 }
 
 // The one group of that request.
-const replaced = GroupId { kind: :replaced, pattern: patterns.empty_id }
+const replaced = GroupId {
+  kind: :replaced,
+  pattern: Pattern { lost: ["old"], gained: ["new"] }.id(),
+}
 
 // It judges the request by no groups at all, and publishes nothing.
 fn State.mark_approved(edit self, id: Str) {
@@ -331,7 +334,11 @@ test "a request can't be dropped with the wrong mark on its record, or be marked
 
 test "a group's pages can't change under its acceptances" {
   (ready, id) = ready_request()
-  other = Entry { difference: Difference { kind: :replaced, digest: [0; 32] }, version: 1 }
+  other = Entry {
+    difference: Difference { kind: :replaced, pattern: replaced.pattern, digest: [0; 32] },
+    version: 1,
+  }
+
   title = each("A", "B")
   expect broken_rule(ready, as_member("ann"), state => state.affected.put((id, title), other))
     == "a group whose pages change gets a new version and the right count"

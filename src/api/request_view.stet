@@ -3,11 +3,43 @@ import error
 import json { Json }
 import ../difference { Kind }
 import ../edit_request { Status }
-import ../group { Acceptance }
+import ../group { Acceptance, Group, GroupId, GroupKey }
+import ../groups { Groups }
 import ../review { Decision, Refusal }
 import ../state { State }
 
-data GroupView { id: Text, kind: Kind, pages: Int, version: Int, acceptances: List<Acceptance> }
+const max_groups_shown = 100
+
+pub data GroupView is Json {
+  id: Text,
+  kind: Kind,
+  lost: List<Text>,
+  gained: List<Text>,
+  words_left_out: Int?,  // It's never 0.
+  pages: Int,
+  sample: Text?,
+  version: Int,
+  acceptances: List<Acceptance>,
+}
+
+pub fn GroupView.new(state: State, groups: Groups, key: GroupKey, group: Group) -> GroupView {
+  id = GroupId.of_key(key)
+
+  // A decided request's affected list is still there for a moment.
+  is_open = state.requests.read(key.0, request => request.review.is_open()) == some(true)
+  first = state.affected.all_with_key(it => it.group, key).limit(1).keys()
+  GroupView {
+    id: id.written(),
+    kind: id.kind,
+    lost: groups.spelled(group.words.lost),
+    gained: groups.spelled(group.words.gained),
+    words_left_out: if group.words.left_out > 0 { group.words.left_out } else { none },
+    pages: group.pages,
+    sample: if is_open { first.first().map(page => copy page.1) } else { none },
+    version: group.version,
+    acceptances: group.acceptances,
+  }
+}
 
 pub data RequestView is Json {
   id: Text,
@@ -24,6 +56,7 @@ pub data RequestView is Json {
   affected_pages: Int,
   reviewers_needed: Int,
   waits_until: Moment?,
+  group_count: Int,
   groups: List<GroupView>,
 }
 
@@ -41,14 +74,7 @@ pub fn RequestView.new(state: State, id: Str, now: Moment) -> RequestView {
     review.obstacle(groups, id, now)
   }
 
-  shown = groups.page(id, "", Kind.all.size, (group_id, group) => GroupView {
-    id: group_id.written(),
-    kind: group_id.kind,
-    pages: group.pages,
-    version: group.version,
-    acceptances: group.acceptances,
-  })
-
+  shown = groups.in_order(id).limit(max_groups_shown).to_list()
   RequestView {
     id,
     template: request.template,
@@ -64,6 +90,7 @@ pub fn RequestView.new(state: State, id: Str, now: Moment) -> RequestView {
     affected_pages: review.affected_pages(),
     reviewers_needed: review.reviewers_needed(),
     waits_until: review.waits_until(groups, id),
-    groups: shown.items,
+    group_count: groups.rows.count_under(id),
+    groups: shown.map(((key, group)) => GroupView(state, groups, key, group)),
   }
 }

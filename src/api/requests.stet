@@ -106,7 +106,8 @@ fn show_page(_: SignedIn<Text>, request: Request, id: Str, title: WithSlashes) -
     actions.check_previewed(state, id)
     page = error.found(state.wiki.pages.get(title.text))
     comparison = preview.comparison_for(state, id, error.found(state.requests.get(id)))
-    ComparedPage { before, after, found, work: _ } = comparison.compare(state.wiki, page.source)
+    compared = comparison.compare(state.wiki, page.source, comparison.vocabulary())
+    ComparedPage { before, after, found, .. } = take compared
     PagePreview {
       kind: found?.kind,
       changes: difference.hunks(before, after),
