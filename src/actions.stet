@@ -106,7 +106,7 @@ pub fn revert(edit state: State, edit tx: Tx, wanted: Revert, policy: Policy) ->
   id
 }
 
-fn refused(refusal: Refusal) -> error.Error {
+pub fn refused(refusal: Refusal) -> error.Error {
   error.new(refusal.status, "{refusal.message}", code: "{refusal}")
 }
 

@@ -35,6 +35,13 @@ pub fn affected(client: TestClient, request: Str) -> List<Text> {
   )
 }
 
+// Returns the titles that this query lists.
+pub fn titles(client: TestClient, request: Str, query: Str) -> List<Text> {
+  _ = previewed(client, request)
+  list = client.get("{request}/pages?{query}")
+  List.filled_by(list.int_at("items.size"), i => list.text_at("items.{i}.title"))
+}
+
 // Returns a request's groups, as in `2 added [] ["km"]`.
 pub fn groups_of(request: Reply) -> List<Text> {
   List.filled_by(request.int_at("group_count"), i => {

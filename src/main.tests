@@ -5,10 +5,12 @@ import server/access_test { Customer }
 import server/request_search
 import server/scenarios { TestClient, anonymous, kill, start, wait }
 import ./clients {
-  Seen, Team, groups_of, accept, accept_all, accept_groups, group_at, refusal, affected, approve,
-  decide, log_in, new_reviewer, page_text, previewed, propose, revert, try_propose, try_revert,
-  save_page, set_role, sign_up,
+  Seen, Team, titles, groups_of, accept, accept_all, accept_groups, group_at, refusal, affected,
+  approve, decide, log_in, new_reviewer, page_text, previewed, propose, revert, try_propose,
+  try_revert, save_page, set_role, sign_up,
 }
+import ./difference { Kind }
+import ./group { GroupId }
 
 with scenarios
 
@@ -64,7 +66,8 @@ test "a proposal's preview groups the pages by their kind of difference" {
 
     first = ann.get("{request}/pages?kind=replaced&limit=1")
     rest = ann.get("{request}/pages?kind=replaced&from={first.text_at("next")}")
-    expect rest.body == `{"items":[{"title":"B","kind":"replaced"}]}`
+    group = ann.get(request).text_at("groups.1.id")
+    expect rest.body == `{"items":[{"title":"B","kind":"replaced","group":"` + group + `"}]}`
   })
 }
 
@@ -117,6 +120,40 @@ test "the pages that lose something else get a group of their own, which comes f
   })
 }
 
+test "a group's pages are listed by its id, and `since` a version lists those that are new to it" {
+  with_server(() => {
+    team = Team()
+    Team { ann, bo, cy, .. } = team
+    request = team.propose_town()
+    for reviewer in [bo, cy] { accept_all(reviewer, request) }
+    seen = bo.get(request)
+    (small, large) = (group_at(seen, 0), group_at(seen, 1))
+    expect titles(bo, request, "group={small.id}") == ["D"]
+    expect titles(bo, request, "kind=replaced") == ["A", "B", "C", "D"]
+    expect titles(bo, request, "group={small.id}&kind=added") == []
+    expect bo.get("{request}/pages").text_at("items.3.group") == small.id
+    expect bo.get("{request}/pages/A").text_at("group") == large.id
+    expect bo.get("{request}/pages?kind=replaced&since=1").status() == 400
+    for unknown in ["unknown", small.id.replace("replaced", "added")[..]] {
+      expect refusal(bo.get("{request}/pages?group={unknown}")) == (404, "no_such_group")
+    }
+
+    team.save_town("E", "population=500|area=9")
+    team.save_town("B", "population=200|area=60")
+    _ = save_page(ann, "A", `{{Town|population=100|area=5}}` + "\nIts size in km2 was unknown.")
+    for _ in 0..2 {
+      now = previewed(bo, request)
+      expect now.json_at("groups.0") == seen.json_at("groups.0")
+      expect now.text_at("groups.1.id") == large.id and now.int_at("groups.1.pages") == 4
+      expect now.int_at("groups.1.acceptances.size") == 0
+      expect titles(bo, request, "group={large.id}&since={large.version}") == ["B", "E"]
+      expect titles(bo, request, "group={large.id}&since={group_at(now, 1).version}") == []
+      kill()
+      start([])
+    }
+  })
+}
+
 test "a pattern misses order, is empty for a loop, and is swapped in a revert's review" {
   with_server(() => {
     team = Team()
@@ -159,6 +196,45 @@ test "each list shows 20 words, and the rest still count for grouping" {
     shown_lost = json.encode([Text("(other)")] + numbered_words(10, 28))
     shown = "1 replaced {shown_lost} {json.encode(numbered_words(50, 69))}"
     expect groups_of(seen) == [shown, shown] and seen.int_at("groups.0.words_left_out") == 5
+  })
+}
+
+data GroupList is json.Json { items: List<Seen>, next: Text? }
+
+test "a request shows its first 100 groups, and all 2,001 are listed and accepted in 11 calls" {
+  set_time_limit(5m)
+  with_server(() => {
+    team = Team()
+    Team { ann, bo, .. } = team
+    team.publish("W", "\{\{#if:|{numbered_words(1, 2_000).join(" ")}}}" + `{{{1}}} end`)
+    _ = tasks.map_index(2_000, 16, i => save_page(ann, "P{i}", "\{\{W|w{i + 1}}}"))
+    _ = save_page(ann, "Last", "\{\{W|{numbered_words(10, 34).join(" ")}}}")
+    request = propose(ann, "W", "end")
+    seen = previewed(bo, request)
+    expect seen.int_at("group_count") == 2_001 and seen.int_at("groups.size") == 100
+    expect bo.get("{request}/groups?limit=100").json_at("items") == seen.json_at("groups")
+
+    last = bo.get("{request}/pages/Last").text_at("group")
+    var ids = List<Text>(), from = ""
+    for _ in 0..11 {
+      reply = bo.get("{request}/groups?limit=200&from={from}")
+      GroupList { items, next } = json.decode<GroupList>(reply.body)
+      if items.find_where(group => group.id == last) is some(at) {
+        expect reply.json_at("items.{at}.lost") == json.encode(numbered_words(10, 29))
+        expect reply.int_at("items.{at}.words_left_out") == 5
+      }
+
+      for reviewer in [bo, team.cy] {
+        expect accept_groups(reviewer, request, items).status() == 200
+      }
+
+      ids.append(items.map(group => copy group.id))
+      from = next else ""
+    }
+
+    expect from == "" and ids.size == 2_001 and ids.is_sorted() and Set.of(ids).size == 2_001
+    expect ids.has(last) and ids.all(id => GroupId.parse(id)?.kind == some(Kind.removed))
+    expect bo.get(request).text_at("blocked_by") == "waiting"
   })
 }
 
@@ -550,6 +626,7 @@ test "a page that's too large both ways doesn't hide a new loop" {
     expect seen.text_at("groups.0.kind") == "possible_loop" and seen.int_at("affected_pages") == 0
     expect affected(bo, request) == []
     expect bo.get("{request}/pages?kind=possible_loop").text_at("items.0.title") == "Page"
+    expect titles(bo, request, "group={group_at(seen, 0).id}") == ["Page"]
     expect bo.get("{request}/pages/Page").text_at("kind") == "possible_loop"
     expect accept(bo, seen, 0).text_at("error") == "template_loop"
 
@@ -738,6 +815,8 @@ test "an older release's open request is regrouped, and its decided one keeps it
         expect decided.int_at("affected_pages") == 4 and decided.int_at("reviewers_needed") == 2
         expect decided.text_at("waits_until") == "2027-01-08T17:31:06.933Z"
         expect groups_of(decided) == ["4 replaced [] []"] and not decided.contains("sample")
+        expect dee.get("/requests/{decided.text_at("id")}/groups").json_at("items")
+          == decided.json_at("groups")
         expect decided.int_at("groups.0.acceptances.size") == 2
         kill()
         start([])
@@ -764,6 +843,7 @@ fn set_up_member(name: Str) -> Customer {
   open = propose(editor, name, "{name} three")
   accept_all(reviewer, open)
   _ = editor.get("{open}/pages/{name}")
+  _ = titles(editor, open, "group={group_at(editor.get(open), 0).id}&since=0")
   Customer {
     people: [reviewer, editor],
     staff: [admin],
