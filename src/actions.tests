@@ -9,7 +9,7 @@ import ./source { SourceText }
 import ./patterns { Pattern }
 
 const policy = Policy { wide_from: 2, waiting_period: 2h }
-const reviewers: List<Text> = ["bo", "cy"]
+const reviewers: List<Text> = ["bo", "cy", "di"]
 
 // What the pages of one group have in common.
 data Alike { kind: Kind, pattern: Pattern }
@@ -27,6 +27,11 @@ data OpenRequest {
   written_against: Int? = none,  // Only a proposal has this.
   reverted_from: Int? = none,
   seen: List<Seen> = [],
+  starts: Map<Alike, (Seen, Seen)> = Map(),  // The two acceptances that started a group's wait.
+
+  // Its entries, and the highest version that it had given, when it was last checked.
+  checked: List<Entry> = [],
+  checked_version: Int = 0,
 }
 
 type World {
@@ -35,6 +40,7 @@ type World {
   now: Moment = Moment.epoch(),
   plain: PlainWiki = PlainWiki {},
   open: List<OpenRequest> = [],
+  saved: List<Text> = [],  // The pages' titles, in the order that they were last saved.
   ids: Map<Alike, Text> = Map(),
   met: Set<Text> = Set(),  // The cases that have come up.
 }
@@ -73,7 +79,7 @@ fn World.change<E>(edit self, member: Str, make: fn(edit State, edit Tx) fails E
 fn role_of(member: Str) -> Int {
   match member {
     "admin" => roles.administrator
-    "bo" | "cy" => roles.reviewer
+    "bo" | "cy" | "di" => roles.reviewer
     else => 0
   }
 }
@@ -126,6 +132,7 @@ fn World.edit_page(edit self) {
 
   expect expected == "saved" and @state.wiki.expand(source) == :text(shown.text)
   @plain.pages[title] = lines
+  @saved = @saved.filter(other => other != title) + [title]
 }
 
 fn World.propose_edit(edit self) {
@@ -189,6 +196,11 @@ fn World.accept_groups(edit self, index: Int) {
       if request.seen.any(seen => seen.group == group and seen.reviewer == reviewer) { continue }
       pages = entries.filter(entry => entry.group == group)
       @open[index].seen.push(Seen { group, entries: pages, reviewer, at: @now })
+      is_wide = entries.count(entry => entry.group.kind is not :possible_loop) >= 2
+      standing = @open[index].seen.filter(seen => seen.group == group)
+      if is_wide and standing.size == 2 and not request.starts.has(group) {
+        @open[index].starts[group] = (standing[0], standing[1])
+      }
     }
   }
 }
@@ -196,7 +208,12 @@ fn World.accept_groups(edit self, index: Int) {
 fn World.void_reviewer(edit self) {
   reviewer = pick(edit @rng, reviewers)
   @change("admin", (state, _) => void_acceptances(edit state, reviewer))
-  for edit request in @open { request.seen.retain(seen => seen.reviewer != reviewer) }
+  for edit request in @open {
+    request.seen.retain(seen => seen.reviewer != reviewer)
+    request.starts.retain(
+      (_, (first, second)) => reviewer != first.reviewer and reviewer != second.reviewer
+    )
+  }
 }
 
 fn World.expected_outcome(self, request: OpenRequest, now: Moment) -> Text {
@@ -209,17 +226,25 @@ fn World.expected_outcome(self, request: OpenRequest, now: Moment) -> Text {
   if kinds.has(:new_loop) or kinds.has(:possible_loop) { return "template_loop" }
   if kinds.has(:too_large) { return "too_large" }
   is_wide = kinds.size >= 2
-  wait = if is_wide and request.reverted_from is none { 2h } else { 0s }
-  for (deadline, refusal) in [(now, "needs_review"), (now - wait, "waiting")] {
-    for group in groups {
-      in_time = request.seen.filter(seen => seen.group == group and seen.at <= deadline)
-      if Set.of(in_time.map(seen => seen.reviewer)).size < if is_wide { 2 } else { 1 } {
-        return refusal
-      }
-    }
+  needed = if is_wide { 2 } else { 1 }
+  if groups.any(group => request.seen.count(seen => seen.group == group) < needed) {
+    return "needs_review"
   }
 
-  "approved"
+  if request.waits_until(groups) is some(end) and now < end { "waiting" } else { "approved" }
+}
+
+// `groups` has the group of each of its pages.
+fn OpenRequest.waits_until(self, groups: [Alike]) -> Moment? {
+  if groups.count(group => group.kind is not :possible_loop) < 2 { return none }
+  var starts = List<Moment>()
+  for group in groups {
+    standing = @seen.filter(seen => seen.group == group)
+    second = try standing.get(1)
+    starts.push(if @starts.get(group) is some((_, started)) { started.at } else { second.at })
+  }
+
+  (try starts.max()) + if @reverted_from is none { 2h } else { 0s }
 }
 
 fn World.try_approval(edit self, index: Int) {
@@ -344,12 +369,47 @@ fn World.check_acceptances(edit self) {
   }
 }
 
+// Moves the pages to their new groups in the order that they were saved, and forgets the start of
+// any group that's left empty. Then checks the wait, and which pages count as new or altered.
+fn World.check_moves(edit self) {
+  for index, was in copy @open {
+    var request = copy was, pages = copy was.checked
+    entries = @entries(was)
+    for title in @saved {
+      (earlier, later) = (of_page(was.checked, title), of_page(entries, title))
+      pages = pages.filter(entry => entry.page.title != title) + later
+      request.starts.retain((group, _) => pages.any(entry => entry.group == group))
+      stored = @state.affected.get((was.id, title)) else continue
+      is_same = earlier.map(entry => entry.group) == later.map(entry => entry.group)
+        and changed_lines(earlier) == changed_lines(later)
+      expect (stored.version > was.checked_version) == not is_same
+    }
+
+    end = request.waits_until(entries.map(entry => entry.group))
+    expect @view_of(was.id).waits_until == end
+    if request.starts.size < was.starts.size { @met.add("a start lost with its last page") }
+    if end is not none
+        and request.starts.any((_, (_, second)) => request.seen.all(seen => seen.at != second.at)) {
+      @met.add("a wait that outlasted its acceptances")
+    }
+
+    request.checked = entries
+    request.checked_version = error.found(@state.requests.get(was.id)).review.last_version
+    @open[index] = request
+  }
+}
+
+fn of_page(entries: [Entry], title: Str) -> List<Entry> {
+  entries.filter(entry => entry.page.title == title)
+}
+
 fn world_after(seed: u64, steps: Int) -> World {
   var world = World(seed)
   for _ in 0..steps {
     if world.open.size < 3 {
       world.propose_edit()
       world.settle()
+      world.check_moves()
     }
 
     if world.open.is_empty() { continue }
@@ -365,6 +425,7 @@ fn world_after(seed: u64, steps: Int) -> World {
 
     world.settle()
     world.check_acceptances()
+    world.check_moves()
   }
 
   world
@@ -384,6 +445,8 @@ test "affected lists, acceptances and approvals agree with the plain model" {
     "template_loop",
     "waiting",
     "hidden loop",
+    "a start lost with its last page",
+    "a wait that outlasted its acceptances",
     "pages that share a pattern",
     "a kind with two groups",
     "kept through an edit to another line",

@@ -37,6 +37,9 @@ pub data Words { lost: List<WordId> = [], gained: List<WordId> = [], left_out: I
 
 pub data Acceptance { reviewer: Text, at: Moment }
 
+// When a group got its second acceptance while its request was wide, and who gave the two.
+pub data Start { at: Moment, first: Text, second: Text }
+
 // A reviewer names the `version` that they looked at, so that they can't accept pages that joined
 // or changed since.
 pub type Group {
@@ -44,6 +47,7 @@ pub type Group {
   pub readonly version: Int,
   pub readonly words: Words = Words {},
   pub readonly acceptances: List<Acceptance> = [],
+  pub readonly start: Start? = none,
 }
   // Nobody counts twice.
   // allow(slow-guard): Only those whom an administrator made reviewers can accept.
@@ -57,7 +61,7 @@ pub fn Group.new(pages: PageCount, version: Int, take words: Words = Words {}) -
   Group { pages, version, words }
 }
 
-// Call this when its pages change, so that it needs review again.
+// Call this when its pages change, so that it needs review again. Its wait runs on.
 pub fn Group.clear(edit self, pages: PageCount, version: Int) {
   @pages = pages
   @version = version
@@ -68,24 +72,50 @@ pub fn Group.is_accepted_by(self, reviewer: Str) -> Bool {
   @acceptances.any(given => given.reviewer == reviewer)
 }
 
+// Whether this reviewer's acceptance stands, or started its wait.
+pub fn Group.rests_on(self, reviewer: Str) -> Bool {
+  @is_accepted_by(reviewer) or (@start is some(start) and start.names(reviewer))
+}
+
+fn Start.names(self, reviewer: Str) -> Bool { @first == reviewer or @second == reviewer }
+
 // Accepting a group a second time changes nothing.
-pub fn Group.accept(edit self, given: Acceptance) {
+pub fn Group.accept(edit self, given: Acceptance, is_wide: Bool) {
   claim @is_accepted_by(given.reviewer)
 
-  if not @is_accepted_by(given.reviewer) { @acceptances.push(given) }
+  // A wait that's running is never put back.
+  claim if old @start is not none { @start == old @start }
+
+  if @is_accepted_by(given.reviewer) { return }
+  @acceptances.push(given)
+  if is_wide and @start is none and @acceptances.size == 2 {
+    @start = Start { at: given.at, first: @acceptances[0].reviewer, second: given.reviewer }
+  }
 }
 
 pub fn Group.void(edit self, reviewer: Str) {
-  claim not @is_accepted_by(reviewer)
+  claim not @rests_on(reviewer)
   claim every own: Acceptance? { adds_only(old self, self, own) }
 
   if @acceptances.find_where(given => given.reviewer == reviewer) is some(at) {
     _ = @acceptances.remove(at)
   }
+
+  if @start is some(start) and start.names(reviewer) { @start = none }
 }
 
 // When its waiting period began, if it has.
-pub fn Group.waits_from(self) -> Moment? { @acceptances.get(1)?.at }
+pub fn Group.waits_from(self) -> Moment? { @start?.at else @acceptances.get(1)?.at }
+
+// Whether it has no start, or the one that it had, or one that `own` makes as its second
+// acceptance.
+pub fn Group.starts_only(self, was: Group?, own: Acceptance?) -> Bool {
+  start = @start else return true
+  if was?.start == some(start) { return true }
+  [first, second] = @acceptances[..] else return false
+  own == some(second)
+    and start == Start { at: second.at, first: first.reviewer, second: second.reviewer }
+}
 
 // Whether its acceptances differ from those of `was` only by dropping some, or by adding `own`.
 pub fn Group.accepts_only(self, was: Group?, own: Acceptance?) -> Bool {
@@ -114,7 +144,9 @@ pub spec fn adds_only(was: Group?, group: Group, own: Acceptance?) -> Bool {
   }
 }
 
-// The group is gone, or needs review again.
-pub spec fn is_cleared(new: Group?) -> Bool {
-  if new is some(group) { group.acceptances.is_empty() }
+// The group is gone, or needs review again and has gained no start.
+pub spec fn is_cleared(was: Group?, new: Group?) -> Bool {
+  if new is some(group) {
+    group.acceptances.is_empty() and (group.start is none or group.start == was?.start)
+  }
 }

@@ -24,7 +24,7 @@ pub GroupIndexes is store.Indexes<GroupKey, Group> {
     if Kind.from_name(key.1) is some(kind) { @order.add((key.0, Int(kind), group.pages)) }
     @acceptances.add((key.0, group.acceptances.size))
     if group.waits_from() is some(time) { @waits_from.add((key.0, time)) }
-    if not group.acceptances.is_empty() { @reviewed.add(key.0) }
+    if not group.acceptances.is_empty() or group.start is not none { @reviewed.add(key.0) }
   }
 }
 
@@ -75,18 +75,18 @@ pub fn Groups.resize(edit self, key: GroupKey, change: Int, version: Int) {
   }
 }
 
-pub fn Groups.accept(edit self, key: GroupKey, given: Acceptance) {
-  _ = @rows.update(key, group => group.accept(given))
+pub fn Groups.accept(edit self, key: GroupKey, given: Acceptance, is_wide: Bool) {
+  _ = @rows.update(key, group => group.accept(given, is_wide))
 }
 
 pub fn Groups.void_acceptances(edit self, request: Str, reviewer: Str) {
   claim every key: GroupKey {
-    if key.0 == request and @rows.row(key) is some(group) { not group.is_accepted_by(reviewer) }
+    if key.0 == request and @rows.row(key) is some(group) { not group.rests_on(reviewer) }
   }
 
   for key in @rows.all_with_key(it => it.reviewed, request).keys() {
     var group = @rows.get(key) else panic("it was just listed")
-    if not group.is_accepted_by(reviewer) { continue }
+    if not group.rests_on(reviewer) { continue }
     group.void(reviewer)
     @rows.put(key, group)
   }

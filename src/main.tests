@@ -154,6 +154,106 @@ test "a group's pages are listed by its id, and `since` a version lists those th
   })
 }
 
+fn with_hour_wait(scene: fn()) {
+  scenarios.run(main, settings: usual_settings + ["WAITING_PERIOD=1h"], scene)
+}
+
+fn Team.both_accept(self, request: Str) {
+  for reviewer in [@bo, @cy] { accept_all(reviewer, request) }
+}
+
+fn Team.waits_for(self, request: Str, left: Duration) -> Bool {
+  seen = previewed(@bo, request)
+  seen.text_at("blocked_by") == "waiting" and seen.is_time_near("waits_until", left)
+}
+
+test "a group's wait runs on when it's cleared, and starts again once it has been empty" {
+  with_hour_wait(() => {
+    team = Team()
+    Team { bo, cy, .. } = team
+    request = team.propose_town()
+    first = previewed(bo, request)
+    for reviewer in [bo, cy] { _ = accept_groups(reviewer, request, [group_at(first, 1)]) }
+    expect bo.get(request).text_at("blocked_by") == "needs_review"
+    team.both_accept(request)
+    expect team.waits_for(request, 1h)
+
+    wait(30m)
+    team.save_town("E", "population=500|area=9")
+    kill()
+    start([])
+    expect approve(bo, request) == "needs_review"
+    wait(10m)
+    team.both_accept(request)
+    expect team.waits_for(request, 20m)
+
+    wait(5m)
+    team.save_town("D", "population=400|area=8")
+    expect groups_of(previewed(bo, request)) == [`5 replaced ["km2"] ["km","sq"]`]
+    wait(5m)
+    team.save_town("F", "pop=600|area=3")
+    refilled = previewed(bo, request)
+    expect group_at(refilled, 0).id == group_at(first, 0).id
+    expect refilled.int_at("groups.0.pages") == 1 and not refilled.contains(`"reviewer"`)
+    wait(5m)
+    team.both_accept(request)
+    expect team.waits_for(request, 1h)
+    wait(59m)
+    expect approve(bo, request) == "waiting"
+    wait(1m)
+    expect approve(bo, request) == "approved"
+  })
+}
+
+test "a wait starts again when a reviewer who started it is made an editor" {
+  with_hour_wait(() => {
+    (team, dee) = (Team(), new_reviewer("dee"))
+    request = team.propose_town(pages: 3)
+    team.both_accept(request)
+    cy_id = dee.get(request).text_at("groups.0.acceptances.1.reviewer")
+    wait(30m)
+    team.save_town("E", "population=500|area=9")
+    wait(10m)
+    for reviewer in [team.bo, dee] { accept_all(reviewer, request) }
+    expect team.waits_for(request, 20m)
+    expect set_role(team.admin, cy_id, "editor").status() == 204
+    expect team.waits_for(request, 1h)
+  })
+}
+
+test "acceptances from before a request was wide start no wait that outlasts them" {
+  with_hour_wait(() => {
+    team = Team()
+    request = team.propose_town(pages: 2)
+    team.both_accept(request)
+    wait(30m)
+    team.save_town("C", "population=300|area=7")
+    wait(10m)
+    team.both_accept(request)
+    expect team.waits_for(request, 1h)
+  })
+}
+
+test "an acceptance that races with a page's save never stands for that page" {
+  with_hour_wait(() => {
+    team = Team()
+    request = team.propose_town()
+    seen = previewed(team.bo, request)
+    reviewers = [team.bo, team.cy]
+    accepted = simulate(only: [], () => tasks.map_index(3, i => {
+      if i == 2 {
+        save_page(team.ann, "E", `{{Town|population=500|area=9}}`).status() == 201
+      } else {
+        accept_groups(reviewers[i], request, [group_at(seen, 0), group_at(seen, 1)]).status() == 200
+      }
+    }))
+
+    now = previewed(team.bo, request)
+    expect accepted[2] and now.int_at("groups.1.acceptances.size") == 0
+    expect now.int_at("groups.0.acceptances.size") == accepted[..2].count(is_saved => is_saved)
+  })
+}
+
 test "a pattern misses order, is empty for a loop, and is swapped in a revert's review" {
   with_server(() => {
     team = Team()

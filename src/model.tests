@@ -160,8 +160,10 @@ pub data PagePreview {
   may_loop: Bool,
 }
 
-// Writing a line below a page alters nothing, so this is what its review stands for.
+// Writing a line below a page alters nothing, so this is what its review stands for. Beside an
+// error, that line would be one of those that change, so such a page stands just as it's shown.
 pub fn PagePreview.with_line_below(self) -> PagePreview {
+  if @before.has_error() or @after.has_error() { return self }
   var page = copy self
   below = if @written.ends_with("\n") { "More." } else { "\nMore." }
   page.before.text += below

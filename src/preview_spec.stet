@@ -30,7 +30,7 @@ pub spec fn has_only_scanned(before: State, after: State) -> Bool {
     and every key: GroupKey {
       after.groups.rows.row(key) == before.groups.rows.row(key)
         or (before.requests.row(key.0)?.review.decision is none
-          and group.is_cleared(after.groups.rows.row(key)))
+          and group.is_cleared(before.groups.rows.row(key), after.groups.rows.row(key)))
     }
     and every id: Text {
       is_moved_on(before.wiki, before.scans.row(id), after.scans.row(id))
@@ -53,7 +53,9 @@ spec fn differs_only_in_groups(before: EditRequest?, after: EditRequest?) -> Boo
 spec fn has_only_cleared(before: Groups, after: Groups, id: Text, reviewed: Review) -> Bool {
   every key: GroupKey {
     after.rows.row(key) == before.rows.row(key)
-      or (key.0 == id and reviewed.decision is none and group.is_cleared(after.rows.row(key)))
+      or (key.0 == id
+        and reviewed.decision is none
+        and group.is_cleared(before.rows.row(key), after.rows.row(key)))
   }
 }
 

@@ -66,7 +66,8 @@ pub spec fn Review.is_ready(self, groups: Groups, id: Text, now: Moment) -> Bool
     if key.0 == id and groups.rows.row(key) is some(group) {
       key.1 is not "new_loop" | "possible_loop" | "too_large"
         and if @affected_pages() >= @policy.wide_from {
-          group.acceptances.size >= 2 and group.acceptances[1].at + @policy.waiting_period <= now
+          group.acceptances.size >= 2
+            and (group.start?.at else group.acceptances[1].at) + @policy.waiting_period <= now
         } else {
           group.acceptances.size >= 1
         }
@@ -165,7 +166,7 @@ pub fn Review.accept(
   if seen.kind is :new_loop | :possible_loop { fail Refusal.template_loop }
   if seen.kind is :too_large { fail Refusal.too_large }
   if group.version != version { fail Refusal.group_changed }
-  groups.accept(seen.key(id), given)
+  groups.accept(seen.key(id), given, @is_wide())
 }
 
 pub fn Review.check_reviewer(self, reviewer: Str) {
@@ -173,8 +174,8 @@ pub fn Review.check_reviewer(self, reviewer: Str) {
   if reviewer == @author { fail Refusal.own_request }
 }
 
-// A wide change's waiting period starts when the last of its groups gets a second reviewer. Returns
-// none if it has no waiting period, or that hasn't started.
+// A wide change waits for the last of its groups. Returns none if it isn't wide, or a group still
+// needs a reviewer.
 pub fn Review.waits_until(self, groups: Groups, id: Str) -> Moment? {
   if not @is_wide() or @needs_review(groups, id) { return none }
   (try groups.last_waits_from(id)) + @policy.waiting_period

@@ -30,6 +30,8 @@ fn Request.accept_as(edit self, reviewers: [Str], kind: Kind, at: Moment = start
 
 fn Request.obstacle(self, now: Moment) -> Refusal? { @review.obstacle(@groups, "1", now) }
 
+fn Request.waits_until(self) -> Moment? { @review.waits_until(@groups, "1") }
+
 fn Request.approve(edit self, reviewer: Str, now: Moment) {
   @review.approve(@groups, "1", reviewer, now)
 }
@@ -85,4 +87,44 @@ test "a change that grows wide needs a second reviewer on its unchanged groups t
   review.move_page(none, :removed)
   review.accept_as(["bo", "cy"], :removed)
   expect review.obstacle(start + 48h) == :needs_review
+}
+
+test "a group's only page can be altered without ending its wait, but can't leave and come back" {
+  var review = review_of([:added, :added, :removed])
+  for kind in [Kind.added, :removed] { review.accept_as(["bo", "cy"], kind) }
+  leaves = each(true, false)
+  if leaves {
+    review.move_page(:removed, none)
+    review.move_page(none, :removed)
+  } else {
+    review.move_page(:removed, :removed)
+  }
+
+  review.accept_as(["bo"], :removed, start + 23h)
+  expect review.obstacle(start + 1_000h) == :needs_review
+  review.accept_as(["cy"], :removed, start + 23h)
+  expect review.waits_until() == start + if leaves { 47h } else { 24h }
+}
+
+test "a start is forgotten with either of its reviewers, even while its group is cleared" {
+  var review = review_of([:added, :added, :added])
+  review.accept_as(["bo", "cy", "di"], :added)
+  review.move_page(none, :added)
+  former = each("bo", "cy", "di")
+  review.groups.void_acceptances("1", former)
+  review.accept_as(["ed", "flo"], :added, start + 5h)
+  expect review.waits_until() == start + if former == "di" { 24h } else { 29h }
+}
+
+test "a third acceptance starts no wait, even if it's the first since the request grew wide" {
+  var review = review_of([:added])
+  review.accept_as(["bo", "cy"], :added)
+  for _ in 0..2 { review.move_page(none, :removed) }
+  review.accept_as(["bo", "cy"], :removed)
+  review.accept_as(["di"], :added, start + 1h)
+  expect review.waits_until() == start + 24h
+
+  review.move_page(:added, :added)
+  review.accept_as(["bo", "cy"], :added, start + 5h)
+  expect review.waits_until() == start + 29h
 }

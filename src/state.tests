@@ -58,7 +58,7 @@ fn State.mark_approved(edit self, id: Str) {
 }
 
 fn State.add_acceptance(edit self, id: Str, reviewer: Str, at: Moment = now) {
-  @groups.accept(replaced.key(id), Acceptance { reviewer, at })
+  @groups.accept(replaced.key(id), Acceptance { reviewer, at }, is_wide: false)
 }
 
 test "a template changes only by an approval of that very text" {
@@ -271,6 +271,29 @@ test "acceptances can be dropped, but not reordered or carried over to a new ver
     state.groups.resize(replaced.key(id), 0, version: 2)
     state.add_acceptance(id, "bo")
   }) == acceptance_rule
+}
+
+test "a wait can't start while its request is narrow, or be dated by a forged acceptance" {
+  var (ready, id) = ready_request()
+  is_wide = each(true, false)
+  if is_wide {
+    for i in 0..8 {
+      _ = actions.save_page(edit ready, as_member("ann"), "P{i}", Source(`{{Box}}`))
+    }
+
+    preview.advance(edit ready, id, now)
+    ready.add_acceptance(id, "bo")
+  }
+
+  (at, is_dropped) = each((now, false), (now - 1h, true))
+  refusal = broken_rule(ready, as_reviewer("cy"), state => {
+    state.groups.accept(replaced.key(id), Acceptance { reviewer: "cy", at }, is_wide: true)
+    if is_dropped { state.groups.resize(replaced.key(id), 0, version: 99) }
+  })
+
+  rule =
+    Text("a group's wait starts only as it gets its second acceptance, while its request is wide")
+  expect refusal == if is_wide and not is_dropped { none } else { some(rule) }
 }
 
 test "an acceptance can't be the author's" {

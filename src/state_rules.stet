@@ -97,6 +97,16 @@ pub State is saved_state.Stored {
     )
     proved require is_accepted_in_person
 
+    is_started_fairly = tx.keeps_rule(
+      "a group's wait starts only as it gets its second acceptance, while its request is wide",
+      groups.rows.all_changes(before.groups.rows, (key, was, new) => {
+        group = new else return true
+        is_wide = requests.get(key.0) is some(request) and request.review.is_wide()
+        group.starts_only(was, if is_wide { own_acceptance(before, key.0, tx) } else { none })
+      }),
+    )
+    proved require is_started_fairly
+
     is_decided_in_person = tx.keeps_rule(
       "only a reviewer decides, or the author withdraws, in their own name and at the present time",
       requests.all_changes(before.requests, (_, was, new) => {
