@@ -199,7 +199,7 @@ fn count_missing(text: Str) -> Int { text.count("]]") + text.count("}}}") }
 
 fn words_of(text: Str) -> List<Text> {
   var spaced = ""
-  for char in text.chars {
+  for char in text.replace("\u{a0}", " ").chars {
     spaced.add(if char is 'a'..='z' | 'A'..='Z' | '0'..='9' | 'é' { "{char}" } else { " {char} " })
   }
 

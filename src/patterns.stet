@@ -19,30 +19,38 @@ pub const empty_id = Pattern {}.id()
 
 // The words of two template texts, as written. None means that the template doesn't exist.
 pub fn vocabulary_of(before: Text?, after: Text?) -> Set<Text> {
+  (old_text, new_text) = (before else "", after else "")
   var vocabulary = Set<Text>()
-  if before is some(text) { add_words(edit vocabulary, text) }
-  if after is some(text) { add_words(edit vocabulary, text) }
-  vocabulary
-}
+  for text in [old_text[..], without_common_ends(old_text, new_text).1] {
+    var input = scan.new(text)
+    while words.next(edit input) is some(word) { vocabulary.add(word) }
+  }
 
-fn add_words(edit vocabulary: Set<Text>, text: Str) {
-  var input = scan.new(text)
-  while words.next(edit input) is some(word) { vocabulary.add(word) }
+  vocabulary
 }
 
 pub fn between(before: Expanded, after: Expanded, vocabulary: Set<Text>) -> Pattern {
   :text(old_text) = before else return Pattern {}
   :text(new_text) = after else return Pattern {}
-  gains = gains_by_word(old_text, new_text)
+  (old_part, new_part) = without_common_ends(old_text, new_text)
+  gains = gains_by_word(old_part, new_part)
   Pattern {
     lost: listed(gains, vocabulary, gain => gain < 0),
     gained: listed(gains, vocabulary, gain => gain > 0),
   }
 }
 
-// How many more of each word `after` has. Most lines are in both texts, so their words aren't read.
-fn gains_by_word(before: Str, after: Str) -> Map<Text, Int> {
-  var by_line = Map<Text, Int>(), by_word = Map<Text, Int>()
+// It cuts only at spaces, so that every word stays whole.
+fn without_common_ends(before: Str, after: Str) -> (Str, Str) {
+  start = before.common_prefix(after).find_last(' ') else 0
+  suffix = before[start..].common_suffix(after[start..])
+  end = suffix.size - suffix.find_or_end(' ')
+  (before[start..before.size - end], after[start..after.size - end])
+}
+
+// How many more of each word `after` has. A line that's in both texts isn't read.
+fn gains_by_word(before: Str, after: Str) -> Map<Str, Int> {
+  var by_line = Map<Str, Int>(), by_word = Map<Str, Int>()
   for line in before.split('\n') { by_line.get_or_insert(line, 0) -= 1 }
   for line in after.split('\n') { by_line.get_or_insert(line, 0) += 1 }
   for line, gain in by_line {
@@ -54,7 +62,7 @@ fn gains_by_word(before: Str, after: Str) -> Map<Text, Int> {
   by_word
 }
 
-fn listed(gains: Map<Text, Int>, vocabulary: Set<Text>, is_wanted: fn(Int) -> Bool) -> List<Text> {
+fn listed(gains: Map<Str, Int>, vocabulary: Set<Text>, is_wanted: fn(Int) -> Bool) -> List<Text> {
   var named = List<Text>(), has_other = false
   for word, gain in gains {
     if not is_wanted(gain) { continue }

@@ -47,7 +47,7 @@ test "a pattern's id depends on where its words begin, and on which list they're
 }
 
 fn random_text(edit rng: Rng) -> Text {
-  pieces: List<Text> = ["a", "A", "é", "1", "!", "—", " ", " ", "\n", "\n"]
+  pieces: List<Text> = ["a", "A", "é", "1", "!", "—", "\u{a0}", "\t", " ", " ", "\n", "\n"]
   List.filled_by(rng.below(12), _ => pick(edit rng, pieces)).join("")
 }
 
@@ -57,8 +57,9 @@ test "patterns agree with the plain model" {
     (top, bottom) = (random_text(edit rng), random_text(edit rng))
     before = top + random_text(edit rng) + bottom
     after = top + random_text(edit rng) + bottom
-    template = random_text(edit rng)
-    expect (before, after, of_texts(before, after, template))
-      == (before, after, plain_pattern(before, after, template))
+    (old_template, new_template) = (top + random_text(edit rng), top + random_text(edit rng))
+    found = between(:text(before), :text(after), vocabulary_of(old_template, new_template))
+    expected = plain_pattern(before, after, "{old_template} {new_template}")
+    expect (before, after, found) == (before, after, expected)
   }
 }

@@ -364,7 +364,7 @@ test "a group's pages can't change under its acceptances" {
 
   title = each("A", "B")
   expect broken_rule(ready, as_member("ann"), state => state.affected.put((id, title), other))
-    == "a group whose pages change gets a new version and the right count"
+    == "a group whose pages change gets a new version"
 }
 
 test "a group can't be dropped while its pages are still in the preview" {

@@ -154,8 +154,10 @@ pub State is saved_state.Stored {
     )
     proved require is_marked
 
+    // Counting is slow, so the two rules after this one do it for each group, and not for each
+    // page.
     tx.guard_rule(
-      "a group whose pages change gets a new version and the right count",
+      "a group whose pages change gets a new version",
       affected.all_changes(before.affected, ((id, _), was, new) => {
         is_regrouped(before, after, id, was) and is_regrouped(before, after, id, new)
       }),
@@ -173,9 +175,10 @@ pub State is saved_state.Stored {
       requests.all_changes(before.requests, (id, was, _) => {
         was?.review.decision is not none or has_right_count(after, id)
       })
-        and affected.all_changes(before.affected, ((id, _), _, _) => {
-          before.requests.get(id)?.review.decision is not none or has_right_count(after, id)
-        }),
+        and groups.rows.all_changes(
+          before.groups.rows,
+          (key, _, _) => has_right_count(after, key.0),
+        ),
     )
 
     tx.guard_rule(
@@ -310,14 +313,13 @@ fn is_authorized(before: State, after: State, role: Int, name: Text, template: T
 
 fn is_regrouped(before: State, after: State, id: Text, changed: Entry?) -> Bool {
   entry = changed else return true
-  request = after.requests.get(id) else return false
+  is_open = after.requests.read(id, request => request.review.is_open()) else return false
 
   // It's being discarded.
-  if not request.review.is_open() and not after.scans.has(id) { return true }
+  if not is_open and not after.scans.has(id) { return true }
   key = entry.difference.group().key(id)
-  pages = after.affected.count_by(it => it.group, key)
-  group = after.groups.rows.get(key) else return pages == 0
-  group.pages == pages and before.groups.rows.get(key)?.version != some(group.version)
+  after.groups.rows.read(key, group => group.version)
+    != before.groups.rows.read(key, group => group.version)
 }
 
 fn has_right_count(state: State, id: Text) -> Bool {
