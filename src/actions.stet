@@ -4,7 +4,7 @@ import json { Json }
 import server/saved_state { Tx }
 import ./difference { Kind }
 import ./edit_request { EditRequest, Status, Summary }
-import ./group { Acceptance, GroupId }
+import ./group { Acceptance, GroupId, GroupKey }
 import ./names { Name }
 import ./preview
 import ./review { Policy, Refusal, Review }
@@ -158,6 +158,14 @@ fn groups_meant(state: State, id: Str, chosen: Chosen) -> List<SeenGroup> {
 // What a former reviewer accepted no longer counts toward any open request.
 pub fn void_acceptances(edit state: State, reviewer: Str) {
   for id in state.open_ids() { state.groups.void_acceptances(id, reviewer) }
+}
+
+// The same for just these groups, whose requests may have been decided since they were listed.
+pub fn void_groups(edit state: State, keys: [GroupKey], reviewer: Str) {
+  for key in keys {
+    is_open = state.requests.read(key.0, request => request.review.is_open()) == some(true)
+    if is_open { state.groups.void(key, reviewer) }
+  }
 }
 
 pub fn approve(edit state: State, tx: Tx, id: Str) {

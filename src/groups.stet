@@ -79,17 +79,27 @@ pub fn Groups.accept(edit self, key: GroupKey, given: Acceptance, is_wide: Bool)
   _ = @rows.update(key, group => group.accept(given, is_wide))
 }
 
+// Returns the request's groups that this reviewer has accepted, or started the wait of.
+pub fn Groups.resting_on(self, request: Str, reviewer: Str) -> List<GroupKey> {
+  claim every key: GroupKey {
+    result.has(key)
+      == (key.0 == request and @rows.row(key) is some(group) and group.rests_on(reviewer))
+  }
+
+  reviewed = @rows.all_with_key(it => it.reviewed, request).keys()
+  reviewed.filter(key => @rows.read(key, group => group.rests_on(reviewer)) == some(true))
+}
+
+pub fn Groups.void(edit self, key: GroupKey, reviewer: Str) {
+  _ = @rows.update(key, group => group.void(reviewer))
+}
+
 pub fn Groups.void_acceptances(edit self, request: Str, reviewer: Str) {
   claim every key: GroupKey {
     if key.0 == request and @rows.row(key) is some(group) { not group.rests_on(reviewer) }
   }
 
-  for key in @rows.all_with_key(it => it.reviewed, request).keys() {
-    var group = @rows.get(key) else panic("it was just listed")
-    if not group.rests_on(reviewer) { continue }
-    group.void(reviewer)
-    @rows.put(key, group)
-  }
+  for key in @resting_on(request, reviewer) { @void(key, reviewer) }
 }
 
 pub fn Groups.has_kind(self, request: Str, kind: Kind) -> Bool {

@@ -335,6 +335,16 @@ test "a request shows its first 100 groups, and all 2,001 are listed and accepte
     expect from == "" and ids.size == 2_001 and ids.is_sorted() and Set.of(ids).size == 2_001
     expect ids.has(last) and ids.all(id => GroupId.parse(id)?.kind == some(Kind.removed))
     expect bo.get(request).text_at("blocked_by") == "waiting"
+
+    // That's more acceptances than are dropped in one change.
+    cy_id = bo.get(request).text_at("groups.0.acceptances.1.reviewer")
+    expect set_role(team.admin, cy_id, "editor").status() == 204
+    for _ in 0..11 {
+      reply = bo.get("{request}/groups?limit=200&from={from}")
+      GroupList { items, next } = json.decode<GroupList>(reply.body)
+      expect reply.body.count(`"reviewer"`) == items.size and not reply.contains(cy_id)
+      from = next else ""
+    }
   })
 }
 

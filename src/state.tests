@@ -159,6 +159,9 @@ test "a proposed text can't be swapped, nor a decided request reopened" {
   open = ready.requests.get(id) else panic("it was just made")
   expect broken_rule(decided, as_reviewer("bo"), state => state.requests.put(id, open)) == rule
   expect broken_rule(decided, as_reviewer("cy"), state => state.add_acceptance(id, "cy")) == rule
+  expect broken_rule(decided, as_member("al"), state => {
+    actions.void_groups(edit state, [replaced.key(id)], "bo")
+  }) is none
 }
 
 fn State.request(self, id: Str) -> EditRequest {
