@@ -99,10 +99,23 @@ pub fn Groups.void_acceptances(edit self, request: Str, reviewer: Str) {
     if key.0 == request and @rows.row(key) is some(group) { not group.rests_on(reviewer) }
   }
 
-  for key in @resting_on(request, reviewer) { @void(key, reviewer) }
+  keys = @resting_on(request, reviewer)
+  for done, key in keys {
+    invariant every other: GroupKey {
+      if other.0 == request and @rows.row(other) is some(group) and group.rests_on(reviewer) {
+        any at in done..keys.size { keys[at] == other }
+      }
+    }
+
+    @void(key, reviewer)
+  }
 }
 
 pub fn Groups.has_kind(self, request: Str, kind: Kind) -> Bool {
+  claim result == any key: GroupKey {
+    key.0 == request and key.1 == kind.name and @rows.row(key) is not none
+  }
+
   @rows.count_under((request, kind.name)) > 0
 }
 
@@ -112,13 +125,27 @@ pub fn Groups.of_kind(self, request: Str, kind: Kind, limit: Int) -> List<GroupI
 
 // Whether one of the request's groups has just this many acceptances.
 pub fn Groups.any_has(self, request: Str, acceptances: Int) -> Bool {
+  claim result == any key: GroupKey {
+    key.0 == request and @rows.row(key) is some(group) and group.acceptances.size == acceptances
+  }
+
   @rows.count_by(it => it.acceptances, (request, acceptances)) > 0
 }
 
 // The latest time that one of the request's groups waits from.
 pub fn Groups.last_waits_from(self, request: Str) -> Moment? {
-  last = @rows.all_by(it => it.waits_from).under(request).reversed().limit(1).values()
-  (try last.first()).waits_from()
+  claim every key: GroupKey {
+    if key.0 == request and @rows.row(key) is some(group) and group.waits_from() is some(time) {
+      result is some(last) and time <= last
+    }
+  }
+
+  claim result is none or any key: GroupKey {
+    key.0 == request and @rows.row(key) is some(group) and group.waits_from() == result
+  }
+
+  latest = @rows.all_by(it => it.waits_from).under(request).reversed().limit(1).values()
+  (try latest.first()).waits_from()
 }
 
 // The request's groups, in the order that they're shown in.

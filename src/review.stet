@@ -111,12 +111,15 @@ pub fn Review.move_page(
 ) {
   require @is_open()
 
-  // The groups that the page left and joined need review again, and the others are untouched.
+  // The groups that the page left and joined need review again, though their waits run on. The
+  // others are untouched.
   claim every key: GroupKey {
     if (from is some(left) and left.key(id) == key)
         or (to is some(joined) and joined.key(id) == key) {
       if groups.rows.row(key) is some(group) {
-        group.acceptances.is_empty() and group.version > old @last_version
+        group.acceptances.is_empty()
+          and group.version > old @last_version
+          and group.start == (old groups).rows.row(key)?.start
       }
     } else {
       groups.rows.row(key) == (old groups).rows.row(key)
