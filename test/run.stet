@@ -1,6 +1,7 @@
 // Takes an edit to thousands of pages, and to the largest that can be stored, through the built
 // server: its preview, a crash, its review, its waiting period and its revert. Then times previews
-// beside another member's costly ones.
+// beside another member's costly ones, and reviews an edit that gives every page a group of its
+// own.
 import exec
 import json { Json }
 import random { Rng }
@@ -12,8 +13,9 @@ import web
 data Login is Json { name: Text, password: Text = "a long password" }
 data Session is Json { id: Text, token: Text }
 data Proposal is Json { template: Text, text: Text, summary: Text = "Edit" }
-data Group is Json { kind: Text, version: Int }
-data Request is Json { id: Text, blocked_by: Text?, affected_pages: Int, groups: List<Group> }
+data Group is Json { id: Text, version: Int }
+data GroupList is Json { items: List<Group>, next: Text? }
+data Request is Json { id: Text, blocked_by: Text?, affected_pages: Int, group_count: Int }
 data Expanded { text: Text }
 data Page is Json { expanded: Expanded }
 
@@ -48,8 +50,15 @@ fn enter(route: Str, name: Str) -> (web.Client, Text) {
 }
 
 fn accept_all(reviewer: web.Client, request: Request) {
-  for group in request.groups {
-    _ = reviewer.post_json<Request>("/requests/{request.id}/accept", json.encode(group))
+  var from = ""
+  loop {
+    GroupList { items, next } =
+      reviewer.get_json<GroupList>("/requests/{request.id}/groups?limit=200&from={from}")
+    _ = reviewer.post_json<Request>(
+      "/requests/{request.id}/accept",
+      json.object().put("groups", items).finish(),
+    )
+    from = next else return
   }
 }
 
@@ -127,15 +136,39 @@ fn check_sharing(admin: web.Client, ann: web.Client, bo: web.Client) {
   }
 }
 
+fn set_role(admin: web.Client, member: Str, role: Str) {
+  body = json.object().put("role", role).finish()
+  _ = admin.request("/members/{member}/role", web.Request { method: "PUT", body: :json(body) })
+}
+
+// Each page has another choice of a template's 13 optional rows, and the edit renames them all.
+fn check_many_groups(admin: web.Client, ann: web.Client, bo: web.Client, bo_id: Str) {
+  decide(bo, propose(ann, "Rows", optional_rows("old")), "approve")
+  _ = tasks.map_index(page_count, 16, i => {
+    chosen = List.filled_by(13, row => if (((i + 1) >> row) & 1) == 1 { "x" } else { "" })
+    save_page(ann, "R{i}", "\{\{Rows|{chosen.join("|")}}}")
+  })
+
+  request = wait_while(ann, propose(ann, "Rows", optional_rows("new")), "preview_pending")
+  if request.group_count != page_count { panic("some pages share a group") }
+  for reviewer in [admin, bo] { accept_all(reviewer, request) }
+  if wait_while(ann, request.id, "waiting").blocked_by is not none { panic("a group was missed") }
+  set_role(admin, bo_id, "editor")
+  if wait_while(ann, request.id, "waiting").blocked_by != "needs_review" {
+    panic("a former reviewer's acceptances still count")
+  }
+}
+
+fn optional_rows(label: Str) -> Text {
+  List.filled_by(13, row => "\{\{#if:\{\{\{{row + 1}}}}|{label}{row}}}").join("\n")
+}
+
 fn main() {
   var server = start()
   (admin, _) = enter("login", "admin")
   (ann, _) = enter("join", "ann")
   (bo, bo_id) = enter("join", "bo")
-  _ = admin.request("/members/{bo_id}/role", web.Request {
-    method: "PUT",
-    body: :json(`{"role":"reviewer"}`),
-  })
+  set_role(admin, bo_id, "reviewer")
 
   _ = tasks.map_index(page_count, 16, i => save_page(ann, "P{i}", "\{\{Box|{i}}}"))
   save_page(ann, "Longest", `{{Box|a` + "\n".repeat(longest_text - 10) + "a}}")
@@ -159,6 +192,7 @@ fn main() {
   }
 
   check_sharing(admin, ann, bo)
+  check_many_groups(admin, ann, bo, bo_id)
 
   // On Windows, :term is a kill.
   stopped = exec.stop(server, :term, 10s)
