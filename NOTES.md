@@ -4,8 +4,11 @@
 1. A group that already has a start gets two new acceptances, and then loses that start to a change
    of role. Do the new two become its start? Here they don't, which gives the longer wait: it waits
    from its second standing acceptance, and starts again if it's cleared.
-2. Should `GET /requests/:id/groups` be refused while the preview is pending? Here it isn't. It shows
-   the same provisional groups as the request does.
+2. Should `GET /requests/:id/groups` be refused while the preview is pending? Here it isn't. It
+   shows the same provisional groups as the request does.
+3. Should groups have a quota? The ticket gives none, so here they don't. A decided request's groups
+   are kept for good, so one member can fill the memory with requests that have a group for each
+   page.
 
 ## Rules that must always hold
 1. A template changes only when a request is approved, or an administrator reverts it.
@@ -49,7 +52,8 @@
 - Approving is refused for `preview_pending`, then `own_request`, then `outdated`, and then the
   other reasons. Proposing is refused for `bad_revision`, then `no_change`, and then `outdated`.
 - A release that changes how pages are compared makes every open preview again when it first starts.
-- When a reviewer is made an editor, their acceptances of open requests are dropped.
+- When a reviewer is made an editor, their acceptances of open requests are dropped. Over 2,000 are
+  dropped in batches before the role changes, so if that call fails, some may be gone already.
 - An administrator can't change their own role, or another administrator's.
 - A decided request keeps its texts and its groups' sizes, words and acceptances, but not its
   affected list. One that an older release decided never shows `provisional`, even if it was cut
@@ -59,6 +63,7 @@
 - A page's pattern is the set of words that its expanded text has fewer of after the edit, and the
   set that it has more of. A word that's in neither template text, as written, counts as `(other)`.
   Both sets are empty unless the page expands to text both ways.
+- Letters are those of any script, but digits are only 0 to 9, for kinds and patterns alike.
 - Accepting takes 1 to 200 groups, and accepts all or none. A group may be named twice. A body with
   both `groups` and `kind` or `version` gets 400.
 - `?group=` and `?kind=` together list the pages that fit both.
@@ -71,8 +76,8 @@
   while.
 - The start is forgotten when the group's last page leaves, or either of those two reviewers is made
   an editor. A page that's altered and stays in its group hasn't left it.
-- Pages leave and join in the order that they were last saved, as the preview reaches them. So if one
-  template edit replaces all of a group's pages, that order decides whether it keeps its start.
+- Pages leave and join in the order that they were last saved, as the preview reaches them. So if
+  one template edit replaces all of a group's pages, that order decides whether it keeps its start.
 - A group with no start waits from its second standing acceptance. A request waits for its last
   group.
 
@@ -115,6 +120,7 @@
 - A page is too large if expanding it parses and produces about 2 MB in all.
 - A page with over 40,000 lines, before and after together, is previewed as one change of its whole
   text.
+- A page of a list ends early if its items are very large, as groups with very long words can be.
 - The pages that a member was the last to save may take 256 MB.
 - A member may have 50 open requests and make 500 in a day, and 2,000 may be open in all. None of
   those stops a revert.

@@ -12,12 +12,12 @@ the differences, and scales review to their reach.
 |-|-|-|
 | `ADMIN_NAME`, `ADMIN_PASSWORD` | | Creates the first administrator |
 | `WIDE_PAGES` | 100 | A change that affects this many pages is wide |
-| `WAITING_PERIOD` | 24h | How long a wide change waits once every group has two reviewers |
+| `WAITING_PERIOD` | 24h | How long each group of a wide change waits |
 | `HOST`, `PORT`, `DATA` | 127.0.0.1, 8080, data | Where it listens, and the folder for its data |
 
-Each open request keeps its affected list in memory, at about 90 MB for a million entries. No quota
-covers that: one member's 50 requests, each affecting 100,000 pages, take about 450 MB until they're
-decided.
+Each open request keeps its affected list in memory, at about 135 MB for a million entries. No quota
+covers that: one member's 50 requests, each affecting 100,000 pages, take about 700 MB until they're
+decided. Nor does one cover groups, which take about 1 KB each and are kept after the decision.
 
 Here Ann writes a page and proposes the template that it calls, and the administrator reviews it:
 
@@ -53,8 +53,8 @@ as $admin $url/templates/People/revert --json '{"from":1,"to":0,"summary":"Too s
 ## Routes
 A member is an `editor`, a `reviewer` or an `administrator`, and each role includes the ones before
 it. Bodies are JSON, and an error has a code in `error` and a `message`. A list has `items`, and a
-`next` to send as `?from=` if there are more. It takes a `limit` of up to 200. Send a slash in a name
-as `%2F`.
+`next` to send as `?from=` if there are more. It takes a `limit` of up to 200. Send a slash in a
+name as `%2F`.
 
 | Route | Who | Body, or what it does |
 |-|-|-|
@@ -67,11 +67,12 @@ as `%2F`.
 | `POST /templates/:name/revert` | administrator | `from` (the latest revision), `to`, `summary`. Returns its review |
 | `POST /requests` | editor | `template`, `text`, `summary`, and optionally `from` |
 | `GET /requests?status=` | editor | Lists those that are `open` (the default), `approved`, `rejected` or `withdrawn` |
-| `GET /requests/:id` | editor | Its `groups`, `reviewers_needed`, `waits_until` and `blocked_by` |
+| `GET /requests/:id` | editor | Its `group_count`, first 100 `groups`, `reviewers_needed`, `waits_until` and `blocked_by` |
+| `GET /requests/:id/groups` | editor | Lists all of its groups |
 | `GET /requests/:id/text` | editor | The template before and after |
-| `GET /requests/:id/pages?kind=` | editor | The affected list, or one group of it |
-| `GET /requests/:id/pages/:title` | editor | A page before and after, and its `changes`, each with its `line` in the old text |
-| `POST /requests/:id/accept` | reviewer | The `kind` and `version` of the group that they looked at |
+| `GET /requests/:id/pages` | editor | The affected list, with each page's `kind` and `group`. `?kind=` or `?group=` lists just those |
+| `GET /requests/:id/pages/:title` | editor | A page before and after, its `group`, and its `changes`, each with its `line` in the old text |
+| `POST /requests/:id/accept` | reviewer | `groups`: the `id` and `version` of 1 to 200 that they looked at. It accepts all or none |
 | `POST /requests/:id/approve`, `…/reject` | reviewer | Approval publishes the text |
 | `POST /requests/:id/withdraw` | its author | |
 
@@ -86,7 +87,8 @@ accepting and approving get 409 with that code. A request that's rejected or wit
 shows `"provisional": true` from then on, and no other has that field. Authors share the time for
 previews equally, however many requests each has pending.
 
-An affected page is in the group of the first kind that fits it:
+## Groups
+A group is the pages that have one kind and one pattern. A page has the first kind that fits it:
 
 | Kind | After the edit, the page |
 |-|-|
@@ -102,24 +104,60 @@ An affected page is in the group of the first kind that fits it:
 One more group, `possible_loop`, blocks approval too. Its pages aren't affected, since they're too
 large to expand both ways, but the edit may give them a loop. `?kind=possible_loop` lists them.
 
+A page's pattern is the set of words that it has fewer of after the edit, and the set that it has
+more of. A word is a run of letters and digits, or any other single character but a space, and case
+counts. One that's in neither template text counts as `(other)`, so pages' own figures don't split a
+group. Both sets are empty unless the page expands to text both ways.
+
+So if an edit changes "km2" to "sq km" on 5,000 pages and also drops a figure from 7, those 7 are a
+group of their own. Groups come by kind, then smallest first, and then by `id`.
+
+| A group's | Is |
+|-|-|
+| `id` | fixed for its kind and pattern |
+| `lost`, `gained` | up to 20 words each, with `(other)` first and then in byte order |
+| `words_left_out` | how many more the two have, if any. Those count for grouping too |
+| `sample` | its first title, while the request is open |
+| `version` | new whenever a page joins it, leaves it or is altered in it, which clears its `acceptances` |
+
+`?group=ID&since=V` lists the pages that joined a group, or were altered, after its version V. A
+kind that has just one group can also be accepted by `kind` and `version`. With more, that gets 409
+`several_groups`.
+
+If a group gets its second acceptance while the request is wide, its wait runs on from then, even
+when it's cleared and has to be accepted again. That start is forgotten when its last page leaves,
+or either of those two reviewers is made an editor. A group with no start waits from its second
+standing acceptance, and the request waits for its last group.
+
+Patterns have limits:
+- They miss order. An edit that swaps two figures has an empty pattern.
+- They miss other templates' words, which count as `(other)`. So pages that lose different words of
+  another template share a group, as do those that lose one figure and those that lose ten.
+- Renaming many optional rows makes many groups: one for each choice of rows that some page has.
+  100,000 groups take about 12 seconds to preview, and 500 calls to accept. Making their reviewer an
+  editor takes about 5 seconds.
+
 ## What's proved, and what isn't
-The proofs trust the server library's store and sign-in, and take each change's caller, role and time
-from it. The rules that they're about are in src/state_rules.stet.
+The proofs trust the server library's store and sign-in, and take each change's caller, role and
+time from it. The rules that they're about are in src/state_rules.stet.
 
 Proved of every route and job:
 - A template changes only as a request for that very text is approved, or as an administrator
   restores one of its revisions and a review of that is opened. Both take effect in the same change.
 - A request is made in the caller's name, and keeps its author, template, text, `from`, threshold
-  and waiting period. Decisions and templates' past revisions never change.
+  and waiting period. Decisions, decided requests' groups and templates' past revisions never
+  change.
 - A proposal is approved only while the template's text is that of its `from` revision.
 - A request is stored as provisional just if it's rejected or withdrawn while its preview is
   pending, and it stays so.
 - An acceptance, an approval or a rejection is the caller's own, made as a reviewer at the present
-  time. Only its author withdraws a request, and nobody withdraws a revert's review. No acceptance
-  carries over to another version of its group.
-- No approved request has a `new_loop`, `possible_loop` or `too_large` group. Its approver isn't its
-  author, and someone other than its author accepted each group. If it's wide, two different people
-  did, and the waiting period had passed since the second.
+  time, and never by the request's author. Only its author withdraws a request, and nobody withdraws
+  a revert's review. No acceptance carries over to another version of its group.
+- A request is approved only if it has no `new_loop`, `possible_loop` or `too_large` group, and each
+  group has an acceptance. If it's wide, each has two by different people, and the waiting period
+  has passed since its start or, if it has none, since the second.
+- A group gets a start only as it gets its second acceptance, at that time, while its request is
+  wide.
 - Nothing is approved while its preview is pending. A change to a template sends every open preview
   back to the start. Saving a page marks as pending the previews of each template that it may call,
   or used to, directly or through others. A preview is finished only once it has passed the last
@@ -134,13 +172,15 @@ Proved of the functions that decide:
 - Given a page's two expansions, it counts as affected exactly when they differ, and a loop that
   only the second has makes it `new_loop`.
 - Recording a change in a page's difference clears the acceptances of the groups that it left and
-  joined, and leaves the other groups alone.
+  joined, keeps their starts, and leaves the other groups alone.
+- Dropping a reviewer's acceptances of a request leaves none of them, nor any start of theirs.
 - Given the calls that were found in each text, following them misses no template, in either
   direction.
 
 Checked on every change, but not proved:
-- An open request's groups have the right counts of the pages in its preview, and a group whose
-  pages change gets a new version. This is what ties the proofs about groups to those about pages.
+- An open request and its groups have the right counts of the pages in its preview, and a group
+  whose pages change gets a new version. This is what ties the proofs about groups and width to
+  those about pages.
 - A member's pages take at most 256 MB.
 
 Only tested:
@@ -148,13 +188,18 @@ Only tested:
   can't call a template doesn't depend on it. Finding loops, also on a page that's too large. A
   page's changed lines and where they are, that writing below its end alters neither, and which of
   the other kinds its difference has.
-- So the affected list's exactness, finding a loop on *any* stored page, and which edits alter a
-  preview all rest partly on tests. They're compared with a plain model over thousands of random
-  edits, reviews and reverts. Its pages have several lines and named arguments, and it knows the
-  loops of a page that's too large. Where several diffs are equally short, it follows the real one.
-- That a new request gets the threshold and the waiting period in the settings, and that a former
-  reviewer's acceptances are dropped.
-- That a proposal gets the right `from`, also if an older release made it.
+- A page's pattern. Groups are told apart by their kind and a SHA-256 digest of the whole pattern.
+- So the affected list's exactness, which pages share a group, finding a loop on *any* stored page,
+  and which edits alter a preview all rest partly on tests. They're compared with a plain model over
+  thousands of random edits, reviews and reverts. Its pages have several lines and named arguments,
+  and it knows the loops of a page that's too large. Where several diffs are equally short, it
+  follows the real one.
+- That a group does get a start when it should, and loses it with its last page. What `since` lists,
+  and that a list of groups is accepted whole or not at all.
+- That a new request gets the threshold and the waiting period in the settings, and that making a
+  reviewer an editor drops their acceptances of every open request.
+- That a proposal gets the right `from`, also if an older release made it, and that an older
+  release's requests are regrouped or keep their groups.
 - That authors get equal time for previews, and that a step which fails holds up no others.
 - That valid requests succeed, previews finish and a revert is never held up. The quotas on
   requests, races, crashes and what the replies hold.
