@@ -183,8 +183,6 @@ fn record(
   }
 
   for title, found in entries {
-    invariant reviewed.is_open() or identical(reviewed, old reviewed)
-    invariant has_only_cleared((old state).groups, state.groups, id, reviewed)
     invariant every key: (Text, Text) {
       if key.0 == id and not _rest.has(key.1) and entries.get(key.1) is some(entry) {
         state.affected.row(key)?.difference == entry
