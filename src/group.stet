@@ -1,5 +1,4 @@
 // One group of a request's pages, and who has accepted it.
-import arrays
 import codec
 import server/store
 import ./difference { Kind }
@@ -16,8 +15,10 @@ pub fn GroupId.written(self) -> Text { "{@kind.name}-{codec.hex(@pattern)}" }
 pub fn GroupId.parse(text: Str) -> GroupId? {
   (name, digits) = text.cut('-')
   bytes = try codec.from_hex(try digits)
-  if bytes.size != 32 { return none }
-  id = GroupId { kind: try Kind.from_name(name), pattern: arrays.filled_by(i => bytes[i]) }
+  var pattern: PatternId = [0; 32]
+  if bytes.size != pattern.size { return none }
+  for at, byte in bytes { pattern[at] = byte }
+  id = GroupId { kind: try Kind.from_name(name), pattern }
   if id.written() == text { id } else { none }
 }
 
