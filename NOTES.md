@@ -1,14 +1,7 @@
 # Notes
 
 ## Open questions about the spec
-1. A group that already has a start gets two new acceptances, and then loses that start to a change
-   of role. Do the new two become its start? Here they don't, which gives the longer wait: it waits
-   from its second standing acceptance, and starts again if it's cleared.
-2. Should `GET /requests/:id/groups` be refused while the preview is pending? Here it isn't. It
-   shows the same provisional groups as the request does.
-3. Should groups have a quota? The ticket gives none, so here they don't. A decided request's groups
-   are kept for good, so one member can fill the memory with requests that have a group for each
-   page.
+None.
 
 ## Rules that must always hold
 1. A template changes only when a request is approved, or an administrator reverts it.
@@ -67,6 +60,8 @@
 - Accepting takes 1 to 200 groups, and accepts all or none. A group may be named twice. A body with
   both `groups` and `kind` or `version` gets 400.
 - `?group=` and `?kind=` together list the pages that fit both.
+- `GET /requests/:id/groups` isn't refused while the preview is pending. It shows the same
+  provisional groups as the request does.
 - An older release's open requests are regrouped, and lose their acceptances. Its decided ones keep
   their groups, with empty patterns.
 
@@ -76,6 +71,8 @@
   while.
 - The start is forgotten when the group's last page leaves, or either of those two reviewers is made
   an editor. A page that's altered and stays in its group hasn't left it.
+- A group that loses its start to a change of role doesn't get a new one from later acceptances that
+  still stand. It waits from the second of those, and starts again if it's cleared.
 - Pages leave and join in the order that they were last saved, as the preview reaches them. So if
   one template edit replaces all of a group's pages, that order decides whether it keeps its start.
 - A group with no start waits from its second standing acceptance. A request waits for its last
@@ -121,6 +118,8 @@
 - A page with over 40,000 lines, before and after together, is previewed as one change of its whole
   text.
 - A page of a list ends early if its items are very large, as groups with very long words can be.
+- Groups have no quota, and a decided request's are kept for good. So one member can fill the memory
+  with requests that have a group for each page.
 - The pages that a member was the last to save may take 256 MB.
 - A member may have 50 open requests and make 500 in a day, and 2,000 may be open in all. None of
   those stops a revert.
