@@ -1,7 +1,9 @@
 # Notes
 
 ## Open questions about the spec
-None.
+1. Should a move send the page's groups back for review? Here it doesn't, since a move isn't an edit
+   and the groups hold the same changes. But affected lists go by title, so a reviewer who is
+   partway through one can miss a page that's moved meanwhile, or see it twice, and still accept.
 
 ## Rules that must always hold
 1. A template changes only when a request is approved, or an administrator reverts it.
@@ -19,6 +21,8 @@ None.
 12. An acceptance never stands for a change that its reviewer wasn't shown.
 13. Two affected pages share a group exactly when they have the same kind and pattern.
 14. A saved page clears only the groups that it leaves, joins or is altered in.
+15. A move never loses a page or overwrites one, and never leaves a page under both titles.
+16. A moved page reads exactly as it did, but for its title.
 
 ## Other rules
 ### Review
@@ -109,6 +113,16 @@ None.
 - A page or a new template can't have a name that no URL can hold: one with `.` or `..` as a whole
   part between `/`, `\` or `;`, such as `../Header`. If an older release published such a template,
   requests can still change it, but it can't be read or reverted.
+
+### Moves
+- A move isn't an edit. The page keeps its text and its revision, and still counts toward the room
+  of the member who last saved it. One that loops or is too large can be moved too.
+- The old title is then like one that was never used. No page's text is rewritten, and no template
+  is renamed.
+- Moving is refused for `bad_name`, then `not_found`, and then `title_taken`, which a blank page or
+  the page itself also causes. Only `to` can be a `bad_name`.
+- Every open request lists the page under its new title at once. It hasn't left or joined a group,
+  so versions, acceptances and waits stand, `since` ignores the move, and no preview is set back.
 
 ### Limits
 - Anyone may join. Any member can clear a group's acceptances by saving one of its pages, and 40 of
