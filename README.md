@@ -63,6 +63,7 @@ name as `%2F`.
 | `PUT /members/:id/role` | administrator | `role` |
 | `GET /pages/:title` | anyone | Its text, as written and expanded |
 | `PUT /pages/:title` | editor | `text` |
+| `POST /pages/:title/move` | editor | `to`, a title that no page has. It keeps its text and `revision`, and leaves no redirect |
 | `GET /templates/:name`, `…/history` | anyone | Its text, or a list of its revisions |
 | `POST /templates/:name/revert` | administrator | `from` (the latest revision), `to`, `summary`. Returns its review |
 | `POST /requests` | editor | `template`, `text`, `summary`, and optionally `from` |

@@ -27,6 +27,19 @@ pub fn save_page(edit state: State, tx: Tx, title: Name, take source: Source) ->
   state.wiki.save_page(title, source, tx.user_id)
 }
 
+// Returns the page's revision. It expands nothing, so even a page that loops can be moved.
+pub fn move_page(edit state: State, from: Str, to: Name) -> Int {
+  check_fits_in_path(to)
+  revision = error.found(state.wiki.pages.read(from, page => page.revision))
+  if state.wiki.pages.has(to) {
+    fail error.conflict("a page already has that title", code: "title_taken")
+  }
+
+  preview.follow_move(edit state, from, to)
+  state.wiki.move_page(from, to)
+  revision
+}
+
 // `from` is the revision that it was written against. None means the latest.
 pub data Proposal { template: Name, source: Source, summary: Summary, from: Int? = none }
 
@@ -57,7 +70,11 @@ pub fn propose(edit state: State, edit tx: Tx, take proposal: Proposal, policy: 
 // A template that no route could name couldn't be read or reverted. If an older release has
 // published one, a request is the only way to mend it.
 fn check_new_name(state: State, template: Name) {
-  if not (names.fits_in_path(template) or state.wiki.templates.has(template)) {
+  if not state.wiki.templates.has(template) { check_fits_in_path(template) }
+}
+
+fn check_fits_in_path(name: Name) {
+  if not names.fits_in_path(name) {
     fail error.bad_request("a URL can't hold that name", code: "bad_name")
   }
 }

@@ -8,6 +8,12 @@ pub fn save_page(editor: TestClient, title: Str, text: Str) -> Reply {
   editor.put("/pages/{title.percent_encode()}", json.object().put("text", text).finish())
 }
 
+pub fn move_page(editor: TestClient, title: Str, to: Str) -> Reply {
+  editor.post("/pages/{title.percent_encode()}/move", json.object().put("to", to).finish())
+}
+
+pub fn get_page(title: Str) -> Reply { anonymous().get("/pages/{title.percent_encode()}") }
+
 data Proposal is Json { template: Text, text: Text, summary: Text = "Tidy", from: Int? }
 
 pub fn try_propose(editor: TestClient, template: Str, text: Str, from: Int? = none) -> Reply {

@@ -7,7 +7,7 @@ import server/scenarios { TestClient, anonymous, kill, start, wait }
 import ./clients {
   Seen, Team, titles, groups_of, accept, accept_all, accept_groups, group_at, refusal, affected,
   approve, decide, log_in, new_reviewer, page_text, previewed, propose, revert, try_propose,
-  try_revert, save_page, set_role, sign_up,
+  try_revert, get_page, move_page, save_page, set_role, sign_up,
 }
 import ./difference { Kind }
 import ./group { GroupId }
@@ -44,6 +44,108 @@ test "anyone reads a page expanded, and malformed markup isn't saved" {
     expect refused.text_at("message") == "at byte 2, these braces aren't closed"
     expect anonymous().get("/pages/Paris").text_at("expanded.text") == "A city. [[Template:Map]]"
     expect anonymous().get("/pages/paris").status() == 404
+  })
+}
+
+// Ann saves Pariss, Rome and Blank. Returns an editor who has saved none of them.
+fn Team.save_misspelled_page(self) -> TestClient {
+  @publish("People", `{{{1}}} people`)
+  pages = [
+    ("Pariss", `Paris has {{People|2 million}}.`),
+    ("Rome", "See [[Pariss]]."),
+    ("Blank", ""),
+  ]
+  for (title, text) in pages { expect save_page(@ann, title, text).status() == 201 }
+  sign_up("dee")
+}
+
+test "a moved page keeps its text and revision, and its old title is free again" {
+  with_server(() => {
+    dee = Team().save_misspelled_page()
+    (page, template) = (get_page("Pariss").body, dee.get("/templates/People").body)
+    moved = move_page(dee, "Pariss", "Paris")
+    expect (moved.status(), moved.body) == (200, `{"title":"Paris","revision":1}`)
+    for _ in 0..2 {
+      expect get_page("Paris").body == page.replace("Pariss", "Paris")
+      expect page_text("Paris") == "Paris has 2 million people."
+      expect refusal(get_page("Pariss")) == (404, "not_found")
+      rome = get_page("Rome")
+      expect rome.text_at("text") == "See [[Pariss]]." and rome.int_at("revision") == 2
+      kill()
+      start([])
+    }
+
+    var from = "Paris"
+    for to in ["paris", "France/Île de Paris", "People", "Paris"] {
+      reply = move_page(dee, from, to)
+      expect reply.status() == 200
+        and reply.text_at("title") == to
+        and reply.int_at("revision") == 1
+      expect get_page(from).status() == 404 and dee.get("/templates/People").body == template
+      from = to
+    }
+
+    reused = save_page(dee, "Pariss", "A spelling.")
+    expect reused.status() == 201 and reused.int_at("revision") == 4
+    expect get_page("Paris").body == page.replace("Pariss", "Paris")
+    saved = save_page(dee, "Paris", "Paris is large.")
+    expect saved.status() == 200 and saved.int_at("revision") == 5
+  })
+}
+
+test "a move is refused for a bad name, then a missing page, and then a title that's taken" {
+  with_server(() => {
+    dee = Team().save_misspelled_page()
+    _ = move_page(dee, "Pariss", "Paris")
+    stored = ["Paris", "Rome", "Blank"]
+    pages = stored.map(title => get_page(title).body)
+    for to in stored {
+      expect refusal(move_page(dee, "Paris", to)) == (409, "title_taken")
+    }
+
+    for from in ["Pariss", "a#b"] {
+      expect refusal(move_page(dee, from, "Rome")) == (404, "not_found")
+    }
+
+    for from in ["Paris", "Pariss"] {
+      for to in ["a#b", "../Paris", "", "a".repeat(256)] {
+        expect refusal(move_page(dee, from, to)) == (400, "bad_name")
+      }
+    }
+
+    expect dee.post("/pages/Paris/move", `{}`).status() == 400
+    expect move_page(anonymous(), "Paris", "City").status() == 401
+    expect stored.map(title => get_page(title).body) == pages
+  })
+}
+
+test "a page that has come to loop, or to be too large, can still be moved" {
+  with_server(() => {
+    team = Team()
+    for text in [`{{L}}`, "x"] { team.publish("L", text) }
+    _ = save_page(team.ann, "P", `{{L}}`)
+    expect decide(team.bo, revert(team.admin, "L", 2, 1), "reject") == "rejected"
+    team.save_too_large_page(`{{Big}}`.repeat(20))
+    for (from, to, error) in [("P", "Q", "template_loop"), ("Page", "Large", "too_large")] {
+      shown = get_page(from).json_at("expanded")
+      expect move_page(team.ann, from, to).status() == 200
+      expect get_page(to).json_at("expanded") == shown
+      expect get_page(to).text_at("expanded.error") == error
+    }
+  })
+}
+
+test "when two pages are moved to one title at the same time, only one moves" {
+  with_server(() => {
+    editors = [sign_up("ann"), sign_up("bo")]
+    cities = ["Paris", "Rome"]
+    for city in cities { _ = save_page(editors[0], city, city) }
+    replies =
+      simulate(only: [], () => tasks.map_index(2, i => move_page(editors[i], cities[i], "City")))
+    (won, lost) = if replies[0].status() == 200 { (0, 1) } else { (1, 0) }
+    expect replies[won].status() == 200 and refusal(replies[lost]) == (409, "title_taken")
+    expect page_text("City") == cities[won] and get_page(cities[won]).status() == 404
+    expect page_text(cities[lost]) == cities[lost]
   })
 }
 
@@ -201,6 +303,32 @@ test "a group's wait runs on when it's cleared, and starts again once it has bee
     wait(59m)
     expect approve(bo, request) == "waiting"
     wait(1m)
+    expect approve(bo, request) == "approved"
+  })
+}
+
+test "a moved page is listed under its new title, and its group's review stands" {
+  with_hour_wait(() => {
+    team = Team()
+    Team { ann, bo, .. } = team
+    request = team.propose_town()
+    team.both_accept(request)
+    (seen, page) = (bo.get(request), bo.get("{request}/pages/D").body)
+    small = group_at(seen, 0)
+    wait(30m)
+    expect move_page(ann, "D", "Dorf").status() == 200
+    for _ in 0..2 {
+      expect bo.get(request).body == seen.body.replace(`"sample":"D"`, `"sample":"Dorf"`)
+      expect titles(bo, request, "") == ["A", "B", "C", "Dorf"]
+      expect titles(bo, request, "group={small.id}") == ["Dorf"]
+      expect titles(bo, request, "group={small.id}&since={small.version}") == []
+      expect bo.get("{request}/pages/Dorf").body == page
+      expect bo.get("{request}/pages/D").status() == 404
+      kill()
+      start([])
+    }
+
+    wait(30m)
     expect approve(bo, request) == "approved"
   })
 }

@@ -147,6 +147,17 @@ pub fn resume_for_page(edit state: State, calls: [Text], now: Moment) {
   }
 }
 
+// Call this when a page is moved. No expansion depends on a title, so its entries stay as they are,
+// and so do their groups. Every list is searched, since a pending one may have an entry for a text
+// whose calls the page has lost.
+pub fn follow_move(edit state: State, from: Str, to: Str) {
+  for id in state.open_ids() {
+    entry = state.affected.get((id, from)) else continue
+    state.affected.remove((id, from))
+    state.affected.insert((id, to), entry)
+  }
+}
+
 // Takes one step, unless the preview is up to date.
 pub fn advance(edit state: State, id: Str, now: Moment, max_work: Int = work_per_step) {
   claim lists_follow_scans(old state, state)

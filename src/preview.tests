@@ -63,6 +63,15 @@ test "a page that's saved after the scan has passed it is compared again" {
   expect finish(edit state, id) == ["Indirect"]
 }
 
+test "a page that's moved before the scan has met its new text leaves no entry behind" {
+  var (state, id) = proposed_unit()
+  set_page(edit state, "Direct", "No calls")
+  set_page(edit state, "New", `{{Unit}}`)
+  _ = actions.move_page(edit state, "Direct", "Moved")
+  _ = actions.move_page(edit state, "New", "Newer")
+  expect finish(edit state, id) == ["Indirect", "Newer"]
+}
+
 test "saving an unrelated page leaves the preview up to date" {
   var (state, id) = proposed_unit()
   set_page(edit state, "Other", `{{Map}}`)

@@ -32,6 +32,14 @@ test "a member's pages take at most 256 MB" {
   }) == "The pages that you have saved take too much room."
 }
 
+test "a moved page still takes the room of the member who last saved it" {
+  var state = State {}
+  _ = actions.save_page(edit state, as_member("ann"), "A", Source("text"))
+  room = state.wiki.bytes_saved_by("ann")
+  _ = actions.move_page(edit state, "A", "Longer title")
+  expect room > 0 and state.wiki.bytes_saved_by("ann") == room
+}
+
 const now = Moment.epoch()
 const policy = Policy { wide_from: 9, waiting_period: 1h }
 
@@ -138,6 +146,24 @@ test "a page that reaches a template, or used to, can't be saved without telling
   expect broken_rule(ready, as_member("ann"), state => {
     _ = actions.save_page(edit state, as_member("ann"), title, Source(text))
   }) is none
+}
+
+test "a page can't be moved without its entries, nor they without it, nor altered on the way" {
+  (ready, id) = ready_request()
+  rule = "a moved page takes its entry in every open preview with it"
+  expect broken_rule(ready, as_member("cy"), state => state.wiki.move_page("A", "B")) == rule
+  expect broken_rule(ready, as_member("cy"), state => preview.follow_move(edit state, "A", "B"))
+    == "a group whose pages change gets a new version"
+
+  is_altered = each(true, false)
+  refusal = broken_rule(ready, as_member("cy"), state => {
+    _ = actions.move_page(edit state, "A", "B")
+    if is_altered {
+      _ = state.affected.update((id, "B"), entry => { entry.version += 1 })
+    }
+  })
+
+  expect refusal == if is_altered { some(Text(rule)) } else { none }
 }
 
 test "a preview can't be marked as finished with pages still to compare" {

@@ -43,15 +43,38 @@ pub State is saved_state.Stored {
     )
     proved require is_restarted
 
+    keeps_pages = tx.keeps_rule(
+      "a page is either saved with a new revision, or moved as it is to a free title",
+      wiki.pages.all_changes(before.wiki.pages, (title, _, new) => {
+        if move_at(before, after, title) is some(move) {
+          wiki.pages.get(move.to) == before.wiki.pages.get(move.from)
+        } else {
+          new is some(page)
+            and before.wiki.last_page_revision < page.revision <= wiki.last_page_revision
+        }
+      }),
+    )
+    proved require keeps_pages
+
     is_resumed = tx.keeps_rule(
       "a saved page is pending in every preview that it may alter",
-      wiki.pages.all_changes(before.wiki.pages, (_, was, new) => {
-        new is some(page)
-          and before.wiki.last_page_revision < page.revision <= wiki.last_page_revision
-          and are_pending(before, after, (was?.source.calls else []) + page.source.calls)
+      wiki.pages.all_changes(before.wiki.pages, (title, was, new) => {
+        calls = (was?.source.calls else []) + (new?.source.calls else [])
+        move_at(before, after, title) is not none or are_pending(before, after, calls)
       }),
     )
     proved require is_resumed
+
+    is_followed = tx.keeps_rule(
+      "a moved page takes its entry in every open preview with it",
+      wiki.pages.all_changes(before.wiki.pages, (title, _, _) => {
+        move = move_at(before, after, title) else return true
+        after.open_ids().all(id => {
+          not before.affected.has((id, move.from)) or is_carried(before, after, id, move)
+        })
+      }),
+    )
+    proved require is_followed
 
     is_finished = tx.keeps_rule(
       "a preview is finished only once it has passed the last page",
@@ -158,8 +181,9 @@ pub State is saved_state.Stored {
     // page.
     tx.guard_rule(
       "a group whose pages change gets a new version",
-      affected.all_changes(before.affected, ((id, _), was, new) => {
-        is_regrouped(before, after, id, was) and is_regrouped(before, after, id, new)
+      affected.all_changes(before.affected, ((id, title), was, new) => {
+        (is_regrouped(before, after, id, was) and is_regrouped(before, after, id, new))
+          or is_only_moved(before, after, id, title)
       }),
     )
 
@@ -192,7 +216,7 @@ pub State is saved_state.Stored {
       proved require if before.is_valid() { after.is_valid() }
       proved require if before.is_valid() {
         after.has_scans_within(before.wiki.last_page_revision)
-          and preview.lists_follow_scans(before, after)
+          and (preview.lists_follow_scans(before, after) or lists_follow_moves(before, after))
       }
     }
   }
@@ -232,6 +256,33 @@ fn are_pending(before: State, after: State, calls: [Text]) -> Bool {
   before.wiki.called_by(calls).all(template => {
     after.open_ids_for(template).all(id => not after.is_previewed(id))
   })
+}
+
+data Move { from: Text, to: Text }
+
+// The move that this change makes from this title, or to it.
+fn move_at(before: State, after: State, title: Text) -> Move? {
+  if before.wiki.moved_title(title, after.wiki) is some(to) { return Move { from: title, to } }
+  Move { from: try after.wiki.moved_title(title, before.wiki), to: title }
+}
+
+// Whether the request's list has the same entry as it had, under the page's new title alone.
+fn is_carried(before: State, after: State, id: Text, move: Move) -> Bool {
+  after.affected.get((id, move.to)) == before.affected.get((id, move.from))
+    and not before.affected.has((id, move.to))
+    and not after.affected.has((id, move.from))
+}
+
+fn is_only_moved(before: State, after: State, id: Text, title: Text) -> Bool {
+  move_at(before, after, title) is some(move) and is_carried(before, after, id, move)
+}
+
+// No scan moves on, and an entry changes only by going with its page to another title.
+spec fn lists_follow_moves(before: State, after: State) -> Bool {
+  identical(after.scans, before.scans) and every id: Text, title: Text {
+    after.affected.row((id, title)) == before.affected.row((id, title))
+      or is_only_moved(before, after, id, title)
+  }
 }
 
 // Only a revert has a `base` while it's open, so a proposal is previewed against the latest text.

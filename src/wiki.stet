@@ -65,6 +65,23 @@ pub fn Wiki.save_page(edit self, title: Name, take source: Source, editor: Str) 
   @last_page_revision
 }
 
+// The page keeps its revision, and so its place in every scan.
+pub fn Wiki.move_page(edit self, from: Str, to: Name) {
+  require @pages.has(from) and not @pages.has(to)
+
+  page = @pages.get(from) else panic("it's required")
+  @pages.remove(from)
+  @pages.insert(to, page)
+}
+
+// Returns the title that this page has in `other`, if each wiki has only its own title for it. A
+// page is known by its revision.
+pub fn Wiki.moved_title(self, title: Str, other: Wiki) -> Text? {
+  if other.pages.has(title) { return none }
+  revision = try @pages.read(title, page => page.revision)
+  other.pages.all_with_key(it => it.revision, revision).keys().first_where(to => not @pages.has(to))
+}
+
 pub spec fn Wiki.page_revision(self, title: Text) -> Int { @pages.row(title)?.revision else 0 }
 
 // Returns the titles of the first `limit` pages that were saved after this revision, oldest first.

@@ -1,4 +1,6 @@
 import tasks
+import server/saved_state
+import ./state { State }
 
 fn Wiki.set(edit self, name: Name, text: source.SourceText) {
   @save_template(name, Revision { source: Source(text), request: "r", at: Moment.epoch() })
@@ -47,4 +49,21 @@ test "following a long template's calls doesn't copy its text" {
   wiki.set("Long", `{{B}}` + "a".repeat(199_000))
   reached = tasks.isolated(limits: tasks.Limits { memory: 50_000 }, () => wiki.called_by(["Long"]))
   expect reached.has("B")
+}
+
+// This is here because no other module can edit the pages.
+test "the rules refuse a move that loses, overwrites, copies or alters a page" {
+  var before = State {}, tx = saved_state.fake_tx("bo", Moment.epoch())
+  for title in ["A", "B"] { _ = before.wiki.save_page(title, Source("text"), "ann") }
+  page = before.wiki.pages.get("A") else panic("it was just saved")
+  (is_removed, to): (Bool, Text?) = (each(true, false), each(none, some("B"), some("C")))
+  moved = each(page, Page { ..page, source: Source("other") }, Page { ..page, editor: "bo" })
+  var after = copy before
+  if is_removed { after.wiki.pages.remove("A") }
+  if to is some(title) { after.wiki.pages.put(title, moved) }
+  saved_state.run_rules(before, after, edit tx)
+
+  is_fair = if is_removed { to == "C" and moved == page } else { to is none }
+  rule = Text("a page is either saved with a new revision, or moved as it is to a free title")
+  expect tx.broken_rule.map(it => "{it.text()}") == if is_fair { none } else { some(rule) }
 }

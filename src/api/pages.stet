@@ -11,9 +11,11 @@ import ./wire { ExpandedView }
 pub fn add_routes(edit router: http.Router<Text>) {
   router.read("GET /pages/:title*", show)
   router.write("PUT /pages/:title*", save)
+  router.write("POST /pages/:title*/move", move)
 }
 
 data NewText is Json { text: SourceText }
+data NewTitle is Json { to: Text }
 data PageSummary is Json { title: Text, revision: Int }
 data PageView is Json { title: Text, revision: Int, text: Text, expanded: ExpandedView }
 
@@ -32,5 +34,13 @@ fn save(caller: SignedIn<Text>, request: Request, title: WithSlashes, new: NewTe
     status: u16 = if state.wiki.pages.has(name) { 200 } else { 201 }
     revision = actions.save_page(edit state, tx, name, source)
     http.json_of(status, PageSummary { title: name, revision })
+  })
+}
+
+fn move(caller: SignedIn<Text>, request: Request, title: WithSlashes, new: NewTitle) -> Response {
+  to = wire.name_of(new.to)
+  database.write(request, caller, (state, _) => {
+    revision = actions.move_page(edit state, title.text, to)
+    http.json_of(200, PageSummary { title: to, revision })
   })
 }

@@ -6,8 +6,10 @@ import ../expansion { Expanded }
 import ../names { Name }
 import ../source { Source, SourceText }
 
-pub fn name_in(segment: WithSlashes) -> Name {
-  Name.of(segment.text) else fail error.bad_request("that isn't a valid name", code: "bad_name")
+pub fn name_in(segment: WithSlashes) -> Name { name_of(segment.text) }
+
+pub fn name_of(text: Str) -> Name {
+  Name.of(text) else fail error.bad_request("that isn't a valid name", code: "bad_name")
 }
 
 pub fn source_of(text: SourceText) -> Source {
