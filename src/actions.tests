@@ -40,6 +40,7 @@ type World {
   now: Moment = Moment.epoch(),
   plain: PlainWiki = PlainWiki {},
   open: List<OpenRequest> = [],
+  titles: List<Text> = ["P", "Q", "R", "S"],  // Those that pages are saved under.
   saved: List<Text> = [],  // The pages' titles, in the order that they were last saved.
   ids: Map<Alike, Text> = Map(),
   met: Set<Text> = Set(),  // The cases that have come up.
@@ -109,7 +110,7 @@ fn World.entries(self, request: OpenRequest) -> List<Entry> {
 
 // Rewrites, adds or removes one line of a page.
 fn World.edit_page(edit self) {
-  title = pick(edit @rng, ["P", "Q", "R", "S"])
+  title = pick(edit @rng, @titles)
   var lines = copy @plain.pages.get(title) else []
   at = @rng.below(3)
   if at < lines.size { _ = lines.remove(at) }
@@ -133,6 +134,41 @@ fn World.edit_page(edit self) {
   expect expected == "saved" and @state.wiki.expand(source) == :text(shown.text)
   @plain.pages[title] = lines
   @saved = @saved.filter(other => other != title) + [title]
+}
+
+// Only the title changes, so whatever a reviewer has seen of the page still counts.
+fn World.move_a_page(edit self) {
+  (from, to) = (pick(edit @rng, @titles), pick(edit @rng, ["O", "P", "Q", "R", "S", "T"]))
+  expected = if not @plain.pages.has(from) { 404 } else if @plain.pages.has(to) { 409 } else { 200 }
+  stored = @state.wiki.pages.get(from)
+  @change("cy", (state, _) => { _ = move_page(edit state, from, name_of(to)) }) catch e {
+    expect e.status == expected
+    return
+  }
+
+  expect expected == 200
+  expect @state.wiki.pages.get(to) == stored and not @state.wiki.pages.has(from)
+  lines = @plain.pages.swap_remove(from) else panic("it was moved")
+  @plain.pages[to] = lines
+  @titles = @titles.map(title => swapped(title, from, to))
+  @saved = @saved.map(title => swapped(title, from, to))
+  if @open.any(request => request.seen.any(seen => not of_page(seen.entries, from).is_empty())) {
+    @met.add("an accepted page that's moved")
+  }
+
+  for edit request in @open {
+    retitle(edit request.checked, from, to)
+    for edit seen in request.seen { retitle(edit seen.entries, from, to) }
+  }
+}
+
+fn swapped(title: Text, first: Text, second: Text) -> Text {
+  if title == first { second } else if title == second { first } else { title }
+}
+
+fn retitle(edit entries: List<Entry>, from: Text, to: Text) {
+  for edit entry in entries { entry.page.title = swapped(entry.page.title, from, to) }
+  entries.sort_by(entry => entry.page.title)
 }
 
 fn World.propose_edit(edit self) {
@@ -414,12 +450,13 @@ fn world_after(seed: u64, steps: Int) -> World {
 
     if world.open.is_empty() { continue }
     index = world.rng.below(world.open.size)
-    match world.rng.below(40) {
+    match world.rng.below(44) {
       0 | 1 => world.revert_edit()
       2 => world.reject_request(index)
       3 => world.void_reviewer()
       4..=15 => world.edit_page()
       16..=29 => world.accept_groups(index)
+      30..=33 => world.move_a_page()
       else => world.try_approval(index)
     }
 
@@ -449,6 +486,7 @@ test "affected lists, acceptances and approvals agree with the plain model" {
     "a wait that outlasted its acceptances",
     "pages that share a pattern",
     "a kind with two groups",
+    "an accepted page that's moved",
     "kept through an edit to another line",
     "cleared by an edit to a changed line",
   ]
@@ -456,11 +494,12 @@ test "affected lists, acceptances and approvals agree with the plain model" {
   expect met == Set.of(cases + Kind.all.map(kind => copy kind.name))
 }
 
-test "edits in the middle of a scan leave the affected lists exact" (seed: u64) {
+test "edits and moves in the middle of a scan leave the affected lists exact" (seed: u64) {
   var world = world_after(seed, 20)
   for _ in 0..10 {
     for _ in 0..3 {
       if world.rng.below(4) == 0 { world.revert_edit() } else { world.edit_page() }
+      if world.rng.below(2) == 0 { world.move_a_page() }
       world.advance_a_little()
     }
 

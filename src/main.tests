@@ -805,12 +805,16 @@ test "a name works in every route that takes one, or in none" {
   with_server(() => {
     team = Team()
     Team { admin, ann, bo, .. } = team
+    _ = save_page(ann, "Moving", "")
     for name in Set.of(name_pieces + pairs) {
+      moved = move_page(ann, "Moving", name)
       if save_page(ann, name, "").status() == 400 {
         expect (name, try_propose(ann, name, "text").status()) == (name, 400)
+        expect (name, refusal(moved)) == (name, (400, "bad_name"))
         continue
       }
 
+      expect moved.text_at("title") == name and move_page(ann, name, "Moving").status() == 200
       escaped = name.percent_encode()
       team.publish(name, "text")
       expect ann.get("/templates/{escaped}").text_at("name") == name
@@ -1029,6 +1033,20 @@ test "whatever fails, a revert is saved once, along with a review whose preview 
   })
 }
 
+test "whatever fails, a moved page has just one title, and its request lists it under that" {
+  set_time_limit(5m)
+  with_server(() => {
+    ann = sign_up("ann")
+    _ = save_page(ann, "A", `{{Box}}`)
+    request = propose(ann, "Box", "box")
+    reply = simulate(() => move_page(ann, "A", "B"))
+    [title] = ["A", "B"].filter(it => get_page(it).status() == 200)[..]
+      else panic("the page is lost, or has both titles")
+    if reply.end is :status(200) { expect title == "B" }
+    expect affected(ann, request) == ["{title} replaced"]
+  })
+}
+
 // The last release without patterns wrote this. It has pages A to D and an approved request that
 // made Town. Bo and Cy have accepted the one group of an open request to change Town.
 const older_data = embed "older_data/"
@@ -1080,6 +1098,8 @@ fn set_up_member(name: Str) -> Customer {
   _ = decide(editor, propose(editor, name, "{name} two"), "withdraw")
   open = propose(editor, name, "{name} three")
   accept_all(reviewer, open)
+  _ = move_page(editor, name, "{name} moved")
+  _ = move_page(editor, "{name} moved", name)
   _ = editor.get("{open}/pages/{name}")
   _ = titles(editor, open, "group={group_at(editor.get(open), 0).id}&since=0")
   Customer {
