@@ -111,8 +111,9 @@
 - Names are compared exactly, case included. They have 1 to 255 bytes, no space at either end, no
   control characters and none of `{}[]<>|#=`, and aren't `.` or `..`.
 - A page or a new template can't have a name that no URL can hold: one with `.` or `..` as a whole
-  part between `/`, `\` or `;`, such as `../Header`. If an older release published such a template,
-  requests can still change it, but it can't be read or reverted.
+  part between `/`, `\` or `;`, such as `../Header`, or one that's just the character U+FFFD. If an
+  older release published such a template, requests can still change it, but it can't be read or
+  reverted.
 
 ### Moves
 - A move isn't an edit. The page keeps its text and its revision, and still counts toward the room

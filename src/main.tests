@@ -796,6 +796,16 @@ test "a template can't be proposed under a name that it couldn't be reverted by"
   })
 }
 
+test "nothing can be named by the replacement character alone, which no route can find" {
+  with_server(() => {
+    ann = sign_up("ann")
+    expect refusal(save_page(ann, "\u{fffd}", "")) == (404, "not_found")
+    _ = save_page(ann, "A", "")
+    expect refusal(move_page(ann, "A", "\u{fffd}")) == (400, "bad_name")
+    expect refusal(try_propose(ann, "\u{fffd}", "text")) == (400, "bad_name")
+  })
+}
+
 // These mean something in a URL, or in one of the routes.
 const name_pieces: List<Text> = [".", "..", "/", `\`, ";", "?", "%2e", "+", " é", "/history"]
 

@@ -21,11 +21,12 @@ expect not is_name(each("", " a", "a ", "..", "a|b", "#if", "a\nb", "a\tb", "a".
 
 const path_separators = ascii_set(`/\;`)
 
-// The server refuses a path that has . or .. between these separators, even if they're escaped.
-// This isn't part of `is_name`, since stored markup that calls such a name still has to parse.
+// The server refuses a path that has . or .. between these separators, even if they're escaped. It
+// also answers 404 for a name that's just the replacement character. This isn't part of `is_name`,
+// since stored markup that calls such a name still has to parse.
 pub fn fits_in_path(name: Name) -> Bool {
-  not name.split_in(path_separators).any(part => part is "." | "..")
+  name != "\u{fffd}" and not name.split_in(path_separators).any(part => part is "." | "..")
 }
 
-expect fits_in_path(each("AC/DC", "/dev/null", "a/...", ".NET", "Mr./Ms."))
-expect not fits_in_path(each("../a", "a/./b", "a/..", `..\a`, "a;."))
+expect fits_in_path(each("AC/DC", "/dev/null", "a/...", ".NET", "Mr./Ms.", "a\u{fffd}"))
+expect not fits_in_path(each("../a", "a/./b", "a/..", `..\a`, "a;.", "\u{fffd}"))
