@@ -1,7 +1,7 @@
 // Takes an edit to thousands of pages, and to the largest that can be stored, through the built
-// server: its preview, a crash, its review, its waiting period and its revert. Then times previews
-// beside another member's costly ones, and reviews an edit that gives every page a group of its
-// own.
+// server: its preview, a crash, its review, a move, its waiting period and its revert. Then times
+// previews beside another member's costly ones, and reviews an edit that gives every page a group
+// of its own.
 import exec
 import json { Json }
 import random { Rng }
@@ -16,6 +16,8 @@ data Proposal is Json { template: Text, text: Text, summary: Text = "Edit" }
 data Group is Json { id: Text, version: Int }
 data GroupList is Json { items: List<Group>, next: Text? }
 data Request is Json { id: Text, blocked_by: Text?, affected_pages: Int, group_count: Int }
+data Listed is Json { title: Text }
+data PageList is Json { items: List<Listed> }
 data Expanded { text: Text }
 data Page is Json { expanded: Expanded }
 
@@ -79,6 +81,15 @@ fn wait_while(client: web.Client, id: Str, obstacle: Str) -> Request {
 
 fn check_page(client: web.Client, expected: Str) {
   if client.get_json<Page>("/pages/P7").expanded.text != expected { panic("the page is wrong") }
+}
+
+// The new title is the longest that there can be, and comes first in the request's list.
+fn check_move(editor: web.Client, id: Str) {
+  to = "A".repeat(255)
+  _ = editor.post_json<Listed>("/pages/Longest/move", json.object().put("to", to).finish())
+  if editor.get_json<PageList>("/requests/{id}/pages?limit=1").items != [Listed { title: to }] {
+    panic("the moved page isn't listed under its new title")
+  }
 }
 
 fn propose(author: web.Client, template: Str, text: Str) -> Text {
@@ -180,6 +191,7 @@ fn main() {
   if request.affected_pages != page_count + 1 { panic("the preview missed some pages") }
   accept_all(admin, request)
   accept_all(bo, request)
+  check_move(ann, id)
 
   _ = wait_while(ann, id, "waiting")
   decide(bo, id, "approve")
