@@ -29,6 +29,26 @@ pub fn save_page(edit state: State, tx: Tx, title: Name, take source: Source) ->
 
 // Returns the page's revision. It expands nothing, so even a page that loops can be moved.
 pub fn move_page(edit state: State, from: Str, to: Name) -> Int {
+  spec was = old state.wiki
+  claim succeeds
+    == (names.fits_in_path(to) and was.pages.row(from) is not none and was.pages.row(to) is none)
+  claim if fails { identical(state, old state) }
+
+  // The page is under its new title alone, just as it was, and no other page is touched.
+  claim if succeeds {
+    state.wiki.pages.row(to) == was.pages.row(from)
+      and state.wiki.pages.row(from) is none
+      and result == was.page_revision(from)
+  }
+
+  claim every other: Text {
+    other == from or other == to or state.wiki.pages.row(other) == was.pages.row(other)
+  }
+
+  // Nor is any template, request, group or scan.
+  claim identical(state.wiki.templates, was.templates)
+  claim identical(state, State { ..old state, wiki: state.wiki, affected: state.affected })
+
   check_fits_in_path(to)
   revision = error.found(state.wiki.pages.read(from, page => page.revision))
   if state.wiki.pages.has(to) {
@@ -37,6 +57,8 @@ pub fn move_page(edit state: State, from: Str, to: Name) -> Int {
 
   preview.follow_move(edit state, from, to)
   state.wiki.move_page(from, to)
+  prove wiki.is_moved(was, state.wiki, from, to)
+  prove preview.lists_follow_move(old state, state)
   revision
 }
 

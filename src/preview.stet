@@ -151,7 +151,26 @@ pub fn resume_for_page(edit state: State, calls: [Text], now: Moment) {
 // and so do their groups. Every list is searched, since a pending one may have an entry for a text
 // whose calls the page has lost.
 pub fn follow_move(edit state: State, from: Str, to: Str) {
-  for id in state.open_ids() {
+  require from != to
+  claim identical(state, State { ..old state, affected: state.affected })
+  claim every id: Text {
+    if state.requests.row(id) is some(request) and request.review.is_open() {
+      has_followed(old state, state, id, from, to)
+    } else {
+      has_same_list(old state, state, id)
+    }
+  }
+
+  ids = state.open_ids()
+  for done, id in ids {
+    invariant every other: Text {
+      if ids[..done].has(other) {
+        has_followed(old state, state, other, from, to)
+      } else {
+        has_same_list(old state, state, other)
+      }
+    }
+
     entry = state.affected.get((id, from)) else continue
     state.affected.remove((id, from))
     state.affected.insert((id, to), entry)

@@ -108,3 +108,34 @@ fn entry_for(wiki: Wiki, comparison: Comparison, page: Source) -> Difference? {
     none
   }
 }
+
+// A page is moved, no scan moves on, and the only entries that change are those that go with it.
+pub spec fn lists_follow_move(before: State, after: State) -> Bool {
+  identical(after.scans, before.scans) and any from: Text, to: Text {
+    wiki.is_moved(before.wiki, after.wiki, from, to) and every id: Text {
+      has_same_list(before, after, id) or has_followed(before, after, id, from, to)
+    }
+  }
+}
+
+// If the request's list had an entry for `from`, that's now under `to`, which had none. Nothing
+// else in the list has changed.
+spec fn has_followed(before: State, after: State, id: Text, from: Text, to: Text) -> Bool {
+  entry = before.affected.row((id, from)) else return has_same_list(before, after, id)
+  before.affected.row((id, to)) is none and every title: Text {
+    after.affected.row((id, title))
+      == if title == to {
+        some(entry)
+      } else if title == from {
+        none
+      } else {
+        before.affected.row((id, title))
+      }
+  }
+}
+
+spec fn has_same_list(before: State, after: State, id: Text) -> Bool {
+  every title: Text {
+    after.affected.row((id, title)) == before.affected.row((id, title))
+  }
+}

@@ -216,7 +216,8 @@ pub State is saved_state.Stored {
       proved require if before.is_valid() { after.is_valid() }
       proved require if before.is_valid() {
         after.has_scans_within(before.wiki.last_page_revision)
-          and (preview.lists_follow_scans(before, after) or lists_follow_moves(before, after))
+          and (preview.lists_follow_scans(before, after)
+            or preview.lists_follow_move(before, after))
       }
     }
   }
@@ -262,6 +263,16 @@ data Move { from: Text, to: Text }
 
 // The move that this change makes from this title, or to it.
 fn move_at(before: State, after: State, title: Text) -> Move? {
+  claim if result is some(move) {
+    (title == move.from or title == move.to)
+      and wiki.is_moved(before.wiki, after.wiki, move.from, move.to)
+  } else {
+    every other: Text {
+      not wiki.is_moved(before.wiki, after.wiki, title, other)
+        and not wiki.is_moved(before.wiki, after.wiki, other, title)
+    }
+  }
+
   if before.wiki.moved_title(title, after.wiki) is some(to) { return Move { from: title, to } }
   Move { from: try after.wiki.moved_title(title, before.wiki), to: title }
 }
@@ -275,14 +286,6 @@ fn is_carried(before: State, after: State, id: Text, move: Move) -> Bool {
 
 fn is_only_moved(before: State, after: State, id: Text, title: Text) -> Bool {
   move_at(before, after, title) is some(move) and is_carried(before, after, id, move)
-}
-
-// No scan moves on, and an entry changes only by going with its page to another title.
-spec fn lists_follow_moves(before: State, after: State) -> Bool {
-  identical(after.scans, before.scans) and every id: Text, title: Text {
-    after.affected.row((id, title)) == before.affected.row((id, title))
-      or is_only_moved(before, after, id, title)
-  }
 }
 
 // Only a revert has a `base` while it's open, so a proposal is previewed against the latest text.

@@ -77,9 +77,22 @@ pub fn Wiki.move_page(edit self, from: Str, to: Name) {
 // Returns the title that this page has in `other`, if each wiki has only its own title for it. A
 // page is known by its revision.
 pub fn Wiki.moved_title(self, title: Str, other: Wiki) -> Text? {
+  claim if result is some(to) {
+    is_moved(self, other, title, to)
+  } else {
+    every to: Text { not is_moved(self, other, title, to) }
+  }
+
   if other.pages.has(title) { return none }
   revision = try @pages.read(title, page => page.revision)
   other.pages.all_with_key(it => it.revision, revision).keys().first_where(to => not @pages.has(to))
+}
+
+pub spec fn is_moved(before: Wiki, after: Wiki, from: Text, to: Text) -> Bool {
+  before.pages.row(from) is some(page)
+    and after.pages.row(to)?.revision == some(page.revision)
+    and before.pages.row(to) is none
+    and after.pages.row(from) is none
 }
 
 pub spec fn Wiki.page_revision(self, title: Text) -> Int { @pages.row(title)?.revision else 0 }
