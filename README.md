@@ -82,6 +82,10 @@ names another, and 0 means no template. While the template's text differs from t
 proposal is `outdated`, and making or approving it gets 409 with that code. Only texts count, so a
 revert to that text ends it. An empty text isn't the same as no template.
 
+A move isn't an edit. Open requests list the page under its new title at once, and its groups keep
+their versions, acceptances and waits. A move gets 400 `bad_name` if no new page could have the
+title `to`, then 404 `not_found` if there's no such page, and then 409 `title_taken`.
+
 A large preview is made in the background, at about 10,000 ordinary pages a second. Until it's done,
 `blocked_by` is `preview_pending`, the groups are provisional, and reading the affected list,
 accepting and approving get 409 with that code. A request that's rejected or withdrawn in that time
@@ -164,9 +168,12 @@ Proved of every route and job:
   or used to, directly or through others. A preview is finished only once it has passed the last
   page.
 - When a preview passes a page, it records the result of comparing it under the request's two texts,
-  or no difference if the page can't call the template. Its list changes in no other way. This is
-  the one rule here that isn't also enforced as the server runs. It supposes that no stored page or
-  preview is ahead of the count of saves, which every change keeps true.
+  or no difference if the page can't call the template. Its list changes in no other way, except
+  by a move. This is the one rule here that isn't also enforced as the server runs. It supposes that
+  no stored page or preview is ahead of the count of saves, which every change keeps true.
+- A page is only ever saved with a new revision, or moved with its text, revision and last editor to
+  a title that had no page. A move leaves nothing under the old title, and takes the page's entry in
+  every open request's list with it, unaltered.
 
 Proved of the functions that decide:
 - A complete review is never judged incomplete.
@@ -175,13 +182,16 @@ Proved of the functions that decide:
 - Recording a change in a page's difference clears the acceptances of the groups that it left and
   joined, keeps their starts, and leaves the other groups alone.
 - Dropping a reviewer's acceptances of a request leaves none of them, nor any start of theirs.
+- Given a valid name that a URL can hold, a move succeeds exactly when the page exists and that
+  title is free. It changes no other page, and no template, request or group. A refused one changes
+  nothing.
 - Given the calls that were found in each text, following them misses no template, in either
   direction.
 
 Checked on every change, but not proved:
 - An open request and its groups have the right counts of the pages in its preview, and a group
-  whose pages change gets a new version. This is what ties the proofs about groups and width to
-  those about pages.
+  whose pages change gets a new version, unless one was only moved. This is what ties the proofs
+  about groups and width to those about pages.
 - A member's pages take at most 256 MB.
 
 Only tested:
@@ -192,15 +202,16 @@ Only tested:
 - A page's pattern. Groups are told apart by their kind and a SHA-256 digest of the whole pattern.
 - So the affected list's exactness, which pages share a group, finding a loop on *any* stored page,
   and which edits alter a preview all rest partly on tests. They're compared with a plain model over
-  thousands of random edits, reviews and reverts. Its pages have several lines and named arguments,
-  and it knows the loops of a page that's too large. Where several diffs are equally short, it
-  follows the real one.
+  thousands of random edits, moves, reviews and reverts. Its pages have several lines and named
+  arguments, and it knows the loops of a page that's too large. Where several diffs are equally
+  short, it follows the real one.
 - That a group does get a start when it should, and loses it with its last page. What `since` lists,
   and that a list of groups is accepted whole or not at all.
 - That a new request gets the threshold and the waiting period in the settings, and that making a
   reviewer an editor drops their acceptances of every open request.
 - That a proposal gets the right `from`, also if an older release made it, and that an older
   release's requests are regrouped or keep their groups.
+- Which names a URL can hold, and which error a refused move gets.
 - That authors get equal time for previews, and that a step which fails holds up no others.
 - That valid requests succeed, previews finish and a revert is never held up. The quotas on
   requests, races, crashes and what the replies hold.
