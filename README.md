@@ -148,50 +148,51 @@ time from it. The rules that they're about are in src/state_rules.stet.
 
 Proved of every route and job:
 - A template changes only as a request for that very text is approved, or as an administrator
-  restores one of its revisions and a review of that is opened. Both take effect in the same change.
+  restores one of its revisions and a review of that is opened. Both take effect at once.
 - A request is made in the caller's name, and keeps its author, template, text, `from`, threshold
   and waiting period. Decisions, decided requests' groups and templates' past revisions never
   change.
 - A proposal is approved only while the template's text is that of its `from` revision.
-- A request is stored as provisional just if it's rejected or withdrawn while its preview is
+- A request is marked `provisional` exactly when it's rejected or withdrawn while its preview is
   pending, and it stays so.
 - An acceptance, an approval or a rejection is the caller's own, made as a reviewer at the present
   time, and never by the request's author. Only its author withdraws a request, and nobody withdraws
   a revert's review. No acceptance carries over to another version of its group.
 - A request is approved only if it has no `new_loop`, `possible_loop` or `too_large` group, and each
   group has an acceptance. If it's wide, each has two by different people, and the waiting period
-  has passed since its start or, if it has none, since the second.
-- A group gets a start only as it gets its second acceptance, at that time, while its request is
-  wide.
-- Nothing is approved while its preview is pending. A change to a template sends every open preview
-  back to the start. Saving a page marks as pending the previews of each template that it may call,
-  or used to, directly or through others. A preview is finished only once it has passed the last
-  page.
-- When a preview passes a page, it records the result of comparing it under the request's two texts,
-  or no difference if the page can't call the template. Its list changes in no other way, except
-  by a move. This is the one rule here that isn't also enforced as the server runs. It supposes that
-  no stored page or preview is ahead of the count of saves, which every change keeps true.
+  has passed since the group's start or, if it has none, since its second acceptance.
+- A group's start, the time that its wait runs from even if it's cleared, can only be the moment of
+  a second acceptance that was given while the request was wide.
+- Nothing is approved while its preview is pending. A change to any template has every open preview
+  made again. Saving a page makes a preview pending if the page may call its template, or used to,
+  directly or through others. A preview is finished only once it has gone through every page.
+- For each page that it goes through, a preview records the result of comparing it under the
+  request's two texts, or no difference if the page can't call the template. An open request's list
+  changes in no other way, except by a move. This rule alone isn't also enforced as the server runs,
+  so it supposes that the stored data was written by this program.
 - A page is only ever saved with a new revision, or moved with its text, revision and last editor to
   a title that had no page. A move leaves nothing under the old title, and takes the page's entry in
   every open request's list with it, unaltered.
 
 Proved of the functions that decide:
-- A complete review is never judged incomplete.
+- A request whose groups have all the acceptances and waits that they need is never refused for the
+  lack of them.
 - Given a page's two expansions, it counts as affected exactly when they differ, and a loop that
   only the second has makes it `new_loop`.
-- Recording a change in a page's difference clears the acceptances of the groups that it left and
-  joined, keeps their starts, and leaves the other groups alone.
-- Dropping a reviewer's acceptances of a request leaves none of them, nor any start of theirs.
+- Recording that a page has left, joined or been altered in a group clears that group's acceptances,
+  keeps its start, and leaves the other groups alone.
+- Dropping a reviewer's acceptances of a request leaves none of them, nor any start that they gave.
 - Given a valid name that a URL can hold, a move succeeds exactly when the page exists and that
   title is free. It changes no other page, and no template, request or group. A refused one changes
   nothing.
-- Given the calls that were found in each text, following them misses no template, in either
-  direction.
+- Given the calls that were found in each text, no template is missed among those that a page may
+  call, or those that may call a template, directly or through others.
 
 Checked on every change, but not proved:
-- An open request and its groups have the right counts of the pages in its preview, and a group
-  whose pages change gets a new version, unless one was only moved. This is what ties the proofs
-  about groups and width to those about pages.
+- Every page in an open request's list is counted in its group, and every affected one toward
+  whether the request is wide. The proved rules about approval rely on these counts.
+- A group whose pages change gets a new version, unless one was only moved. So a version fixes the
+  changes that a reviewer accepts, but not their titles, and a move while they read can hide one.
 - A member's pages take at most 256 MB.
 
 Only tested:
@@ -204,7 +205,9 @@ Only tested:
   and which edits alter a preview all rest partly on tests. They're compared with a plain model over
   thousands of random edits, moves, reviews and reverts. Its pages have several lines and named
   arguments, and it knows the loops of a page that's too large. Where several diffs are equally
-  short, it follows the real one.
+  short, the model takes the program's choice.
+- That a group keeps its acceptances and its wait until a rule takes them away. The proofs would let
+  any route drop them, and REVIEWS.md has a case where one wrongly does.
 - That a group does get a start when it should, and loses it with its last page. What `since` lists,
   and that a list of groups is accepted whole or not at all.
 - That a new request gets the threshold and the waiting period in the settings, and that making a
