@@ -333,6 +333,61 @@ test "a moved page is listed under its new title, and its group's review stands"
   })
 }
 
+test "swapping two titles and swapping them back doesn't get a change accepted unseen" {
+  with_server(() => {
+    team = Team()
+    Team { ann, bo, .. } = team
+    team.publish("Fact", `{{{1}}}`)
+    pages = [("A", `Area {{Fact|5|6}}`), ("B", `Dose {{Fact|5|500}} mg`), ("C", "Plain")]
+    for (title, text) in pages { _ = save_page(ann, title, text) }
+    request = propose(ann, "Fact", `{{{2}}}`)
+    seen = group_at(previewed(bo, request), 0)
+    for _ in 0..2 {
+      for (from, to) in [("A", "X"), ("B", "A"), ("X", "B")] {
+        expect move_page(ann, from, to).status() == 200
+      }
+    }
+
+    refused = accept_groups(bo, request, [seen])
+    expect refused.status() == 409 and refused.text_at("error") == "group_changed"
+    expect titles(bo, request, "group={seen.id}&since={seen.version}") == ["A", "B"]
+
+    accept_all(bo, request)
+    accepted = bo.get(request)
+    expect move_page(ann, "C", "D").status() == 200 and move_page(ann, "A", "B").status() == 409
+    expect bo.get(request).body == accepted.body and not accepted.contains("blocked_by")
+  })
+}
+
+test "a move sends just its page's group back for review, and that group's wait runs on" {
+  with_hour_wait(() => {
+    team = Team()
+    Team { ann, bo, .. } = team
+    team.publish("T", `{{{1}}} km {{{2|}}}`)
+    for title in ["B", "C", "D"] { _ = save_page(ann, title, `{{T|5}}`) }
+    _ = save_page(ann, "E", `{{T|5|6}}`)
+    request = propose(ann, "T", `{{{1}}} mi`)
+    team.both_accept(request)
+    seen = bo.get(request)
+    large = group_at(seen, 1)
+    wait(30m)
+    expect move_page(ann, "D", "A").int_at("revision") == 3
+    for _ in 0..2 {
+      now = bo.get(request)
+      expect now.json_at("groups.0") == seen.json_at("groups.0")
+      expect now.int_at("groups.1.pages") == 3 and now.text_at("groups.1.sample") == "A"
+      expect now.int_at("groups.1.acceptances.size") == 0
+      expect titles(bo, request, "group={large.id}&since={large.version}") == ["A"]
+      kill()
+      start([])
+    }
+
+    wait(10m)
+    team.both_accept(request)
+    expect bo.get(request).text_at("waits_until") == seen.text_at("waits_until")
+  })
+}
+
 test "a wait starts again when a reviewer who started it is made an editor" {
   with_hour_wait(() => {
     (team, dee) = (Team(), new_reviewer("dee"))
