@@ -136,7 +136,7 @@ fn World.edit_page(edit self) {
   @saved = @saved.filter(other => other != title) + [title]
 }
 
-// Only the title changes, so whatever a reviewer has seen of the page still counts.
+// What a reviewer has seen stays under the title that they saw it by.
 fn World.move_a_page(edit self) {
   (from, to) = (pick(edit @rng, @titles), pick(edit @rng, ["O", "P", "Q", "R", "S", "T"]))
   expected = if not @plain.pages.has(from) { 404 } else if @plain.pages.has(to) { 409 } else { 200 }
@@ -155,20 +155,10 @@ fn World.move_a_page(edit self) {
   if @open.any(request => request.seen.any(seen => not of_page(seen.entries, from).is_empty())) {
     @met.add("an accepted page that's moved")
   }
-
-  for edit request in @open {
-    retitle(edit request.checked, from, to)
-    for edit seen in request.seen { retitle(edit seen.entries, from, to) }
-  }
 }
 
 fn swapped(title: Text, first: Text, second: Text) -> Text {
   if title == first { second } else if title == second { first } else { title }
-}
-
-fn retitle(edit entries: List<Entry>, from: Text, to: Text) {
-  for edit entry in entries { entry.page.title = swapped(entry.page.title, from, to) }
-  entries.sort_by(entry => entry.page.title)
 }
 
 fn World.propose_edit(edit self) {

@@ -1,5 +1,6 @@
 // These tests run the real server on a simulated network, disk and clock.
 import json
+import random { Rng }
 import tasks
 import server/access_test { Customer }
 import server/request_search
@@ -385,6 +386,49 @@ test "a move sends just its page's group back for review, and that group's wait 
     wait(10m)
     team.both_accept(request)
     expect bo.get(request).text_at("waits_until") == seen.text_at("waits_until")
+  })
+}
+
+// Now and then swaps two of the titles P0 to P4, whether or not they have pages.
+fn shuffle_titles(editor: TestClient, edit rng: Rng) {
+  if rng.below(3) != 0 { return }
+  (first, second) = ("P{rng.below(5)}", "P{rng.below(5)}")
+  for (from, to) in [(first[..], "Spare"), (second[..], first[..]), ("Spare", second[..])] {
+    _ = move_page(editor, from, to)
+  }
+}
+
+test "whatever is moved meanwhile, a reviewer whose acceptance stands has read every change" {
+  set_time_limit(5m)
+  with_server(() => {
+    (ann, bo) = (sign_up("ann"), new_reviewer("bo"))
+    for (title, text) in [("P1", `1 {{Box}}`), ("P2", "Plain"), ("P3", `3 {{Box}}`)] {
+      _ = save_page(ann, title, text)
+    }
+
+    request = propose(ann, "Box", "box")
+    var rng = random.new(1), statuses = Set<Int>()
+    for _ in 0..100 {
+      seen = group_at(previewed(bo, request), 0)
+      var shown = Set<Text>(), from = ""
+      loop {
+        shuffle_titles(ann, edit rng)
+        list = bo.get("{request}/pages?group={seen.id}&limit=1&from={from}")
+        if list.int_at("items.size") == 0 { break }
+        shuffle_titles(ann, edit rng)
+        page = bo.get("{request}/pages/{list.text_at("items.0.title")}")
+        if page.status() == 200 { shown.add(page.text_at("after.text")) }
+        if not list.contains(`"next"`) { break }
+        from = list.text_at("next")
+      }
+
+      shuffle_titles(ann, edit rng)
+      status = accept_groups(bo, request, [seen]).status()
+      if status == 200 { expect shown.keys().sorted() == ["1 box", "3 box"] }
+      statuses.add(status)
+    }
+
+    expect statuses.keys().sorted() == [200, 409]
   })
 }
 

@@ -181,9 +181,8 @@ pub State is saved_state.Stored {
     // page.
     tx.guard_rule(
       "a group whose pages change gets a new version",
-      affected.all_changes(before.affected, ((id, title), was, new) => {
-        (is_regrouped(before, after, id, was) and is_regrouped(before, after, id, new))
-          or is_only_moved(before, after, id, title)
+      affected.all_changes(before.affected, ((id, _), was, new) => {
+        is_regrouped(before, after, id, was) and is_regrouped(before, after, id, new)
       }),
     )
 
@@ -282,10 +281,6 @@ fn is_carried(before: State, after: State, id: Text, move: Move) -> Bool {
   after.affected.get((id, move.to)) == before.affected.get((id, move.from))
     and not before.affected.has((id, move.to))
     and not after.affected.has((id, move.from))
-}
-
-fn is_only_moved(before: State, after: State, id: Text, title: Text) -> Bool {
-  move_at(before, after, title) is some(move) and is_carried(before, after, id, move)
 }
 
 // Only a revert has a `base` while it's open, so a proposal is previewed against the latest text.
