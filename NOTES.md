@@ -1,9 +1,7 @@
 # Notes
 
 ## Open questions about the spec
-1. Should a move send the page's groups back for review? Here it doesn't, since a move isn't an edit
-   and the groups hold the same changes. But affected lists go by title, so a reviewer who is
-   partway through one can miss a page that's moved meanwhile, or see it twice, and still accept.
+None.
 
 ## Rules that must always hold
 1. A template changes only when a request is approved, or an administrator reverts it.
@@ -18,7 +16,8 @@
 9. A request keeps the author, template, `from`, threshold and waiting period that it was made with.
 10. An approval replaces only the very text that the proposal was written against.
 11. More requests don't give a member more of the time for previews, while another member waits.
-12. An acceptance never stands for a change that its reviewer wasn't shown.
+12. An acceptance never stands for a change that its reviewer wasn't shown, whatever is moved
+    meanwhile.
 13. Two affected pages share a group exactly when they have the same kind and pattern.
 14. A saved page clears only the groups that it leaves, joins or is altered in.
 15. A move never loses a page or overwrites one, and never leaves a page under both titles.
@@ -37,8 +36,8 @@
   on other lines leaves the review standing, unless it changes that place or the page's kind.
 - That includes adding a line below a page's last, and removing it again. An edit that itself adds
   or removes a final line break still affects the page.
-- A group changes when a page joins or leaves it, or one of its pages' previews is altered. That
-  clears its acceptances, and gives it a new version.
+- A group changes when a page joins or leaves it, or one of its pages is moved or has its
+  preview altered. That clears its acceptances, and gives it a new version.
 - `possible_loop` blocks approval, even of an edit that may be harmless. A page is in that group if
   it's too large both ways, and could reach both the template and any cycle of calls, whichever way
   its conditions go. It stays there until it's mended or small enough again.
@@ -122,8 +121,8 @@
   is renamed.
 - Moving is refused for `bad_name`, then `not_found`, and then `title_taken`, which a blank page or
   the page itself also causes. Only `to` can be a `bad_name`.
-- Every open request lists the page under its new title at once. It hasn't left or joined a group,
-  so versions, acceptances and waits stand, `since` ignores the move, and no preview is set back.
+- Every open request lists the page under its new title at once. It counts as altered in its group,
+  which it hasn't left, and no preview is set back.
 
 ### Limits
 - Anyone may join. Any member can clear a group's acceptances by saving one of its pages, and 40 of

@@ -82,9 +82,10 @@ names another, and 0 means no template. While the template's text differs from t
 proposal is `outdated`, and making or approving it gets 409 with that code. Only texts count, so a
 revert to that text ends it. An empty text isn't the same as no template.
 
-A move isn't an edit. Open requests list the page under its new title at once, and its groups keep
-their versions, acceptances and waits. A move gets 400 `bad_name` if no new page could have the
-title `to`, then 404 `not_found` if there's no such page, and then 409 `title_taken`.
+Open requests list a moved page under its new title at once. Reviewers read a group by its titles,
+so the move counts as altering the page there: its group has to be accepted again, though its wait
+runs on, and the other groups stand. A move gets 400 `bad_name` if no new page could have the title
+`to`, then 404 `not_found` if there's no such page, and then 409 `title_taken`.
 
 A large preview is made in the background, at about 10,000 ordinary pages a second. Until it's done,
 `blocked_by` is `preview_pending`, the groups are provisional, and reading the affected list,
@@ -123,11 +124,11 @@ group of their own. Groups come by kind, then smallest first, and then by `id`.
 | `lost`, `gained` | up to 20 words each, with `(other)` first and then in byte order |
 | `words_left_out` | how many more the two have, if any. Those count for grouping too |
 | `sample` | its first title, while the request is open |
-| `version` | new whenever a page joins it, leaves it or is altered in it, which clears its `acceptances` |
+| `version` | new whenever a page joins it, leaves it, is altered in it or is moved, which clears its `acceptances` |
 
-`?group=ID&since=V` lists the pages that joined a group, or were altered, after its version V. A
-kind that has just one group can also be accepted by `kind` and `version`. With more, that gets 409
-`several_groups`.
+`?group=ID&since=V` lists the pages that joined a group, or were altered or moved, after its
+version V. A kind that has just one group can also be accepted by `kind` and `version`. With more,
+that gets 409 `several_groups`.
 
 If a group gets its second acceptance while the request is wide, its wait runs on from then, even
 when it's cleared and has to be accepted again. That start is forgotten when its last page leaves,
@@ -172,7 +173,7 @@ Proved of every route and job:
   so it supposes that the stored data was written by this program.
 - A page is only ever saved with a new revision, or moved with its text, revision and last editor to
   a title that had no page. A move leaves nothing under the old title, and takes the page's entry in
-  every open request's list with it, unaltered.
+  every open request's list with it, with the same difference.
 
 Proved of the functions that decide:
 - A request whose groups have all the acceptances and waits that they need is never refused for the
@@ -183,16 +184,16 @@ Proved of the functions that decide:
   keeps its start, and leaves the other groups alone.
 - Dropping a reviewer's acceptances of a request leaves none of them, nor any start that they gave.
 - Given a valid name that a URL can hold, a move succeeds exactly when the page exists and that
-  title is free. It changes no other page, and no template, request or group. A refused one changes
-  nothing.
+  title is free. It changes no other page and no template, and adds no acceptance. A refused one
+  changes nothing.
 - Given the calls that were found in each text, no template is missed among those that a page may
   call, or those that may call a template, directly or through others.
 
 Checked on every change, but not proved:
 - Every page in an open request's list is counted in its group, and every affected one toward
   whether the request is wide. The proved rules about approval rely on these counts.
-- A group whose pages change gets a new version, unless one was only moved. So a version fixes the
-  changes that a reviewer accepts, but not their titles, and a move while they read can hide one.
+- A group whose pages change or are moved gets a new version. So a version fixes both the changes
+  that a reviewer accepts and the titles that they read them by.
 - A member's pages take at most 256 MB.
 
 Only tested:

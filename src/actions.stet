@@ -45,9 +45,9 @@ pub fn move_page(edit state: State, from: Str, to: Name) -> Int {
     other == from or other == to or state.wiki.pages.row(other) == was.pages.row(other)
   }
 
-  // Nor is any template, request, group or scan.
-  claim identical(state.wiki.templates, was.templates)
-  claim identical(state, State { ..old state, wiki: state.wiki, affected: state.affected })
+  // Nor is any template or scan, nor any request but for its groups.
+  claim identical(state.wiki.templates, was.templates) and identical(state.scans, (old state).scans)
+  claim preview.has_only_regrouped(old state, state)
 
   check_fits_in_path(to)
   revision = error.found(state.wiki.pages.read(from, page => page.revision))

@@ -64,7 +64,7 @@ pub RequestIndexes is store.Indexes<Text, EditRequest> {
 }
 
 // A page in an affected list. `version` is the one that it gave its group, by joining it or by
-// being altered.
+// being altered or moved.
 pub data Entry { difference: Difference, version: Int }
 
 // `kind` is a request's id and a kind's name.

@@ -308,28 +308,29 @@ test "a group's wait runs on when it's cleared, and starts again once it has bee
   })
 }
 
-test "a moved page is listed under its new title, and its group's review stands" {
+test "a moved page is listed and previewed under its new title alone" {
   with_hour_wait(() => {
     team = Team()
     Team { ann, bo, .. } = team
     request = team.propose_town()
     team.both_accept(request)
-    (seen, page) = (bo.get(request), bo.get("{request}/pages/D").body)
-    small = group_at(seen, 0)
+    (small, page) = (group_at(bo.get(request), 0), bo.get("{request}/pages/D").body)
     wait(30m)
     expect move_page(ann, "D", "Dorf").status() == 200
     for _ in 0..2 {
-      expect bo.get(request).body == seen.body.replace(`"sample":"D"`, `"sample":"Dorf"`)
       expect titles(bo, request, "") == ["A", "B", "C", "Dorf"]
       expect titles(bo, request, "group={small.id}") == ["Dorf"]
-      expect titles(bo, request, "group={small.id}&since={small.version}") == []
+      expect titles(bo, request, "group={small.id}&since={small.version}") == ["Dorf"]
       expect bo.get("{request}/pages/Dorf").body == page
       expect bo.get("{request}/pages/D").status() == 404
       kill()
       start([])
     }
 
+    // It's alone in its group, which still keeps its start.
     wait(30m)
+    expect approve(bo, request) == "needs_review"
+    team.both_accept(request)
     expect approve(bo, request) == "approved"
   })
 }

@@ -147,14 +147,14 @@ pub fn resume_for_page(edit state: State, calls: [Text], now: Moment) {
   }
 }
 
-// Call this when a page is moved. No expansion depends on a title, so its entries stay as they are,
-// and so do their groups. Every list is searched, since a pending one may have an entry for a text
-// whose calls the page has lost.
+// Call this when a page is moved. No expansion depends on a title, but reviewers read a group by
+// its titles, so the page counts as altered in it. Every list is searched, since a pending one may
+// have an entry for a text whose calls the page has lost.
 pub fn follow_move(edit state: State, from: Str, to: Str) {
   require from != to
-  claim identical(state, State { ..old state, affected: state.affected })
+  claim has_only_regrouped(old state, state) and identical(state.scans, (old state).scans)
   claim every id: Text {
-    if state.requests.row(id) is some(request) and request.review.is_open() {
+    if (old state).requests.row(id) is some(request) and request.review.is_open() {
       has_followed(old state, state, id, from, to)
     } else {
       has_same_list(old state, state, id)
@@ -163,6 +163,7 @@ pub fn follow_move(edit state: State, from: Str, to: Str) {
 
   ids = state.open_ids()
   for done, id in ids {
+    invariant has_only_regrouped(old state, state)
     invariant every other: Text {
       if ids[..done].has(other) {
         has_followed(old state, state, other, from, to)
@@ -171,9 +172,12 @@ pub fn follow_move(edit state: State, from: Str, to: Str) {
       }
     }
 
-    entry = state.affected.get((id, from)) else continue
+    difference = state.affected.get((id, from))?.difference else continue
+    var request = state.requests.get(id) else panic("it was just listed")
+    request.review.move_page(edit state.groups, id, difference.group(), difference.group())
     state.affected.remove((id, from))
-    state.affected.insert((id, to), entry)
+    state.affected.insert((id, to), Entry { difference, version: request.review.last_version })
+    state.requests.put(id, request)
   }
 }
 

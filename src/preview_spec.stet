@@ -22,8 +22,14 @@ pub spec fn lists_follow_scans(before: State, after: State) -> Bool {
 
 // Steps only move scans on and regroup open requests, so several can be taken as one change.
 pub spec fn has_only_scanned(before: State, after: State) -> Bool {
-  identical(after.wiki, before.wiki)
-    and identical(after.proposed, before.proposed)
+  identical(after.wiki, before.wiki) and has_only_regrouped(before, after) and every id: Text {
+    is_moved_on(before.wiki, before.scans.row(id), after.scans.row(id))
+  }
+}
+
+// No request changes, except that some groups of the open ones may need review again.
+pub spec fn has_only_regrouped(before: State, after: State) -> Bool {
+  identical(after.proposed, before.proposed)
     and every id: Text {
       differs_only_in_groups(before.requests.row(id), after.requests.row(id))
     }
@@ -31,9 +37,6 @@ pub spec fn has_only_scanned(before: State, after: State) -> Bool {
       after.groups.rows.row(key) == before.groups.rows.row(key)
         or (before.requests.row(key.0)?.review.decision is none
           and group.is_cleared(before.groups.rows.row(key), after.groups.rows.row(key)))
-    }
-    and every id: Text {
-      is_moved_on(before.wiki, before.scans.row(id), after.scans.row(id))
     }
 }
 
@@ -118,20 +121,18 @@ pub spec fn lists_follow_move(before: State, after: State) -> Bool {
   }
 }
 
-// If the request's list had an entry for `from`, that's now under `to`, which had none. Nothing
+// If the request's list had a difference for `from`, that's now under `to`, which had none. Nothing
 // else in the list has changed.
 spec fn has_followed(before: State, after: State, id: Text, from: Text, to: Text) -> Bool {
   entry = before.affected.row((id, from)) else return has_same_list(before, after, id)
-  before.affected.row((id, to)) is none and every title: Text {
-    after.affected.row((id, title))
-      == if title == to {
-        some(entry)
-      } else if title == from {
-        none
-      } else {
-        before.affected.row((id, title))
-      }
-  }
+  before.affected.row((id, to)) is none
+    and after.affected.row((id, to))?.difference == some(entry.difference)
+    and after.affected.row((id, from)) is none
+    and every title: Text {
+      title == from
+        or title == to
+        or after.affected.row((id, title)) == before.affected.row((id, title))
+    }
 }
 
 spec fn has_same_list(before: State, after: State, id: Text) -> Bool {

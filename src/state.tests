@@ -153,13 +153,13 @@ test "a page can't be moved without its entries, nor they without it, nor altere
   rule = "a moved page takes its entry in every open preview with it"
   expect broken_rule(ready, as_member("cy"), state => state.wiki.move_page("A", "B")) == rule
   expect broken_rule(ready, as_member("cy"), state => preview.follow_move(edit state, "A", "B"))
-    == "a group whose pages change gets a new version"
+    == "a preview lists only stored pages"
 
   is_altered = each(true, false)
   refusal = broken_rule(ready, as_member("cy"), state => {
     _ = actions.move_page(edit state, "A", "B")
     if is_altered {
-      _ = state.affected.update((id, "B"), entry => { entry.version += 1 })
+      _ = state.affected.update((id, "B"), entry => { entry.difference.digest = [0; 32] })
     }
   })
 

@@ -205,6 +205,13 @@ pub State is saved_state.Stored {
     )
 
     tx.guard_rule(
+      "a preview lists only stored pages",
+      affected.all_changes(before.affected, ((_, title), _, new) => {
+        new is none or wiki.pages.has(title)
+      }),
+    )
+
+    tx.guard_rule(
       "a member's pages take at most 256 MB",
       wiki.bytes_saved_by(tx.user_id) <= 256_000_000,
       message: "The pages that you have saved take too much room.",
@@ -276,9 +283,9 @@ fn move_at(before: State, after: State, title: Text) -> Move? {
   Move { from: try after.wiki.moved_title(title, before.wiki), to: title }
 }
 
-// Whether the request's list has the same entry as it had, under the page's new title alone.
+// Whether the request's list has the same difference as it had, under the page's new title alone.
 fn is_carried(before: State, after: State, id: Text, move: Move) -> Bool {
-  after.affected.get((id, move.to)) == before.affected.get((id, move.from))
+  after.affected.get((id, move.to))?.difference == before.affected.get((id, move.from))?.difference
     and not before.affected.has((id, move.to))
     and not after.affected.has((id, move.from))
 }

@@ -189,9 +189,9 @@ fn main() {
   server = start()
   request = wait_while(ann, id, "preview_pending")
   if request.affected_pages != page_count + 1 { panic("the preview missed some pages") }
+  check_move(ann, id)
   accept_all(admin, request)
   accept_all(bo, request)
-  check_move(ann, id)
 
   _ = wait_while(ann, id, "waiting")
   decide(bo, id, "approve")
