@@ -705,6 +705,26 @@ test "another edit sends just the groups that it alters back for review" {
   })
 }
 
+test "a request is previewed again after each edit that a page may meet along with it" {
+  with_server(() => {
+    team = Team()
+    Team { admin, ann, bo, .. } = team
+    for (template, text) in [("T", "a"), ("U", "u"), ("H", "h"), ("W", "w")] {
+      team.publish(template, text)
+    }
+
+    for (title, text) in [("P", `{{T}} {{U}}`), ("Q", `{{W}}`)] { _ = save_page(ann, title, text) }
+    request = propose(ann, "T", `b {{H}}`)
+    for step, (template, text) in [("U", "v"), ("H", "i"), ("W", `{{T}}`), ("W", "w")] {
+      accept_all(bo, request)
+      if step == 3 { _ = revert(admin, template, 2, 1) } else { team.publish(template, text) }
+      seen = previewed(bo, request)
+      expect seen.int_at("group_count") == 1 and seen.int_at("groups.0.acceptances.size") == 0
+      expect titles(bo, request, "").join(" ") == if step == 2 { "P Q" } else { "P" }
+    }
+  })
+}
+
 test "an edit that moves a request's change to another line sends its group back for review" {
   with_server(() => {
     team = Team()

@@ -78,6 +78,33 @@ test "saving an unrelated page leaves the preview up to date" {
   expect state.is_previewed(id)
 }
 
+// Has the administrator remove a template, or approves a first text for it.
+fn edit_template(edit state: State, name: Name, is_revert: Bool) {
+  policy = Policy { wide_from: 9, waiting_period: 1h }
+  var tx = saved_state.fake_tx("al", now + 1s, roles.administrator)
+  if is_revert {
+    wanted = actions.Revert { template: name, from: 1, to: 0, summary: "Undo" }
+    _ = actions.revert(edit state, edit tx, wanted, policy)
+  } else {
+    proposal = Proposal { template: name, source: Source(`{{Unit}}`), summary: "New" }
+    id = actions.propose(edit state, edit tx, proposal, policy)
+    actions.approve(edit state, saved_state.fake_tx("bo", now + 1s, roles.reviewer), id)
+  }
+}
+
+test "an unrelated approval or revert leaves a preview where it was, whether ready or pending" {
+  var (state, id) = proposed_unit()
+  set_template(edit state, "Map", "map")
+  start(edit state, id, now)
+  set_page(edit state, "Other", `{{Map}}`)
+  advance(edit state, id, now, max_work: each(1, work_per_step))
+  scan = state.scans.get(id)
+  (template, is_revert): (Name, Bool) = each(("Map", true), ("Unused", false))
+  edit_template(edit state, template, is_revert)
+  expect state.scans.get(id) == scan
+  expect finish(edit state, id) == ["Direct", "Indirect"]
+}
+
 // A page, before and after N goes from one text to another.
 fn compare_under(before: Text, after: Text, page: Str) -> ComparedPage {
   comparison = Comparison { template: "N", before, after, calls_after: [] }
