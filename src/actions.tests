@@ -4,6 +4,7 @@ import random { Rng }
 import server/saved_state
 import ./api/request_view { GroupView, RequestView }
 import ./difference { Hunk }
+import ./edit_request { Scan }
 import ./model { Markup, PagePreview, PlainWiki, pick, random_markup, template_names }
 import ./source { SourceText }
 import ./patterns { Pattern }
@@ -192,9 +193,28 @@ fn World.revert_edit(edit self) {
   to = @rng.below(from)
   wanted = Revert { template: name_of(template), from, to, summary: "Undo" }
   var id = ""
+  scans = @state.scans.all().to_map()
   @change("admin", (state, tx) => { id = revert(edit state, edit tx, wanted, policy) })
-  @plain.edits.push((template, history[to]))
+  @publish(template, history[to], scans)
   @open.push(OpenRequest { id, template, text: history[to], reverted_from: from })
+}
+
+// Edits the model's template. Checks that the real edit has restarted the previews that it's
+// related to, and has left the others as they were in `scans`.
+fn World.publish(edit self, template: Text, text: Markup?, scans: Map<Text, Scan>) {
+  for request in copy @open {
+    undone = request.reverted_from.map(from => @plain.history(request.template)[from])
+    compared: List<Markup?> = [undone else @plain.latest(request.template), request.text]
+    scan = @state.scans.get(request.id) else panic("an open request has a scan")
+    if @plain.may_call_both(template, [text], request.template, compared) {
+      expect scan.is_at_start()
+    } else {
+      expect scans.get(request.id) == scan
+      @met.add("an unrelated edit")
+    }
+  }
+
+  @plain.edits.push((template, text))
 }
 
 fn World.view_of(self, id: Str) -> RequestView { RequestView(@state, id, @now) }
@@ -277,6 +297,7 @@ fn World.try_approval(edit self, index: Int) {
   request = copy @open[index]
   expected = @expected_outcome(request, @now + 10m)
   @met.add(expected)
+  scans = @state.scans.all().to_map()
   @change("bo", (state, tx) => approve(edit state, tx, request.id)) catch e {
     expect e.code == expected
 
@@ -293,8 +314,8 @@ fn World.try_approval(edit self, index: Int) {
 
   // This doesn't go by the groups, so it would notice a loop that they all missed.
   expect not @pages(request).any(page => page.creates_loop())
-  if request.reverted_from is none { @plain.edits.push((request.template, request.text)) }
   _ = @open.remove(index)
+  if request.reverted_from is none { @publish(request.template, request.text, scans) }
 }
 
 fn World.reject_request(edit self, index: Int) {
@@ -472,6 +493,7 @@ test "affected lists, acceptances and approvals agree with the plain model" {
     "template_loop",
     "waiting",
     "hidden loop",
+    "an unrelated edit",
     "a start lost with its last page",
     "a wait that outlasted its acceptances",
     "pages that share a pattern",

@@ -292,6 +292,29 @@ fn PlainWiki.templates_with(self, template: Str, text: Markup?) -> Templates {
 
 pub fn PlainWiki.show(self, page: [Markup]) -> Shown { show(page, @templates_with("", none)) }
 
+// Whether some page may call both templates, directly or through others, when each has its latest
+// text or one of these.
+pub fn PlainWiki.may_call_both(
+  self,
+  first: Text,
+  first_texts: [Markup?],
+  second: Text,
+  second_texts: [Markup?],
+) -> Bool {
+  for first_text in first_texts + [@latest(first)] {
+    edited = PlainWiki { ..self, edits: @edits + [(first, first_text)] }
+    for second_text in second_texts + [@latest(second)] {
+      templates = edited.templates_with(second, second_text)
+      for _, page in @pages {
+        called = page.flat_map(line => chains(line, templates, [])).flat_map(chain => chain)
+        if called.has(first) and called.has(second) { return true }
+      }
+    }
+  }
+
+  false
+}
+
 // Every page under two texts of a template, by title.
 pub fn PlainWiki.preview(self, template: Text, from: Markup?, to: Markup?) -> List<PagePreview> {
   (old_templates, new_templates) = (@templates_with(template, from), @templates_with(template, to))
