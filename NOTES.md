@@ -6,7 +6,8 @@ None.
 ## Rules that must always hold
 1. A template changes only when a request is approved, or an administrator reverts it.
 2. An edit that creates a template loop on any stored page can't be approved.
-3. The affected list holds exactly the pages whose expanded text changes.
+3. A ready request's affected list holds exactly the pages whose expanded text changes, after any
+   approval or revert too.
 4. Nothing is approved until a reviewer other than its author has accepted every group.
 5. A wide change is approved only when two different reviewers accept every group as it now is, and
    each group has had its whole wait.
@@ -22,6 +23,8 @@ None.
 14. A saved page clears only the groups that it leaves, joins or is altered in.
 15. A move never loses a page or overwrites one, and never leaves a page under both titles.
 16. A moved page reads exactly as it did, but for its title.
+17. An approval or a revert restarts every preview that it's related to. Within the limit that
+    README.md gives, it leaves the others as they were.
 
 ## Other rules
 ### Review
@@ -88,6 +91,8 @@ None.
 - Proposing takes a step of the preview at once, unless it's another author's turn. The reply then
   says `preview_pending`, however small the preview is.
 - Accepting or approving takes a step of a pending preview, whoever's turn it is.
+- A page may call a template if it names it in any branch, taken or not. For a revert's review, the
+  texts that count are the undone one, the restored one and the template's latest.
 - A step that fails is logged, and tried again after 10 seconds. The other previews go on.
 
 ### Reverts

@@ -7,6 +7,7 @@ import ./edit_request { EditRequest, Status, Summary }
 import ./group { Acceptance, GroupId, GroupKey }
 import ./names { Name }
 import ./preview
+import ./related
 import ./review { Policy, Refusal, Review }
 import ./roles
 import ./scheduler
@@ -99,7 +100,8 @@ fn check_fits_in_path(name: Name) {
   }
 }
 
-// Each open request keeps an affected list, and every template edit has it previewed again.
+// Each open request keeps an affected list, and an edit to a related template has it previewed
+// again.
 fn check_quotas(state: State, author: Str, now: Moment) {
   if state.requests.count_by(it => it.open_by_author, author) >= 50 {
     fail error.new(429, "you have too many open requests", code: "too_many")
@@ -139,6 +141,7 @@ pub fn revert(edit state: State, edit tx: Tx, wanted: Revert, policy: Policy) ->
   }
 
   state.requests.insert(id, request)
+  preview.start(edit state, id, tx.now)
   publish(edit state, id, request, tx.now)
   id
 }
@@ -244,6 +247,11 @@ fn close(edit state: State, id: Str, take decided: EditRequest, now: Moment) {
 
 fn publish(edit state: State, id: Str, request: EditRequest, now: Moment) {
   source = state.new_source(id, request)
+  saved = related.Edit {
+    template: request.template,
+    old_calls: state.wiki.calls_of(request.template),
+  }
+
   state.wiki.save_template(request.template, Revision { source, request: id, at: now })
-  preview.restart_all(edit state, now)
+  preview.restart_related(edit state, saved, now)
 }

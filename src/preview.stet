@@ -2,7 +2,8 @@
 //
 // A preview may cover every page, and other writers wait for a change, so it's made in short steps.
 // They go through the pages in the order that those were last saved. Saving a page moves it to the
-// end, where the scan will meet it again, and editing a template sends the scan back to the start.
+// end, where the scan will meet it again, and editing a related template sends the scan back to the
+// start.
 part preview_spec
 
 import server/http
@@ -13,6 +14,7 @@ import ./expansion { Expanded }
 import ./group { GroupKey }
 import ./groups { Groups }
 import ./patterns { Pattern, PatternId }
+import ./related
 import ./review { Review }
 import ./scheduler
 import ./source { Source }
@@ -86,31 +88,19 @@ pub fn start(edit state: State, id: Str, now: Moment) {
   state.scans.put(id, Scan { through: 0, due: now })
 }
 
-// Call this when a template changes. Even an unrelated one can alter a preview, since a page may
-// pass its text to the template under review.
-pub fn restart_all(edit state: State, now: Moment) {
+// Call this once a template has changed.
+pub fn restart_related(edit state: State, saved: related.Edit, now: Moment) {
+  restart(edit state, state.related_ids(saved), now)
+}
+
+fn restart(edit state: State, ids: [Text], now: Moment) {
   claim identical(state, State { ..old state, scans: state.scans })
   claim every id: Text {
-    if state.requests.row(id) is some(request) and request.review.is_open() {
-      state.scans.row(id) == some(Scan { through: 0, due: now })
-    } else {
-      state.scans.row(id) == (old state).scans.row(id)
-    }
+    state.scans.row(id)
+      == if ids.has(id) { some(Scan { through: 0, due: now }) } else { (old state).scans.row(id) }
   }
 
-  ids = state.open_ids()
-  for done, id in ids {
-    invariant every other: Text {
-      state.scans.row(other)
-        == if ids[..done].has(other) {
-          some(Scan { through: 0, due: now })
-        } else {
-          (old state).scans.row(other)
-        }
-    }
-
-    start(edit state, id, now)
-  }
+  for id in ids { start(edit state, id, now) }
 }
 
 // Raise this when a release would preview some page differently, so that no request is approved on
@@ -120,7 +110,7 @@ const version = 5
 pub fn is_outdated(state: State) -> Bool { state.preview_version != version }
 
 pub fn upgrade(edit state: State, now: Moment) {
-  restart_all(edit state, now)
+  restart(edit state, state.open_ids(), now)
   state.preview_version = version
 }
 
@@ -259,7 +249,7 @@ fn compare_pages(wiki: Wiki, comparison: Comparison, after: Int, max_work: Int) 
   }
 
   // A page reaches the template before it meets either text, so the same pages depend on both.
-  callers = wiki.callers_of(comparison.template)
+  callers = wiki.callers_of([comparison.template])
   vocabulary = comparison.vocabulary()
   var batch = Batch { through: after }, work = 0
   max_pages = max(max_work / work_per_page, 1)

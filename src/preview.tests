@@ -12,8 +12,9 @@ import ./wiki { Revision }
 const now = Moment.epoch()
 
 fn set_template(edit state: State, name: Name, text: SourceText) {
+  saved = related.Edit { template: name, old_calls: state.wiki.calls_of(name) }
   state.wiki.save_template(name, Revision { source: Source(text), request: "", at: now })
-  restart_all(edit state, now)
+  restart_related(edit state, saved, now)
 }
 
 fn set_page(edit state: State, title: Name, text: SourceText) {
@@ -57,7 +58,7 @@ test "pages join and leave the list as they and other templates are edited" {
 
 test "a page that's saved after the scan has passed it is compared again" {
   var (state, id) = proposed_unit()
-  restart_all(edit state, now)
+  start(edit state, id, now)
   advance(edit state, id, now, max_work: 1)
   set_page(edit state, "Direct", "No calls")
   expect finish(edit state, id) == ["Indirect"]

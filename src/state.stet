@@ -11,6 +11,7 @@ import ./group { Acceptance, GroupKey }
 import ./groups { Groups }
 import ./older_groups
 import ./preview
+import ./related
 import ./review { Decision, Review }
 import ./roles
 import ./source { Source }
@@ -82,6 +83,12 @@ pub fn State.open_ids_for(self, template: Str) -> List<Text> {
   }
 
   @requests.all_with_key(it => it.open_by_template, template).keys()
+}
+
+// The open requests whose previews this edit may have altered.
+pub fn State.related_ids(self, saved: related.Edit) -> List<Text> {
+  open = @requests.all_with_key(it => it.status, Status.open.name).to_list()
+  related.ids(saved, @wiki, open, @proposed)
 }
 
 // Whether no open request for this template has a preview that counts as up to date.

@@ -104,7 +104,7 @@ test "only an administrator's change may hold a revert" {
 test "a stale preview can't be approved" {
   (ready, id) = ready_request()
   expect broken_rule(ready, as_reviewer("bo"), state => {
-    preview.restart_all(edit state, now)
+    preview.start(edit state, id, now)
     state.mark_approved(id)
   }) == "a request is approved only while its preview is up to date"
 }
@@ -124,15 +124,16 @@ test "the change that approves a request can't also save a page or another templ
   }) == "a request is approved only while its preview is up to date"
 }
 
-test "a template can't be saved without restarting the other requests' previews" {
+test "a template can't be saved without restarting the related requests' previews" {
   var (ready, id) = ready_request(), tx = saved_state.fake_tx("ann", now + 1s)
+  _ = actions.save_page(edit ready, tx, "B", Source(`{{Box|{{Other}}}}`))
   proposal = Proposal { template: "Other", source: Source("new"), summary: "Tidy" }
   other = actions.propose(edit ready, edit tx, proposal, policy)
   left = each(Scan { through: 1, due: none }, Scan { through: 1, due: now })
   expect broken_rule(ready, as_reviewer("bo"), state => {
     actions.approve(edit state, as_reviewer("bo"), other)
     state.scans.put(id, left)
-  }) == "a change to a template sends every open preview back to the start"
+  }) == "a change to a template sends every related preview back to the start"
 }
 
 test "a page that reaches a template, or used to, can't be saved without telling its previews" {
@@ -247,7 +248,7 @@ test "an approval has to publish, and a revert has to restore and be reviewed fo
     state.requests.put("new", EditRequest { ..new_request("al"), from: none, reverted_to: 0, base })
     if restores {
       state.wiki.save_template("Box", Revision { source: none, request: "new", at: now })
-      preview.restart_all(edit state, now)
+      for open in state.open_ids() { preview.start(edit state, open, now) }
     }
   })
 
@@ -375,7 +376,7 @@ test "nobody withdraws another's request, or a revert's review" {
 test "a request can't be dropped with the wrong mark on its record, or be marked at another time" {
   var (ready, id) = ready_request()
   (is_pending, rejects, is_marked) = (each(true, false), each(true, false), each(true, false))
-  if is_pending { preview.restart_all(edit ready, now) }
+  if is_pending { preview.start(edit ready, id, now) }
   refusal = broken_rule(ready, as_reviewer("bo"), state => {
     if rejects { actions.reject(edit state, as_reviewer("bo"), id) }
     _ = state.requests.update(id, request => { request.is_provisional = is_marked })

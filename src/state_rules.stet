@@ -36,9 +36,10 @@ pub State is saved_state.Stored {
     proved require is_reviewed
 
     is_restarted = tx.keeps_rule(
-      "a change to a template sends every open preview back to the start",
-      wiki.templates.all_changes(before.wiki.templates, (_, _, _) => {
-        after.open_ids().all(id => scans.get(id) is some(scan) and scan.is_at_start())
+      "a change to a template sends every related preview back to the start",
+      wiki.templates.all_changes(before.wiki.templates, (name, _, _) => {
+        saved = related.Edit { template: name, old_calls: before.wiki.calls_of(name) }
+        after.related_ids(saved).all(id => scans.get(id) is some(scan) and scan.is_at_start())
       }),
     )
     proved require is_restarted

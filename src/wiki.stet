@@ -15,7 +15,12 @@ pub data Template { source: Source?, revision: Int }
 // `request` is the id of the edit request or the revert that made it.
 pub data Revision { source: Source?, request: Text, at: Moment }
 
-pub data PageIndexes { revision: store.Index<Int>, editor: store.Index<Text> }
+pub data PageIndexes {
+  revision: store.Index<Int>,
+  editor: store.Index<Text>,
+  calls: store.Index<Text>,
+}
+
 pub data TemplateIndexes { calls: store.Index<Text> }
 
 // What a page and each template that it calls count for in a quota, besides the page's text.
@@ -30,7 +35,15 @@ pub PageIndexes is store.Indexes<Text, Page> {
     @revision.add_unique(page.revision)
     overhead = page_overhead + call_overhead * page.source.calls.size
     @editor.add_amount(page.editor, page.source.text.size + overhead)
+    add_all(edit @calls, page.source.calls)
   }
+}
+
+// With this loop in `add_keys` itself, a proof would know nothing of the other indexes.
+fn add_all(edit index: store.Index<Text>, keys: [Text]) {
+  claim every key: Text { index.has(key) == ((old index).has(key) or keys.has(key)) }
+
+  for key in keys { index.add(key) }
 }
 
 pub TemplateIndexes is store.Indexes<Text, Template> {
@@ -189,7 +202,7 @@ pub fn Wiki.may_loop_with(
   reached.has(template) and graph.dependency_order(reached.keys(), edges) is :cycle(_)
 }
 
-fn Wiki.calls_of(self, template: Str) -> List<Text> {
+pub fn Wiki.calls_of(self, template: Str) -> List<Text> {
   @templates.read(template, stored => copy stored.source?.calls else []) else []
 }
 
@@ -205,14 +218,14 @@ pub fn Wiki.called_by(self, templates: [Text]) -> Set<Text> {
   reachable(templates, name => @calls_of(name))
 }
 
-// Returns this template, and all that may call it, directly or through others.
-pub fn Wiki.callers_of(self, template: Text) -> Set<Text> {
-  claim result.has(template)
+// Returns these templates, and all that may call them, directly or through others.
+pub fn Wiki.callers_of(self, templates: [Text]) -> Set<Text> {
+  claim every name in templates { result.has(name) }
   claim every name in result {
     every caller in @direct_callers_of(name) { result.has(caller) }
   }
 
-  reachable([template], name => @direct_callers_of(name))
+  reachable(templates, name => @direct_callers_of(name))
 }
 
 fn Wiki.direct_callers_of(self, template: Str) -> List<Text> {
@@ -223,6 +236,11 @@ fn Wiki.direct_callers_of(self, template: Str) -> List<Text> {
   }
 
   @templates.all_with_key(it => it.calls, template).keys()
+}
+
+// How many pages have a call of this template in their own text.
+pub fn Wiki.count_pages_calling(self, template: Str) -> Int {
+  @pages.count_by(it => it.calls, template)
 }
 
 fn reachable(start: [Text], neighbors: fn(Str) -> List<Text>) -> Set<Text> {

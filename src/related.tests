@@ -1,0 +1,55 @@
+import server/saved_state
+import ./actions { Proposal }
+import ./names { Name }
+import ./review { Policy }
+import ./source { SourceText }
+import ./state { State }
+import ./wiki { Revision }
+
+// Returns the templates whose requests are related to an edit of X, from a text that called Old.
+fn related_templates(pages: [SourceText], work: Int = max_work) -> List<Text> {
+  now = Moment.epoch()
+  var state = State {}, tx = saved_state.fake_tx("ann", now)
+  templates: List<(Name, SourceText)> = [
+    ("X", `{{Inner}}`),
+    ("Inner", `{{New}}`),
+    ("OverX", `{{X}}`),
+    ("OverT", `{{T}}`),
+  ]
+  for (name, text) in templates {
+    state.wiki.save_template(name, Revision { source: Source(text), request: "", at: now })
+  }
+
+  for at, text in pages {
+    _ = state.wiki.save_page(Name.of("P{at}") else panic("it's a name"), Source(text), "ann")
+  }
+
+  proposals: List<(Name, SourceText)> = [
+    ("X", "x"),
+    ("Old", "x"),
+    ("New", "x"),
+    ("T", "x"),
+    ("WillCall", `{{OverX}}`),
+  ]
+  for (template, text) in proposals {
+    proposal = Proposal { template, source: Source(text), summary: "Edit" }
+    _ = actions.propose(edit state, edit tx, proposal, Policy { wide_from: 9, waiting_period: 1h })
+  }
+
+  requests = state.requests.all().to_list()
+  saved = Edit { template: "X", old_calls: ["Old"] }
+  found = ids(saved, state.wiki, requests, state.proposed, work)
+  requests.filter(((id, _)) => found.has(id)).map(((_, request)) => copy request.template)
+}
+
+test "it takes a page to relate two templates, even if one calls the other" {
+  expect related_templates([`{{T}} {{Old}} {{Inner}}`]) == []
+  expect related_templates([`{{OverX}}`, `{{OverT}}`]) == ["X", "Old", "New"]
+  expect related_templates([`{{#if:|{{OverX|{{OverT}}}}}}`, ""]) == ["X", "Old", "New", "T"]
+  expect related_templates([`{{WillCall}}`]) == ["WillCall"]
+}
+
+test "where telling them apart would take too long, every request is related" {
+  pages: List<SourceText> = [each(`{{X}}`, `{{WillCall}}`)]
+  expect related_templates(pages, work: 1) == ["X", "Old", "New", "T", "WillCall"]
+}
