@@ -21,6 +21,26 @@ test "a template sees only its own arguments" {
     == :text("none x!")
 }
 
+test "a link's label stays with it, in an argument, a condition or a default" {
+  templates: List<(Text, Text)> = [("Link", `See {{{1}}}.`), ("Box", `{{{capital}}}, {{{1|none}}}`)]
+  (page, text) = each(
+    (`{{Link|[[Paris|the capital]]}}`, `See [[Paris|the capital]].`),
+    (`{{Box|capital=[[Paris|City of Light]]|17}}`, `[[Paris|City of Light]], 17`),
+    (
+      `{{Link|[[File:A.png|thumb|alt=A [[Paris|view]]]]|x}}`,
+      `See [[File:A.png|thumb|alt=A [[Paris|view]]]].`,
+    ),
+    (`{{Link|[[Paris|{{Box|capital=a|b}}]]}}`, `See [[Paris|a, b]].`),
+    (`{{#if:|[[a|b]]|c}}`, `c`),
+    (`{{{x|[[a|b]]}}}`, `[[a|b]]`),
+    (`{{Link|[[a|b}} ]]`, `See [[a. ]]`),
+    (`{{Link|<nowiki>[[</nowiki>a|b]]}}`, `See [[a.`),
+    (`{{#if:[[a|b]]}}`, `b]]`),
+  )
+
+  expect expanded(page, templates) == :text(text)
+}
+
 test "conditions" {
   expect expanded(`{{#if: x | yes | no }}{{#if: | yes | no }}{{#if: | yes }}`) == :text("yesno")
   expect expanded(`{{#ifeq: a |a| same | other }}{{#ifeq:a|A|same|other}}`) == :text("sameother")
