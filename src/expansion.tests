@@ -1,3 +1,6 @@
+import random
+import ./model { pick }
+
 fn expanded(page: Str, templates: List<(Text, Text)> = []) -> Expanded {
   var work = 0
   by_name = Map.of_pairs(templates)
@@ -39,6 +42,66 @@ test "a link's label stays with it, in an argument, a condition or a default" {
   )
 
   expect expanded(page, templates) == :text(text)
+}
+
+// The brackets in the last three can't open or close a link outside them.
+const link_pieces: List<Text> = [
+  "[[",
+  "[[",
+  "]]",
+  "]]",
+  "|",
+  "|",
+  "|",
+  "a",
+  " n =",
+  "] [ ",
+  `<nowiki>[[</nowiki>`,
+  `{{Id|[[}}`,
+  `{{{x|]]}}}`,
+]
+
+// Escapes each bar that's in a link. A link that has been closed loses its opening brackets.
+fn with_links_escaped(take pieces: List<Text>) -> List<Text> {
+  for end, piece in copy pieces {
+    if piece != "]]" { continue }
+    start = pieces[..end].find_last_where(other => other == "[[") else continue
+    pieces[start] = "##"
+    for edit inner in pieces[start..end] {
+      if inner == "|" { inner = "<nowiki>|</nowiki>" }
+    }
+  }
+
+  pieces
+}
+
+// Returns what the page reads, or none if it isn't valid. It reads # and > as brackets.
+fn reading(page: Str) -> Text? {
+  _ = markup.parse(page) catch _ { return none }
+  templates: List<(Text, Text)> = [("Id", `{{{1}}}`), ("T", `{{{1|}}}/{{{2|}}}/{{{3|}}}/{{{n|}}}`)]
+  :text(text) = expanded(page, templates) else panic("it's small, and has no loop")
+  text.replace("#", "[").replace(">", "]")
+}
+
+// Like brackets, these two can't be part of an argument's name.
+fn without_brackets(page: Str) -> Text { page.replace("[", "#").replace("]", ">") }
+
+test "a bar in a link reads as if it were escaped, unless that would leave a condition no branch" {
+  (open, close, bars_needed) =
+    each((`{{T|`, "}}", 0), (`{{{x|`, "}}}", 0), (`{{#if:`, "}}", 1), (`{{#ifeq:`, "}}", 2))
+
+  var rng = random.new(1)
+  for _ in 0..5_000 {
+    pieces = List.filled_by(rng.below(10), _ => pick(edit rng, link_pieces))
+    escaped = with_links_escaped(pieces)
+    meant = if escaped.count(piece => piece == "|") >= bars_needed { escaped } else { pieces }
+    page = "[[{open}{pieces.join("")}{close}]]"
+    expect (page, reading(page))
+      == (page, reading(without_brackets("[[{open}{meant.join("")}{close}]]")))
+
+    // No text that was valid before links were read has stopped being so.
+    expect reading(page) is not none or reading(without_brackets(page)) is none
+  }
 }
 
 test "conditions" {

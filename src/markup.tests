@@ -44,6 +44,8 @@ const pieces: List<Text> = [
   "}}",
   "|",
   "=",
+  "[[",
+  "]]",
   "#if:",
   "#ifeq:",
   "é",

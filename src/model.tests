@@ -10,6 +10,7 @@ pub type Markup =
   | word(Text)
   | flood  // Ten million z's, which no page has room for.
   | pair(Markup, Markup)
+  | link(target: Markup, label: Markup)
   | parameter(name: Text, default: Markup?)
   | call(template: Text, arguments: List<Argument>)
   | unless_blank(Markup, Markup, Markup)
@@ -37,7 +38,8 @@ pub fn random_markup(edit rng: Rng, depth: Int = 2) -> Markup {
   match rng.below(20) {
     0 | 1 => random_markup(edit rng, 0)
     2 => :flood
-    3..=7 => :pair(parts[0], parts[1])
+    3..=6 => :pair(parts[0], parts[1])
+    7 => :link(parts[0], parts[1])
     8 | 9 => :parameter(pick(edit rng, ["1", "2", "n"]), parts[0])
     10 => :parameter(pick(edit rng, ["1", "2", "n"]), none)
     11..=16 => {
@@ -55,6 +57,7 @@ pub fn Markup.written(self) -> Text {
     :word(text) => text
     :flood => `{{Ten|`.repeat(7) + "z" + "}}".repeat(7)
     :pair(a, b) => a.written() + b.written()
+    :link(a, b) => "[[ {a.written()}|{b.written()} ]]"
     :parameter(name, none) => "\{\{\{{name}}}}"
     :parameter(name, some(default)) => "\{\{\{{name}|{default.written()}}}}"
     :call(name, arguments) => "\{\{ {name}{arguments.map(given => given.written()).join("")}}}"
@@ -71,7 +74,7 @@ fn Argument.written(self) -> Text {
 fn Markup.calls(self) -> List<Text> {
   match self {
     :word(_) | :flood | :parameter(_, none) => []
-    :pair(a, b) => a.calls() + b.calls()
+    :pair(a, b) | :link(a, b) => a.calls() + b.calls()
     :parameter(_, some(default)) => default.calls()
     :call(name, arguments) => arguments.flat_map(given => given.value.calls()) + [name]
     :unless_blank(a, b, c) | :if_equal(a, b, c) => a.calls() + b.calls() + c.calls()
@@ -93,6 +96,7 @@ fn Frame.run(self, markup: Markup, edit shown: Shown) -> Text {
       "z"
     }
     :pair(a, b) => @run(a, edit shown) + @run(b, edit shown)
+    :link(a, b) => "[[ {@run(a, edit shown)}|{@run(b, edit shown)} ]]"
     :parameter(name, none) => @values.get(name) else "\{\{\{{name}}}}"
     :parameter(name, some(default)) => @values.get(name) else @run(default, edit shown)
     :unless_blank(test, a, b) => {
@@ -195,7 +199,7 @@ pub fn PagePreview.pattern(self) -> Pattern {
   plain_pattern(@before.text, @after.text, @templates)
 }
 
-fn count_missing(text: Str) -> Int { text.count("]]") + text.count("}}}") }
+fn count_missing(text: Str) -> Int { text.count("[[Template:") + text.count("}}}") }
 
 fn words_of(text: Str) -> List<Text> {
   var spaced = ""
