@@ -23,7 +23,8 @@ None.
 14. A saved page clears only the groups that it leaves, joins or is altered in.
 15. A move never loses a page or overwrites one, and never leaves a page under both titles.
 16. A moved page reads exactly as it did, but for its title.
-17. An approval or a revert restarts every preview that it's related to. Within the limit that
+17. A text that has been valid is always valid, since stored texts are parsed again for each use.
+18. An approval or a revert restarts every preview that it's related to. Within the limit that
     README.md gives, it leaves the others as they were.
 
 ## Other rules
@@ -111,6 +112,7 @@ None.
 - A page that loops or is too large has an error in place of its expanded text, and is affected if
   that error changes. One that's too large both ways isn't affected.
 - A missing template expands to `[[Template:Name]]`, and a missing parameter to `{{{name}}}`.
+- Brackets pair from the left, so `[[[` opens one link.
 - Arguments, tests and branches are trimmed of spaces. A template's name can't be computed.
 - Names are compared exactly, case included. They have 1 to 255 bytes, no space at either end, no
   control characters and none of `{}[]<>|#=`, and aren't `.` or `..`.

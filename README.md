@@ -48,7 +48,12 @@ as $admin $url/templates/People/revert --json '{"from":1,"to":0,"summary":"Too s
 | `{{{size}}}`, `{{{size\|small}}}` | A parameter, and one with a default |
 | `{{#if: test \| then \| else }}` | A test for text that isn't blank. The last part is optional |
 | `{{#ifeq: a \| b \| then \| else }}` | A test for equal texts |
+| `[[Paris\|the capital]]` | A link, which is kept as it's written. Its bars don't divide the braces around it |
 | `<nowiki>{{</nowiki>` | Text that isn't markup |
+
+Each `]]` closes the nearest open `[[` within the same braces, and one that's never closed there is
+plain text. Only brackets as written count, outside `<nowiki>`. Calls, parameters and conditions
+work inside a link. If links would leave a condition with no branch, all of its own bars divide it.
 
 ## Routes
 A member is an `editor`, a `reviewer` or an `administrator`, and each role includes the ones before

@@ -29,14 +29,75 @@ const max_nesting = 40
 
 const special = ascii_set("\{}|<")
 const name_end = ascii_set("\{}|=")
+const brackets = ascii_set("[]")
 
 pub fn parse(text: Str) -> List<Node> {
-  var input = scan.new(text)
-  parse_nodes(edit input, 0)
+  var input = scan.new(text), links = Links {}
+  parse_nodes(edit input, 0, edit links)
 }
 
-// Reads to the end of the text or, inside braces, to the end of the current part.
-fn parse_nodes(edit input: Scanner, nesting: Int) -> List<Node> {
+// Follows the links within one pair of braces. A bar is only known to be in one once that's closed.
+type Links {
+  starts: List<Size> = [],  // The positions of the parts so far that don't begin inside a link.
+  open: List<Size> = [],    // How many of those there were at each `[[` that's still open.
+}
+
+fn Links.follow(edit self, text: Str) {
+  var input = scan.new(text)
+  while not input.is_at_end() {
+    if input.eat("[[") {
+      @open.push(@starts.size)
+    } else if input.eat("]]") {
+      if @open.pop() is some(size) { @starts.truncate(size) }
+    } else {
+      _ = input.next()
+      _ = input.eat_until_one_of(brackets)
+    }
+  }
+}
+
+// What's between two bars. `lead` is the first of those and the label, as they were written.
+data Part { lead: Str, label: Text?, nodes: List<Node> }
+
+// Reads the parts that are left in these braces. A bar in a link doesn't begin one, unless there
+// would then be fewer than `fewest`.
+fn parse_parts(
+  edit input: Scanner,
+  nesting: Int,
+  has_labels: Bool = false,
+  fewest: Int = 1,
+) -> List<Part> {
+  var parts = List<Part>(), links = Links {}, start = input.offset()
+  loop {
+    label = if has_labels { eat_label(edit input) } else { none }
+    lead = input.text_since(start)
+    links.starts.push(parts.size)
+    parts.push(Part { lead, label, nodes: parse_nodes(edit input, nesting, edit links) })
+    start = input.offset()
+    if not input.eat("|") { break }
+  }
+
+  if fewest <= links.starts.size < parts.size { joined(parts, links.starts) } else { parts }
+}
+
+// Each part that isn't at one of `starts` goes on the end of the part before it.
+fn joined(take parts: List<Part>, starts: [Size]) -> List<Part> {
+  var whole = List<Part>()
+  for at, part in take parts {
+    if starts.get(whole.size) == some(at) {
+      whole.push(part)
+    } else {
+      edit nodes = whole[whole.size - 1].nodes
+      nodes.push(:text(part.lead))
+      nodes.append(part.nodes)
+    }
+  }
+
+  whole
+}
+
+// Reads to the end of the text or, inside braces, to the next bar or their end.
+fn parse_nodes(edit input: Scanner, nesting: Int, edit links: Links) -> List<Node> {
   var nodes = List<Node>()
   while not input.is_at_end() {
     start = input.offset()
@@ -52,7 +113,9 @@ fn parse_nodes(edit input: Scanner, nesting: Int) -> List<Node> {
     } else {
       _ = input.next()
       _ = input.eat_until_one_of(special)
-      nodes.push(:text(input.text_since(start)))
+      text = input.text_since(start)
+      if nesting > 0 { links.follow(text) }
+      nodes.push(:text(text))
     }
   }
 
@@ -65,7 +128,7 @@ fn is_at_part_end(take ahead: Scanner) -> Bool { ahead.eat("|") or ahead.eat("}}
 fn parse_braces(edit input: Scanner, start: Size, nesting: Int) -> Node {
   if nesting > max_nesting { fail SyntaxError { mistake: :too_deep, offset: start } }
   (node, closing) = if input.eat("\{") {
-    (parse_parameter(edit input, nesting), "}}}")
+    (parse_parameter(edit input, start, nesting), "}}}")
   } else if input.eat_token("#") {
     (parse_choice(edit input, start, nesting), "}}")
   } else {
@@ -79,40 +142,48 @@ fn parse_braces(edit input: Scanner, start: Size, nesting: Int) -> Node {
   node
 }
 
-fn parse_parameter(edit input: Scanner, nesting: Int) -> Node {
+fn parse_parameter(edit input: Scanner, start: Size, nesting: Int) -> Node {
   name = parse_name(edit input)
-  :parameter(name, if input.eat("|") { parse_nodes(edit input, nesting) } else { none })
+  if not input.eat("|") { return :parameter(name, none) }
+  var parts = parse_parts(edit input, nesting)
+  if parts.size > 1 {
+    fail SyntaxError { mistake: :unclosed_braces, offset: start }
+  }
+
+  :parameter(name, take_first(edit parts))
 }
 
 fn parse_choice(edit input: Scanner, start: Size, nesting: Int) -> Node {
   malformed = SyntaxError { mistake: :bad_condition, offset: start }
-  condition: Condition = if input.eat("if:") {
-    :not_blank(parse_nodes(edit input, nesting))
-  } else if input.eat("ifeq:") {
-    left = parse_nodes(edit input, nesting)
-    if not input.eat("|") { fail malformed }
-    :equal(left, parse_nodes(edit input, nesting))
+  tests = if input.eat("if:") { 1 } else if input.eat("ifeq:") { 2 } else { fail malformed }
+  var parts = parse_parts(edit input, nesting, fewest: tests + 1)
+  if parts.size - tests is not 1 | 2 { fail malformed }
+  first = take_first(edit parts)
+  condition: Condition = if tests == 1 {
+    :not_blank(first)
   } else {
-    fail malformed
+    :equal(first, take_first(edit parts))
   }
 
-  if not input.eat("|") { fail malformed }
-  if_true = parse_nodes(edit input, nesting)
-  if_false = if input.eat("|") { parse_nodes(edit input, nesting) } else { List<Node>() }
-  if input.eat("|") { fail malformed }
+  if_true = take_first(edit parts)
+  if_false = if parts.is_empty() { List<Node>() } else { take_first(edit parts) }
   :choice(condition, if_true, if_false)
 }
 
+fn take_first(edit parts: List<Part>) -> List<Node> { parts.remove(0).nodes }
+
 fn parse_call(edit input: Scanner, nesting: Int) -> Node {
   template = parse_name(edit input)
+  if not input.eat("|") { return :call(template, []) }
   var arguments = List<Argument>(), position = 0
-  while input.eat("|") {
-    name = eat_label(edit input) else {
+  for part in take parse_parts(edit input, nesting, has_labels: true) {
+    Part { label, nodes, .. } = take part
+    name = label else {
       position += 1
       "{position}"
     }
 
-    arguments.push(Argument { name, value: parse_nodes(edit input, nesting) })
+    arguments.push(Argument { name, value: nodes })
   }
 
   :call(template, arguments)

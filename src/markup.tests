@@ -32,6 +32,13 @@ test "malformed markup is refused, with its place" {
   expect parse("a<nowiki>b") fails SyntaxError { mistake: :unclosed_nowiki, offset: 1 }
 }
 
+test "links that are never closed, or are nested deeply, can fill a whole text" {
+  (opened, closed) = ("[[a|".repeat(33_000), "]]".repeat(33_000))
+  arguments = each((opened, 33_001), (opened + closed, 1), (closed + opened, 33_001))
+  [:call(_, found)] = parse(`{{Link|` + arguments.0 + "}}")[..] else panic("it's one call")
+  expect found.size == arguments.1
+}
+
 test "braces nest 40 deep" {
   expect parse(`{{A|`.repeat(40) + "}}".repeat(40)).size == 1
   expect parse(`{{A|`.repeat(41) + "}}".repeat(41)) fails SyntaxError { mistake: :too_deep, .. }

@@ -105,7 +105,7 @@ fn restart(edit state: State, ids: [Text], now: Moment) {
 
 // Raise this when a release would preview some page differently, so that no request is approved on
 // what an older release found.
-const version = 5
+const version = 6
 
 pub fn is_outdated(state: State) -> Bool { state.preview_version != version }
 
