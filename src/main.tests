@@ -974,6 +974,34 @@ test "a page that would loop doesn't stop a revert, but its review can't be appr
   })
 }
 
+fn cite(rows: Size) -> Text {
+  List
+    .filled_by(rows, n => `{{#if:{{{fieldN|}}}|Field N: {{{fieldN}}}. }}`.replace("N", "{n}"))
+    .join("")
+}
+
+fn books(count: Size) -> Text {
+  List.filled_by(count, n => "* \{\{Cite|field1=Book {n}}}").join("\n")
+}
+
+test "a long list of citations isn't too large, though a page whose calls keep doubling is" {
+  set_time_limit(5m)
+  with_server(() => {
+    team = Team()
+    Team { ann, bo, .. } = team
+    team.publish("Cite", cite(100))
+    expect save_page(ann, "Books", books(900)).status() == 201
+    request = propose(ann, "Cite", cite(105))
+    expect affected(bo, request) == [] and approve(bo, request) == "approved"
+    expect save_page(ann, "More", books(4_000)).status() == 201
+    expect page_text("More").ends_with("\n* Field 1: Book 3999.")
+
+    team.publish("D0", "")
+    for n in 1..=30 { team.publish("D{n}", "\{\{D{n - 1}}}".repeat(2)) }
+    expect refusal(save_page(ann, "Runaway", `{{D30}}`)) == (422, "too_large")
+  })
+}
+
 // Saves a page that calls T and Big, and makes it too large by a revert of Big to its revision 1.
 fn Team.save_too_large_page(self, text: Str) {
   for big in ["x".repeat(150_000), "x"] { @publish("Big", big) }
