@@ -123,8 +123,8 @@ test "a call in an argument or an untaken branch isn't a loop" {
 }
 
 // Templates T0 to T(size - 1), of which each calls the next as `wrap` says.
-fn chain(size: Size, wrap: fn(Str) -> Text) -> List<(Text, Text)> {
-  List.filled_by(size, i => ("T{i}", if i == size - 1 { "" } else { wrap("\{\{T{i + 1}}}") }))
+fn chain(size: Size, wrap: fn(Str) -> Text, last: Text = "") -> List<(Text, Text)> {
+  List.filled_by(size, i => ("T{i}", if i == size - 1 { last } else { wrap("\{\{T{i + 1}}}") }))
 }
 
 test "calls go 40 deep" {
@@ -134,4 +134,48 @@ test "calls go 40 deep" {
 
 test "an explosion of calls is stopped, even if it produces no text" {
   expect expanded(`{{T0}}`, chain(40, call => call.repeat(2))) == :too_large
+}
+
+// Expands a page that has `rows` thousand copies of this markup, by one call for each thousand.
+fn thousands_of(markup: Str, rows: Size) -> Expanded {
+  templates: List<(Text, Text)> = [("Row", markup.repeat(1_000)), ("Empty", ""), ("Id", `{{{1}}}`)]
+  expanded(`{{Row}}`.repeat(rows), templates)
+}
+
+test "a page expands a million calls, parameters and conditions, of any kind and at any depth" {
+  set_time_limit(5m)
+  (markup, count, text) = each(
+    (`{{Empty}}`, 1, ""),
+    (`{{Empty|a long name for an argument=x}}`, 1, ""),
+    (`{{{1|x}}}`, 1, "x"),
+    (`{{#if:|no|x}}`, 1, "x"),
+    (`{{#ifeq:||x}}`, 1, "x"),
+    (`{{Id|x}}`, 2, "x"),
+    (`{{#if:{{{1|}}}|no|{{{2|{{{3|word}}}}}}}}`, 4, "word"),
+    (`{{#if:||`.repeat(20) + "a few more words" + "}}".repeat(20), 20, "a few more words"),
+  )
+
+  expect thousands_of(markup, 1_000 / count) == :text(text.repeat(1_000_000 / count))
+}
+
+test "a page has 2 MB of text, however many templates that passes through" {
+  templates = chain(each(1, 2, 40), call => call, "x".repeat(100_000))
+  expect expanded(`{{T0}}`.repeat(18), templates) == :text("x".repeat(1_800_000))
+  expect expanded(`{{T0}}`.repeat(20), templates) == :too_large
+}
+
+test "whatever a runaway page repeats, it's stopped" {
+  set_time_limit(5m)
+  markup = each(
+    `{{Empty}}`,
+    `{{{1|}}}`,
+    `{{#if:|}}`,
+    `{{Row}}`,
+    `{{Gone}}`,
+    "x",
+    "<nowiki></nowiki>",
+    `{{Empty` + "|".repeat(150) + "}}",
+  )
+
+  expect thousands_of(markup, 25_000) == :too_large
 }
