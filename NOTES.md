@@ -135,7 +135,6 @@ None.
 - Anyone may join. Any member can clear a group's acceptances by saving one of its pages, and 40 of
   them can use up the open requests.
 - A text has up to 200,000 bytes, and a summary up to 2,000. Braces nest 40 deep, and so do calls.
-- A page is too large if expanding it parses and produces about 2 MB in all.
 - A page with over 40,000 lines, before and after together, is previewed as one change of its whole
   text.
 - A page of a list ends early if its items are very large, as groups with very long words can be.

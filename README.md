@@ -55,6 +55,13 @@ Each `]]` closes the nearest open `[[` within the same braces, and one that's ne
 plain text. Only brackets as written count, outside `<nowiki>`. Calls, parameters and conditions
 work inside a link. If links would leave a condition with no branch, all of its own bars divide it.
 
+A page is `too_large` if expanding it takes more than any of these:
+- 1,200,000 calls, parameters and conditions, or 3,000,000 arguments. Untaken branches don't count.
+- 2,000,000 bytes of text. That's the page and each template that it calls, once each, and all that
+  they produce, even for an argument or a test. Produced text counts once, however many calls it
+  comes out through, and again for each parameter that repeats it.
+- Calls 40 deep.
+
 ## Routes
 A member is an `editor`, a `reviewer` or an `administrator`, and each role includes the ones before
 it. Bodies are JSON, and an error has a code in `error` and a `message`. A list has `items`, and a

@@ -8,20 +8,56 @@ pub type Lookup = fn(Str) -> Text?
 // it from a preview. Each loop is written as in "A > B > A", and they're sorted.
 pub type Expanded = text(Text) | loops(List<Text>) | too_large
 
-// A few templates that each call the next twice could otherwise run for years. `max_work` counts
-// each byte that's parsed or produced, and `node_work` for each piece of markup that's expanded.
-const max_work = 2_000_000
-const node_work = 10
+// A few templates that each call the next twice could otherwise run for years. A byte of text
+// counts when it's parsed, and each time that it's written. A step is a call, a parameter or a
+// condition.
+const max_text = 2_000_000
+const max_steps = 1_200_000
+const max_arguments = 3_000_000
 const max_call_depth = 40
+
+// What a step or an argument costs, where a byte costs 1.
+const work_per_step = 10
 
 data TooLarge {}
 
-type Values = Map<Text, Text>
+// The text so far. Everything is written straight to its end, so that no level of calls copies it.
+type Output {
+  text: Text = "",
+  skips_spaces: Bool = false,  // It's at the start of something that's trimmed.
+}
+
+// Where something that's trimmed began.
+data Start { at: Size, skips_spaces: Bool }
+
+fn Output.add(edit self, piece: Str) {
+  kept = if @skips_spaces { piece.trim_start() } else { piece }
+  if not kept.is_empty() { @skips_spaces = false }
+  @text.add(kept)
+}
+
+fn Output.begin_trimmed(edit self) -> Start {
+  Start { at: @text.size, skips_spaces: replace(edit @skips_spaces, true) }
+}
+
+fn Output.end_trimmed(edit self, start: Start) {
+  @text.truncate(start.at + @text[start.at..].trim_end().size)
+  @skips_spaces = start.skips_spaces and @text.size == start.at
+}
+
+type Values = Map<Str, Text>
+
+// A template's markup, which is none if there's no such template.
+data Template { name: Text, body: Frozen<List<Node>>? }
 
 type Expander {
-  work: Int = 0,
-  parsed: Map<Text, Frozen<List<Node>>> = Map(),
-  calling: List<Text> = [],  // The templates that are being expanded, outermost first.
+  text: Int = 0,
+  steps: Int = 0,
+  arguments: Int = 0,
+  // Those that have been called. The next two have positions in it.
+  templates: List<Template> = [],
+  positions: Map<Text, Size> = Map(),
+  calling: List<Size> = [],  // The templates that are being expanded, outermost first.
   loops: Set<Text> = Set(),
 }
 
@@ -29,61 +65,76 @@ type Expander {
 pub fn expand(page: Str, lookup: Lookup, edit work: Int) -> Expanded {
   var expander = Expander {}
   expanded = expander.page(page, lookup) catch TooLarge(_) { Expanded.too_large }
-  work += expander.work
+  work += expander.text + work_per_step * (expander.steps + expander.arguments)
   expanded
 }
 
 fn Expander.page(edit self, source: Str, lookup: Lookup) -> Expanded {
   nodes = @parse(source)
-  text = @nodes(nodes, Values(), lookup)
-  if @loops.is_empty() { :text(text) } else { :loops(@loops.keys().sorted()) }
+  var output = Output {}
+  @nodes(nodes, Values(), lookup, edit output)
+  if @loops.is_empty() { :text(take output.text) } else { :loops(@loops.keys().sorted()) }
 }
 
-fn Expander.spend(edit self, work: Int) {
-  @work += work
-  if @work > max_work { fail TooLarge {} }
+fn spend(edit spent: Int, amount: Int, limit: Int) {
+  spent += amount
+  if spent > limit { fail TooLarge {} }
 }
 
 fn Expander.parse(edit self, source: Str) -> List<Node> {
-  @spend(source.size)
+  spend(edit @text, source.size, max_text)
   markup.parse(source) catch _ { panic("markup is checked before it's stored") }
 }
 
-fn Expander.nodes(edit self, nodes: [Node], values: Values, lookup: Lookup) -> Text {
-  var output = ""
-  for node in nodes {
-    // allow(may-not-terminate): Calls stop at `max_call_depth`, and the parser limits nesting.
-    piece = @node(node, values, lookup)
-    @spend(node_work + piece.size)
-    output.add(piece)
-  }
-
-  output
+fn Expander.write(edit self, piece: Str, edit output: Output) {
+  spend(edit @text, piece.size, max_text)
+  output.add(piece)
 }
 
-fn Expander.node(edit self, node: Node, values: Values, lookup: Lookup) -> Text {
+fn Expander.nodes(edit self, nodes: [Node], values: Values, lookup: Lookup, edit output: Output) {
+  for node in nodes {
+    if node is not :text(_) { spend(edit @steps, 1, max_steps) }
+
+    // allow(may-not-terminate): Calls stop at `max_call_depth`, and the parser limits nesting.
+    @node(node, values, lookup, edit output)
+  }
+}
+
+fn Expander.node(edit self, node: Node, values: Values, lookup: Lookup, edit output: Output) {
   match node {
-    :text(text) => text
-    :parameter(name, default) => {
-      if values.get(name) is some(value) { return value }
-      if default is some(nodes) { @nodes(nodes, values, lookup) } else { "\{\{\{{name}}}}" }
+    :text(text) => @write(text, edit output)
+    :parameter(name, default) => if values.get(name) is some(value) {
+      @write(value, edit output)
+    } else if default is some(nodes) {
+      @nodes(nodes, values, lookup, edit output)
+    } else {
+      @write("\{\{\{{name}}}}", edit output)
     }
-    :call(template, arguments) => @call(template, arguments, values, lookup)
+    :call(template, arguments) => @call(template, arguments, values, lookup, edit output)
     :choice(condition, if_true, if_false) => {
       branch = if @holds(condition, values, lookup) { if_true } else { if_false }
-      @trimmed(branch, values, lookup)
+      @trimmed(branch, values, lookup, edit output)
     }
   }
 }
 
-fn Expander.trimmed(edit self, nodes: [Node], values: Values, lookup: Lookup) -> Text {
-  @nodes(nodes, values, lookup).trim()
+fn Expander.trimmed(edit self, nodes: [Node], values: Values, lookup: Lookup, edit output: Output) {
+  start = output.begin_trimmed()
+  @nodes(nodes, values, lookup, edit output)
+  output.end_trimmed(start)
+}
+
+// Expands an argument or a test, which doesn't go into the text around it.
+fn Expander.value(edit self, nodes: [Node], values: Values, lookup: Lookup) -> Text {
+  var output = Output {}
+  @trimmed(nodes, values, lookup, edit output)
+  take output.text
 }
 
 fn Expander.holds(edit self, condition: Condition, values: Values, lookup: Lookup) -> Bool {
   match condition {
-    :not_blank(test) => not @trimmed(test, values, lookup).is_empty()
-    :equal(left, right) => @trimmed(left, values, lookup) == @trimmed(right, values, lookup)
+    :not_blank(test) => not @value(test, values, lookup).is_empty()
+    :equal(left, right) => @value(left, values, lookup) == @value(right, values, lookup)
   }
 }
 
@@ -93,36 +144,38 @@ fn Expander.call(
   arguments: [Argument],
   values: Values,
   lookup: Lookup,
-) -> Text {
+  edit output: Output,
+) {
   // Arguments belong to the caller, so {{A|{{A}}}} isn't a loop.
+  spend(edit @arguments, arguments.size, max_arguments)
   var passed = Values()
   for argument in arguments {
-    @spend(node_work + argument.name.size)
-    passed[argument.name] = @trimmed(argument.value, values, lookup)
+    passed[argument.name] = @value(argument.value, values, lookup)
   }
 
   // Expansion goes on after a loop, so that an old loop doesn't hide a new one further down.
-  if @calling.find(template) is some(start) {
-    path = "{@calling[start..].join(" > ")} > {template}"
-    @spend(path.size)
+  position = @position_of(template, lookup)
+  if @calling.find(position) is some(start) {
+    path = "{@calling[start..].map(at => @templates[at].name[..]).join(" > ")} > {template}"
+    spend(edit @text, path.size, max_text)
     @loops.add(path)
-    return ""
+    return
   }
 
-  body = @body(template, lookup) else return "[[Template:{template}]]"
+  body = copy @templates[position].body else return @write("[[Template:{template}]]", edit output)
   if @calling.size == max_call_depth { fail TooLarge {} }
-  @calling.push(template)
-  text = @nodes(body.value, passed, lookup)
+  @calling.push(position)
+  @nodes(body.value, passed, lookup, edit output)
   _ = @calling.pop()
-  text
 }
 
-fn Expander.body(edit self, template: Str, lookup: Lookup) -> Frozen<List<Node>>? {
-  if @parsed.get(template) is some(known) { return known }
-  source = try lookup(template)
-  body = Frozen.of(@parse(source))
-  @parsed[template] = body
-  body
+fn Expander.position_of(edit self, name: Str, lookup: Lookup) -> Size {
+  if @positions.get(name) is some(known) { return known }
+  body = if lookup(name) is some(source) { some(Frozen.of(@parse(source))) } else { none }
+  position = @templates.size
+  @templates.push(Template { name, body })
+  @positions[name] = position
+  position
 }
 
 // Counts the marks that missing templates and missing parameters leave in expanded text.

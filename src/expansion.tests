@@ -173,7 +173,6 @@ test "whatever a runaway page repeats, it's stopped" {
     `{{Row}}`,
     `{{Gone}}`,
     "x",
-    "<nowiki></nowiki>",
     `{{Empty` + "|".repeat(150) + "}}",
   )
 

@@ -106,7 +106,9 @@ fn parse_nodes(edit input: Scanner, nesting: Int, edit links: Links) -> List<Nod
       // allow(may-not-terminate): `parse_braces` stops at `max_nesting`.
       nodes.push(parse_braces(edit input, start, nesting + 1))
     } else if input.eat("<nowiki>") {
-      nodes.push(:text(input.eat_until_text("</nowiki>")))
+      // Expansion counts text by its size, so an empty piece could be repeated for nothing.
+      text = input.eat_until_text("</nowiki>")
+      if not text.is_empty() { nodes.push(:text(text)) }
       if not input.eat("</nowiki>") {
         fail SyntaxError { mistake: :unclosed_nowiki, offset: start }
       }

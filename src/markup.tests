@@ -20,6 +20,8 @@ test "calls are found wherever they stand" {
   expect calls_in(parse(`<nowiki>{{A}}</nowiki>`)).is_empty()
 }
 
+expect parse("<nowiki></nowiki>") == []
+
 test "malformed markup is refused, with its place" {
   expect parse(
     each(`ab{{A`, `ab{{A|x}`, `ab{{{a}}`, `ab{{{a|b|c}}}`, `ab{{A{{B}}}}`)

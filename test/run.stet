@@ -1,7 +1,7 @@
 // Takes an edit to thousands of pages, and to the largest that can be stored, through the built
 // server: its preview, a crash, its review, a move, its waiting period and its revert. Then times
-// previews beside another member's costly ones, and reviews an edit that gives every page a group
-// of its own.
+// previews beside another member's costly ones and saves of the slowest pages, and reviews
+// an edit that gives every page a group of its own.
 import exec
 import json { Json }
 import random { Rng }
@@ -147,6 +147,30 @@ fn check_sharing(admin: web.Client, ann: web.Client, bo: web.Client) {
   }
 }
 
+fn check_quick_save(editor: web.Client, text: Str, status: Int) {
+  started = Clock.monotonic()
+  body = json.object().put("text", text).finish()
+  reply = editor.send("/pages/Slow", web.Request { method: "PUT", body: :json(body) })
+  if reply.status() != status { panic("saving a slow page got {reply.status()}") }
+  if Clock.monotonic() - started > 1s { panic("saving a slow page took over a second") }
+}
+
+fn check_slow_pages(ann: web.Client, bo: web.Client) {
+  for n in 0..=30 {
+    text = if n == 0 { "" } else { "\{\{D{n - 1}}}".repeat(2) }
+    id = wait_while(bo, propose(ann, "D{n}", text), "preview_pending").id
+    decide(bo, id, "approve")
+  }
+
+  check_quick_save(ann, `{{D30}}`, 422)
+  check_quick_save(ann, `{{D19}}`, 201)
+  if wait_while(bo, propose(ann, "D0", "x"), "preview_pending").affected_pages != 1 {
+    panic("the preview missed a page of a million calls")
+  }
+
+  check_quick_save(ann, `{{Link|` + "[[a|".repeat(40_000) + "}}", 200)
+}
+
 fn set_role(admin: web.Client, member: Str, role: Str) {
   body = json.object().put("role", role).finish()
   _ = admin.request("/members/{member}/role", web.Request { method: "PUT", body: :json(body) })
@@ -203,6 +227,7 @@ fn main() {
     panic("the revert's preview missed some pages")
   }
 
+  check_slow_pages(ann, bo)
   check_sharing(admin, ann, bo)
   check_many_groups(admin, ann, bo, bo_id)
 
