@@ -174,6 +174,26 @@ test "a proposal's preview groups the pages by their kind of difference" {
   })
 }
 
+test "a page is unresolved by a template or parameter that's missing, and not by a link to one" {
+  with_server(() => {
+    team = Team()
+    Team { ann, bo, .. } = team
+    nav = "Cities [[Template:Nav]]"
+    team.publish("Nav", nav)
+    team.publish("Map", "[[Template:Typo]]")
+    for (title, text) in [("A", `{{Nav}}`), ("B", `{{Map}}`)] { _ = save_page(ann, title, text) }
+    for text in [Text(`Cities {{Typo}}`), nav + ` {{{1}}}`] {
+      expect affected(bo, propose(ann, "Nav", text)) == ["A unresolved"]
+    }
+
+    for more in [" [[Template:Map]]", ` <nowiki>{{{1}}}</nowiki>`, ` {{#if:{{Typo}}|!}}`] {
+      expect affected(bo, propose(ann, "Nav", nav + more)) == ["A added"]
+    }
+
+    expect affected(bo, propose(ann, "Map", `{{Typo}}`)) == []
+  })
+}
+
 test "only a reviewer who isn't the author accepts, and only the version that they saw" {
   with_server(() => {
     Team { ann, bo, cy, .. } = Team()
