@@ -8,7 +8,8 @@ pub data Argument { name: Text?, value: Markup }
 
 pub type Markup =
   | word(Text)
-  | flood  // Ten million z's, which no page has room for.
+  | lookalike(Text)  // It reads as a missing template or parameter would.
+  | flood            // Ten million z's, which no page has room for.
   | pair(Markup, Markup)
   | link(target: Markup, label: Markup)
   | parameter(name: Text, default: Markup?)
@@ -36,7 +37,8 @@ pub fn random_markup(edit rng: Rng, depth: Int = 2) -> Markup {
 
   parts = List.filled_by(3, _ => random_markup(edit rng, depth - 1))
   match rng.below(20) {
-    0 | 1 => random_markup(edit rng, 0)
+    0 => random_markup(edit rng, 0)
+    1 => :lookalike(pick(edit rng, ["[[Template:A]]", `{{{1}}}`]))
     2 => :flood
     3..=6 => :pair(parts[0], parts[1])
     7 => :link(parts[0], parts[1])
@@ -55,6 +57,7 @@ pub fn random_markup(edit rng: Rng, depth: Int = 2) -> Markup {
 pub fn Markup.written(self) -> Text {
   match self {
     :word(text) => text
+    :lookalike(text) => if text.starts_with("[") { text } else { "<nowiki>{text}</nowiki>" }
     :flood => `{{Ten|`.repeat(7) + "z" + "}}".repeat(7)
     :pair(a, b) => a.written() + b.written()
     :link(a, b) => "[[ {a.written()}|{b.written()} ]]"
@@ -73,7 +76,7 @@ fn Argument.written(self) -> Text {
 // The templates that it names, in any branch.
 fn Markup.calls(self) -> List<Text> {
   match self {
-    :word(_) | :flood | :parameter(_, none) => []
+    :word(_) | :lookalike(_) | :flood | :parameter(_, none) => []
     :pair(a, b) | :link(a, b) => a.calls() + b.calls()
     :parameter(_, some(default)) => default.calls()
     :call(name, arguments) => arguments.flat_map(given => given.value.calls()) + [name]
@@ -84,27 +87,36 @@ fn Markup.calls(self) -> List<Text> {
 type Templates = Map<Text, Markup>
 
 // Unlike the real wiki, the model never gives up, so it knows a page's loops however large it is.
-pub data Shown { text: Text = "", loops: Set<Text> = Set(), is_too_large: Bool = false }
+pub data Shown {
+  text: Text = "",
+  missing: Int = 0,
+  loops: Set<Text> = Set(),
+  is_too_large: Bool = false,
+}
+
+// While a page is expanded, this is in each mark that a missing template or parameter leaves.
+const tag = "*"
 
 type Frame { templates: Templates, stack: List<Text> = [], values: Map<Text, Text> = Map() }
 
 fn Frame.run(self, markup: Markup, edit shown: Shown) -> Text {
   match markup {
-    :word(text) => text
+    :word(text) | :lookalike(text) => text
     :flood => {
       shown.is_too_large = true
       "z"
     }
     :pair(a, b) => @run(a, edit shown) + @run(b, edit shown)
     :link(a, b) => "[[ {@run(a, edit shown)}|{@run(b, edit shown)} ]]"
-    :parameter(name, none) => @values.get(name) else "\{\{\{{name}}}}"
+    :parameter(name, none) => @values.get(name) else "\{\{\{{tag}{name}}}}"
     :parameter(name, some(default)) => @values.get(name) else @run(default, edit shown)
     :unless_blank(test, a, b) => {
       is_blank = @trimmed(test, edit shown) == ""
       @trimmed(if is_blank { b } else { a }, edit shown)
     }
     :if_equal(a, b, then) => {
-      are_equal = @trimmed(a, edit shown) == @trimmed(b, edit shown)
+      are_equal =
+        @trimmed(a, edit shown).replace(tag, "") == @trimmed(b, edit shown).replace(tag, "")
       if are_equal { @trimmed(then, edit shown) } else { "" }
     }
     :call(name, arguments) => {
@@ -120,7 +132,7 @@ fn Frame.run(self, markup: Markup, edit shown: Shown) -> Text {
         return ""
       }
 
-      body = @templates.get(name) else return "[[Template:{name}]]"
+      body = @templates.get(name) else return "[[Template:{tag}{name}]]"
       Frame { templates: @templates, stack, values }.run(body, edit shown)
     }
   }
@@ -133,7 +145,7 @@ fn Frame.trimmed(self, markup: Markup, edit shown: Shown) -> Text {
 fn show(lines: [Markup], templates: Templates) -> Shown {
   var shown = Shown {}
   text = lines.map(line => Frame { templates }.run(line, edit shown)).join("\n")
-  Shown { ..shown, text }
+  Shown { ..shown, text: text.replace(tag, ""), missing: text.count(tag) }
 }
 
 fn Shown.has_error(self) -> Bool { @is_too_large or not @loops.is_empty() }
@@ -188,7 +200,7 @@ pub fn PagePreview.kind(self) -> Kind? {
   if @before.has_error() { return :repaired }
   (was, is_now) = (words_of(@before.text), words_of(@after.text))
   if is_now.is_empty() and not was.is_empty() { return :blanked }
-  if count_missing(@after.text) > count_missing(@before.text) { return :unresolved }
+  if @after.missing > @before.missing { return :unresolved }
   if was == is_now { return :spacing }
   common = count_common(was, is_now)
   if common == was.size { :added } else if common == is_now.size { :removed } else { :replaced }
@@ -198,8 +210,6 @@ pub fn PagePreview.pattern(self) -> Pattern {
   if @before.has_error() or @after.has_error() { return Pattern {} }
   plain_pattern(@before.text, @after.text, @templates)
 }
-
-fn count_missing(text: Str) -> Int { text.count("[[Template:") + text.count("}}}") }
 
 fn words_of(text: Str) -> List<Text> {
   var spaced = ""
