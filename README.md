@@ -120,7 +120,7 @@ A group is the pages that have one kind and one pattern. A page has the first ki
 | `new_loop` | has a template loop that it didn't have. This blocks approval |
 | `repaired` | has lost a loop, or is no longer too large |
 | `blanked` | is blank |
-| `unresolved` | shows more missing templates or parameters |
+| `unresolved` | shows more missing templates or parameters. Text that only looks like one, such as a link to a template, doesn't count |
 | `spacing` | has the same words and punctuation |
 | `added`, `removed` | has only gained some, or only lost some |
 | `replaced` | differs in any other way |

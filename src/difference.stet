@@ -33,12 +33,14 @@ pub fn Difference.group(self) -> GroupId { GroupId { kind: @kind, pattern: @patt
 // A run of whole lines that changed. `line` is where it starts in the old text, counting from 1.
 pub data Hunk is Json { line: Int, removed: Text = "", added: Text = "" }
 
-// `lacks_break` means that the page's own text doesn't end with a line break.
+// `lacks_break` means that the page's own text doesn't end with a line break, and `gains_marks`
+// that it shows more missing templates or parameters after the edit.
 pub fn between(
   before: Expanded,
   after: Expanded,
   lacks_break: Bool = false,
   pattern: Pattern = Pattern {},
+  gains_marks: Bool = false,
 ) -> Difference? {
   claim (result is none) == (before == after)
 
@@ -53,7 +55,7 @@ pub fn between(
 
   if before == after { return none }
   digest = digest_of(before, after, lacks_break)
-  Difference { kind: kind_of(before, after), pattern: pattern.id(), digest }
+  Difference { kind: kind_of(before, after, gains_marks), pattern: pattern.id(), digest }
 }
 
 // Such a page has no changed lines.
@@ -63,7 +65,7 @@ pub const possible_loop = Difference {
   digest: [0; 32],
 }
 
-fn kind_of(before: Expanded, after: Expanded) -> Kind {
+fn kind_of(before: Expanded, after: Expanded, gains_marks: Bool) -> Kind {
   match after {
     :too_large => :too_large
     :loops(loops) => if before is :loops(known) and Set.of(known).has_all(Set.of(loops)) {
@@ -72,18 +74,18 @@ fn kind_of(before: Expanded, after: Expanded) -> Kind {
       :new_loop
     }
     :text(new_text) => if before is :text(old_text) {
-      kind_of_text(old_text, new_text)
+      kind_of_text(old_text, new_text, gains_marks)
     } else {
       :repaired
     }
   }
 }
 
-fn kind_of_text(before: Str, after: Str) -> Kind {
+fn kind_of_text(before: Str, after: Str, gains_marks: Bool) -> Kind {
   claim not result.blocks_approval
 
   if after.is_blank() and not before.is_blank() { return :blanked }
-  if expansion.count_unresolved(after) > expansion.count_unresolved(before) { return :unresolved }
+  if gains_marks { return :unresolved }
   match (has_words_of(after, before), has_words_of(before, after)) {
     (true, true) => :spacing
     (true, false) => :added

@@ -11,7 +11,8 @@ test "differences in text are told apart by their words" {
   expect of_texts("10 km", each("100 km", "km 10", "10km", "10 Km"))?.kind == :replaced
   expect of_texts("caf", "café")?.kind == :replaced
   expect of_texts("Paris", " \n")?.kind == :blanked
-  expect of_texts("Paris", each("Paris [[Template:Map]]", `{{{name}}}`))?.kind == :unresolved
+  marked = Expanded.text(each("Paris [[Template:Map]]", `{{{name}}}`))
+  expect between(:text("Paris"), marked, gains_marks: true)?.kind == :unresolved
 }
 
 test "a new loop is found even on a page that was already broken" {

@@ -8,6 +8,10 @@ pub type Lookup = fn(Str) -> Text?
 // it from a preview. Each loop is written as in "A > B > A", and they're sorted.
 pub type Expanded = text(Text) | loops(List<Text>) | too_large
 
+// `marks` is how many missing templates and parameters the text shows. It's kept apart, since a
+// page whose text stays the same isn't affected.
+pub data Expansion { expanded: Expanded, marks: Int = 0 }
+
 // A few templates that each call the next twice could otherwise run for years. A byte of text
 // counts when it's parsed, and each time that it's written. A step is a call, a parameter or a
 // condition.
@@ -24,6 +28,7 @@ data TooLarge {}
 // The text so far. Everything is written straight to its end, so that no level of calls copies it.
 type Output {
   text: Text = "",
+  marks: Int = 0,
   skips_spaces: Bool = false,  // It's at the start of something that's trimmed.
 }
 
@@ -45,7 +50,7 @@ fn Output.end_trimmed(edit self, start: Start) {
   @skips_spaces = start.skips_spaces and @text.size == start.at
 }
 
-type Values = Map<Str, Text>
+type Values = Map<Str, Output>
 
 // A template's markup, which is none if there's no such template.
 data Template { name: Text, body: Frozen<List<Node>>? }
@@ -62,18 +67,22 @@ type Expander {
 }
 
 // Adds what it cost to `work`. The page and the templates have to be valid markup.
-pub fn expand(page: Str, lookup: Lookup, edit work: Int) -> Expanded {
+pub fn expand(page: Str, lookup: Lookup, edit work: Int) -> Expansion {
   var expander = Expander {}
-  expanded = expander.page(page, lookup) catch TooLarge(_) { Expanded.too_large }
+  expansion = expander.page(page, lookup) catch TooLarge(_) { Expansion { expanded: :too_large } }
   work += expander.text + work_per_step * (expander.steps + expander.arguments)
-  expanded
+  expansion
 }
 
-fn Expander.page(edit self, source: Str, lookup: Lookup) -> Expanded {
+fn Expander.page(edit self, source: Str, lookup: Lookup) -> Expansion {
   nodes = @parse(source)
   var output = Output {}
   @nodes(nodes, Values(), lookup, edit output)
-  if @loops.is_empty() { :text(take output.text) } else { :loops(@loops.keys().sorted()) }
+  if not @loops.is_empty() {
+    return Expansion { expanded: :loops(@loops.keys().sorted()) }
+  }
+
+  Expansion { marks: output.marks, expanded: :text(take output.text) }
 }
 
 fn spend(edit spent: Int, amount: Int, limit: Int) {
@@ -86,9 +95,11 @@ fn Expander.parse(edit self, source: Str) -> List<Node> {
   markup.parse(source) catch _ { panic("markup is checked before it's stored") }
 }
 
-fn Expander.write(edit self, piece: Str, edit output: Output) {
+// Trimming can't cut a mark, which has no space at either end.
+fn Expander.write(edit self, piece: Str, edit output: Output, marks: Int = 0) {
   spend(edit @text, piece.size, max_text)
   output.add(piece)
+  output.marks += marks
 }
 
 fn Expander.nodes(edit self, nodes: [Node], values: Values, lookup: Lookup, edit output: Output) {
@@ -104,11 +115,11 @@ fn Expander.node(edit self, node: Node, values: Values, lookup: Lookup, edit out
   match node {
     :text(text) => @write(text, edit output)
     :parameter(name, default) => if values.get(name) is some(value) {
-      @write(value, edit output)
+      @write(value.text, edit output, value.marks)
     } else if default is some(nodes) {
       @nodes(nodes, values, lookup, edit output)
     } else {
-      @write("\{\{\{{name}}}}", edit output)
+      @write("\{\{\{{name}}}}", edit output, marks: 1)
     }
     :call(template, arguments) => @call(template, arguments, values, lookup, edit output)
     :choice(condition, if_true, if_false) => {
@@ -125,16 +136,16 @@ fn Expander.trimmed(edit self, nodes: [Node], values: Values, lookup: Lookup, ed
 }
 
 // Expands an argument or a test, which doesn't go into the text around it.
-fn Expander.value(edit self, nodes: [Node], values: Values, lookup: Lookup) -> Text {
+fn Expander.value(edit self, nodes: [Node], values: Values, lookup: Lookup) -> Output {
   var output = Output {}
   @trimmed(nodes, values, lookup, edit output)
-  take output.text
+  output
 }
 
 fn Expander.holds(edit self, condition: Condition, values: Values, lookup: Lookup) -> Bool {
   match condition {
-    :not_blank(test) => not @value(test, values, lookup).is_empty()
-    :equal(left, right) => @value(left, values, lookup) == @value(right, values, lookup)
+    :not_blank(test) => not @value(test, values, lookup).text.is_empty()
+    :equal(left, right) => @value(left, values, lookup).text == @value(right, values, lookup).text
   }
 }
 
@@ -162,7 +173,8 @@ fn Expander.call(
     return
   }
 
-  body = copy @templates[position].body else return @write("[[Template:{template}]]", edit output)
+  body = copy @templates[position].body
+    else return @write("[[Template:{template}]]", edit output, marks: 1)
   if @calling.size == max_call_depth { fail TooLarge {} }
   @calling.push(position)
   @nodes(body.value, passed, lookup, edit output)
@@ -177,6 +189,3 @@ fn Expander.position_of(edit self, name: Str, lookup: Lookup) -> Size {
   @positions[name] = position
   position
 }
-
-// Counts the marks that missing templates and missing parameters leave in expanded text.
-pub fn count_unresolved(text: Str) -> Int { text.count("[[Template:") + text.count("\{\{\{") }

@@ -2,6 +2,10 @@ import random
 import ./model { pick }
 
 fn expanded(page: Str, templates: List<(Text, Text)> = []) -> Expanded {
+  expansion_of(page, templates).expanded
+}
+
+fn expansion_of(page: Str, templates: List<(Text, Text)>) -> Expansion {
   var work = 0
   by_name = Map.of_pairs(templates)
   expand(page, name => by_name.get(name), edit work)
@@ -17,6 +21,24 @@ test "a parameter is its argument, or else its default, or else stays as it's wr
   expect expanded(`{{Box|a|size=}}`, box) == :text("a/")
   expect expanded(`{{Box|a|1=b}}`, box) == :text("b/small")
   expect expanded(`{{Box}}`, box) == :text(`{{{1}}}/small`)
+}
+
+test "a mark counts each time that it reaches the page, and not if it's left behind" {
+  templates: List<(Text, Text)> = [
+    ("Twice", `{{{1}}}{{{1}}}`),
+    ("Drop", ""),
+    ("Link", `[[{{{1}}}]]`),
+  ]
+  (page, marks) = each(
+    (`{{Twice| {{Gone}} {{{x}}} }}`, 4),
+    (`{{#if:x| {{{y|{{Gone}}}}} |{{Lost}}}}`, 1),
+    (`{{Gone|{{Lost}}}}`, 1),
+    (`{{Drop|{{Gone}}}}{{Twice|{{Gone}}|1=x}}`, 0),
+    (`{{#ifeq:{{Gone}}|[[Template:Gone]]|same|{{Lost}}}}`, 0),
+    (`{{Link|Template:Gone}}`, 0),
+  )
+
+  expect expansion_of(page, templates).marks == marks
 }
 
 test "a template sees only its own arguments" {

@@ -10,7 +10,7 @@ import server/http
 import server/jobs
 import ./difference { Difference, Kind }
 import ./edit_request { EditRequest, Entry, Scan }
-import ./expansion { Expanded }
+import ./expansion { Expanded, Expansion }
 import ./group { GroupKey }
 import ./groups { Groups }
 import ./patterns { Pattern, PatternId }
@@ -68,11 +68,13 @@ pub fn Comparison.compare(self, wiki: Wiki, page: Source, vocabulary: Set<Text>)
   }
 
   var work = 0
-  before = wiki.expand_with(page, @template, @before, edit work)
-  after = wiki.expand_with(page, @template, @after, edit work)
+  Expansion { expanded: before, marks: marks_before } =
+    wiki.expand_with(page, @template, @before, edit work)
+  Expansion { expanded: after, marks: marks_after } =
+    wiki.expand_with(page, @template, @after, edit work)
   pattern = patterns.between(before, after, vocabulary)
   lacks_break = not page.text.ends_with("\n")
-  var found = difference.between(before, after, lacks_break, pattern)
+  var found = difference.between(before, after, lacks_break, pattern, marks_after > marks_before)
   work += work_per_line * difference.count_lines(before, after)
 
   // Expansion gave up on this page both ways, so it can't have seen a new loop.

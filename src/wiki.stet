@@ -1,7 +1,7 @@
 // The encyclopedia's content: its pages, its templates and their history, and what depends on what.
 import graph
 import server/store
-import ./expansion { Expanded }
+import ./expansion { Expanded, Expansion }
 import ./names { Name }
 import ./source { Source }
 
@@ -162,7 +162,7 @@ pub fn Wiki.has_text_of(self, template: Str, revision: Int) -> Bool {
 
 pub fn Wiki.expand(self, page: Source) -> Expanded {
   var work = 0
-  expansion.expand(page.text, name => @text_of(name), edit work)
+  expansion.expand(page.text, name => @text_of(name), edit work).expanded
 }
 
 // Expands a page as if `template` had this text, or didn't exist. Adds what it cost to `work`.
@@ -172,7 +172,7 @@ pub fn Wiki.expand_with(
   template: Str,
   text: Text?,
   edit work: Int,
-) -> Expanded {
+) -> Expansion {
   expansion.expand(
     page.text,
     name => if name == template { text } else { @text_of(name) },
