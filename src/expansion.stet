@@ -52,8 +52,8 @@ fn Output.end_trimmed(edit self, start: Start) {
 
 type Values = Map<Str, Output>
 
-// A template's markup, which is none if there's no such template.
-data Template { name: Text, body: Frozen<List<Node>>? }
+// `body` is none if there's no such template, or while it's being expanded.
+data Template { name: Text, body: List<Node>? }
 
 type Expander {
   text: Int = 0,
@@ -173,17 +173,18 @@ fn Expander.call(
     return
   }
 
-  body = copy @templates[position].body
+  body = @templates[position].body.take()
     else return @write("[[Template:{template}]]", edit output, marks: 1)
   if @calling.size == max_call_depth { fail TooLarge {} }
   @calling.push(position)
-  @nodes(body.value, passed, lookup, edit output)
+  @nodes(body, passed, lookup, edit output)
   _ = @calling.pop()
+  @templates[position].body = body
 }
 
 fn Expander.position_of(edit self, name: Str, lookup: Lookup) -> Size {
   if @positions.get(name) is some(known) { return known }
-  body = if lookup(name) is some(source) { some(Frozen.of(@parse(source))) } else { none }
+  body = if lookup(name) is some(source) { some(@parse(source)) } else { none }
   position = @templates.size
   @templates.push(Template { name, body })
   @positions[name] = position

@@ -37,18 +37,20 @@ pub fn parse(text: Str) -> List<Node> {
 }
 
 // Follows the links within one pair of braces. A bar is only known to be in one once that's closed.
+// Bars go by the position of the part that follows them.
 type Links {
-  starts: List<Size> = [],  // The positions of the parts so far that don't begin inside a link.
-  open: List<Size> = [],    // How many of those there were at each `[[` that's still open.
+  inside: Set<Size> = Set(),   // The bars that are in a closed link.
+  undecided: List<Size> = [],  // Those since the first `[[` that's still open.
+  open: List<Size> = [],       // How many were undecided at each such `[[`.
 }
 
 fn Links.follow(edit self, text: Str) {
   var input = scan.new(text)
   while not input.is_at_end() {
     if input.eat("[[") {
-      @open.push(@starts.size)
+      @open.push(@undecided.size)
     } else if input.eat("]]") {
-      if @open.pop() is some(size) { @starts.truncate(size) }
+      if @open.pop() is some(size) { @inside.extend(@undecided.split_off(size)) }
     } else {
       _ = input.next()
       _ = input.eat_until_one_of(brackets)
@@ -59,37 +61,40 @@ fn Links.follow(edit self, text: Str) {
 // What's between two bars. `lead` is the first of those and the label, as they were written.
 data Part { lead: Str, label: Text?, nodes: List<Node> }
 
-// Reads the parts that are left in these braces. A bar in a link doesn't begin one, unless there
-// would then be fewer than `fewest`.
+// Reads the parts that are left in these braces, and may stop once it has `most`. A bar in a link
+// doesn't begin one, unless there would then be fewer than `fewest`.
 fn parse_parts(
   edit input: Scanner,
   nesting: Int,
-  has_labels: Bool = false,
   fewest: Int = 1,
+  most: Int? = none,
+  has_labels: Bool = false,
 ) -> List<Part> {
   var parts = List<Part>(), links = Links {}, start = input.offset()
   loop {
     label = if has_labels { eat_label(edit input) } else { none }
     lead = input.text_since(start)
-    links.starts.push(parts.size)
     parts.push(Part { lead, label, nodes: parse_nodes(edit input, nesting, edit links) })
     start = input.offset()
+    if links.open.is_empty() and most == some(parts.size - links.inside.size) { break }
     if not input.eat("|") { break }
+    if not links.open.is_empty() { links.undecided.push(parts.size) }
   }
 
-  if fewest <= links.starts.size < parts.size { joined(parts, links.starts) } else { parts }
+  if links.inside.is_empty() or parts.size - links.inside.size < fewest { return parts }
+  joined(parts, links.inside)
 }
 
-// Each part that isn't at one of `starts` goes on the end of the part before it.
-fn joined(take parts: List<Part>, starts: [Size]) -> List<Part> {
+// Puts each part at one of these positions on the end of the part before it.
+fn joined(take parts: List<Part>, positions: Set<Size>) -> List<Part> {
   var whole = List<Part>()
   for at, part in take parts {
-    if starts.get(whole.size) == some(at) {
-      whole.push(part)
-    } else {
+    if positions.has(at) {
       edit nodes = whole[whole.size - 1].nodes
       nodes.push(:text(part.lead))
       nodes.append(part.nodes)
+    } else {
+      whole.push(part)
     }
   }
 
@@ -147,7 +152,7 @@ fn parse_braces(edit input: Scanner, start: Size, nesting: Int) -> Node {
 fn parse_parameter(edit input: Scanner, start: Size, nesting: Int) -> Node {
   name = parse_name(edit input)
   if not input.eat("|") { return :parameter(name, none) }
-  var parts = parse_parts(edit input, nesting)
+  var parts = parse_parts(edit input, nesting, most: 1)
   if parts.size > 1 {
     fail SyntaxError { mistake: :unclosed_braces, offset: start }
   }
@@ -158,8 +163,8 @@ fn parse_parameter(edit input: Scanner, start: Size, nesting: Int) -> Node {
 fn parse_choice(edit input: Scanner, start: Size, nesting: Int) -> Node {
   malformed = SyntaxError { mistake: :bad_condition, offset: start }
   tests = if input.eat("if:") { 1 } else if input.eat("ifeq:") { 2 } else { fail malformed }
-  var parts = parse_parts(edit input, nesting, fewest: tests + 1)
-  if parts.size - tests is not 1 | 2 { fail malformed }
+  var parts = parse_parts(edit input, nesting, fewest: tests + 1, most: tests + 2)
+  if parts.size - tests is not 1 | 2 or input.eat("|") { fail malformed }
   first = take_first(edit parts)
   condition: Condition = if tests == 1 {
     :not_blank(first)

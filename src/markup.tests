@@ -31,6 +31,12 @@ test "malformed markup is refused, with its place" {
   expect parse(
     each(`{{#if:a}}`, `{{#if:a|b|c|d}}`, `{{#ifeq:a|b}}`, `{{#switch:a|b}}`)
   ) fails SyntaxError { mistake: :bad_condition, offset: 0 }
+  expect parse(each(`{{{a|b|{{}}}}}`, `{{{a|[[b|c}}}`)) fails SyntaxError {
+    mistake: :unclosed_braces,
+    offset: 0,
+  }
+
+  expect parse(`{{#if:a|b|c|{{}}}}`) fails SyntaxError { mistake: :bad_condition, offset: 0 }
   expect parse("a<nowiki>b") fails SyntaxError { mistake: :unclosed_nowiki, offset: 1 }
 }
 
