@@ -5,17 +5,13 @@
 import exec
 import json { Json }
 import random { Rng }
-import settings
 import tasks
 import unix
 import web
+import ./client {
+  Request, accept_all, decide, enter, propose, save_page, set_role, start, wait_while,
+}
 
-data Login is Json { name: Text, password: Text = "a long password" }
-data Session is Json { id: Text, token: Text }
-data Proposal is Json { template: Text, text: Text, summary: Text = "Edit" }
-data Group is Json { id: Text, version: Int }
-data GroupList is Json { items: List<Group>, next: Text? }
-data Request is Json { id: Text, blocked_by: Text?, affected_pages: Int, group_count: Int }
 data Listed is Json { title: Text }
 data PageList is Json { items: List<Listed> }
 data Expanded { text: Text }
@@ -23,61 +19,6 @@ data Page is Json { expanded: Expanded }
 
 const page_count = 5_000
 const longest_text = 200_000
-
-// Starts the server, and waits until it says that it's ready.
-fn start() -> exec.Child {
-  program = settings.program("PROGRAM") else panic("PROGRAM isn't set")
-  options = exec.Start {
-    output: :pipe,
-    env: [
-      exec.Variable { name: "ADMIN_NAME", value: "admin" },
-      exec.Variable { name: "ADMIN_PASSWORD", value: "a long password" },
-      exec.Variable { name: "WAITING_PERIOD", value: "1s" },
-    ],
-    overrides: exec.any_environment(),
-  }
-
-  :started(server) = exec.start(program, options) else panic("the server didn't start")
-  if Exec.stream(server, :output)?.next() is none { panic("the server didn't start") }
-  server
-}
-
-// Returns the member's client and id.
-fn enter(route: Str, name: Str) -> (web.Client, Text) {
-  url = settings.url("URL") else panic("URL isn't set")
-  var client = web.Client { site: web.site(url) }
-  session = client.post_json<Session>("/{route}", json.encode(Login { name }))
-  client.auth = web.bearer_from_secret(copy session.token, url)
-  (client, session.id)
-}
-
-fn accept_all(reviewer: web.Client, request: Request) {
-  var from = ""
-  loop {
-    GroupList { items, next } =
-      reviewer.get_json<GroupList>("/requests/{request.id}/groups?limit=200&from={from}")
-    _ = reviewer.post_json<Request>(
-      "/requests/{request.id}/accept",
-      json.object().put("groups", items).finish(),
-    )
-    from = next else return
-  }
-}
-
-fn save_page(editor: web.Client, title: Str, text: Str) {
-  body = json.object().put("text", text).finish()
-  _ = editor.request("/pages/{title}", web.Request { method: "PUT", body: :json(body) })
-}
-
-fn wait_while(client: web.Client, id: Str, obstacle: Str) -> Request {
-  for _ in 0..6_000 {
-    request = client.get_json<Request>("/requests/{id}")
-    if request.blocked_by != obstacle { return request }
-    _ = Timer.sleep(10ms)
-  }
-
-  panic("the request is still blocked after a minute")
-}
 
 fn check_page(client: web.Client, expected: Str) {
   if client.get_json<Page>("/pages/P7").expanded.text != expected { panic("the page is wrong") }
@@ -90,14 +31,6 @@ fn check_move(editor: web.Client, id: Str) {
   if editor.get_json<PageList>("/requests/{id}/pages?limit=1").items != [Listed { title: to }] {
     panic("the moved page isn't listed under its new title")
   }
-}
-
-fn propose(author: web.Client, template: Str, text: Str) -> Text {
-  author.post_json<Request>("/requests", json.encode(Proposal { template, text })).id
-}
-
-fn decide(member: web.Client, id: Str, action: Str) {
-  _ = member.request("/requests/{id}/{action}", web.Request { method: "POST" })
 }
 
 // It's about as slow to compare with another like it as a text can be.
@@ -169,11 +102,6 @@ fn check_slow_pages(ann: web.Client, bo: web.Client) {
   }
 
   check_quick_save(ann, `{{Link|` + "[[a|".repeat(40_000) + "}}", 200)
-}
-
-fn set_role(admin: web.Client, member: Str, role: Str) {
-  body = json.object().put("role", role).finish()
-  _ = admin.request("/members/{member}/role", web.Request { method: "PUT", body: :json(body) })
 }
 
 // Each page has another choice of a template's 13 optional rows, and the edit renames them all.
