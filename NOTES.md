@@ -1,7 +1,10 @@
 # Notes
 
 ## Open questions about the spec
-None.
+1. Should unrelated requests be spared however large the wiki is? Here they aren't, past the limit
+   that README.md gives. They're told apart in the change that saves the edit, and rule 7 comes
+   first. Doing that in the background would lift the limit, but would leave every request pending
+   for a moment after each approval.
 
 ## Rules that must always hold
 1. A template changes only when a request is approved, or an administrator reverts it.
@@ -40,8 +43,8 @@ None.
   on other lines leaves the review standing, unless it changes that place or the page's kind.
 - That includes adding a line below a page's last, and removing it again. An edit that itself adds
   or removes a final line break still affects the page.
-- A group changes when a page joins or leaves it, or one of its pages is moved or has its
-  preview altered. That clears its acceptances, and gives it a new version.
+- A group changes when a page joins or leaves it, or one of its pages is moved or has its preview
+  altered. That clears its acceptances, and gives it a new version.
 - `possible_loop` blocks approval, even of an edit that may be harmless. A page is in that group if
   it's too large both ways, and could reach both the template and any cycle of calls, whichever way
   its conditions go. It stays there until it's mended or small enough again.

@@ -107,9 +107,9 @@ previews equally, however many requests each has pending.
 
 An approval or a revert starts the previews of its *related* requests again. A request is related if
 some page may call both templates, directly or through others, before or after either edit. The rest
-stay ready, or go on from where they were. So that nothing holds up a revert, every request counts
-as related if telling them apart would mean reading over 750,000 pages, or about 10 million calls in
-pages and proposals. Any 100,000 pages of 1 KB are within that.
+stay ready, or go on from where they were. So that nothing holds up a revert, the search for them is
+limited, and past the limit every request counts as related. It can read about 750,000 pages, or 10
+million calls in pages and proposals, or 50,000 ordinary templates. Any 100,000 pages of 1 KB fit.
 
 ## Groups
 A group is the pages that have one kind and one pattern. A page has the first kind that fits it:
@@ -182,10 +182,10 @@ Proved of every route and job:
   has passed since the group's start or, if it has none, since its second acceptance.
 - A group's start, the time that its wait runs from even if it's cleared, can only be the moment of
   a second acceptance that was given while the request was wide.
-- Nothing is approved while its preview is pending. A change to a template starts again the
-  preview of every request that's found to be related. Saving a page makes a preview pending if the
-  page may call its template, or used to, directly or through others. A preview is finished only
-  once it has gone through every page.
+- Nothing is approved while its preview is pending. A change to a template restarts the preview of
+  every request that's found to be related. Saving a page makes a preview pending if the page may
+  call its template, or used to, directly or through others. A preview is finished only once it has
+  gone through every page.
 - For each page that it goes through, a preview records the result of comparing it under the
   request's two texts, or no difference if the page can't call the template. An open request's list
   changes in no other way, except by a move. This rule alone isn't also enforced as the server runs,
@@ -220,6 +220,8 @@ Only tested:
   can't call a template doesn't depend on it. Finding loops, also on a page that's too large. A
   page's changed lines and where they are, that writing below its end alters neither, and which of
   the other kinds its difference has.
+- How links are read, that valid texts stay valid, the limits on a page, and counting its missing
+  templates and parameters.
 - Finding which requests are related to an approval or a revert, and that the others are left alone.
 - A page's pattern. Groups are told apart by their kind and a SHA-256 digest of the whole pattern.
 - So the affected list's exactness, which pages share a group, finding a loop on *any* stored page,

@@ -251,7 +251,7 @@ fn compare_pages(wiki: Wiki, comparison: Comparison, after: Int, max_work: Int) 
   }
 
   // A page reaches the template before it meets either text, so the same pages depend on both.
-  callers = wiki.callers_of([comparison.template])
+  callers = wiki.callers_of(comparison.template)
   vocabulary = comparison.vocabulary()
   var batch = Batch { through: after }, work = 0
   max_pages = max(max_work / work_per_page, 1)

@@ -104,7 +104,7 @@ spec fn is_entry(found: Difference?, wiki: Wiki, comparison: Comparison, page: S
 
 // A page that can't reach the template has no entry, and any other is compared both ways.
 fn entry_for(wiki: Wiki, comparison: Comparison, page: Source) -> Difference? {
-  callers = wiki.callers_of([comparison.template])
+  callers = wiki.callers_of(comparison.template)
   if page.calls.any(name => callers.has(name)) {
     comparison.compare(wiki, page, comparison.vocabulary()).found
   } else {

@@ -11,6 +11,8 @@ import ./wiki { Wiki }
 const max_work = 300_000_000
 const work_per_page = 400
 const work_per_call = 10
+const work_per_template = 800
+const work_per_step = 100  // From one template to another.
 
 data TooMuch {}
 
@@ -24,6 +26,23 @@ fn Budget.spend(edit self, work: Int) {
 fn Budget.calls_any(edit self, source: Source, templates: Set<Text>) -> Bool {
   @spend(source.calls.sum(name => work_per_call + name.size))
   source.calls.any(name => templates.has(name))
+}
+
+// Returns these templates, and all that can be reached from them. Unlike the wiki's own searches,
+// it stops when the budget is spent.
+fn Budget.reach(edit self, start: [Text], next: fn(Str) -> List<Text>) -> Set<Text> {
+  var found = Set.of(start), waiting = found.keys()
+  while waiting.pop() is some(name) {
+    neighbors = next(name)
+    @spend(work_per_template + work_per_step * neighbors.size)
+    for other in neighbors {
+      if found.has(other) { continue }
+      found.add(other)
+      waiting.push(other)
+    }
+  }
+
+  found
 }
 
 // An edit that has been saved. `old_calls` are those of the text that it replaced.
@@ -63,12 +82,17 @@ fn search(
   }
 
   // A page reaches a template before it meets any of its texts, so no edit changes its own callers.
-  callers = wiki.callers_of([saved.template])
-  leads = wiki.callers_of(requests.map(((_, request)) => copy request.template))
+  callers = budget.reach([saved.template], name => wiki.direct_callers_of(name))
+
+  // Only a call of one of these can lead a page to a request's template.
+  requested = requests.map(((_, request)) => copy request.template)
+  leads = budget.reach(requested, name => wiki.direct_callers_of(name))
+  used = leads.keys().filter(name => wiki.count_pages_calling(name) > 0)
+  on_any_page = budget.reach(used, name => wiki.calls_of(name))
+
   var beside = called_beside(wiki, callers, leads, edit budget)
   if callers.any(name => wiki.count_pages_calling(name) > 0) { beside.extend(saved.old_calls) }
-  on_same_page = wiki.called_by(beside.keys())
-  on_any_page = wiki.called_by(leads.keys().filter(name => wiki.count_pages_calling(name) > 0))
+  on_same_page = budget.reach(beside.keys(), name => wiki.calls_of(name))
 
   var found = List<Text>()
   for (id, request) in requests {

@@ -7,14 +7,18 @@ import ./state { State }
 import ./wiki { Revision }
 
 // Returns the templates whose requests are related to an edit of X, from a text that called Old.
-fn related_templates(pages: [SourceText], work: Int = max_work) -> List<Text> {
+fn related_templates(
+  pages: [SourceText],
+  over_t: SourceText = `{{T}}`,
+  work: Int = max_work,
+) -> List<Text> {
   now = Moment.epoch()
   var state = State {}, tx = saved_state.fake_tx("ann", now)
   templates: List<(Name, SourceText)> = [
     ("X", `{{Inner}}`),
     ("Inner", `{{New}}`),
     ("OverX", `{{X}}`),
-    ("OverT", `{{T}}`),
+    ("OverT", over_t),
   ]
   for (name, text) in templates {
     state.wiki.save_template(name, Revision { source: Source(text), request: "", at: now })
@@ -49,7 +53,10 @@ test "it takes a page to relate two templates, even if one calls the other" {
   expect related_templates([`{{WillCall}}`]) == ["WillCall"]
 }
 
-test "where telling them apart would take too long, every request is related" {
-  pages: List<SourceText> = [each(`{{X}}`, `{{WillCall}}`)]
-  expect related_templates(pages, work: 1) == ["X", "Old", "New", "T", "WillCall"]
+test "where pages or templates have too many calls to read, every request is related" {
+  calls = List.filled_by(5_000, n => "\{\{N{n}}}").join("")
+  many = SourceText.of(calls + `{{OverX}}`) else panic("it's short enough")
+  (page, over_t): (SourceText, SourceText) = each((many, `{{T}}`), (`{{OverT}}`, many))
+  expect related_templates([page], over_t) == ["X", "Old", "New"]
+  expect related_templates([page], over_t, work: 50_000) == ["X", "Old", "New", "T", "WillCall"]
 }

@@ -218,17 +218,17 @@ pub fn Wiki.called_by(self, templates: [Text]) -> Set<Text> {
   reachable(templates, name => @calls_of(name))
 }
 
-// Returns these templates, and all that may call them, directly or through others.
-pub fn Wiki.callers_of(self, templates: [Text]) -> Set<Text> {
-  claim every name in templates { result.has(name) }
+// Returns this template, and all that may call it, directly or through others.
+pub fn Wiki.callers_of(self, template: Text) -> Set<Text> {
+  claim result.has(template)
   claim every name in result {
     every caller in @direct_callers_of(name) { result.has(caller) }
   }
 
-  reachable(templates, name => @direct_callers_of(name))
+  reachable([template], name => @direct_callers_of(name))
 }
 
-fn Wiki.direct_callers_of(self, template: Str) -> List<Text> {
+pub fn Wiki.direct_callers_of(self, template: Str) -> List<Text> {
   claim every name: Text {
     if @templates.row(name) is some(Template { source: some(source), .. }) {
       result.has(name) == source.calls.has(template)

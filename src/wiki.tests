@@ -20,11 +20,11 @@ test "dependencies are followed both ways, through cycles and edits" {
   wiki.set("B", `{{#if:|{{A}}}}{{Missing}}`)
   wiki.set("Apart", "")
   expect wiki.called_by(["A"]).keys().sorted() == ["A", "B", "Missing"]
-  expect wiki.callers_of(["Missing"]).keys().sorted() == ["A", "B", "Missing"]
+  expect wiki.callers_of("Missing").keys().sorted() == ["A", "B", "Missing"]
 
   wiki.set("B", "")
   expect wiki.called_by(["A"]).keys().sorted() == ["A", "B"]
-  expect wiki.callers_of(["Missing"]).keys() == ["Missing"]
+  expect wiki.callers_of("Missing").keys() == ["Missing"]
 }
 
 fn Wiki.may_loop(self, page: source.SourceText, new_t: source.SourceText) -> Bool {
