@@ -155,7 +155,6 @@ pub fn follow_move(edit state: State, from: Str, to: Str) {
 
   ids = state.open_ids()
   for done, id in ids {
-    invariant has_only_regrouped(old state, state)
     invariant every other: Text {
       if ids[..done].has(other) {
         has_followed(old state, state, other, from, to)
