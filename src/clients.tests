@@ -14,10 +14,16 @@ pub fn move_page(editor: TestClient, title: Str, to: Str) -> Reply {
 
 pub fn get_page(title: Str) -> Reply { anonymous().get("/pages/{title.percent_encode()}") }
 
-data Proposal is Json { template: Text, text: Text, summary: Text = "Tidy", from: Int? }
+data Proposal is Json { template: Text, text: Text, summary: Text, from: Int? }
 
-pub fn try_propose(editor: TestClient, template: Str, text: Str, from: Int? = none) -> Reply {
-  editor.post("/requests", json.encode(Proposal { template, text, from }))
+pub fn try_propose(
+  editor: TestClient,
+  template: Str,
+  text: Str,
+  from: Int? = none,
+  summary: Str = "Tidy",
+) -> Reply {
+  editor.post("/requests", json.encode(Proposal { template, text, summary, from }))
 }
 
 // Returns the new request's path.
@@ -74,11 +80,14 @@ fn send_password(path: Str, name: Str) -> Reply {
 
 pub fn log_in(name: Str) -> TestClient { as_user(name).with_login(send_password("/login", name)) }
 
-pub fn new_reviewer(name: Str) -> TestClient {
+// Returns the member's client and id.
+pub fn new_member(name: Str, role: Str) -> (TestClient, Text) {
   joined = send_password("/join", name)
-  expect set_role(log_in("admin"), joined.text_at("id"), "reviewer").status() == 204
-  as_user(name).with_login(joined)
+  expect set_role(log_in("admin"), joined.text_at("id"), role).status() == 204
+  (as_user(name).with_login(joined), joined.text_at("id"))
 }
+
+pub fn new_reviewer(name: Str) -> TestClient { new_member(name, "reviewer").0 }
 
 pub fn set_role(client: TestClient, member_id: Str, role: Str) -> Reply {
   client.put("/members/{member_id}/role", json.object().put("role", role).finish())

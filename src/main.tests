@@ -7,8 +7,8 @@ import server/request_search
 import server/scenarios { TestClient, anonymous, kill, start, wait }
 import ./clients {
   Seen, Team, titles, groups_of, accept, accept_all, accept_groups, group_at, refusal, affected,
-  approve, decide, log_in, new_reviewer, page_text, previewed, propose, revert, try_propose,
-  try_revert, get_page, move_page, save_page, set_role, sign_up,
+  approve, decide, log_in, new_member, new_reviewer, page_text, previewed, propose, revert,
+  try_propose, try_revert, get_page, move_page, save_page, set_role, sign_up,
 }
 import ./difference { Kind }
 import ./group { GroupId }
@@ -1218,6 +1218,118 @@ test "whatever fails, a moved page has just one title, and its request lists it 
       else panic("the page is lost, or has both titles")
     if reply.end is :status(200) { expect title == "B" }
     expect affected(ann, request) == ["{title} replaced"]
+  })
+}
+
+test "a new loop is listed before a page that's too large, and each blocks approval in turn" {
+  with_server(() => {
+    team = Team()
+    Team { ann, bo, .. } = team
+    team.publish("T", "t")
+    pages = [("A", `{{T|big}}`.repeat(20)), ("B", Text(`{{T|loop}}`)), ("C", Text(`{{T}}`))]
+    for (title, text) in pages { _ = save_page(ann, title, text) }
+    big = `{{#ifeq:{{{1|}}}|big|` + "x".repeat(150_000) + "}}"
+    request = propose(ann, "T", big + `{{#ifeq:{{{1|}}}|loop|{{T}}}}`)
+    seen = previewed(bo, request)
+    expect seen.int_at("group_count") == 3 and seen.text_at("blocked_by") == "template_loop"
+    for at, (kind, title) in [("new_loop", "B"), ("too_large", "A"), ("blanked", "C")] {
+      expect seen.text_at("groups.{at}.kind") == kind
+      expect titles(bo, request, "group={group_at(seen, at).id}") == [title]
+    }
+
+    _ = save_page(ann, "B", "")
+    mended = previewed(bo, request)
+    expect mended.text_at("blocked_by") == "too_large"
+    expect refusal(accept_groups(bo, request, [group_at(mended, 0)])) == (409, "too_large")
+    expect refusal(bo.post("{request}/approve", "")) == (409, "too_large")
+  })
+}
+
+test "a removed template's history is listed a page at a time, newest first" {
+  with_server(() => {
+    team = Team()
+    for text in ["one", "two"] { team.publish("T", text) }
+    _ = revert(team.admin, "T", 2, 0)
+    expect anonymous().get("/templates/T").status() == 404
+
+    first = anonymous().get("/templates/T/history?limit=2")
+    expect first.int_at("items.size") == 2
+    expect first.int_at("items.0.revision") == 3 and not first.json_at("items.0").contains(`"text"`)
+    expect first.int_at("items.1.revision") == 2 and first.text_at("items.1.text") == "two"
+    rest = anonymous().get("/templates/T/history?limit=2&from={first.text_at("next")}")
+    expect rest.int_at("items.size") == 1 and rest.int_at("items.0.revision") == 1
+    expect not rest.contains(`"next"`)
+    for (limit, status) in [(0, 400), (200, 200), (201, 400)] {
+      expect anonymous().get("/templates/T/history?limit={limit}").status() == status
+    }
+  })
+}
+
+test "a move and a change of role alter an open request, but not a withdrawn one" {
+  with_server(() => {
+    team = Team()
+    Team { admin, ann, bo, .. } = team
+    team.publish("T", "a")
+    _ = save_page(ann, "A", `{{T}}`)
+    (withdrawn, open) = (propose(ann, "T", "b"), propose(ann, "T", "c"))
+    for request in [withdrawn, open] { accept_all(bo, request) }
+    expect decide(ann, withdrawn, "withdraw") == "withdrawn"
+    record = ann.get(withdrawn)
+
+    expect move_page(ann, "A", "B").status() == 200
+    bo_id = record.text_at("groups.0.acceptances.0.reviewer")
+    expect set_role(admin, bo_id, "editor").status() == 204
+    expect ann.get(withdrawn).body == record.body
+    expect ann.get("/requests?status=withdrawn").json_at("items") == "[{record.body}]"
+    seen = ann.get(open)
+    expect seen.text_at("groups.0.sample") == "B" and seen.int_at("groups.0.acceptances.size") == 0
+  })
+}
+
+test "a token stops working once its member has logged out" {
+  with_server(() => {
+    ann = sign_up("ann")
+    expect ann.post("/logout", "").status() == 204
+    expect save_page(ann, "A", "text").status() == 401
+  })
+}
+
+test "nobody can make an administrator an editor" {
+  with_server(() => {
+    admin = log_in("admin")
+    (eve, eve_id) = new_member("eve", "administrator")
+    for caller in [eve, admin] {
+      expect refusal(set_role(caller, eve_id, "editor")) == (403, "outranked")
+    }
+  })
+}
+
+test "brackets pair from the left, and a single one opens no link" {
+  with_server(() => {
+    team = Team()
+    team.publish("Link", `See {{{1}}}.`)
+    pages = [
+      (`{{Link|[[[a|b]]]}}`, "See [[[a|b]]]."),
+      (`{{Link|[[a|b]]]|c}}`, "See [[a|b]]]."),
+      (`{{Link|[a|b]}}`, "See [a."),
+    ]
+
+    for (text, expanded) in pages {
+      _ = save_page(team.ann, "P", text)
+      expect page_text("P") == expanded
+    }
+  })
+}
+
+test "a proposal needs a summary of 1 to 2,000 bytes, and valid markup" {
+  with_server(() => {
+    ann = sign_up("ann")
+    expect try_propose(ann, "T", "t", summary: "s".repeat(2_000)).status() == 201
+    for size in [0, 2_001] {
+      expect refusal(try_propose(ann, "T", "t", summary: "s".repeat(size))) == (400, "bad_request")
+    }
+
+    expect refusal(try_propose(ann, "T", `{{#if:a}}`)) == (400, "bad_markup")
   })
 }
 
