@@ -13,15 +13,15 @@ pub type Expanded = text(Text) | loops(List<Text>) | too_large
 pub data Expansion { expanded: Expanded, marks: Int = 0 }
 
 // A few templates that each call the next twice could otherwise run for years. A byte of text
-// counts when it's parsed, and each time that it's written. A step is a call, a parameter or a
-// condition.
+// counts when it's parsed, and each time that it's written. An operation is a call, a parameter
+// or a condition.
 const max_text = 2_000_000
-const max_steps = 1_200_000
+const max_operations = 1_200_000
 const max_arguments = 3_000_000
 const max_call_depth = 40
 
-// What a step or an argument costs, where a byte costs 1.
-const work_per_step = 10
+// What an operation or an argument costs. The unit of work is the cost of one byte of text.
+const work_per_operation = 10
 
 data TooLarge {}
 
@@ -57,7 +57,7 @@ data Template { name: Text, body: List<Node>? }
 
 type Expander {
   text: Int = 0,
-  steps: Int = 0,
+  operations: Int = 0,
   arguments: Int = 0,
   // Those that have been called. The next two have positions in it.
   templates: List<Template> = [],
@@ -70,7 +70,7 @@ type Expander {
 pub fn expand(page: Str, lookup: Lookup, edit work: Int) -> Expansion {
   var expander = Expander {}
   expansion = expander.page(page, lookup) catch TooLarge(_) { Expansion { expanded: :too_large } }
-  work += expander.text + work_per_step * (expander.steps + expander.arguments)
+  work += expander.text + work_per_operation * (expander.operations + expander.arguments)
   expansion
 }
 
@@ -104,7 +104,7 @@ fn Expander.write(edit self, piece: Str, edit output: Output, marks: Int = 0) {
 
 fn Expander.nodes(edit self, nodes: [Node], values: Values, lookup: Lookup, edit output: Output) {
   for node in nodes {
-    if node is not :text(_) { spend(edit @steps, 1, max_steps) }
+    if node is not :text(_) { spend(edit @operations, 1, max_operations) }
 
     // allow(may-not-terminate): Calls stop at `max_call_depth`, and the parser limits nesting.
     @node(node, values, lookup, edit output)

@@ -22,7 +22,7 @@ import ./state { State, database }
 import ./wiki { Wiki }
 
 // A step ends with the page that takes it past this, in the units of `expansion.expand`.
-const work_per_step = 1_000_000
+const max_work_per_step = 1_000_000
 const work_per_page = 100
 const work_per_line = 20
 
@@ -173,7 +173,7 @@ pub fn follow_move(edit state: State, from: Str, to: Str) {
 }
 
 // Takes one step, unless the preview is up to date.
-pub fn advance(edit state: State, id: Str, now: Moment, max_work: Int = work_per_step) {
+pub fn advance(edit state: State, id: Str, now: Moment, max_work: Int = max_work_per_step) {
   claim lists_follow_scans(old state, state)
   claim has_only_scanned(old state, state)
 

@@ -98,7 +98,7 @@ test "an unrelated approval or revert leaves a preview where it was, whether rea
   set_template(edit state, "Map", "map")
   start(edit state, id, now)
   set_page(edit state, "Other", `{{Map}}`)
-  advance(edit state, id, now, max_work: each(1, work_per_step))
+  advance(edit state, id, now, max_work: each(1, max_work_per_step))
   scan = state.scans.get(id)
   (template, is_revert): (Name, Bool) = each(("Map", true), ("Unused", false))
   edit_template(edit state, template, is_revert)
@@ -174,7 +174,7 @@ test "a scan passes over a long page that can't call the template without copyin
   comparison = comparison_for(state, id, state.requests.get(id) else panic("it was just made"))
   batch = tasks.isolated(
     limits: tasks.Limits { memory: 50_000 },
-    () => compare_pages(state.wiki, comparison, 4, work_per_step),
+    () => compare_pages(state.wiki, comparison, 4, max_work_per_step),
   )
 
   expect batch.pages.keys() == ["Long"]

@@ -1,49 +1,34 @@
-// Finds the requests whose previews an edit to a template may alter. A request is related to the
-// edit if some page may call both templates, directly or through others, before or after either
-// edit. Neither need call the other, since a page may pass one's text to the other.
+// Finds the requests whose previews an edit to a template may alter.
+//
+// A request is related to the edit if some page may call both templates, directly or through
+// others, before or after either edit. Neither need call the other, since a page may pass one's
+// text to the other.
+//
+// Take such a page, and follow a chain of calls from it to each template, stopping on arrival. The
+// chains can only use the wiki's present texts and two others: the text that the edit replaced, and
+// a text that the request compares. That leaves three ways to be related:
+//
+// 1. Neither chain uses one of those two. A page calls both templates as the wiki is now.
+// 2. The chain to the request's template goes through the replaced text. A page calls the edited
+//    template now, and that text called the request's.
+// 3. The chain to the edited template goes through the request's text. A page calls the request's
+//    template now, and that text calls the edited one.
+//
+// In 2 and 3, every other link is a present text. The chain has to reach a template before it can
+// use that template's text, and it stops at the other one, so no chain uses both.
 import server/store
 import ./edit_request { EditRequest }
 import ./source { Source }
 import ./wiki { Wiki }
 
-// This runs in the change that saves the edit, and nothing may hold up a revert. So where it would
-// take more work than this, every request counts as related. Each byte of a call's name counts too.
-const max_work = 300_000_000
-const work_per_page = 400
-const work_per_call = 10
-const work_per_template = 800
-const work_per_step = 100  // From one template to another.
-
-data TooMuch {}
-
-type Budget { left: Int }
-
-fn Budget.spend(edit self, work: Int) {
-  @left -= work
-  if @left < 0 { fail TooMuch {} }
-}
-
-fn Budget.calls_any(edit self, source: Source, templates: Set<Text>) -> Bool {
-  @spend(source.calls.sum(name => work_per_call + name.size))
-  source.calls.any(name => templates.has(name))
-}
-
-// Returns these templates, and all that can be reached from them. Unlike the wiki's own searches,
-// it stops when the budget is spent.
-fn Budget.reach(edit self, start: [Text], next: fn(Str) -> List<Text>) -> Set<Text> {
-  var found = Set.of(start), waiting = found.keys()
-  while waiting.pop() is some(name) {
-    neighbors = next(name)
-    @spend(work_per_template + work_per_step * neighbors.size)
-    for other in neighbors {
-      if found.has(other) { continue }
-      found.add(other)
-      waiting.push(other)
-    }
-  }
-
-  found
-}
+// The search runs in the change that saves the edit, and nothing may hold up a revert. So where it
+// would cost more than this, every request counts as related. The unit is the cost of reading one
+// byte of a call's name, which is roughly a nanosecond.
+const max_cost = 300_000_000
+const cost_per_page = 400
+const cost_per_call = 10  // In a page or a request's text, besides the bytes of its name.
+const cost_per_template = 800
+const cost_per_edge = 100  // From a template to one that it calls, or that calls it.
 
 // An edit that has been saved. `old_calls` are those of the text that it replaced.
 pub data Edit { template: Text, old_calls: List<Text> }
@@ -56,24 +41,29 @@ pub fn ids(
   wiki: Wiki,
   requests: [(Text, EditRequest)],
   proposed: Proposed,
-  work: Int = max_work,
+  limit: Int = max_cost,
 ) -> List<Text> {
   claim every id in result {
     any listed in requests { listed.0 == id }
   }
 
-  var budget = Budget { left: work }
-  search(saved, wiki, requests, proposed, edit budget) catch TooMuch(_) {
+  var search = Search { wiki, budget: limit }
+  search.related(saved, requests, proposed) catch OverBudget(_) {
     requests.map(((id, _)) => copy id)
   }
 }
 
-fn search(
+// It reads the wiki as it is now, and fails once it has spent its budget. In its methods, to
+// "reach" a template is to be it, or to call it directly or through others.
+type Search { wiki: read Wiki, budget: Int }
+
+data OverBudget {}
+
+fn Search.related(
+  edit self,
   saved: Edit,
-  wiki: Wiki,
   requests: [(Text, EditRequest)],
   proposed: Proposed,
-  edit budget: Budget,
 ) -> List<Text> {
   claim if succeeds {
     every id in result {
@@ -81,42 +71,67 @@ fn search(
     }
   }
 
-  // A page reaches a template before it meets any of its texts, so no edit changes its own callers.
-  callers = budget.reach([saved.template], name => wiki.direct_callers_of(name))
+  reach_edited = @reaching([saved.template])
+  reach_requested = @reaching(requests.map(((_, request)) => copy request.template))
 
-  // Only a call of one of these can lead a page to a request's template.
-  requested = requests.map(((_, request)) => copy request.template)
-  leads = budget.reach(requested, name => wiki.direct_callers_of(name))
-  used = leads.keys().filter(name => wiki.count_pages_calling(name) > 0)
-  on_any_page = budget.reach(used, name => wiki.calls_of(name))
+  // Ways 1 and 2 both end by following calls down to the request's template, so they share a walk.
+  var starts = @called_on_one_page(reach_requested, along_with: reach_edited)
+  if reach_edited.any(name => @is_called_by_a_page(name)) { starts.extend(saved.old_calls) }
+  met_with_edited = @reached_from(starts.keys())
 
-  var beside = called_beside(wiki, callers, leads, edit budget)
-  if callers.any(name => wiki.count_pages_calling(name) > 0) { beside.extend(saved.old_calls) }
-  on_same_page = budget.reach(beside.keys(), name => wiki.calls_of(name))
+  // Way 3 needs a page that reaches the request's template.
+  in_use = @reached_from(reach_requested.keys().filter(name => @is_called_by_a_page(name)))
 
   var found = List<Text>()
   for (id, request) in requests {
-    is_related = on_same_page.has(request.template)
-      or (on_any_page.has(request.template)
-        and would_call(wiki, id, request, proposed, callers, edit budget))
+    is_related = met_with_edited.has(request.template)
+      or (in_use.has(request.template) and @request_calls_any(id, request, proposed, reach_edited))
     if is_related { found.push(id) }
   }
 
   found
 }
 
-// Returns those of `wanted` that some page calls along with one of `callers`.
-fn called_beside(
-  wiki: Wiki,
-  callers: Set<Text>,
-  wanted: Set<Text>,
-  edit budget: Budget,
-) -> Set<Text> {
+// Returns the templates that reach one of these.
+fn Search.reaching(edit self, templates: [Text]) -> Set<Text> {
+  @walk(templates, (wiki, name) => wiki.direct_callers_of(name))
+}
+
+// Returns the templates that one of these reaches.
+fn Search.reached_from(edit self, templates: [Text]) -> Set<Text> {
+  @walk(templates, (wiki, name) => wiki.calls_of(name))
+}
+
+// Unlike the wiki's own walks, it stops when the budget is spent.
+fn Search.walk(edit self, start: [Text], next: fn(Wiki, Str) -> List<Text>) -> Set<Text> {
+  var found = Set.of(start), waiting = found.keys()
+  while waiting.pop() is some(name) {
+    neighbors = next(@wiki, name)
+    @spend(cost_per_template + cost_per_edge * neighbors.size)
+    for other in neighbors {
+      if found.has(other) { continue }
+      found.add(other)
+      waiting.push(other)
+    }
+  }
+
+  found
+}
+
+fn Search.is_called_by_a_page(self, template: Str) -> Bool {
+  @wiki.count_pages_calling(template) > 0
+}
+
+// Returns those of `wanted` that a page calls in its own text, if that also calls one of the
+// others. A single call may be in both sets.
+fn Search.called_on_one_page(edit self, wanted: Set<Text>, along_with: Set<Text>) -> Set<Text> {
+  wiki = @wiki
+
   // The index lists a page once for each of its calls, so it may be longer than the table.
-  listed = callers.keys().sum(name => wiki.count_pages_calling(name))
-  budget.spend(work_per_page * min(listed, wiki.pages.size()))
+  listed = along_with.keys().sum(name => wiki.count_pages_calling(name))
+  @spend(cost_per_page * min(listed, wiki.pages.size()))
   titles = if listed < wiki.pages.size() {
-    callers.keys().flat_map(name => wiki.pages.all_with_key(it => it.calls, name).keys())
+    along_with.keys().flat_map(name => wiki.pages.all_with_key(it => it.calls, name).keys())
   } else {
     wiki.pages.all().keys()
   }
@@ -124,7 +139,7 @@ fn called_beside(
   var found = Set<Text>()
   for title in titles {
     _ = wiki.pages.read(title, page => {
-      if not budget.calls_any(page.source, callers) { return }
+      if not @calls_any(page.source, along_with) { return }
       for name in page.source.calls {
         if wanted.has(name) { found.add(name) }
       }
@@ -135,23 +150,32 @@ fn called_beside(
 }
 
 // Whether the request's proposed text calls one of these, or either text that a revert compares.
-fn would_call(
-  wiki: Wiki,
+fn Search.request_calls_any(
+  edit self,
   id: Str,
   request: EditRequest,
   proposed: Proposed,
   templates: Set<Text>,
-  edit budget: Budget,
 ) -> Bool {
   restored = request.reverted_to else {
-    return proposed.read(id, source => budget.calls_any(source, templates))
+    return proposed.read(id, source => @calls_any(source, templates))
       else panic("a proposal has a text")
   }
 
   for revision in [restored, request.base else panic("a revert has a base")] {
-    source = wiki.source_at(request.template, revision) else continue
-    if budget.calls_any(source, templates) { return true }
+    source = @wiki.source_at(request.template, revision) else continue
+    if @calls_any(source, templates) { return true }
   }
 
   false
+}
+
+fn Search.calls_any(edit self, source: Source, templates: Set<Text>) -> Bool {
+  @spend(source.calls.sum(name => cost_per_call + name.size))
+  source.calls.any(name => templates.has(name))
+}
+
+fn Search.spend(edit self, cost: Int) {
+  @budget -= cost
+  if @budget < 0 { fail OverBudget {} }
 }

@@ -10,7 +10,7 @@ import ./wiki { Revision }
 fn related_templates(
   pages: [SourceText],
   over_t: SourceText = `{{T}}`,
-  work: Int = max_work,
+  limit: Int = max_cost,
 ) -> List<Text> {
   now = Moment.epoch()
   var state = State {}, tx = saved_state.fake_tx("ann", now)
@@ -42,7 +42,7 @@ fn related_templates(
 
   requests = state.requests.all().to_list()
   saved = Edit { template: "X", old_calls: ["Old"] }
-  found = ids(saved, state.wiki, requests, state.proposed, work)
+  found = ids(saved, state.wiki, requests, state.proposed, limit)
   requests.filter(((id, _)) => found.has(id)).map(((_, request)) => copy request.template)
 }
 
@@ -53,10 +53,21 @@ test "it takes a page to relate two templates, even if one calls the other" {
   expect related_templates([`{{WillCall}}`]) == ["WillCall"]
 }
 
+test "a request is related by a shared page, by the replaced text or by its own text" {
+  expect related_templates([`{{X}} {{T}}`]).has("T")
+  expect not related_templates([`{{X}}`, `{{T}}`]).has("T")
+
+  expect related_templates([`{{X}}`]).has("Old")
+  expect not related_templates([`{{Old}}`]).has("Old")
+
+  expect related_templates([`{{OverT}}`], over_t: `{{WillCall}}`) == ["WillCall"]
+  expect related_templates([], over_t: `{{WillCall}}`) == []
+}
+
 test "where pages or templates have too many calls to read, every request is related" {
   calls = List.filled_by(5_000, n => "\{\{N{n}}}").join("")
   many = SourceText.of(calls + `{{OverX}}`) else panic("it's short enough")
   (page, over_t): (SourceText, SourceText) = each((many, `{{T}}`), (`{{OverT}}`, many))
   expect related_templates([page], over_t) == ["X", "Old", "New"]
-  expect related_templates([page], over_t, work: 50_000) == ["X", "Old", "New", "T", "WillCall"]
+  expect related_templates([page], over_t, limit: 50_000) == ["X", "Old", "New", "T", "WillCall"]
 }
