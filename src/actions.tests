@@ -416,9 +416,9 @@ fn World.check_acceptances(edit self) {
   }
 }
 
-// Moves the pages to their new groups in the order that they were saved, and forgets the start of
+// Puts the pages in their new groups in the order that they were saved, and forgets the start of
 // any group that's left empty. Then checks the wait, and which pages count as new or altered.
-fn World.check_moves(edit self) {
+fn World.check_waits_and_versions(edit self) {
   for index, was in copy @open {
     var request = copy was, pages = copy was.checked
     entries = @entries(was)
@@ -456,7 +456,7 @@ fn world_after(seed: u64, steps: Int) -> World {
     if world.open.size < 3 {
       world.propose_edit()
       world.settle()
-      world.check_moves()
+      world.check_waits_and_versions()
     }
 
     if world.open.is_empty() { continue }
@@ -473,7 +473,7 @@ fn world_after(seed: u64, steps: Int) -> World {
 
     world.settle()
     world.check_acceptances()
-    world.check_moves()
+    world.check_waits_and_versions()
   }
 
   world

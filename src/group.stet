@@ -134,7 +134,7 @@ fn Group.has_from(self, first: Size, given: Acceptance) -> Bool {
   first < @acceptances.size and @acceptances[first..].has(given)
 }
 
-// An acceptance can't be carried over to another version. Nor can it move down its list, since the
+// An acceptance can't be carried over to another version. Nor can it go down its list, since the
 // waiting period runs from the second.
 pub spec fn adds_only(was: Group?, group: Group, own: Acceptance?) -> Bool {
   every at, given in group.acceptances {

@@ -41,8 +41,28 @@ pub fn Groups.new() -> Groups { Groups {} }
 
 pub fn Groups.add(edit self, key: GroupKey, take group: Group) { @rows.insert(key, group) }
 
-// Adds a group for the first page that has this pattern.
-pub fn Groups.begin(edit self, key: GroupKey, pattern: Pattern, version: Int) {
+// This and the next two have the group reviewed again, as `version`. Its first page creates it.
+pub fn Groups.add_page(edit self, key: GroupKey, pattern: Pattern, version: Int) {
+  var group = @rows.get(key) else return @create(key, pattern, version)
+  group.clear(group.pages + 1, version)
+  @rows.put(key, group)
+}
+
+// Its last page takes a group away.
+pub fn Groups.remove_page(edit self, key: GroupKey, version: Int) {
+  var group = @rows.get(key) else panic("a page's group is stored")
+  pages = PageCount.of(group.pages - 1) else return @rows.remove(key)
+  group.clear(pages, version)
+  @rows.put(key, group)
+}
+
+pub fn Groups.clear(edit self, key: GroupKey, version: Int) {
+  var group = @rows.get(key) else panic("a page's group is stored")
+  group.clear(group.pages, version)
+  @rows.put(key, group)
+}
+
+fn Groups.create(edit self, key: GroupKey, pattern: Pattern, version: Int) {
   lost = @save_words(pattern.lost.first_items(max_words_shown))
   gained = @save_words(pattern.gained.first_items(max_words_shown))
   left_out = pattern.lost.size - lost.size + pattern.gained.size - gained.size
@@ -62,17 +82,6 @@ fn Groups.save_words(edit self, words: [Text]) -> List<WordId> {
 
 pub fn Groups.spelled(self, ids: [WordId]) -> List<Text> {
   ids.map(id => @words.get(id) else panic("a word is never removed"))
-}
-
-// Adds `change` to a group's size, and has it reviewed again. Its last page takes it away.
-pub fn Groups.resize(edit self, key: GroupKey, change: Int, version: Int) {
-  var group = @rows.get(key) else panic("a page's group is stored")
-  if PageCount.of(group.pages + change) is some(pages) {
-    group.clear(pages, version)
-    @rows.put(key, group)
-  } else {
-    @rows.remove(key)
-  }
 }
 
 pub fn Groups.accept(edit self, key: GroupKey, given: Acceptance, is_wide: Bool) {

@@ -56,7 +56,7 @@ fn main() {
   with saved_state.Store = database.open(), settings.Given = settings.give(policy) {
     members.add_admin_from_env("ADMIN_NAME", "ADMIN_PASSWORD", database, roles.administrator)
     older_proposals.upgrade()
-    if preview.is_outdated(database.state()) {
+    if preview.needs_upgrade(database.state()) {
       database.change(rules.no_caller(), (state, tx) => preview.upgrade(edit state, tx.now))
     }
 

@@ -1,7 +1,7 @@
 // Keeps each open request's affected list up to date.
 //
 // A preview may cover every page, and other writers wait for a change, so it's made in short steps.
-// They go through the pages in the order that those were last saved. Saving a page moves it to the
+// They go through the pages in the order that those were last saved. Saving a page sends it to the
 // end, where the scan will meet it again, and editing a related template sends the scan back to the
 // start.
 part preview_spec
@@ -11,7 +11,7 @@ import server/jobs
 import ./difference { Difference, Kind }
 import ./edit_request { EditRequest, Entry, Scan }
 import ./expansion { Expanded, Expansion }
-import ./group { GroupKey }
+import ./group { GroupId, GroupKey }
 import ./groups { Groups }
 import ./patterns { Pattern, PatternId }
 import ./related
@@ -109,7 +109,7 @@ fn restart(edit state: State, ids: [Text], now: Moment) {
 // what an older release found.
 const version = 6
 
-pub fn is_outdated(state: State) -> Bool { state.preview_version != version }
+pub fn needs_upgrade(state: State) -> Bool { state.preview_version != version }
 
 pub fn upgrade(edit state: State, now: Moment) {
   restart(edit state, state.open_ids(), now)
@@ -165,7 +165,7 @@ pub fn follow_move(edit state: State, from: Str, to: Str) {
 
     difference = state.affected.get((id, from))?.difference else continue
     var request = state.requests.get(id) else panic("it was just listed")
-    request.review.move_page(edit state.groups, id, difference.group(), difference.group())
+    request.review.alter_page(edit state.groups, id, difference.group())
     state.affected.remove((id, from))
     state.affected.insert((id, to), Entry { difference, version: request.review.last_version })
     state.requests.put(id, request)
@@ -218,15 +218,35 @@ fn record(
 
     known = state.affected.get((id, title))?.difference
     if known == found { continue }
-    left = known.map(it => it.group())
+    regroup(edit reviewed, edit state.groups, id, known?.group(), found?.group(), patterns)
     if found is some(difference) {
-      pattern = patterns.get(difference.pattern) else panic("a batch has its pages' patterns")
-      reviewed.move_page(edit state.groups, id, left, difference.group(), pattern)
       state.affected.put((id, title), Entry { difference, version: reviewed.last_version })
     } else {
-      reviewed.move_page(edit state.groups, id, left, none)
       state.affected.remove((id, title))
     }
+  }
+}
+
+// Records that a page's difference has changed. None means that it was in no group, or is in none.
+fn regroup(
+  edit reviewed: Review,
+  edit groups: Groups,
+  id: Str,
+  was: GroupId?,
+  now: GroupId?,
+  patterns: Map<PatternId, Pattern>,
+) {
+  claim reviewed.is_open() or identical(reviewed, old reviewed)
+  claim has_only_cleared(old groups, groups, id, reviewed)
+
+  if was is some(left) {
+    if now == was { return reviewed.alter_page(edit groups, id, left) }
+    reviewed.remove_page(edit groups, id, left)
+  }
+
+  if now is some(joined) {
+    pattern = patterns.get(joined.pattern) else panic("a batch has its pages' patterns")
+    reviewed.add_page(edit groups, id, joined, pattern)
   }
 }
 
@@ -298,7 +318,7 @@ pub fn discard(edit state: State, id: Str, now: Moment, max_rows: Int = 5_000) {
   })
 }
 
-// A step has to move its time on, and going behind the others that are due gives each a turn.
+// A step has to set a later time, and going behind the others that are due gives each a turn.
 fn next_step(due: Moment, now: Moment) -> Moment { max(now, due + 1ms) }
 
 pub fn add_jobs(edit router: http.Router<Text>) {

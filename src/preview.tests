@@ -140,9 +140,9 @@ test "nor does a new line below alter the preview of a long edit" {
 
 test "an older release's previews are made again, once" {
   var (state, id) = proposed_unit()
-  expect is_outdated(state)
+  expect needs_upgrade(state)
   upgrade(edit state, now)
-  expect not is_outdated(state) and not state.is_previewed(id)
+  expect not needs_upgrade(state) and not state.is_previewed(id)
   expect finish(edit state, id) == ["Direct", "Indirect"]
 }
 

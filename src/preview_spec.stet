@@ -20,10 +20,10 @@ pub spec fn lists_follow_scans(before: State, after: State) -> Bool {
   }
 }
 
-// Steps only move scans on and regroup open requests, so several can be taken as one change.
+// Steps only advance scans and regroup open requests, so several can be taken as one change.
 pub spec fn has_only_scanned(before: State, after: State) -> Bool {
   identical(after.wiki, before.wiki) and has_only_regrouped(before, after) and every id: Text {
-    is_moved_on(before.wiki, before.scans.row(id), after.scans.row(id))
+    has_only_advanced(before.wiki, before.scans.row(id), after.scans.row(id))
   }
 }
 
@@ -62,7 +62,7 @@ spec fn has_only_cleared(before: Groups, after: Groups, id: Text, reviewed: Revi
   }
 }
 
-spec fn is_moved_on(wiki: Wiki, before: Scan?, after: Scan?) -> Bool {
+spec fn has_only_advanced(wiki: Wiki, before: Scan?, after: Scan?) -> Bool {
   if before is some(was) {
     after is some(new)
       and was.through <= new.through
@@ -112,7 +112,7 @@ fn entry_for(wiki: Wiki, comparison: Comparison, page: Source) -> Difference? {
   }
 }
 
-// A page is moved, no scan moves on, and the only entries that change are those that go with it.
+// A page is moved, no scan advances, and the only entries that change are those that go with it.
 pub spec fn lists_follow_move(before: State, after: State) -> Bool {
   identical(after.scans, before.scans) and any from: Text, to: Text {
     wiki.is_moved(before.wiki, after.wiki, from, to) and every id: Text {

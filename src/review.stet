@@ -89,8 +89,8 @@ pub fn Review.affected_pages(self) -> Int {
   @pages + @older_groups.map((kind, group) => affected_by(kind) * group.pages).sum()
 }
 
-fn affected_by(kind: Kind?) -> Int {
-  if kind is none | some(:possible_loop) { 0 } else { 1 }
+fn affected_by(kind: Kind) -> Int {
+  if kind is :possible_loop { 0 } else { 1 }
 }
 
 pub fn Review.is_wide(self) -> Bool { @affected_pages() >= @policy.wide_from }
@@ -99,44 +99,48 @@ pub fn Review.reviewers_needed(self) -> Int {
   if @is_wide() { 2 } else { 1 }
 }
 
-// Records that a page's difference has changed. None means that it wasn't, or isn't, affected.
-// `pattern` is that of `to`.
-pub fn Review.move_page(
-  edit self,
-  edit groups: Groups,
-  id: Str,
-  from: GroupId?,
-  to: GroupId?,
-  pattern: Pattern = Pattern {},
-) {
+// Records that a page has joined a group. If it's the first, the group shows `pattern`.
+pub fn Review.add_page(edit self, edit groups: Groups, id: Str, joined: GroupId, pattern: Pattern) {
   require @is_open()
+  claim clears_just(joined.key(id), old groups, groups, old @last_version)
 
-  // The groups that the page left and joined need review again, though their waits run on. The
-  // others are untouched.
-  claim every key: GroupKey {
-    if (from is some(left) and left.key(id) == key)
-        or (to is some(joined) and joined.key(id) == key) {
-      if groups.rows.row(key) is some(group) {
+  @pages += affected_by(joined.kind)
+  groups.add_page(joined.key(id), pattern, @next_version())
+}
+
+// Records that a page has left its group.
+pub fn Review.remove_page(edit self, edit groups: Groups, id: Str, left: GroupId) {
+  require @is_open()
+  claim clears_just(left.key(id), old groups, groups, old @last_version)
+
+  @pages -= affected_by(left.kind)
+  groups.remove_page(left.key(id), @next_version())
+}
+
+// Records that a page stays in its group, but with other changes or under another title.
+pub fn Review.alter_page(edit self, edit groups: Groups, id: Str, within: GroupId) {
+  require @is_open()
+  claim clears_just(within.key(id), old groups, groups, old @last_version)
+
+  groups.clear(within.key(id), @next_version())
+}
+
+// This group needs review again, though its wait runs on. The others are untouched.
+pub spec fn clears_just(
+  changed: GroupKey,
+  before: Groups,
+  after: Groups,
+  last_version: Int,
+) -> Bool {
+  every key: GroupKey {
+    if key == changed {
+      if after.rows.row(key) is some(group) {
         group.acceptances.is_empty()
-          and group.version > old @last_version
-          and group.start == (old groups).rows.row(key)?.start
+          and group.version > last_version
+          and group.start == before.rows.row(key)?.start
       }
     } else {
-      groups.rows.row(key) == (old groups).rows.row(key)
-    }
-  }
-
-  @pages += affected_by(to?.kind) - affected_by(from?.kind)
-  if from is some(left) {
-    groups.resize(left.key(id), if from == to { 0 } else { -1 }, @next_version())
-  }
-
-  if to is some(joined) and from != to {
-    key = joined.key(id)
-    if groups.rows.has(key) {
-      groups.resize(key, 1, @next_version())
-    } else {
-      groups.begin(key, pattern, @next_version())
+      after.rows.row(key) == before.rows.row(key)
     }
   }
 }

@@ -8,12 +8,20 @@ fn group_of(kind: Kind) -> GroupId { GroupId { kind, pattern: [0; 32] } }
 // Ann's request, with one page of each of these kinds. Three pages are wide.
 fn review_of(kinds: [Kind]) -> Request {
   var request = Request { review: Review("ann", Policy { wide_from: 3, waiting_period: 24h }) }
-  for kind in kinds { request.move_page(none, kind) }
+  for kind in kinds { request.add_page(kind) }
   request
 }
 
-fn Request.move_page(edit self, from: Kind?, to: Kind?) {
-  @review.move_page(edit @groups, "1", from.map(group_of), to.map(group_of))
+fn Request.add_page(edit self, kind: Kind) {
+  @review.add_page(edit @groups, "1", group_of(kind), Pattern {})
+}
+
+fn Request.remove_page(edit self, kind: Kind) {
+  @review.remove_page(edit @groups, "1", group_of(kind))
+}
+
+fn Request.alter_page(edit self, kind: Kind) {
+  @review.alter_page(edit @groups, "1", group_of(kind))
 }
 
 fn Request.version_of(self, kind: Kind) -> Int {
@@ -69,22 +77,22 @@ test "a loop can't be accepted or approved, until it's gone" {
   var review = review_of([kind])
   expect review.accept_as(["bo"], kind) fails :template_loop
   expect review.approve("bo", start) fails :template_loop
-  review.move_page(kind, none)
+  review.remove_page(kind)
   review.approve("bo", start)
 }
 
 test "a group that empties and fills again has a new version" {
   var review = review_of([:added])
   seen = review.version_of(:added)
-  review.move_page(:added, none)
-  review.move_page(none, :added)
+  review.remove_page(:added)
+  review.add_page(:added)
   expect review.accept(:added, seen, "bo", start) fails :group_changed
 }
 
 test "a change that grows wide needs a second reviewer on its unchanged groups too" {
   var review = review_of([:added, :added])
   review.accept_as(["bo"], :added)
-  review.move_page(none, :removed)
+  review.add_page(:removed)
   review.accept_as(["bo", "cy"], :removed)
   expect review.obstacle(start + 48h) == :needs_review
 }
@@ -94,10 +102,10 @@ test "a group's only page can be altered without ending its wait, but can't leav
   for kind in [Kind.added, :removed] { review.accept_as(["bo", "cy"], kind) }
   leaves = each(true, false)
   if leaves {
-    review.move_page(:removed, none)
-    review.move_page(none, :removed)
+    review.remove_page(:removed)
+    review.add_page(:removed)
   } else {
-    review.move_page(:removed, :removed)
+    review.alter_page(:removed)
   }
 
   review.accept_as(["bo"], :removed, start + 23h)
@@ -109,7 +117,7 @@ test "a group's only page can be altered without ending its wait, but can't leav
 test "a start is forgotten with either of its reviewers, even while its group is cleared" {
   var review = review_of([:added, :added, :added])
   review.accept_as(["bo", "cy", "di"], :added)
-  review.move_page(none, :added)
+  review.add_page(:added)
   former = each("bo", "cy", "di")
   review.groups.void_acceptances("1", former)
   review.accept_as(["ed", "flo"], :added, start + 5h)
@@ -119,12 +127,12 @@ test "a start is forgotten with either of its reviewers, even while its group is
 test "a third acceptance starts no wait, even if it's the first since the request grew wide" {
   var review = review_of([:added])
   review.accept_as(["bo", "cy"], :added)
-  for _ in 0..2 { review.move_page(none, :removed) }
+  for _ in 0..2 { review.add_page(:removed) }
   review.accept_as(["bo", "cy"], :removed)
   review.accept_as(["di"], :added, start + 1h)
   expect review.waits_until() == start + 24h
 
-  review.move_page(:added, :added)
+  review.alter_page(:added)
   review.accept_as(["bo", "cy"], :added, start + 5h)
   expect review.waits_until() == start + 29h
 }

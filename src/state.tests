@@ -298,7 +298,7 @@ test "acceptances can be dropped, but not reordered or carried over to a new ver
   }) == acceptance_rule
 
   expect broken_rule(ready, as_member("al"), state => {
-    state.groups.resize(replaced.key(id), 0, version: 2)
+    state.groups.clear(replaced.key(id), version: 2)
     state.add_acceptance(id, "bo")
   }) == acceptance_rule
 }
@@ -318,7 +318,7 @@ test "a wait can't start while its request is narrow, or be dated by a forged ac
   (at, is_dropped) = each((now, false), (now - 1h, true))
   refusal = broken_rule(ready, as_reviewer("cy"), state => {
     state.groups.accept(replaced.key(id), Acceptance { reviewer: "cy", at }, is_wide: true)
-    if is_dropped { state.groups.resize(replaced.key(id), 0, version: 99) }
+    if is_dropped { state.groups.clear(replaced.key(id), version: 99) }
   })
 
   rule =
@@ -400,7 +400,7 @@ test "a group's pages can't change under its acceptances" {
 test "a group can't be dropped while its pages are still in the preview" {
   (ready, id) = ready_request()
   expect broken_rule(ready, as_member("ann"), state => {
-    state.groups.resize(replaced.key(id), -1, version: 2)
+    state.groups.remove_page(replaced.key(id), version: 2)
   }) == "an open request has a group for every page in its preview"
 }
 
@@ -408,9 +408,9 @@ test "a request can't be made narrower or wider than its preview" {
   (ready, id) = ready_request()
   var review = ready.request(id).review, unsaved = copy ready.groups
   if each(true, false) {
-    review.move_page(edit unsaved, id, replaced, none)
+    review.remove_page(edit unsaved, id, replaced)
   } else {
-    review.move_page(edit unsaved, id, none, replaced)
+    review.add_page(edit unsaved, id, replaced, Pattern {})
   }
 
   changed = EditRequest { ..ready.request(id), review }
