@@ -5,6 +5,7 @@ import server/saved_state
 import ./api/request_view { GroupView, RequestView }
 import ./difference { Hunk }
 import ./edit_request { Scan }
+import ./fixtures { as_member, as_reviewer, broken_rule_between, put_template }
 import ./model { Markup, PagePreview, PlainWiki, pick, random_markup, template_names }
 import ./source { SourceText }
 import ./patterns { Pattern }
@@ -53,19 +54,14 @@ fn name_of(text: Str) -> Name { Name.of(text) else panic("it's a name") }
 // Starts with some history, so that there's something to revert to.
 fn World.new(seed: u64) -> World {
   var world = World { rng: random.new(seed) }
-  world.add_revision("Ten", model.tenfold)
+  put_template(edit world.state.wiki, "Ten", model.tenfold)
   for _ in 0..world.rng.below(10) {
     (template, text) = (pick(edit world.rng, template_names), random_markup(edit world.rng))
-    world.add_revision(template, text.written())
+    put_template(edit world.state.wiki, name_of(template), source_of(text.written()).text)
     world.plain.edits.push((template, text))
   }
 
   world
-}
-
-fn World.add_revision(edit self, template: Str, text: Str) {
-  revision = Revision { source: source_of(text), request: "", at: @now }
-  @state.wiki.save_template(name_of(template), revision)
 }
 
 // Makes one change as the store would, so the rules on stored data have to let it through.
@@ -73,8 +69,7 @@ fn World.change<E>(edit self, member: Str, make: fn(edit State, edit Tx) fails E
   @now += 10m
   var after = copy @state, tx = saved_state.fake_tx(member, @now, role_of(member))
   make(edit after, edit tx)
-  saved_state.run_rules(@state, after, edit tx)
-  expect tx.broken_rule.map(rule => "{rule.text()}") is none
+  expect broken_rule_between(@state, after, tx) is none
   @state = after
 }
 
@@ -549,9 +544,9 @@ test "a record is provisional if its preview was pending, and otherwise has the 
 }
 
 test "an older release's template whose name no URL can hold is mended, but no other is created" {
-  var state = State {}, now = Moment.epoch(), tx = saved_state.fake_tx("ann", now)
-  reviewer = saved_state.fake_tx("bo", now, roles.reviewer)
-  state.wiki.save_template("../Old", Revision { source: Source("bad"), request: "", at: now })
+  var state = State {}, tx = as_member("ann")
+  reviewer = as_reviewer("bo")
+  put_template(edit state.wiki, "../Old", "bad")
   proposal = Proposal { template: "../Old", source: Source("good"), summary: "Mend" }
   approve(edit state, reviewer, propose(edit state, edit tx, proposal, policy))
   expect state.wiki.text_of("../Old") == "good"

@@ -1,7 +1,6 @@
 import server/saved_state
-import ./review { Policy, Review }
-import ./source { Source }
-import ./wiki { Revision }
+import ./fixtures { broken_rule_between, policy, put_template }
+import ./review { Review }
 
 const start = Moment.epoch()
 
@@ -9,10 +8,10 @@ const start = Moment.epoch()
 fn older_state(id: Str, created: Moment, reverted_to: Int? = none) -> State {
   var state = State {}
   for (request, at) in [("2", start + 1h), ("4", start + 2h)] {
-    state.wiki.save_template("Box", Revision { source: Source("by {request}"), request, at })
+    put_template(edit state.wiki, "Box", "by {request}", request, at)
   }
 
-  review = Review("ann", Policy { wide_from: 9, waiting_period: 1h })
+  review = Review("ann", policy)
   request = EditRequest { template: "Box", summary: "Tidy", created, review, reverted_to }
   state.requests.insert(id, request)
   state
@@ -21,8 +20,7 @@ fn older_state(id: Str, created: Moment, reverted_to: Int? = none) -> State {
 fn from_after_upgrade(before: State, id: Str) -> Int? {
   var after = copy before, tx = saved_state.fake_tx("", start + 9h)
   fill_in(edit after, without_from(before))
-  saved_state.run_rules(before, after, edit tx)
-  expect tx.broken_rule is none and without_from(after).is_empty()
+  expect broken_rule_between(before, after, tx) is none and without_from(after).is_empty()
   after.requests.get(id)?.from
 }
 

@@ -2,28 +2,25 @@ import random
 import tasks
 import server/saved_state
 import ./actions { Proposal }
+import ./fixtures { as_member, as_reviewer, now, policy, put_template }
 import ./model { small_texts }
 import ./names { Name }
-import ./review { Policy }
 import ./roles
 import ./source { SourceText }
-import ./wiki { Revision }
-
-const now = Moment.epoch()
 
 fn set_template(edit state: State, name: Name, text: SourceText) {
   saved = related.Edit { template: name, old_calls: state.wiki.calls_of(name) }
-  state.wiki.save_template(name, Revision { source: Source(text), request: "", at: now })
+  put_template(edit state.wiki, name, text)
   restart_related(edit state, saved, now)
 }
 
 fn set_page(edit state: State, title: Name, text: SourceText) {
-  _ = actions.save_page(edit state, saved_state.fake_tx("ann", now), title, Source(text))
+  _ = actions.save_page(edit state, as_member("ann"), title, Source(text))
 }
 
 // Returns a wiki, and the id of a request to change the default of its template Unit.
 fn proposed_unit() -> (State, Text) {
-  var state = State {}, tx = saved_state.fake_tx("ann", now)
+  var state = State {}, tx = as_member("ann")
   set_template(edit state, "Unit", `{{{1|km}}}`)
   set_template(edit state, "Road", `5 {{Unit}}`)
   set_page(edit state, "Direct", `{{Unit}}`)
@@ -31,7 +28,7 @@ fn proposed_unit() -> (State, Text) {
   set_page(edit state, "Overrides", `{{Unit|m}}`)
   set_page(edit state, "Untaken", `{{#if:|{{Unit}}}}`)
   proposal = Proposal { template: "Unit", source: Source(`{{{1|mi}}}`), summary: "Miles" }
-  id = actions.propose(edit state, edit tx, proposal, Policy { wide_from: 9, waiting_period: 1h })
+  id = actions.propose(edit state, edit tx, proposal, policy)
   (take state, id)
 }
 
@@ -81,7 +78,6 @@ test "saving an unrelated page leaves the preview up to date" {
 
 // Has the administrator remove a template, or approves a first text for it.
 fn edit_template(edit state: State, name: Name, is_revert: Bool) {
-  policy = Policy { wide_from: 9, waiting_period: 1h }
   var tx = saved_state.fake_tx("al", now + 1s, roles.administrator)
   if is_revert {
     wanted = actions.Revert { template: name, from: 1, to: 0, summary: "Undo" }
@@ -148,7 +144,7 @@ test "an older release's previews are made again, once" {
 
 test "a decided request's list is discarded in batches" {
   var (state, id) = proposed_unit()
-  tx = saved_state.fake_tx("bo", now, roles.reviewer)
+  tx = as_reviewer("bo")
   actions.accept(edit state, tx, id, :kind(:replaced, 2))
   actions.approve(edit state, tx, id)
   for left in [1, 0] {
@@ -162,7 +158,7 @@ test "a decided request's list is discarded in batches" {
 test "a request that's withdrawn in the middle of its scan isn't scanned any further" {
   var (state, id) = proposed_unit()
   set_page(edit state, "New", `{{Unit}}`)
-  actions.withdraw(edit state, saved_state.fake_tx("ann", now), id)
+  actions.withdraw(edit state, as_member("ann"), id)
   advance(edit state, id, now)
   expect not state.affected.has((id, "New"))
 }

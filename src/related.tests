@@ -1,10 +1,8 @@
-import server/saved_state
 import ./actions { Proposal }
+import ./fixtures { as_member, policy, put_template }
 import ./names { Name }
-import ./review { Policy }
 import ./source { SourceText }
 import ./state { State }
-import ./wiki { Revision }
 
 // Returns the templates whose requests are related to an edit of X, from a text that called Old.
 fn related_templates(
@@ -12,17 +10,14 @@ fn related_templates(
   over_t: SourceText = `{{T}}`,
   limit: Int = max_cost,
 ) -> List<Text> {
-  now = Moment.epoch()
-  var state = State {}, tx = saved_state.fake_tx("ann", now)
+  var state = State {}, tx = as_member("ann")
   templates: List<(Name, SourceText)> = [
     ("X", `{{Inner}}`),
     ("Inner", `{{New}}`),
     ("OverX", `{{X}}`),
     ("OverT", over_t),
   ]
-  for (name, text) in templates {
-    state.wiki.save_template(name, Revision { source: Source(text), request: "", at: now })
-  }
+  for (name, text) in templates { put_template(edit state.wiki, name, text) }
 
   for at, text in pages {
     _ = state.wiki.save_page(Name.of("P{at}") else panic("it's a name"), Source(text), "ann")
@@ -37,7 +32,7 @@ fn related_templates(
   ]
   for (template, text) in proposals {
     proposal = Proposal { template, source: Source(text), summary: "Edit" }
-    _ = actions.propose(edit state, edit tx, proposal, Policy { wide_from: 9, waiting_period: 1h })
+    _ = actions.propose(edit state, edit tx, proposal, policy)
   }
 
   requests = state.requests.all().to_list()

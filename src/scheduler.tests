@@ -2,14 +2,12 @@ import sim
 import system { FakeDisk }
 import ./actions { Proposal }
 import ./edit_request { EditRequest }
-import ./review { Policy, Review }
+import ./fixtures { as_member, now, policy }
+import ./review { Review }
 import ./source { Source }
 
-const policy = Policy { wide_from: 9, waiting_period: 1h }
-
 test "proposing takes a step at once, unless another author who has had less time is waiting" {
-  now = Moment.epoch()
-  var state = State {}, tx = saved_state.fake_tx("ann", now)
+  var state = State {}, tx = as_member("ann")
   proposal = Proposal { template: "Box", source: Source("box"), summary: "Tidy" }
   first = actions.propose(edit state, edit tx, proposal, policy)
   saved_state.act_as(edit tx, "mal")

@@ -3,24 +3,13 @@
 import error
 import ./actions { Proposal, Revert }
 import ./difference { Difference }
+import ./fixtures { as_member, as_reviewer, broken_rule, now, policy, put_template }
 import ./group { GroupId }
 import ./names { Name }
 import ./patterns { Pattern }
 import ./preview
 import ./review { Policy, Review }
 import ./source { SourceText }
-import ./wiki { Revision }
-
-// Returns the rule that refuses this edit, if any.
-fn broken_rule<E>(before: State, take tx: Tx, make_edit: fn(edit State) fails E) -> Text? {
-  var after = copy before
-  make_edit(edit after)
-  saved_state.run_rules(before, after, edit tx)
-  tx.broken_rule.map(rule => "{rule.text()}")
-}
-
-fn as_member(id: Str) -> Tx { saved_state.fake_tx(id, Moment.epoch()) }
-fn as_reviewer(id: Str) -> Tx { saved_state.fake_tx(id, Moment.epoch(), roles.reviewer) }
 
 test "a member's pages take at most 256 MB" {
   var full = State {}
@@ -40,13 +29,10 @@ test "a moved page still takes the room of the member who last saved it" {
   expect room > 0 and state.wiki.bytes_saved_by("ann") == room
 }
 
-const now = Moment.epoch()
-const policy = Policy { wide_from: 9, waiting_period: 1h }
-
 // Box has been published once, and Bo has accepted the one group of a request to change it again.
 fn ready_request() -> (State, Text) {
   var state = State {}, tx = as_member("ann")
-  state.wiki.save_template("Box", Revision { source: Source("old"), request: "", at: now })
+  put_template(edit state.wiki, "Box", "old")
   _ = actions.save_page(edit state, tx, "A", Source(`{{Box}}`))
   proposal = Proposal { template: "Box", source: Source("new"), summary: "Tidy" }
   id = actions.propose(edit state, edit tx, proposal, policy)
@@ -77,11 +63,11 @@ test "a template changes only by an approval of that very text" {
     state => actions.approve(edit state, as_reviewer("bo"), id),
   ) is none
 
-  (text, approves) = each((Source("new"), false), (Source("other"), true))
+  (text, approves): (SourceText, Bool) = each(("new", false), ("other", true))
   expect broken_rule(ready, as_reviewer("bo"), state => {
     if approves { state.mark_approved(id) }
 
-    state.wiki.save_template("Box", Revision { source: text, request: id, at: now })
+    put_template(edit state.wiki, "Box", text, request: id)
   }) == "a template changes only by an approval or a revert"
 }
 
@@ -138,7 +124,7 @@ test "a template can't be saved without restarting the related requests' preview
 
 test "a page that reaches a template, or used to, can't be saved without telling its previews" {
   var (ready, _) = ready_request()
-  ready.wiki.save_template("Outer", Revision { source: Source(`{{Box}}`), request: "", at: now })
+  put_template(edit ready.wiki, "Outer", `{{Box}}`)
   (title, text): (Name, SourceText) = each(("A", "No calls"), ("B", `{{Box}}`), ("B", `{{Outer}}`))
   expect broken_rule(ready, as_member("ann"), state => {
     _ = state.wiki.save_page(title, Source(text), "ann")
@@ -247,7 +233,7 @@ test "an approval has to publish, and a revert has to restore and be reviewed fo
   refusal = broken_rule(ready, saved_state.fake_tx("al", now, roles.administrator), state => {
     state.requests.put("new", EditRequest { ..new_request("al"), from: none, reverted_to: 0, base })
     if restores {
-      state.wiki.save_template("Box", Revision { source: none, request: "new", at: now })
+      put_template(edit state.wiki, "Box", none, request: "new")
       for open in state.open_ids() { preview.start(edit state, open, now) }
     }
   })
@@ -257,15 +243,15 @@ test "an approval has to publish, and a revert has to restore and be reviewed fo
 
 test "an approval can't replace another text than the one that its proposal was written against" {
   var (ready, id) = ready_request()
-  landed: Source? = each(some(Source("old")), some(Source("fixed")), some(Source("")), none)
-  ready.wiki.save_template("Box", Revision { source: landed, request: "", at: now })
+  landed: SourceText? = each(some("old"), some("fixed"), some(""), none)
+  put_template(edit ready.wiki, "Box", landed)
   refusal = broken_rule(ready, as_reviewer("bo"), state => {
     state.mark_approved(id)
-    state.wiki.save_template("Box", Revision { source: Source("new"), request: id, at: now })
+    put_template(edit state.wiki, "Box", "new", request: id)
   })
 
   rule = Text("an approval replaces only the text that the proposal was written against")
-  expect refusal == if landed?.text == "old" { none } else { some(rule) }
+  expect refusal == if landed == "old" { none } else { some(rule) }
 }
 
 const acceptance_rule = "only a reviewer accepts a group, in their own name and at the present time"
@@ -433,7 +419,7 @@ fn propose_many(edit state: State, edit tx: Tx, count: Int, stay_open: Bool = tr
 
 test "a member has 50 open requests, the wiki has 2,000, and neither limit stops a revert" {
   var state = State {}, tx = saved_state.fake_tx("al", now, roles.administrator)
-  state.wiki.save_template("Box", Revision { source: Source("old"), request: "", at: now })
+  put_template(edit state.wiki, "Box", "old")
   propose_many(edit state, edit tx, 50)
   expect propose_many(edit state, edit tx, 1) fails error.Error { status: 429, .. }
   for member in 1..40 {

@@ -1,28 +1,24 @@
 import tasks
-import server/saved_state
+import ./fixtures { as_member, broken_rule, put_template }
 import ./state { State }
-
-fn Wiki.set(edit self, name: Name, text: source.SourceText) {
-  @save_template(name, Revision { source: Source(text), request: "r", at: Moment.epoch() })
-}
 
 test "a page is expanded with each template's latest text" {
   var wiki = Wiki()
-  wiki.set("A", "old")
-  wiki.set("A", "new")
+  put_template(edit wiki, "A", "old")
+  put_template(edit wiki, "A", "new")
   expect wiki.expand(Source(`{{A}}`)) == :text("new")
   expect wiki.revision_of("A") == 2 and wiki.revision_of("B") == 0
 }
 
 test "dependencies are followed both ways, through cycles and edits" {
   var wiki = Wiki()
-  wiki.set("A", `{{B}}`)
-  wiki.set("B", `{{#if:|{{A}}}}{{Missing}}`)
-  wiki.set("Apart", "")
+  put_template(edit wiki, "A", `{{B}}`)
+  put_template(edit wiki, "B", `{{#if:|{{A}}}}{{Missing}}`)
+  put_template(edit wiki, "Apart", "")
   expect wiki.called_by(["A"]).keys().sorted() == ["A", "B", "Missing"]
   expect wiki.callers_of("Missing").keys().sorted() == ["A", "B", "Missing"]
 
-  wiki.set("B", "")
+  put_template(edit wiki, "B", "")
   expect wiki.called_by(["A"]).keys().sorted() == ["A", "B"]
   expect wiki.callers_of("Missing").keys() == ["Missing"]
 }
@@ -34,9 +30,9 @@ fn Wiki.may_loop(self, page: source.SourceText, new_t: source.SourceText) -> Boo
 
 test "a page may loop if it reaches both the edited template and a cycle of calls" {
   var wiki = Wiki()
-  wiki.set("T", `{{T}}`)
-  wiki.set("Outer", `{{T}}`)
-  wiki.set("Guarded", `{{#if:{{{1}}}|{{Guarded}}}}`)
+  put_template(edit wiki, "T", `{{T}}`)
+  put_template(edit wiki, "Outer", `{{T}}`)
+  put_template(edit wiki, "Guarded", `{{#if:{{{1}}}|{{Guarded}}}}`)
   expect wiki.may_loop(`{{Outer}}`, each(`{{T}}`, `{{#if:|{{Outer}}}}`, `{{Guarded}}`))
   expect wiki.may_loop(`{{Guarded|{{T}}}}`, "now it isn't blank")
 
@@ -46,24 +42,24 @@ test "a page may loop if it reaches both the edited template and a cycle of call
 
 test "following a long template's calls doesn't copy its text" {
   var wiki = Wiki()
-  wiki.set("Long", `{{B}}` + "a".repeat(199_000))
+  put_template(edit wiki, "Long", `{{B}}` + "a".repeat(199_000))
   reached = tasks.isolated(limits: tasks.Limits { memory: 50_000 }, () => wiki.called_by(["Long"]))
   expect reached.has("B")
 }
 
 // This is here because no other module can edit the pages.
 test "the rules refuse a move that loses, overwrites, copies or alters a page" {
-  var before = State {}, tx = saved_state.fake_tx("bo", Moment.epoch())
+  var before = State {}
   for title in ["A", "B"] { _ = before.wiki.save_page(title, Source("text"), "ann") }
   page = before.wiki.pages.get("A") else panic("it was just saved")
   (is_removed, to): (Bool, Text?) = (each(true, false), each(none, some("B"), some("C")))
   moved = each(page, Page { ..page, source: Source("other") }, Page { ..page, editor: "bo" })
-  var after = copy before
-  if is_removed { after.wiki.pages.remove("A") }
-  if to is some(title) { after.wiki.pages.put(title, moved) }
-  saved_state.run_rules(before, after, edit tx)
+  refusal = broken_rule(before, as_member("bo"), state => {
+    if is_removed { state.wiki.pages.remove("A") }
+    if to is some(title) { state.wiki.pages.put(title, moved) }
+  })
 
   is_fair = if is_removed { to == "C" and moved == page } else { to is none }
   rule = Text("a page is either saved with a new revision, or moved as it is to a free title")
-  expect tx.broken_rule.map(it => "{it.text()}") == if is_fair { none } else { some(rule) }
+  expect refusal == if is_fair { none } else { some(rule) }
 }
