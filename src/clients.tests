@@ -156,3 +156,12 @@ pub fn try_revert(client: TestClient, template: Str, from: Int, to: Int) -> Repl
 pub fn revert(admin: TestClient, template: Str, from: Int, to: Int) -> Text {
   "/requests/{try_revert(admin, template, from, to).text_at("id")}"
 }
+
+// Runs the check twice, and kills and restarts the server after each run.
+pub fn before_and_after_a_crash(check: fn()) {
+  for _ in 0..2 {
+    check()
+    scenarios.kill()
+    scenarios.start([])
+  }
+}

@@ -7,8 +7,8 @@ import server/request_search
 import server/scenarios { TestClient, anonymous, kill, start, wait }
 import ./clients {
   Seen, Team, titles, groups_of, accept, accept_all, accept_groups, group_at, refusal, affected,
-  approve, decide, log_in, new_member, new_reviewer, page_text, previewed, propose, revert,
-  try_propose, try_revert, get_page, move_page, save_page, set_role, sign_up,
+  approve, before_and_after_a_crash, decide, log_in, new_member, new_reviewer, page_text, previewed,
+  propose, revert, try_propose, try_revert, get_page, move_page, save_page, set_role, sign_up,
 }
 import ./difference { Kind }
 import ./group { GroupId }
@@ -66,15 +66,13 @@ test "a moved page keeps its text and revision, and its old title is free again"
     (page, template) = (get_page("Pariss").body, dee.get("/templates/People").body)
     moved = move_page(dee, "Pariss", "Paris")
     expect (moved.status(), moved.body) == (200, `{"title":"Paris","revision":1}`)
-    for _ in 0..2 {
+    before_and_after_a_crash(() => {
       expect get_page("Paris").body == page.replace("Pariss", "Paris")
       expect page_text("Paris") == "Paris has 2 million people."
       expect refusal(get_page("Pariss")) == (404, "not_found")
       rome = get_page("Rome")
       expect rome.text_at("text") == "See [[Pariss]]." and rome.int_at("revision") == 2
-      kill()
-      start([])
-    }
+    })
 
     var from = "Paris"
     for to in ["paris", "France/Île de Paris", "People", "Paris"] {
@@ -264,16 +262,14 @@ test "a group's pages are listed by its id, and `since` a version lists those th
     team.save_town("E", "population=500|area=9")
     team.save_town("B", "population=200|area=60")
     _ = save_page(ann, "A", `{{Town|population=100|area=5}}` + "\nIts size in km2 was unknown.")
-    for _ in 0..2 {
+    before_and_after_a_crash(() => {
       now = previewed(bo, request)
       expect now.json_at("groups.0") == seen.json_at("groups.0")
       expect now.text_at("groups.1.id") == large.id and now.int_at("groups.1.pages") == 4
       expect now.int_at("groups.1.acceptances.size") == 0
       expect titles(bo, request, "group={large.id}&since={large.version}") == ["B", "E"]
       expect titles(bo, request, "group={large.id}&since={group_at(now, 1).version}") == []
-      kill()
-      start([])
-    }
+    })
   })
 }
 
@@ -337,15 +333,13 @@ test "a moved page is listed and previewed under its new title alone" {
     (small, page) = (group_at(bo.get(request), 0), bo.get("{request}/pages/D").body)
     wait(30m)
     expect move_page(ann, "D", "Dorf").status() == 200
-    for _ in 0..2 {
+    before_and_after_a_crash(() => {
       expect titles(bo, request, "") == ["A", "B", "C", "Dorf"]
       expect titles(bo, request, "group={small.id}") == ["Dorf"]
       expect titles(bo, request, "group={small.id}&since={small.version}") == ["Dorf"]
       expect bo.get("{request}/pages/Dorf").body == page
       expect bo.get("{request}/pages/D").status() == 404
-      kill()
-      start([])
-    }
+    })
 
     // It's alone in its group, which still keeps its start.
     wait(30m)
@@ -394,15 +388,13 @@ test "a move sends just its page's group back for review, and that group's wait 
     large = group_at(seen, 1)
     wait(30m)
     expect move_page(ann, "D", "A").int_at("revision") == 3
-    for _ in 0..2 {
+    before_and_after_a_crash(() => {
       now = bo.get(request)
       expect now.json_at("groups.0") == seen.json_at("groups.0")
       expect now.int_at("groups.1.pages") == 3 and now.text_at("groups.1.sample") == "A"
       expect now.int_at("groups.1.acceptances.size") == 0
       expect titles(bo, request, "group={large.id}&since={large.version}") == ["A"]
-      kill()
-      start([])
-    }
+    })
 
     wait(10m)
     team.both_accept(request)
@@ -798,13 +790,11 @@ test "a request can't undo an edit that landed first, even one that no page show
     accept_all(bo, request)
     team.publish("T", `{{#if:{{{1|}}}|old|plain}} foo`)
 
-    for _ in 0..2 {
+    before_and_after_a_crash(() => {
       expect approve(bo, request) == "outdated"
       expect previewed(bo, request).text_at("blocked_by") == "outdated"
       expect bo.get("/templates/T").int_at("revision") == 2
-      kill()
-      start([])
-    }
+    })
 
     // Only texts count, so a revert to the one that it was written against lets it through.
     review = revert(admin, "T", 2, 1)
@@ -1123,14 +1113,12 @@ test "a request that's rejected in the middle of its preview says that its recor
     _ = previewed(ann, whole)
     expect decide(ann, whole, "withdraw") == "withdrawn"
 
-    for _ in 0..2 {
+    before_and_after_a_crash(() => {
       expect bo.get(cut_short).body == rejected.body
       expect bo.get("/requests?status=rejected").json_at("items.0.provisional") == "true"
       expect bo.get(whole).int_at("affected_pages") == 40
       expect not bo.get(whole).contains("provisional")
-      kill()
-      start([])
-    }
+    })
   })
 }
 
@@ -1347,7 +1335,7 @@ test "an older release's open request is regrouped, and its decided one keeps it
   with_older_data(older_data, () => {
     dee = new_reviewer("dee")
     open = "/requests/{dee.get("/requests").text_at("items.0.id")}"
-    for _ in 0..2 {
+    before_and_after_a_crash(() => {
       regrouped = previewed(dee, open)
       expect regrouped.int_at("affected_pages") == 4
       expect regrouped.text_at("blocked_by") == "needs_review"
@@ -1361,9 +1349,7 @@ test "an older release's open request is regrouped, and its decided one keeps it
       expect dee.get("/requests/{decided.text_at("id")}/groups").json_at("items")
         == decided.json_at("groups")
       expect decided.int_at("groups.0.acceptances.size") == 2
-      kill()
-      start([])
-    }
+    })
 
     for reviewer in [dee, new_reviewer("eve")] { accept_all(reviewer, open) }
     wait(1s)
