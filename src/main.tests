@@ -5,13 +5,14 @@ import tasks
 import server/access_test { Customer }
 import server/request_search
 import server/scenarios { TestClient, anonymous, kill, start, wait }
-import ./clients {
-  Seen, Team, titles, groups_of, accept, accept_all, accept_groups, group_at, refusal, affected,
-  approve, before_and_after_a_crash, decide, log_in, new_member, new_reviewer, page_text, previewed,
-  propose, revert, try_propose, try_revert, get_page, move_page, save_page, set_role, sign_up,
-}
 import ./difference { Kind }
 import ./group { GroupId }
+import ./scenes/clients {
+  Seen, accept, accept_all, accept_groups, affected, approve, before_and_after_a_crash, decide,
+  get_page, group_at, groups_of, log_in, move_page, new_member, new_reviewer, page_text, previewed,
+  propose, refusal, revert, save_page, set_role, sign_up, titles, try_propose, try_revert,
+}
+import ./scenes/team { Team, town_groups }
 
 with scenarios
 
@@ -21,7 +22,17 @@ const usual_settings: List<Str> = [
   "WIDE_PAGES=3",
 ]
 
-fn with_server(scene: fn()) { scenarios.run(main, settings: usual_settings, scene) }
+pub fn with_server(scene: fn()) { scenarios.run(main, settings: usual_settings, scene) }
+
+pub fn with_hour_wait(scene: fn()) {
+  scenarios.run(main, settings: usual_settings + ["WAITING_PERIOD=1h"], scene)
+}
+
+pub fn with_older_data(saved: [(Str, [u8])], scene: fn()) {
+  files = saved.map(((name, bytes)) => ("data/{name}", bytes))
+  named = files.map(((name, bytes)) => (name[..], bytes))
+  scenarios.run(main, settings: usual_settings, files: named, scene)
+}
 
 test "a member saves a page, and it survives a crash" {
   with_server(() => {
@@ -207,29 +218,6 @@ test "only a reviewer who isn't the author accepts, and only the version that th
   })
 }
 
-fn Team.save_town(self, title: Str, arguments: Str) {
-  expect save_page(@ann, title, "\{\{Town|{arguments}}}").status() is 200 | 201
-}
-
-// Saves the first few of four towns, and proposes an edit that drops the last one's population.
-fn Team.propose_town(self, pages: Size = 4) -> Text {
-  @publish("Town", `Population: {{{population|{{{pop|unknown}}}}}}` + "\n" + `Area: {{{area}}} km2`)
-  towns = [
-    ("A", "population=100|area=5"),
-    ("B", "population=200|area=6"),
-    ("C", "population=300|area=7"),
-    ("D", "pop=400|area=8"),
-  ]
-
-  for (title, arguments) in towns.first_items(pages) { @save_town(title, arguments) }
-  propose(@ann, "Town", `Population: {{{population|unknown}}}` + "\n" + `Area: {{{area}}} sq km`)
-}
-
-const town_groups: List<Text> = [
-  `1 replaced ["(other)","km2"] ["km","sq","unknown"]`,
-  `3 replaced ["km2"] ["km","sq"]`,
-]
-
 test "the pages that lose something else get a group of their own, which comes first" {
   with_server(() => {
     team = Team()
@@ -271,19 +259,6 @@ test "a group's pages are listed by its id, and `since` a version lists those th
       expect titles(bo, request, "group={large.id}&since={group_at(now, 1).version}") == []
     })
   })
-}
-
-fn with_hour_wait(scene: fn()) {
-  scenarios.run(main, settings: usual_settings + ["WAITING_PERIOD=1h"], scene)
-}
-
-fn Team.both_accept(self, request: Str) {
-  for reviewer in [@bo, @cy] { accept_all(reviewer, request) }
-}
-
-fn Team.waits_for(self, request: Str, left: Duration) -> Bool {
-  seen = previewed(@bo, request)
-  seen.text_at("blocked_by") == "waiting" and seen.is_time_near("waits_until", left)
 }
 
 test "a group's wait runs on when it's cleared, and starts again once it has been empty" {
@@ -1008,15 +983,6 @@ test "a long list of citations isn't too large, and doesn't block an edit that a
   })
 }
 
-// Saves a page that calls T and Big, and makes it too large by a revert of Big to its revision 1.
-fn Team.save_too_large_page(self, text: Str) {
-  for big in ["x".repeat(150_000), "x"] { @publish("Big", big) }
-  @publish("T", "t")
-  expect save_page(@ann, "Page", text).status() == 201
-  _ = revert(@admin, "Big", 2, 1)
-  expect anonymous().get("/pages/Page").text_at("expanded.error") == "too_large"
-}
-
 test "a page that's too large both ways doesn't hide a new loop" {
   bulk = `{{Big}}`.repeat(20)
   text = each(`{{T}}` + bulk, bulk + `{{T}}`)
@@ -1319,12 +1285,6 @@ test "a proposal needs a summary of 1 to 2,000 bytes, and valid markup" {
 
     expect refusal(try_propose(ann, "T", `{{#if:a}}`)) == (400, "bad_markup")
   })
-}
-
-fn with_older_data(saved: [(Str, [u8])], scene: fn()) {
-  files = saved.map(((name, bytes)) => ("data/{name}", bytes))
-  named = files.map(((name, bytes)) => (name[..], bytes))
-  scenarios.run(main, settings: usual_settings, files: named, scene)
 }
 
 // The last release without patterns wrote this. It has pages A to D and an approved request that

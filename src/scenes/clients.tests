@@ -62,18 +62,6 @@ pub fn groups_of(request: Reply) -> List<Text> {
   })
 }
 
-// Ann is an editor, and Bo and Cy are reviewers.
-pub data Team { admin: TestClient, ann: TestClient, bo: TestClient, cy: TestClient }
-
-pub fn Team.new() -> Team {
-  Team {
-    admin: log_in("admin"),
-    ann: sign_up("ann"),
-    bo: new_reviewer("bo"),
-    cy: new_reviewer("cy"),
-  }
-}
-
 fn send_password(path: Str, name: Str) -> Reply {
   anonymous().post(path, "name={name}&password={name}+password", :form)
 }
@@ -132,18 +120,6 @@ pub fn decide(client: TestClient, request: Str, action: Str) -> Text {
 }
 
 pub fn approve(reviewer: TestClient, request: Str) -> Text { decide(reviewer, request, "approve") }
-
-// Takes an edit through its whole review.
-pub fn Team.publish(self, template: Str, text: Str) {
-  request = propose(@ann, template, text)
-  accept_all(@bo, request)
-  if @bo.get(request).int_at("reviewers_needed") == 2 {
-    accept_all(@cy, request)
-    scenarios.wait(24h)
-  }
-
-  expect approve(@bo, request) == "approved"
-}
 
 pub fn page_text(title: Str) -> Text { anonymous().get("/pages/{title}").text_at("expanded.text") }
 
