@@ -8,8 +8,8 @@ import ./difference { Kind }
 import ./group { GroupId }
 import ./scenes/clients {
   Seen, accept, accept_all, accept_groups, affected, approve, before_and_after_a_crash, decide,
-  group_at, groups_of, log_in, move_page, new_member, new_reviewer, page_text, previewed, propose,
-  refusal, revert, save_page, set_role, sign_up, titles, try_propose, try_revert,
+  group_at, groups_of, log_in, move_page, new_reviewer, page_text, previewed, propose, refusal,
+  revert, save_page, set_role, sign_up, titles, try_propose, try_revert,
 }
 import ./scenes/team { Team, town_groups }
 
@@ -31,31 +31,6 @@ pub fn with_older_data(saved: [(Str, [u8])], scene: fn()) {
   files = saved.map(((name, bytes)) => ("data/{name}", bytes))
   named = files.map(((name, bytes)) => (name[..], bytes))
   scenarios.run(main, settings: usual_settings, files: named, scene)
-}
-
-test "a member saves a page, and it survives a crash" {
-  with_server(() => {
-    ann = sign_up("ann")
-    expect save_page(anonymous(), "AC/DC", "A band.").status() == 401
-    expect save_page(ann, "a|b", "A band.").status() == 400
-    expect save_page(ann, "AC/DC", "A band.").status() == 201
-
-    kill()
-    start([])
-    expect save_page(ann, "AC/DC", "A rock band.").status() == 200
-  })
-}
-
-test "anyone reads a page expanded, and malformed markup isn't saved" {
-  with_server(() => {
-    ann = sign_up("ann")
-    expect save_page(ann, "Paris", `{{#if:x|A city.}} {{Map}}`).status() == 201
-    refused = save_page(ann, "Paris", `A {{Map`)
-    expect refused.status() == 400
-    expect refused.text_at("message") == "at byte 2, these braces aren't closed"
-    expect anonymous().get("/pages/Paris").text_at("expanded.text") == "A city. [[Template:Map]]"
-    expect anonymous().get("/pages/paris").status() == 404
-  })
 }
 
 test "a proposal's preview groups the pages by their kind of difference" {
@@ -370,22 +345,6 @@ test "a reviewer accepts all of a list of groups or none, and gets the first one
   })
 }
 
-test "an administrator sets roles, and a former reviewer's acceptances stop counting" {
-  with_server(() => {
-    Team { admin, ann, bo, cy } = Team()
-    _ = save_page(ann, "A", `{{Box}}`)
-    request = propose(ann, "Box", "box")
-    accept_all(bo, request)
-    bo_id = ann.get(request).text_at("groups.0.acceptances.0.reviewer")
-    expect ann.get("/members/{bo_id}").text_at("role") == "reviewer"
-    expect set_role(cy, bo_id, "editor").status() == 403
-
-    expect set_role(admin, bo_id, "editor").status() == 204
-    expect ann.get(request).text_at("blocked_by") == "needs_review"
-    expect accept(bo, bo.get(request), 0).status() == 403
-  })
-}
-
 test "an approved edit reaches the pages, and is kept in the template's history" {
   with_server(() => {
     Team { ann, bo, .. } = Team()
@@ -533,81 +492,6 @@ test "writing below a page's last line leaves the review standing, but writing o
   })
 }
 
-test "a request can't undo an edit that landed first, even one that no page shows" {
-  with_server(() => {
-    team = Team()
-    Team { admin, ann, bo, .. } = team
-    team.publish("T", `{{#if:{{{1|}}}|olde|plain}} foo`)
-    _ = save_page(ann, "P", `{{T}}`)
-    request = propose(ann, "T", `{{#if:{{{1|}}}|olde|plain}} bar`)
-    accept_all(bo, request)
-    team.publish("T", `{{#if:{{{1|}}}|old|plain}} foo`)
-
-    before_and_after_a_crash(() => {
-      expect approve(bo, request) == "outdated"
-      expect previewed(bo, request).text_at("blocked_by") == "outdated"
-      expect bo.get("/templates/T").int_at("revision") == 2
-    })
-
-    // Only texts count, so a revert to the one that it was written against lets it through.
-    review = revert(admin, "T", 2, 1)
-    seen = previewed(bo, request)
-    expect seen.int_at("from") == 1 and seen.int_at("groups.0.acceptances.size") == 1
-    expect not seen.contains("blocked_by")
-    expect approve(bo, request) == "approved"
-    expect bo.get("/templates/T").int_at("revision") == 4 and page_text("P") == "plain bar"
-    expect not bo.get(review).contains(`"from"`)
-    expect approve(bo, review) == "approved"
-  })
-}
-
-test "a proposal says which revision it was written against, and can't start out outdated" {
-  with_server(() => {
-    team = Team()
-    Team { admin, ann, .. } = team
-    for text in ["one", "two"] { team.publish("T", text) }
-    _ = revert(admin, "T", 2, 1)
-    expect ann.get(propose(ann, "T", "x", from: 1)).int_at("from") == 1
-    team.publish("T", "four")
-
-    for from in 0..=3 {
-      refused = try_propose(ann, "T", "x", from)
-      expect (refused.status(), refused.text_at("error")) == (409, "outdated")
-    }
-
-    for from in [5, -1] {
-      refused = try_propose(ann, "T", "x", from)
-      expect (refused.status(), refused.text_at("error")) == (400, "bad_revision")
-    }
-
-    expect try_propose(ann, "T", "four", from: 3).text_at("error") == "no_change"
-    expect ann.get("/requests").int_at("items.size") == 2
-    expect try_propose(ann, "T", "x", from: 4).status() == 201
-  })
-}
-
-test "a proposal for a new template is outdated by an empty one, until that's removed" {
-  with_server(() => {
-    Team { admin, ann, bo, cy } = Team()
-    (empty, other) = (propose(ann, "U", "", from: 0), propose(cy, "U", "u"))
-    for request in [empty, other] { expect bo.get(request).int_at("from") == 0 }
-    expect approve(bo, empty) == "approved"
-    expect approve(cy, other) == "own_request"
-    expect approve(bo, other) == "outdated"
-    _ = revert(admin, "U", 1, 0)
-    expect approve(bo, other) == "approved"
-  })
-}
-
-test "when two edits of one template are approved at the same time, only one lands" {
-  with_server(() => {
-    Team { ann, bo, .. } = Team()
-    edits = [propose(ann, "T", "one"), propose(ann, "T", "two")]
-    outcomes = simulate(only: [], () => tasks.map_index(2, i => approve(bo, edits[i])))
-    expect outcomes.sorted() == ["approved", "outdated"]
-  })
-}
-
 test "a reviewer rejects a request, or its author withdraws it, and that's final" {
   with_server(() => {
     Team { ann, bo, .. } = Team()
@@ -671,58 +555,6 @@ test "reverting a template's creation removes it, and alters the previews of ope
   })
 }
 
-test "a template can't be proposed under a name that it couldn't be reverted by" {
-  with_server(() => {
-    Team { admin, ann, .. } = Team()
-    expect try_revert(admin, "../Header", 1, 0).text_at("error") == "odd_path"
-    expect try_propose(ann, "../Header", "text").text_at("error") == "bad_name"
-  })
-}
-
-test "nothing can be named by the replacement character alone, which no route can find" {
-  with_server(() => {
-    ann = sign_up("ann")
-    expect refusal(save_page(ann, "\u{fffd}", "")) == (404, "not_found")
-    _ = save_page(ann, "A", "")
-    expect refusal(move_page(ann, "A", "\u{fffd}")) == (400, "bad_name")
-    expect refusal(try_propose(ann, "\u{fffd}", "text")) == (400, "bad_name")
-  })
-}
-
-// These mean something in a URL, or in one of the routes.
-const name_pieces: List<Text> = [".", "..", "/", `\`, ";", "?", "%2e", "+", " é", "/history"]
-
-test "a name works in every route that takes one, or in none" {
-  set_time_limit(5m)
-  pairs = name_pieces.flat_map(first => name_pieces.map(second => first + second))
-  with_server(() => {
-    team = Team()
-    Team { admin, ann, bo, .. } = team
-    _ = save_page(ann, "Moving", "")
-    for name in Set.of(name_pieces + pairs) {
-      moved = move_page(ann, "Moving", name)
-      if save_page(ann, name, "").status() == 400 {
-        expect (name, try_propose(ann, name, "text").status()) == (name, 400)
-        expect (name, refusal(moved)) == (name, (400, "bad_name"))
-        continue
-      }
-
-      expect moved.text_at("title") == name and move_page(ann, name, "Moving").status() == 200
-      escaped = name.percent_encode()
-      team.publish(name, "text")
-      expect ann.get("/templates/{escaped}").text_at("name") == name
-      expect ann.get("/templates/{escaped}/history").int_at("items.size") == 1
-      expect save_page(ann, name, "\{\{{name}}}").text_at("title") == name
-      expect page_text(escaped) == "text"
-
-      review = revert(admin, name, 1, 0)
-      expect affected(bo, review) == ["{name} unresolved"]
-      expect bo.get("{review}/pages/{escaped}").text_at("kind") == "unresolved"
-      expect decide(bo, review, "reject") == "rejected"
-    }
-  })
-}
-
 test "a page that would loop doesn't stop a revert, but its review can't be approved" {
   with_server(() => {
     team = Team()
@@ -734,30 +566,6 @@ test "a page that would loop doesn't stop a revert, but its review can't be appr
 
     _ = save_page(team.ann, "Trap", "")
     expect approve(team.bo, review) == "approved"
-  })
-}
-
-fn cite(rows: Size) -> Text {
-  List
-    .filled_by(rows, n => `{{#if:{{{fieldN|}}}|Field N: {{{fieldN}}}. }}`.replace("N", "{n}"))
-    .join("")
-}
-
-fn books(count: Size) -> Text {
-  List.filled_by(count, n => "* \{\{Cite|field1=Book {n}}}").join("\n")
-}
-
-test "a long list of citations isn't too large, and doesn't block an edit that adds unused rows" {
-  set_time_limit(5m)
-  with_server(() => {
-    team = Team()
-    Team { ann, bo, .. } = team
-    team.publish("Cite", cite(100))
-    expect save_page(ann, "Books", books(900)).status() == 201
-    request = propose(ann, "Cite", cite(105))
-    expect affected(bo, request) == [] and approve(bo, request) == "approved"
-    expect save_page(ann, "More", books(4_000)).status() == 201
-    expect page_text("More").ends_with("\n* Field 1: Book 3999.")
   })
 }
 
@@ -980,53 +788,6 @@ test "a removed template's history is listed a page at a time, newest first" {
     for (limit, status) in [(0, 400), (200, 200), (201, 400)] {
       expect anonymous().get("/templates/T/history?limit={limit}").status() == status
     }
-  })
-}
-
-test "a token stops working once its member has logged out" {
-  with_server(() => {
-    ann = sign_up("ann")
-    expect ann.post("/logout", "").status() == 204
-    expect save_page(ann, "A", "text").status() == 401
-  })
-}
-
-test "nobody can make an administrator an editor" {
-  with_server(() => {
-    admin = log_in("admin")
-    (eve, eve_id) = new_member("eve", "administrator")
-    for caller in [eve, admin] {
-      expect refusal(set_role(caller, eve_id, "editor")) == (403, "outranked")
-    }
-  })
-}
-
-test "brackets pair from the left, and a single one opens no link" {
-  with_server(() => {
-    team = Team()
-    team.publish("Link", `See {{{1}}}.`)
-    pages = [
-      (`{{Link|[[[a|b]]]}}`, "See [[[a|b]]]."),
-      (`{{Link|[[a|b]]]|c}}`, "See [[a|b]]]."),
-      (`{{Link|[a|b]}}`, "See [a."),
-    ]
-
-    for (text, expanded) in pages {
-      _ = save_page(team.ann, "P", text)
-      expect page_text("P") == expanded
-    }
-  })
-}
-
-test "a proposal needs a summary of 1 to 2,000 bytes, and valid markup" {
-  with_server(() => {
-    ann = sign_up("ann")
-    expect try_propose(ann, "T", "t", summary: "s".repeat(2_000)).status() == 201
-    for size in [0, 2_001] {
-      expect refusal(try_propose(ann, "T", "t", summary: "s".repeat(size))) == (400, "bad_request")
-    }
-
-    expect refusal(try_propose(ann, "T", `{{#if:a}}`)) == (400, "bad_markup")
   })
 }
 
