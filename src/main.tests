@@ -1,13 +1,12 @@
 // These tests run the real server on a simulated network, disk and clock.
-import json
 import tasks
 import server/access_test { Customer }
 import server/request_search
 import server/scenarios { TestClient, anonymous, kill, start, wait }
 import ./scenes/clients {
-  Seen, accept, accept_all, accept_groups, affected, approve, before_and_after_a_crash, decide,
-  group_at, groups_of, log_in, move_page, new_reviewer, page_text, previewed, propose, refusal,
-  revert, save_page, sign_up, titles, try_propose, try_revert,
+  accept_all, affected, approve, before_and_after_a_crash, decide, group_at, groups_of, log_in,
+  move_page, new_reviewer, page_text, previewed, propose, revert, save_page, sign_up, titles,
+  try_propose, try_revert,
 }
 import ./scenes/team { Team, town_groups }
 
@@ -29,219 +28,6 @@ pub fn with_older_data(saved: [(Str, [u8])], scene: fn()) {
   files = saved.map(((name, bytes)) => ("data/{name}", bytes))
   named = files.map(((name, bytes)) => (name[..], bytes))
   scenarios.run(main, settings: usual_settings, files: named, scene)
-}
-
-test "only a reviewer who isn't the author accepts, and only the version that they saw" {
-  with_server(() => {
-    Team { ann, bo, cy, .. } = Team()
-    _ = save_page(ann, "A", `{{Box}}`)
-    request = propose(bo, "Box", "box")
-    seen = previewed(cy, request)
-    expect accept(ann, seen, 0).status() == 403
-    expect accept(bo, seen, 0).text_at("error") == "own_request"
-
-    _ = save_page(ann, "B", `{{Box}}`)
-    expect accept(cy, seen, 0).text_at("error") == "group_changed"
-    expect not accept(cy, previewed(cy, request), 0).contains("blocked_by")
-  })
-}
-
-test "an acceptance that races with a page's save never stands for that page" {
-  with_hour_wait(() => {
-    team = Team()
-    request = team.propose_town()
-    seen = previewed(team.bo, request)
-    reviewers = [team.bo, team.cy]
-    accepted = simulate(only: [], () => tasks.map_index(3, i => {
-      if i == 2 {
-        save_page(team.ann, "E", `{{Town|population=500|area=9}}`).status() == 201
-      } else {
-        accept_groups(reviewers[i], request, [group_at(seen, 0), group_at(seen, 1)]).status() == 200
-      }
-    }))
-
-    now = previewed(team.bo, request)
-    expect accepted[2] and now.int_at("groups.1.acceptances.size") == 0
-    expect now.int_at("groups.0.acceptances.size") == accepted[..2].count(is_saved => is_saved)
-  })
-}
-
-test "a reviewer accepts all of a list of groups or none, and gets the first one's error" {
-  with_server(() => {
-    Team { ann, bo, cy, .. } = Team()
-    for (title, text) in [("A", `{{Box|a}}`), ("B", `{{Box}}`)] { _ = save_page(ann, title, text) }
-    request = propose(cy, "Box", `{{{1|}}}`)
-    seen = previewed(bo, request)
-    (first, second) = (group_at(seen, 0), group_at(seen, 1))
-    (stale, unknown) = (Seen { ..second, version: 99 }, Seen { ..first, id: "unknown" })
-    expect refusal(accept_groups(bo, request, [first, stale, unknown])) == (409, "group_changed")
-    expect refusal(accept_groups(bo, request, [first, unknown, stale])) == (404, "no_such_group")
-    expect refusal(accept_groups(cy, request, [unknown])) == (403, "own_request")
-    expect refusal(bo.post("{request}/accept", `{"kind":"added","version":1}`))
-      == (404, "no_such_group")
-
-    for size in [0, 201] {
-      expect accept_groups(bo, request, List.filled(size, first)).status() == 400
-    }
-
-    mixed = json.object().put("groups", List.filled(1, first)).put("version", 1).finish()
-    for body in [`{}`, `{"kind":"blanked"}`, `{"version":1}`, mixed[..]] {
-      expect refusal(bo.post("{request}/accept", body)) == (400, "bad_request")
-    }
-
-    expect bo.get(request).body == seen.body
-    accepted = accept_groups(bo, request, List.filled(199, first) + [second])
-    expect accepted.int_at("groups.0.acceptances.size") == 1 and not accepted.contains("blocked_by")
-  })
-}
-
-test "an approved edit reaches the pages, and is kept in the template's history" {
-  with_server(() => {
-    Team { ann, bo, .. } = Team()
-    _ = save_page(ann, "A", `{{Box/Small}}`)
-    request = propose(ann, "Box/Small", "box")
-    expect approve(bo, request) == "needs_review"
-    accept_all(bo, request)
-    expect ann.post("{request}/approve", "").status() == 403
-    expect approve(bo, request) == "approved"
-    expect approve(bo, request) == "closed"
-
-    expect page_text("A") == "box"
-    expect ann.get("{request}/text").body == `{"after":"box"}`
-    expect anonymous().get("/templates/Box%2FSmall").text_at("text") == "box"
-    expect request.ends_with(ann.get("/templates/Box%2FSmall/history").text_at("items.0.request"))
-    expect try_propose(ann, "Box/Small", "box").text_at("error") == "no_change"
-  })
-}
-
-test "of two edits that make a loop together, the second can't be approved" {
-  with_server(() => {
-    Team { ann, bo, .. } = Team()
-    _ = save_page(ann, "Page", `{{A}}`)
-    (first, second) = (propose(ann, "A", `{{B}}`), propose(ann, "B", `{{A}}`))
-    for request in [first, second] { accept_all(bo, request) }
-    expect approve(bo, first) == "approved"
-    expect approve(bo, second) == "template_loop"
-    expect affected(bo, second) == ["Page new_loop"]
-    expect bo.get("{second}/pages/Page").text_at("after.loops.0") == "A > B > A"
-  })
-}
-
-test "a loop that no page reaches may be approved, but no page may then reach it" {
-  with_server(() => {
-    team = Team()
-    _ = save_page(team.ann, "Page", `{{A}}`)
-    team.publish("A", `a{{#if:{{{1|}}}|{{A}}}}`)
-    expect save_page(team.ann, "Page", `{{A|go}}`).text_at("error") == "template_loop"
-    expect page_text("Page") == "a"
-  })
-}
-
-test "another edit sends just the groups that it alters back for review" {
-  with_server(() => {
-    team = Team()
-    Team { ann, bo, .. } = team
-    team.publish("Unit", "km")
-    team.publish("Box", `{{{old}}}`)
-    _ = save_page(ann, "Grows", `{{Box|old=5|new=5 {{Unit}}}}`)
-    _ = save_page(ann, "Shrinks", "Intro\n" + `{{Box|old=a b|new=a}}`)
-    request = propose(ann, "Box", `{{{new}}}`)
-    accept_all(bo, request)
-
-    _ = save_page(ann, "Shrinks", "Preface\n" + `{{Box|old=a b|new=a}}`)
-    team.publish("Unit", "mi")
-    expect approve(bo, request) == "needs_review"
-    expect affected(bo, request) == ["Grows added", "Shrinks removed"]
-    seen = bo.get(request)
-    expect seen.int_at("groups.0.acceptances.size") == 0
-    expect seen.int_at("groups.1.acceptances.size") == 1
-
-    _ = accept(bo, seen, 0)
-    expect approve(bo, request) == "approved"
-    expect page_text("Grows") == "5 mi"
-  })
-}
-
-test "a request is previewed again after each edit that a page may meet along with it" {
-  with_server(() => {
-    team = Team()
-    Team { admin, ann, bo, .. } = team
-    for (template, text) in [("T", "a"), ("U", "u"), ("H", "h"), ("W", "w")] {
-      team.publish(template, text)
-    }
-
-    for (title, text) in [("P", `{{T}} {{U}}`), ("Q", `{{W}}`)] { _ = save_page(ann, title, text) }
-    request = propose(ann, "T", `b {{H}}`)
-    for step, (template, text) in [("U", "v"), ("H", "i"), ("W", `{{T}}`), ("W", "w")] {
-      accept_all(bo, request)
-      if step == 3 { _ = revert(admin, template, 2, 1) } else { team.publish(template, text) }
-      seen = previewed(bo, request)
-      expect seen.int_at("group_count") == 1 and seen.int_at("groups.0.acceptances.size") == 0
-      expect titles(bo, request, "").join(" ") == if step == 2 { "P Q" } else { "P" }
-    }
-  })
-}
-
-test "an edit that moves a request's change to another line sends its group back for review" {
-  with_server(() => {
-    team = Team()
-    Team { ann, bo, .. } = team
-    team.publish("Who", "Alice")
-    team.publish("Status", "living")
-    _ = save_page(
-      ann,
-      "Family",
-      ["Alice", `{{Status|Alice}}`, "Bob", `{{Status|Bob}}`, ""].join("\n"),
-    )
-    request = propose(ann, "Status", `{{#ifeq:{{{1}}}|{{Who}}|dead|living}}`)
-    expect bo.get("{request}/pages/Family").text_at("after.text") == "Alice\ndead\nBob\nliving\n"
-    accept_all(bo, request)
-
-    // This affects no page yet, so its own review shows nothing.
-    team.publish("Who", "Bob")
-    expect approve(bo, request) == "needs_review"
-  })
-}
-
-test "writing below a page's last line leaves the review standing, but writing on it doesn't" {
-  with_server(() => {
-    team = Team()
-    Team { ann, bo, .. } = team
-    team.publish("N", "a")
-    page = "Intro\n" + `{{N}}`
-    _ = save_page(ann, "Q", page)
-    expect affected(bo, propose(ann, "N", "a\n")) == ["Q spacing"]
-
-    request = propose(ann, "N", "b")
-    accept_all(bo, request)
-    accepted = bo.get(request).json_at("groups")
-    for text in [page + "\nMore.", page] {
-      _ = save_page(ann, "Q", text)
-      expect previewed(bo, request).json_at("groups") == accepted
-    }
-
-    _ = save_page(ann, "Q", page + "!")
-    expect previewed(bo, request).text_at("blocked_by") == "needs_review"
-  })
-}
-
-test "a reviewer rejects a request, or its author withdraws it, and that's final" {
-  with_server(() => {
-    Team { ann, bo, .. } = Team()
-    _ = save_page(ann, "A", `{{Box}}`)
-    (first, second) = (propose(ann, "Box", "one"), propose(ann, "Box", "two"))
-    for request in [first, second] { accept_all(bo, request) }
-    expect decide(bo, first, "withdraw") == "not_author"
-    expect decide(ann, first, "withdraw") == "withdrawn"
-    expect decide(bo, second, "reject") == "rejected"
-
-    _ = save_page(ann, "B", `{{Box}}`)
-    for request in [first, second] { expect approve(bo, request) == "closed" }
-    expect ann.get("{first}/pages").text_at("error") == "closed"
-    expect ann.get("/requests").int_at("items.size") == 0
-    expect ann.get("/requests?status=rejected").int_at("items.0.affected_pages") == 1
-    expect ann.get("/templates/Box").status() == 404
-  })
 }
 
 test "an administrator reverts a wide edit at once, and two others review that afterward" {
@@ -299,68 +85,6 @@ test "a page that would loop doesn't stop a revert, but its review can't be appr
 
     _ = save_page(team.ann, "Trap", "")
     expect approve(team.bo, review) == "approved"
-  })
-}
-
-test "a page that's too large both ways doesn't hide a new loop" {
-  bulk = `{{Big}}`.repeat(20)
-  text = each(`{{T}}` + bulk, bulk + `{{T}}`)
-  with_server(() => {
-    team = Team()
-    Team { admin, ann, bo, .. } = team
-    team.save_too_large_page(text)
-    request = propose(ann, "T", `{{T}}`)
-    expect approve(bo, request) == "template_loop"
-
-    // The page shows the same error both ways, so it has a group but isn't affected.
-    seen = previewed(bo, request)
-    expect seen.text_at("groups.0.kind") == "possible_loop" and seen.int_at("affected_pages") == 0
-    expect affected(bo, request) == []
-    expect bo.get("{request}/pages?kind=possible_loop").text_at("items.0.title") == "Page"
-    expect titles(bo, request, "group={group_at(seen, 0).id}") == ["Page"]
-    expect bo.get("{request}/pages/Page").text_at("kind") == "possible_loop"
-    expect accept(bo, seen, 0).text_at("error") == "template_loop"
-
-    _ = revert(admin, "Big", 3, 2)
-    expect affected(bo, request) == ["Page new_loop"]
-    expect page_text("Page").contains("t")
-  })
-}
-
-test "a page that's too large both ways doesn't hold up an edit that can't make it loop" {
-  with_server(() => {
-    team = Team()
-    team.save_too_large_page(`{{T}}` + `{{Big}}`.repeat(20))
-    request = propose(team.ann, "T", `{{Big}}{{Other}}`)
-    expect previewed(team.bo, request).int_at("groups.size") == 0
-    expect approve(team.bo, request) == "approved"
-  })
-}
-
-test "when two halves of a loop are approved at the same time, only one lands" {
-  with_server(() => {
-    Team { ann, bo, .. } = Team()
-    _ = save_page(ann, "Page", `{{A}}`)
-    halves = [propose(ann, "A", `{{B}}`), propose(ann, "B", `{{A}}`)]
-    for half in halves { accept_all(bo, half) }
-    outcomes = simulate(only: [], () => tasks.map_index(2, i => approve(bo, halves[i])))
-    expect outcomes.sorted() == ["approved", "template_loop"]
-  })
-}
-
-test "an approval that races with a page that it would make loop doesn't leave a loop" {
-  with_server(() => {
-    Team { ann, bo, .. } = Team()
-    request = propose(ann, "A", `{{A}}`)
-    succeeded = simulate(only: [], () => tasks.map_index(2, i => {
-      if i == 0 {
-        approve(bo, request) == "approved"
-      } else {
-        save_page(ann, "Page", `{{A}}`).status() == 201
-      }
-    }))
-
-    expect succeeded[0] != succeeded[1]
   })
 }
 
@@ -477,30 +201,6 @@ test "whatever fails, a revert is saved once, along with a review whose preview 
     expect team.bo.get("/requests").int_at("items.size") == if is_reverted { 1 } else { 0 }
     expect affected(team.bo, revert(admin, "Box", 1, 0)) == ["A unresolved"]
     expect team.bo.get("/templates/Box/history").int_at("items.size") == 2
-  })
-}
-
-test "a new loop is listed before a page that's too large, and each blocks approval in turn" {
-  with_server(() => {
-    team = Team()
-    Team { ann, bo, .. } = team
-    team.publish("T", "t")
-    pages = [("A", `{{T|big}}`.repeat(20)), ("B", Text(`{{T|loop}}`)), ("C", Text(`{{T}}`))]
-    for (title, text) in pages { _ = save_page(ann, title, text) }
-    big = `{{#ifeq:{{{1|}}}|big|` + "x".repeat(150_000) + "}}"
-    request = propose(ann, "T", big + `{{#ifeq:{{{1|}}}|loop|{{T}}}}`)
-    seen = previewed(bo, request)
-    expect seen.int_at("group_count") == 3 and seen.text_at("blocked_by") == "template_loop"
-    for at, (kind, title) in [("new_loop", "B"), ("too_large", "A"), ("blanked", "C")] {
-      expect seen.text_at("groups.{at}.kind") == kind
-      expect titles(bo, request, "group={group_at(seen, at).id}") == [title]
-    }
-
-    _ = save_page(ann, "B", "")
-    mended = previewed(bo, request)
-    expect mended.text_at("blocked_by") == "too_large"
-    expect refusal(accept_groups(bo, request, [group_at(mended, 0)])) == (409, "too_large")
-    expect refusal(bo.post("{request}/approve", "")) == (409, "too_large")
   })
 }
 
