@@ -4,7 +4,7 @@ import exec
 import tasks
 import web
 import ../test/client {
-  Request, accept_all, decide, enter, propose, save_page, set_role, start, wait_while,
+  Request, accept_all, decide, enter, propose, revert, save_page, set_role, start, wait_while,
 }
 
 const page_count = 100_000
@@ -70,7 +70,7 @@ fn check_full_queue(admin: web.Client, ann: web.Client, bo: web.Client) {
 
   // All the other pages call Area.
   reverted = Clock.monotonic()
-  _ = admin.post_json<Request>("/templates/Area/revert", `{"from":1,"to":0,"summary":"Undo"}`)
+  _ = revert(admin, "Area", 1, 0)
   if Clock.monotonic() - reverted > 1s { panic("the revert took over a second") }
   check_ready(bo, ids, reverted)
   decide(bo, last, "approve")

@@ -7,6 +7,7 @@ import web
 data Login is Json { name: Text, password: Text = "a long password" }
 data Session is Json { id: Text, token: Text }
 data Proposal is Json { template: Text, text: Text, summary: Text = "Edit" }
+data Revert is Json { from: Int, to: Int, summary: Text = "Undo" }
 data Group is Json { id: Text, version: Int }
 data GroupList is Json { items: List<Group>, next: Text? }
 pub data Request is Json { id: Text, blocked_by: Text?, affected_pages: Int, group_count: Int }
@@ -77,4 +78,9 @@ pub fn propose(author: web.Client, template: Str, text: Str) -> Text {
 
 pub fn decide(member: web.Client, id: Str, action: Str) {
   _ = member.request("/requests/{id}/{action}", web.Request { method: "POST" })
+}
+
+// Returns the id of the revert's review.
+pub fn revert(admin: web.Client, template: Str, from: Int, to: Int) -> Text {
+  admin.post_json<Request>("/templates/{template}/revert", json.encode(Revert { from, to })).id
 }

@@ -9,7 +9,7 @@ import tasks
 import unix
 import web
 import ./client {
-  Request, accept_all, decide, enter, propose, save_page, set_role, start, wait_while,
+  Request, accept_all, decide, enter, propose, revert, save_page, set_role, start, wait_while,
 }
 
 data Listed is Json { title: Text }
@@ -70,11 +70,7 @@ fn check_sharing(admin: web.Client, ann: web.Client, bo: web.Client) {
     panic("the costly previews stood still")
   }
 
-  of_revert = preview_time(bo, attempt => {
-    body = json.object().put("from", attempt + 2).put("to", attempt + 1).put("summary", "Undo")
-    admin.post_json<Request>("/templates/Town/revert", body.finish()).id
-  })
-
+  of_revert = preview_time(bo, attempt => revert(admin, "Town", attempt + 2, attempt + 1))
   if max(beside_fifty, of_revert) > beside_one * 3 {
     panic("previews took {beside_fifty} and {of_revert} beside 50, and {beside_one} beside one")
   }
@@ -149,9 +145,9 @@ fn main() {
   decide(bo, id, "approve")
   check_page(ann, "7, 7, 7")
 
-  review = admin.post_json<Request>("/templates/Box/revert", `{"from":1,"to":0,"summary":"Undo"}`)
+  review = revert(admin, "Box", 1, 0)
   check_page(ann, "[[Template:Box]]")
-  if wait_while(ann, review.id, "preview_pending").affected_pages != page_count + 1 {
+  if wait_while(ann, review, "preview_pending").affected_pages != page_count + 1 {
     panic("the revert's preview missed some pages")
   }
 
