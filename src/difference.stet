@@ -3,7 +3,7 @@ import diff
 import json { Json }
 import scan
 import sha256
-import ./expansion { Expanded }
+import ./expansion { Content }
 import ./group { GroupId }
 import ./patterns { Pattern, PatternId }
 import ./words
@@ -36,8 +36,8 @@ pub data Hunk is Json { line: Int, removed: Text = "", added: Text = "" }
 // `lacks_break` means that the page's own text doesn't end with a line break, and `gains_marks`
 // that it shows more missing templates or parameters after the edit.
 pub fn between(
-  before: Expanded,
-  after: Expanded,
+  before: Content,
+  after: Content,
   lacks_break: Bool = false,
   pattern: Pattern = Pattern {},
   gains_marks: Bool = false,
@@ -65,7 +65,7 @@ pub const possible_loop = Difference {
   digest: [0; 32],
 }
 
-fn kind_of(before: Expanded, after: Expanded, gains_marks: Bool) -> Kind {
+fn kind_of(before: Content, after: Content, gains_marks: Bool) -> Kind {
   match after {
     :too_large => :too_large
     :loops(loops) => if before is :loops(known) and Set.of(known).has_all(Set.of(loops)) {
@@ -113,7 +113,7 @@ data AnchoredHunk is Json { anchor: Text, occurrence: Int, removed: Text, added:
 
 // A page is digested as if a line had been written below it, so that writing one alters nothing. A
 // line break alone wouldn't do, since a diff places a repeated line differently at a text's end.
-fn digest_of(before: Expanded, after: Expanded, lacks_break: Bool) -> [u8; 32] {
+fn digest_of(before: Content, after: Content, lacks_break: Bool) -> [u8; 32] {
   ending = if lacks_break { "\n(end of page)\n" } else { "(end of page)\n" }
   old_text = shown(before) + ending
   lines = old_text.split('\n').list()
@@ -135,13 +135,13 @@ fn digest_of(before: Expanded, after: Expanded, lacks_break: Bool) -> [u8; 32] {
 // Comparing lines can take a microsecond for each, and a page may expand to a million of them.
 const max_compared_lines = 40_000
 
-pub fn count_lines(before: Expanded, after: Expanded) -> Int {
+pub fn count_lines(before: Content, after: Content) -> Int {
   shown(before).count("\n") + shown(after).count("\n")
 }
 
 // Returns the lines that change, which is what a reviewer is shown of a page. Both texts are
 // compared with `ending` added.
-pub fn hunks(before: Expanded, after: Expanded, ending: Str = "") -> List<Hunk> {
+pub fn hunks(before: Content, after: Content, ending: Str = "") -> List<Hunk> {
   old_text = shown(before) + ending
   new_text = shown(after) + ending
   if count_lines(before, after) > max_compared_lines {
@@ -162,8 +162,8 @@ pub fn hunks(before: Expanded, after: Expanded, ending: Str = "") -> List<Hunk> 
 
 fn line_of(row: diff.Row) -> Str { row.text.utf8() else panic("a line of a text is UTF-8") }
 
-fn shown(expanded: Expanded) -> Text {
-  match expanded {
+fn shown(content: Content) -> Text {
+  match content {
     :text(text) => text
     :loops(loops) => loops.map(path => "Template loop: {path}\n").join("")
     :too_large => "Too large to expand\n"

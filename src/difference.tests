@@ -11,14 +11,14 @@ test "differences in text are told apart by their words" {
   expect of_texts("10 km", each("100 km", "km 10", "10km", "10 Km"))?.kind == :replaced
   expect of_texts("caf", "café")?.kind == :replaced
   expect of_texts("Paris", " \n")?.kind == :blanked
-  marked = Expanded.text(each("Paris [[Template:Map]]", `{{{name}}}`))
+  marked = Content.text(each("Paris [[Template:Map]]", `{{{name}}}`))
   expect between(:text("Paris"), marked, gains_marks: true)?.kind == :unresolved
 }
 
 test "a new loop is found even on a page that was already broken" {
-  one = Expanded.loops(["A > A"])
-  two = Expanded.loops(["A > A", "B > B"])
-  expect between(each(Expanded.text("a"), :too_large, one), two)?.kind == :new_loop
+  one = Content.loops(["A > A"])
+  two = Content.loops(["A > A", "B > B"])
+  expect between(each(Content.text("a"), :too_large, one), two)?.kind == :new_loop
   expect between(two, each(one, :text("a")))?.kind == :repaired
   expect between(one, :too_large)?.kind == :too_large
   expect between(one, one) is none

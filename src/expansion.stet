@@ -4,13 +4,13 @@ import ./markup { Argument, Condition, Node }
 // Returns a template's markup, or none if there's no such template.
 pub type Lookup = fn(Str) -> Text?
 
-// A page that loops or is too large has no text, so a condition can't swallow the error and hide
-// it from a preview. Each loop is written as in "A > B > A", and they're sorted.
-pub type Expanded = text(Text) | loops(List<Text>) | too_large
+// What a reader gets. A page that loops or is too large has no text, so a condition can't swallow
+// the error and hide it from a preview. Each loop is written as in "A > B > A", and they're sorted.
+pub type Content = text(Text) | loops(List<Text>) | too_large
 
 // `marks` is how many missing templates and parameters the text shows. It's kept apart, since a
 // page whose text stays the same isn't affected.
-pub data Expansion { expanded: Expanded, marks: Int = 0 }
+pub data Expansion { content: Content, marks: Int = 0 }
 
 // A few templates that each call the next twice could otherwise run for years. A byte of text
 // counts when it's parsed, and each time that it's written. An operation is a call, a parameter
@@ -69,7 +69,7 @@ type Expander {
 // Adds what it cost to `work`. The page and the templates have to be valid markup.
 pub fn expand(page: Str, lookup: Lookup, edit work: Int) -> Expansion {
   var expander = Expander {}
-  expansion = expander.page(page, lookup) catch TooLarge(_) { Expansion { expanded: :too_large } }
+  expansion = expander.page(page, lookup) catch TooLarge(_) { Expansion { content: :too_large } }
   work += expander.text + work_per_operation * (expander.operations + expander.arguments)
   expansion
 }
@@ -78,11 +78,9 @@ fn Expander.page(edit self, source: Str, lookup: Lookup) -> Expansion {
   nodes = @parse(source)
   var output = Output {}
   @nodes(nodes, Values(), lookup, edit output)
-  if not @loops.is_empty() {
-    return Expansion { expanded: :loops(@loops.keys().sorted()) }
-  }
+  if not @loops.is_empty() { return Expansion { content: :loops(@loops.keys().sorted()) } }
 
-  Expansion { marks: output.marks, expanded: :text(take output.text) }
+  Expansion { marks: output.marks, content: :text(take output.text) }
 }
 
 fn spend(edit spent: Int, amount: Int, limit: Int) {

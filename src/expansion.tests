@@ -1,8 +1,8 @@
 import random
 import ./model { pick }
 
-fn expanded(page: Str, templates: List<(Text, Text)> = []) -> Expanded {
-  expansion_of(page, templates).expanded
+fn expanded(page: Str, templates: List<(Text, Text)> = []) -> Content {
+  expansion_of(page, templates).content
 }
 
 fn expansion_of(page: Str, templates: List<(Text, Text)>) -> Expansion {
@@ -159,7 +159,7 @@ test "an explosion of calls is stopped, even if it produces no text" {
 }
 
 // Expands a page that has `rows` thousand copies of this markup, by one call for each thousand.
-fn thousands_of(markup: Str, rows: Size) -> Expanded {
+fn thousands_of(markup: Str, rows: Size) -> Content {
   templates: List<(Text, Text)> = [("Row", markup.repeat(1_000)), ("Empty", ""), ("Id", `{{{1}}}`)]
   expanded(`{{Row}}`.repeat(rows), templates)
 }

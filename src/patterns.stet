@@ -2,7 +2,7 @@
 import json { Json }
 import scan
 import sha256
-import ./expansion { Expanded }
+import ./expansion { Content }
 import ./words
 
 // It stands for every word that's in neither template text. No real word has this spelling.
@@ -29,7 +29,7 @@ pub fn vocabulary_of(before: Text?, after: Text?) -> Set<Text> {
   vocabulary
 }
 
-pub fn between(before: Expanded, after: Expanded, vocabulary: Set<Text>) -> Pattern {
+pub fn between(before: Content, after: Content, vocabulary: Set<Text>) -> Pattern {
   :text(old_text) = before else return Pattern {}
   :text(new_text) = after else return Pattern {}
   (old_part, new_part) = without_common_ends(old_text, new_text)

@@ -28,7 +28,7 @@ test "a template's words include its markup, in either text" {
 }
 
 test "a page that doesn't expand both ways has an empty pattern" {
-  (broken, text) = (each(Expanded.too_large, :loops(["A > A"])), Expanded.text("A"))
+  (broken, text) = (each(Content.too_large, :loops(["A > A"])), Content.text("A"))
   vocabulary = vocabulary_of("A", none)
   expect between(broken, text, vocabulary) == Pattern {}
   expect between(text, broken, vocabulary) == Pattern {}

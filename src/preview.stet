@@ -10,7 +10,7 @@ import server/http
 import server/jobs
 import ./difference { Difference, Kind }
 import ./edit_request { EditRequest, Entry, Scan }
-import ./expansion { Expanded, Expansion }
+import ./expansion { Content, Expansion }
 import ./group { GroupId, GroupKey }
 import ./groups { Groups }
 import ./patterns { Pattern, PatternId }
@@ -46,8 +46,8 @@ pub fn Comparison.vocabulary(self) -> Set<Text> { patterns.vocabulary_of(@before
 
 // `found` is none for a page that's in no group. `work` is what comparing it cost.
 pub data ComparedPage {
-  before: Expanded,
-  after: Expanded,
+  before: Content,
+  after: Content,
   found: Difference?,
   pattern: Pattern,
   work: Int,
@@ -68,9 +68,9 @@ pub fn Comparison.compare(self, wiki: Wiki, page: Source, vocabulary: Set<Text>)
   }
 
   var work = 0
-  Expansion { expanded: before, marks: marks_before } =
+  Expansion { content: before, marks: marks_before } =
     wiki.expand_with(page, @template, @before, edit work)
-  Expansion { expanded: after, marks: marks_after } =
+  Expansion { content: after, marks: marks_after } =
     wiki.expand_with(page, @template, @after, edit work)
   pattern = patterns.between(before, after, vocabulary)
   lacks_break = not page.text.ends_with("\n")

@@ -1,7 +1,7 @@
 // The encyclopedia's content: its pages, its templates and their history, and what depends on what.
 import graph
 import server/store
-import ./expansion { Expanded, Expansion }
+import ./expansion { Content, Expansion }
 import ./names { Name }
 import ./source { Source }
 
@@ -160,9 +160,9 @@ pub fn Wiki.has_text_of(self, template: Str, revision: Int) -> Bool {
   revision == @revision_of(template) or @source_at(template, revision)?.text == @text_of(template)
 }
 
-pub fn Wiki.expand(self, page: Source) -> Expanded {
+pub fn Wiki.expand(self, page: Source) -> Content {
   var work = 0
-  expansion.expand(page.text, name => @text_of(name), edit work).expanded
+  expansion.expand(page.text, name => @text_of(name), edit work).content
 }
 
 // Expands a page as if `template` had this text, or didn't exist. Adds what it cost to `work`.

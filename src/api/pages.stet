@@ -6,7 +6,7 @@ import server/verbs { Verbs }
 import ../actions
 import ../source { SourceText }
 import ../state { database }
-import ./wire { ExpandedView }
+import ./wire { ContentView }
 
 pub fn add_routes(edit router: http.Router<Text>) {
   router.read("GET /pages/:title*", show)
@@ -17,7 +17,7 @@ pub fn add_routes(edit router: http.Router<Text>) {
 data NewText is Json { text: SourceText }
 data NewTitle is Json { to: Text }
 data PageSummary is Json { title: Text, revision: Int }
-data PageView is Json { title: Text, revision: Int, text: Text, expanded: ExpandedView }
+data PageView is Json { title: Text, revision: Int, text: Text, expanded: ContentView }
 
 fn show(_: Anyone, request: Request, title: WithSlashes) -> PageView {
   database.read(request, state => {

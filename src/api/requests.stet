@@ -14,7 +14,7 @@ import ../review { Policy }
 import ../source { SourceText }
 import ../state { State, database }
 import ./request_view { GroupView, RequestView }
-import ./wire { ExpandedView, Limit, Listing, Paging }
+import ./wire { ContentView, Limit, Listing, Paging }
 
 pub fn add_routes(edit router: http.Router<Text>) {
   router.write("POST /requests", propose)
@@ -134,8 +134,8 @@ fn list_affected(
 data PagePreview is Json {
   kind: Kind?,
   group: Text?,
-  before: ExpandedView,
-  after: ExpandedView,
+  before: ContentView,
+  after: ContentView,
   changes: List<Hunk>,
 }
 

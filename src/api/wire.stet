@@ -2,7 +2,7 @@
 import error
 import json { Json }
 import server/http { WithSlashes }
-import ../expansion { Expanded }
+import ../expansion { Content }
 import ../names { Name }
 import ../source { Source, SourceText }
 
@@ -21,17 +21,13 @@ pub fn source_of(text: SourceText) -> Source {
 pub type Fault = template_loop | too_large
 
 // It has either `text` or `error`.
-pub data ExpandedView is Json {
-  text: Text? = none,
-  error: Fault? = none,
-  loops: List<Text>? = none,
-}
+pub data ContentView is Json { text: Text? = none, error: Fault? = none, loops: List<Text>? = none }
 
-pub fn view_of(take expanded: Expanded) -> ExpandedView {
-  match take expanded {
-    :text(text) => ExpandedView { text }
-    :loops(loops) => ExpandedView { error: :template_loop, loops }
-    :too_large => ExpandedView { error: :too_large }
+pub fn view_of(take content: Content) -> ContentView {
+  match take content {
+    :text(text) => ContentView { text }
+    :loops(loops) => ContentView { error: :template_loop, loops }
+    :too_large => ContentView { error: :too_large }
   }
 }
 
