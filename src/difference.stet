@@ -3,12 +3,12 @@ import diff
 import json { Json }
 import scan
 import sha256
-import ./expansion { Content }
+import ./expansion { Content, Expansion }
 import ./group { GroupId }
 import ./patterns { Pattern, PatternId }
 import ./words
 
-// The kinds of difference that pages are grouped by. A page has the first one that fits.
+// The kinds of difference that pages are grouped by, in the order that groups are listed in.
 pub table Kind  | blocks_approval: Bool {
   new_loop      | true
   too_large     | true
@@ -33,29 +33,22 @@ pub fn Difference.group(self) -> GroupId { GroupId { kind: @kind, pattern: @patt
 // A run of whole lines that changed. `line` is where it starts in the old text, counting from 1.
 pub data Hunk is Json { line: Int, removed: Text = "", added: Text = "" }
 
-// `lacks_break` means that the page's own text doesn't end with a line break, and `gains_marks`
-// that it shows more missing templates or parameters after the edit.
-pub fn between(
-  before: Content,
-  after: Content,
-  lacks_break: Bool = false,
-  pattern: Pattern = Pattern {},
-  gains_marks: Bool = false,
-) -> Difference? {
-  claim (result is none) == (before == after)
+// `page` is the page's own text, which both were expanded from.
+pub fn between(page: Str, before: Expansion, after: Expansion, pattern: Pattern) -> Difference? {
+  claim (result is none) == (before.content == after.content)
 
   // A loop that the page didn't have always blocks approval, and a page that expands never does.
-  claim if after is :loops(loops) {
+  claim if after.content is :loops(loops) {
     every path in loops {
-      (before is :loops(known) and known.has(path)) or result?.kind == some(Kind.new_loop)
+      (before.content is :loops(known) and known.has(path)) or result?.kind == some(Kind.new_loop)
     }
   }
 
-  claim if after is :text(_) and result is some(found) { not found.kind.blocks_approval }
+  claim if after.content is :text(_) and result is some(found) { not found.kind.blocks_approval }
 
-  if before == after { return none }
-  digest = digest_of(before, after, lacks_break)
-  Difference { kind: kind_of(before, after, gains_marks), pattern: pattern.id(), digest }
+  if before.content == after.content { return none }
+  digest = digest_of(page, before.content, after.content)
+  Difference { kind: kind_of(before, after), pattern: pattern.id(), digest }
 }
 
 // Such a page has no changed lines.
@@ -65,27 +58,26 @@ pub const possible_loop = Difference {
   digest: [0; 32],
 }
 
-fn kind_of(before: Content, after: Content, gains_marks: Bool) -> Kind {
-  match after {
+fn kind_of(before: Expansion, after: Expansion) -> Kind {
+  match after.content {
     :too_large => :too_large
-    :loops(loops) => if before is :loops(known) and Set.of(known).has_all(Set.of(loops)) {
+    :loops(loops) => if before.content is :loops(known) and Set.of(known).has_all(Set.of(loops)) {
       :repaired
     } else {
       :new_loop
     }
-    :text(new_text) => if before is :text(old_text) {
-      kind_of_text(old_text, new_text, gains_marks)
-    } else {
-      :repaired
+    :text(new_text) => {
+      :text(old_text) = before.content else return :repaired
+      if new_text.is_blank() and not old_text.is_blank() { return :blanked }
+      if after.marks > before.marks { return :unresolved }
+      kind_by_words(old_text, new_text)
     }
   }
 }
 
-fn kind_of_text(before: Str, after: Str, gains_marks: Bool) -> Kind {
+fn kind_by_words(before: Str, after: Str) -> Kind {
   claim not result.blocks_approval
 
-  if after.is_blank() and not before.is_blank() { return :blanked }
-  if gains_marks { return :unresolved }
   match (has_words_of(after, before), has_words_of(before, after)) {
     (true, true) => :spacing
     (true, false) => :added
@@ -113,8 +105,8 @@ data AnchoredHunk is Json { anchor: Text, occurrence: Int, removed: Text, added:
 
 // A page is digested as if a line had been written below it, so that writing one alters nothing. A
 // line break alone wouldn't do, since a diff places a repeated line differently at a text's end.
-fn digest_of(before: Content, after: Content, lacks_break: Bool) -> [u8; 32] {
-  ending = if lacks_break { "\n(end of page)\n" } else { "(end of page)\n" }
+fn digest_of(page: Str, before: Content, after: Content) -> [u8; 32] {
+  ending = if page.ends_with("\n") { "(end of page)\n" } else { "\n(end of page)\n" }
   old_text = shown(before) + ending
   lines = old_text.split('\n').list()
   var anchored = List<AnchoredHunk>(), occurrences = Map<Text, Int>(), counted = 0

@@ -1,6 +1,10 @@
 import ./model { small_texts }
 
-fn of_texts(before: Str, after: Str) -> Difference? { between(:text(before), :text(after)) }
+fn of_contents(before: Content, after: Content, page: Str = "\n") -> Difference? {
+  between(page, Expansion { content: before }, Expansion { content: after }, Pattern {})
+}
+
+fn of_texts(before: Str, after: Str) -> Difference? { of_contents(:text(before), :text(after)) }
 
 test "differences in text are told apart by their words" {
   expect of_texts("Paris", "Paris") is none
@@ -11,21 +15,22 @@ test "differences in text are told apart by their words" {
   expect of_texts("10 km", each("100 km", "km 10", "10km", "10 Km"))?.kind == :replaced
   expect of_texts("caf", "café")?.kind == :replaced
   expect of_texts("Paris", " \n")?.kind == :blanked
-  marked = Content.text(each("Paris [[Template:Map]]", `{{{name}}}`))
-  expect between(:text("Paris"), marked, gains_marks: true)?.kind == :unresolved
+  marked = Expansion { content: :text(each("Paris [[Template:Map]]", `{{{name}}}`)), marks: 1 }
+  expect between("\n", Expansion { content: :text("Paris") }, marked, Pattern {})?.kind
+    == :unresolved
 }
 
 test "a new loop is found even on a page that was already broken" {
   one = Content.loops(["A > A"])
   two = Content.loops(["A > A", "B > B"])
-  expect between(each(Content.text("a"), :too_large, one), two)?.kind == :new_loop
-  expect between(two, each(one, :text("a")))?.kind == :repaired
-  expect between(one, :too_large)?.kind == :too_large
-  expect between(one, one) is none
+  expect of_contents(each(Content.text("a"), :too_large, one), two)?.kind == :new_loop
+  expect of_contents(two, each(one, :text("a")))?.kind == :repaired
+  expect of_contents(one, :too_large)?.kind == :too_large
+  expect of_contents(one, one) is none
 }
 
 test "a page that quotes a loop's message doesn't hide a real loop" {
-  expect between(:text("Template loop: A > A\n"), :loops(["A > A"]))?.kind == :new_loop
+  expect of_contents(:text("Template loop: A > A\n"), :loops(["A > A"]))?.kind == :new_loop
 }
 
 test "hunks hold just the lines that change" {
@@ -57,8 +62,8 @@ test "a page's text and its difference leave only one text that the edit can giv
   for before in small_texts(4) {
     var outcomes = Map<[u8; 32], Text>()
     for after in small_texts(6) {
-      for lacks_break in [false, true] {
-        found = between(:text(before), :text(after), lacks_break) else continue
+      for page in ["a\n", "a"] {
+        found = of_contents(:text(before), :text(after), page) else continue
         expect (before, outcomes.get_or_insert(found.digest, after)) == (before, after)
       }
     }

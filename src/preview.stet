@@ -10,7 +10,7 @@ import server/http
 import server/jobs
 import ./difference { Difference, Kind }
 import ./edit_request { EditRequest, Entry, Scan }
-import ./expansion { Content, Expansion }
+import ./expansion { Content }
 import ./group { GroupId, GroupKey }
 import ./groups { Groups }
 import ./patterns { Pattern, PatternId }
@@ -68,22 +68,20 @@ pub fn Comparison.compare(self, wiki: Wiki, page: Source, vocabulary: Set<Text>)
   }
 
   var work = 0
-  Expansion { content: before, marks: marks_before } =
-    wiki.expand_with(page, @template, @before, edit work)
-  Expansion { content: after, marks: marks_after } =
-    wiki.expand_with(page, @template, @after, edit work)
-  pattern = patterns.between(before, after, vocabulary)
-  lacks_break = not page.text.ends_with("\n")
-  var found = difference.between(before, after, lacks_break, pattern, marks_after > marks_before)
-  work += work_per_line * difference.count_lines(before, after)
+  before = wiki.expand_with(page, @template, @before, edit work)
+  after = wiki.expand_with(page, @template, @after, edit work)
+  work += work_per_line * difference.count_lines(before.content, after.content)
+  pattern = patterns.between(before.content, after.content, vocabulary)
 
-  // Expansion gave up on this page both ways, so it can't have seen a new loop.
-  is_unsearched = before is :too_large and after is :too_large
-  if is_unsearched and wiki.may_loop_with(page, @template, @calls_after, edit work) {
-    found = difference.possible_loop
+  // If expansion gave up on this page both ways, it can't have seen a new loop.
+  is_unsearched = before.content is :too_large and after.content is :too_large
+  found = if is_unsearched and wiki.may_loop_with(page, @template, @calls_after, edit work) {
+    some(difference.possible_loop)
+  } else {
+    difference.between(page.text, before, after, pattern)
   }
 
-  ComparedPage { before, after, found, pattern, work }
+  ComparedPage { before: take before.content, after: take after.content, found, pattern, work }
 }
 
 pub fn start(edit state: State, id: Str, now: Moment) {
