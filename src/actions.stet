@@ -7,6 +7,7 @@ import ./edit_request { EditRequest, Status, Summary }
 import ./group { Acceptance, GroupId, GroupKey }
 import ./names { Name }
 import ./preview
+import ./preview_spec
 import ./related
 import ./review { Policy, Refusal, Review }
 import ./roles
@@ -48,7 +49,7 @@ pub fn move_page(edit state: State, from: Str, to: Name) -> Int {
 
   // Nor is any template or scan, nor any request but for its groups.
   claim identical(state.wiki.templates, was.templates) and identical(state.scans, (old state).scans)
-  claim preview.has_only_regrouped(old state, state)
+  claim preview_spec.has_only_regrouped(old state, state)
 
   check_fits_in_path(to)
   revision = error.found(state.wiki.pages.read(from, page => page.revision))

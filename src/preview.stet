@@ -4,85 +4,27 @@
 // They go through the pages in the order that those were last saved. Saving a page sends it to the
 // end, where the scan will meet it again, and editing a related template sends the scan back to the
 // start.
-part preview_spec
-
 import server/http
 import server/jobs
-import ./difference { Difference, Kind }
-import ./edit_request { EditRequest, Entry, Scan }
-import ./expansion { Content }
-import ./group { GroupId, GroupKey }
+import ./comparison { Comparison, TemplateTexts }
+import ./difference { Difference }
+import ./edit_request { Entry, Scan }
+import ./group { GroupId }
 import ./groups { Groups }
 import ./patterns { Pattern, PatternId }
+import ./preview_spec {
+  has_followed, has_only_cleared, has_only_regrouped, has_only_scanned, has_same_list, is_entry,
+  lists_follow_scans,
+}
 import ./related
 import ./review { Review }
 import ./scheduler
-import ./source { Source }
 import ./state { State, database }
 import ./wiki { Wiki }
 
 // A step ends with the page that takes it past this, in the units of `expansion.expand`.
 const max_work_per_step = 1_000_000
 const work_per_page = 100
-const work_per_line = 20
-
-// The two texts of a template that a request compares. None means that it doesn't exist.
-pub data Comparison { template: Text, before: Text?, after: Text?, calls_after: List<Text> }
-
-pub fn comparison_for(state: State, id: Str, request: EditRequest) -> Comparison {
-  claim result == comparison_of(state.wiki, request, state.proposed.row(id))
-
-  base = request.base else state.wiki.revision_of(request.template)
-  after = state.new_source(id, request)
-  Comparison {
-    template: request.template,
-    before: state.wiki.source_at(request.template, base)?.text,
-    after: after?.text,
-    calls_after: after?.calls else [],
-  }
-}
-
-pub fn Comparison.vocabulary(self) -> Set<Text> { patterns.vocabulary_of(@before, @after) }
-
-// `found` is none for a page that's in no group. `work` is what comparing it cost.
-pub data ComparedPage {
-  before: Content,
-  after: Content,
-  found: Difference?,
-  pattern: Pattern,
-  work: Int,
-}
-
-// It takes its own `vocabulary`, so that a step finds that once for all of its pages.
-pub fn Comparison.compare(self, wiki: Wiki, page: Source, vocabulary: Set<Text>) -> ComparedPage {
-  // A page that changes is in a group, and one that doesn't is at most a possible loop.
-  claim (result.before == result.after)
-    == (result.found is none or result.found?.kind == some(Kind.possible_loop))
-
-  // A loop that the page didn't have always blocks approval.
-  claim if result.after is :loops(loops) {
-    every path in loops {
-      (result.before is :loops(known) and known.has(path))
-        or result.found?.kind == some(Kind.new_loop)
-    }
-  }
-
-  var work = 0
-  before = wiki.expand_with(page, @template, @before, edit work)
-  after = wiki.expand_with(page, @template, @after, edit work)
-  work += work_per_line * difference.count_lines(before.content, after.content)
-  pattern = patterns.between(before.content, after.content, vocabulary)
-
-  // If expansion gave up on this page both ways, it can't have seen a new loop.
-  is_unsearched = before.content is :too_large and after.content is :too_large
-  found = if is_unsearched and wiki.may_loop_with(page, @template, @calls_after, edit work) {
-    some(difference.possible_loop)
-  } else {
-    difference.between(page.text, before, after, pattern)
-  }
-
-  ComparedPage { before: take before.content, after: take after.content, found, pattern, work }
-}
 
 pub fn start(edit state: State, id: Str, now: Moment) {
   state.scans.put(id, Scan { through: 0, due: now })
@@ -178,7 +120,8 @@ pub fn advance(edit state: State, id: Str, now: Moment, max_work: Int = max_work
   scan = state.scans.get(id) else return
   if scan.due is none { return }
   var request = state.requests.get(id) else panic("a scan has a request")
-  batch = compare_pages(state.wiki, comparison_for(state, id, request), scan.through, max_work)
+  batch =
+    compare_pages(state.wiki, comparison.texts_for(state, id, request), scan.through, max_work)
   record(edit state, edit request.review, id, batch.pages, batch.patterns)
   state.requests.put(id, request)
   is_finished = state.wiki.saved_after(batch.through, 1).is_empty()
@@ -255,21 +198,21 @@ data Batch {
 }
 
 // Compares the pages that were saved after the revision `after`, until it has done `max_work`.
-fn compare_pages(wiki: Wiki, comparison: Comparison, after: Int, max_work: Int) -> Batch {
+fn compare_pages(wiki: Wiki, texts: TemplateTexts, after: Int, max_work: Int) -> Batch {
   claim result.through >= after
   claim result.through == after
     or any title: Text { wiki.pages.row(title)?.revision == some(result.through) }
   claim every title: Text {
     if wiki.pages.row(title) is some(page) and after < page.revision <= result.through {
-      result.pages.get(title) is some(found) and is_entry(found, wiki, comparison, page.source)
+      result.pages.get(title) is some(found) and is_entry(found, wiki, texts, page.source)
     } else {
       not result.pages.has(title)
     }
   }
 
   // A page reaches the template before it meets either text, so the same pages depend on both.
-  callers = wiki.callers_of(comparison.template)
-  vocabulary = comparison.vocabulary()
+  callers = wiki.callers_of(texts.template)
+  comparison = Comparison(texts)
   var batch = Batch { through: after }, work = 0
   max_pages = max(max_work / work_per_page, 1)
   titles = wiki.saved_after(after, max_pages + 1)
@@ -280,7 +223,7 @@ fn compare_pages(wiki: Wiki, comparison: Comparison, after: Int, max_work: Int) 
     invariant every other, found in batch.pages {
       wiki.pages.row(other) is some(page)
         and after < page.revision <= batch.through
-        and is_entry(found, wiki, comparison, page.source)
+        and is_entry(found, wiki, texts, page.source)
     }
 
     // Most pages are passed over, so this doesn't copy the text.
@@ -292,7 +235,7 @@ fn compare_pages(wiki: Wiki, comparison: Comparison, after: Int, max_work: Int) 
     var found: Difference? = none
     if calls.any(name => callers.has(name)) {
       page = wiki.pages.get(title) else panic("it was just read")
-      compared = comparison.compare(wiki, page.source, vocabulary)
+      compared = comparison.compare(wiki, page.source)
       found = compared.found
       work += compared.work
       if found is some(difference) { batch.patterns[difference.pattern] = compared.pattern }

@@ -1,12 +1,10 @@
-import random
 import tasks
 import server/saved_state
 import ./actions { Proposal }
 import ./fixtures { as_member, as_reviewer, now, policy, put_template }
-import ./model { small_texts }
 import ./names { Name }
 import ./roles
-import ./source { SourceText }
+import ./source { Source, SourceText }
 
 fn set_template(edit state: State, name: Name, text: SourceText) {
   saved = related.Edit { template: name, old_calls: state.wiki.calls_of(name) }
@@ -102,38 +100,6 @@ test "an unrelated approval or revert leaves a preview where it was, whether rea
   expect finish(edit state, id) == ["Direct", "Indirect"]
 }
 
-// A page, before and after N goes from one text to another.
-fn compare_under(before: Text, after: Text, page: Str) -> ComparedPage {
-  comparison = Comparison { template: "N", before, after, calls_after: [] }
-  source = Source(SourceText.of(page) else panic("it's short"))
-  comparison.compare(Wiki(), source, comparison.vocabulary())
-}
-
-test "whatever an edit does to a page's end, a new line below that doesn't alter its preview" {
-  page = each("", "Intro\n", "a", "a\n", "\n") + `{{N}}`
-  for before in small_texts(3) {
-    for after in small_texts(4) {
-      reviewed = compare_under(before, after, page).found
-      expect (reviewed is none) == (before == after)
-      for below in ["\n", "\nMore.", "\nMore.\n", "\nMore.\n\na"] {
-        found = compare_under(before, after, page + below).found
-        expect (before, after, below, found?.digest, found?.pattern)
-          == (before, after, below, reviewed?.digest, reviewed?.pattern)
-      }
-    }
-  }
-}
-
-// Past 500 changed lines, a diff is found in another way.
-test "nor does a new line below alter the preview of a long edit" {
-  var rng = random.new(1)
-  for size in [10, 100, 1_000, 5_000] {
-    texts = List.filled_by(2, _ => List.filled_by(size, _ => "{rng.below(size / 2)}").join("\n"))
-    reviewed = compare_under(texts[0], texts[1], `{{N}}`).found
-    expect compare_under(texts[0], texts[1], `{{N}}` + "\nMore.").found == reviewed
-  }
-}
-
 test "an older release's previews are made again, once" {
   var (state, id) = proposed_unit()
   expect needs_upgrade(state)
@@ -167,10 +133,10 @@ test "a request that's withdrawn in the middle of its scan isn't scanned any fur
 test "a scan passes over a long page that can't call the template without copying it" {
   var (state, id) = proposed_unit()
   set_page(edit state, "Long", "a".repeat(200_000))
-  comparison = comparison_for(state, id, state.requests.get(id) else panic("it was just made"))
+  texts = comparison.texts_for(state, id, state.requests.get(id) else panic("it was just made"))
   batch = tasks.isolated(
     limits: tasks.Limits { memory: 50_000 },
-    () => compare_pages(state.wiki, comparison, 4, max_work_per_step),
+    () => compare_pages(state.wiki, texts, 4, max_work_per_step),
   )
 
   expect batch.pages.keys() == ["Long"]

@@ -1,5 +1,13 @@
 // What a preview should hold. Only claims use this, and it's kept apart from the scan on purpose.
-part of preview
+import ./comparison { Comparison, TemplateTexts }
+import ./difference { Difference }
+import ./edit_request { EditRequest, Scan }
+import ./group { GroupKey }
+import ./groups { Groups }
+import ./review { Review }
+import ./source { Source }
+import ./state { State }
+import ./wiki { Wiki }
 
 // Each page that a scan passes in this change gets the right entry, and no other entry changes.
 pub spec fn lists_follow_scans(before: State, after: State) -> Bool {
@@ -10,8 +18,8 @@ pub spec fn lists_follow_scans(before: State, after: State) -> Bool {
       found = after.affected.row((id, title))
       if before.wiki.pages.row(title) is some(page) and start < page.revision <= scan.through {
         (before.requests.row(id) else after.requests.row(id)) is some(request) and {
-          comparison = comparison_of(before.wiki, request, after.proposed.row(id))
-          is_entry(found?.difference, before.wiki, comparison, page.source)
+          texts = texts_of(before.wiki, request, after.proposed.row(id))
+          is_entry(found?.difference, before.wiki, texts, page.source)
         }
       } else {
         found == before.affected.row((id, title))
@@ -53,7 +61,7 @@ spec fn differs_only_in_groups(before: EditRequest?, after: EditRequest?) -> Boo
 }
 
 // Each group is as it was, or is one of this open request's and has been cleared.
-spec fn has_only_cleared(before: Groups, after: Groups, id: Text, reviewed: Review) -> Bool {
+pub spec fn has_only_cleared(before: Groups, after: Groups, id: Text, reviewed: Review) -> Bool {
   every key: GroupKey {
     after.rows.row(key) == before.rows.row(key)
       or (key.0 == id
@@ -81,11 +89,11 @@ spec fn is_past_last_page(wiki: Wiki, scan: Scan) -> Bool {
 }
 
 // A proposal is compared with the latest text, and a revert with the one that it undid.
-pub spec fn comparison_of(wiki: Wiki, request: EditRequest, proposed: Source?) -> Comparison {
+pub spec fn texts_of(wiki: Wiki, request: EditRequest, proposed: Source?) -> TemplateTexts {
   template = request.template
   latest = wiki.templates.row(template)?.revision else 0
   after = if request.reverted_to is some(to) { stored(wiki, template, to) } else { proposed }
-  Comparison {
+  TemplateTexts {
     template,
     before: stored(wiki, template, request.base else latest)?.text,
     after: after?.text,
@@ -97,16 +105,16 @@ spec fn stored(wiki: Wiki, template: Text, revision: Int) -> Source? {
   if revision == 0 { none } else { wiki.history.row((template, revision))?.source }
 }
 
-spec fn is_entry(found: Difference?, wiki: Wiki, comparison: Comparison, page: Source) -> Bool {
+pub spec fn is_entry(found: Difference?, wiki: Wiki, texts: TemplateTexts, page: Source) -> Bool {
   opaque
-  if entry_for(wiki, comparison, page) returns entry { found == entry }
+  if entry_for(wiki, texts, page) returns entry { found == entry }
 }
 
 // A page that can't reach the template has no entry, and any other is compared both ways.
-fn entry_for(wiki: Wiki, comparison: Comparison, page: Source) -> Difference? {
-  callers = wiki.callers_of(comparison.template)
+fn entry_for(wiki: Wiki, texts: TemplateTexts, page: Source) -> Difference? {
+  callers = wiki.callers_of(texts.template)
   if page.calls.any(name => callers.has(name)) {
-    comparison.compare(wiki, page, comparison.vocabulary()).found
+    Comparison(texts).compare(wiki, page).found
   } else {
     none
   }
@@ -123,7 +131,7 @@ pub spec fn lists_follow_move(before: State, after: State) -> Bool {
 
 // If the request's list had a difference for `from`, that's now under `to`, which had none. Nothing
 // else in the list has changed.
-spec fn has_followed(before: State, after: State, id: Text, from: Text, to: Text) -> Bool {
+pub spec fn has_followed(before: State, after: State, id: Text, from: Text, to: Text) -> Bool {
   entry = before.affected.row((id, from)) else return has_same_list(before, after, id)
   before.affected.row((id, to)) is none
     and after.affected.row((id, to))?.difference == some(entry.difference)
@@ -135,7 +143,7 @@ spec fn has_followed(before: State, after: State, id: Text, from: Text, to: Text
     }
 }
 
-spec fn has_same_list(before: State, after: State, id: Text) -> Bool {
+pub spec fn has_same_list(before: State, after: State, id: Text) -> Bool {
   every title: Text {
     after.affected.row((id, title)) == before.affected.row((id, title))
   }

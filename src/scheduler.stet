@@ -6,6 +6,7 @@ import server/rules
 import server/saved_state { Tx }
 import server/store
 import ./preview
+import ./preview_spec
 import ./state { State, database }
 
 // Short steps share a change, so that they don't each wait for the disk.
@@ -59,13 +60,13 @@ fn pop_next(edit waiting: List<Queue>, state: State) -> Text? {
 }
 
 fn take_turns(edit state: State, now: Moment) {
-  claim preview.has_only_scanned(old state, state)
-  claim preview.lists_follow_scans(old state, state)
+  claim preview_spec.has_only_scanned(old state, state)
+  claim preview_spec.lists_follow_scans(old state, state)
 
   var waiting = queues(state, now)
   started = Clock.monotonic()
   for _ in 0..steps_per_change {
-    invariant preview.has_only_scanned(old state, state)
+    invariant preview_spec.has_only_scanned(old state, state)
 
     step(edit state, pop_next(edit waiting, state) else break, now)
     if Clock.monotonic() - started >= time_per_change { break }

@@ -10,7 +10,7 @@ import ./edit_request {
 import ./group { Acceptance, GroupKey }
 import ./groups { Groups }
 import ./older_groups
-import ./preview
+import ./preview_spec
 import ./related
 import ./review { Decision, Review }
 import ./roles

@@ -223,8 +223,8 @@ pub State is saved_state.Stored {
       proved require if before.is_valid() { after.is_valid() }
       proved require if before.is_valid() {
         after.has_scans_within(before.wiki.last_page_revision)
-          and (preview.lists_follow_scans(before, after)
-            or preview.lists_follow_move(before, after))
+          and (preview_spec.lists_follow_scans(before, after)
+            or preview_spec.lists_follow_move(before, after))
       }
     }
   }

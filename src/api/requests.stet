@@ -5,11 +5,11 @@ import settings
 import server/http { Request, Response, SignedIn, WithSlashes }
 import server/verbs { Verbs }
 import ../actions { Proposal }
+import ../comparison { ComparedPage, Comparison }
 import ../difference { Hunk, Kind }
 import ../edit_request { Entry, Status, Summary }
 import ../group { GroupId, GroupKey }
 import ../names { Name }
-import ../preview { ComparedPage }
 import ../review { Policy }
 import ../source { SourceText }
 import ../state { State, database }
@@ -63,8 +63,8 @@ data TextView is Json { before: Text?, after: Text? }
 
 fn show_text(_: SignedIn<Text>, request: Request, id: Str) -> TextView {
   database.read(request, state => {
-    comparison = preview.comparison_for(state, id, error.found(state.requests.get(id)))
-    TextView { before: comparison.before, after: comparison.after }
+    texts = comparison.texts_for(state, id, error.found(state.requests.get(id)))
+    TextView { before: texts.before, after: texts.after }
   })
 }
 
@@ -143,8 +143,8 @@ fn show_page(_: SignedIn<Text>, request: Request, id: Str, title: WithSlashes) -
   database.read(request, state => {
     actions.check_previewed(state, id)
     page = error.found(state.wiki.pages.get(title.text))
-    comparison = preview.comparison_for(state, id, error.found(state.requests.get(id)))
-    compared = comparison.compare(state.wiki, page.source, comparison.vocabulary())
+    texts = comparison.texts_for(state, id, error.found(state.requests.get(id)))
+    compared = Comparison(texts).compare(state.wiki, page.source)
     ComparedPage { before, after, found, .. } = take compared
     PagePreview {
       kind: found?.kind,
