@@ -2,6 +2,7 @@
 import error
 import json { Json }
 import server/saved_state { Tx }
+import ./affected_list
 import ./difference { Kind }
 import ./edit_request { EditRequest, Status, Summary }
 import ./group { Acceptance, GroupId, GroupKey }
@@ -57,7 +58,7 @@ pub fn move_page(edit state: State, from: Str, to: Name) -> Int {
     fail error.conflict("a page already has that title", code: "title_taken")
   }
 
-  preview.follow_move(edit state, from, to)
+  affected_list.follow_move(edit state, from, to)
   state.wiki.move_page(from, to)
   revision
 }

@@ -316,7 +316,7 @@ fn World.try_approval(edit self, index: Int) {
 fn World.reject_request(edit self, index: Int) {
   id = @open.remove(index).id
   @change("cy", (state, tx) => reject(edit state, tx, id))
-  @change("", (state, tx) => preview.discard(edit state, id, tx.now))
+  @change("", (state, tx) => affected_list.discard(edit state, id, tx.now))
 }
 
 // Compares one page. It takes no time, so that long scans don't use up the waiting periods.
@@ -538,7 +538,7 @@ test "a record is provisional if its preview was pending, and otherwise has the 
       expect record.contains("\"affected_pages\":{pages},") and not record.contains("provisional")
     }
 
-    world.change("", (state, tx) => preview.discard(edit state, request.id, tx.now))
+    world.change("", (state, tx) => affected_list.discard(edit state, request.id, tx.now))
     expect world.record_of(request.id) == record
   }
 }

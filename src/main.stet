@@ -10,6 +10,7 @@ import server/http
 import server/members
 import server/rules
 import server/saved_state
+import ./affected_list
 import ./api/accounts
 import ./api/pages
 import ./api/requests
@@ -19,6 +20,7 @@ import ./older_proposals
 import ./preview
 import ./review { Policy }
 import ./roles
+import ./scheduler
 import ./state { database }
 
 fn add_routes(edit router: http.Router<Text>) {
@@ -27,7 +29,8 @@ fn add_routes(edit router: http.Router<Text>) {
   requests.add_routes(edit router)
   reviews.add_routes(edit router)
   templates.add_routes(edit router)
-  preview.add_jobs(edit router)
+  router.background(() => scheduler.run())
+  router.background(() => affected_list.discard_when_due())
   router.health("/healthz", () => true)
 }
 

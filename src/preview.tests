@@ -114,7 +114,7 @@ test "a decided request's list is discarded in batches" {
   actions.accept(edit state, tx, id, :kind(:replaced, 2))
   actions.approve(edit state, tx, id)
   for left in [1, 0] {
-    discard(edit state, id, now, max_rows: 1)
+    affected_list.discard(edit state, id, now, max_rows: 1)
     expect state.affected.size() == left
   }
 

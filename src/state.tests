@@ -2,6 +2,7 @@
 // rule were weakened or removed.
 import error
 import ./actions { Proposal, Revert }
+import ./affected_list
 import ./difference { Difference }
 import ./fixtures { as_member, as_reviewer, broken_rule, now, policy, put_template }
 import ./group { GroupId }
@@ -139,8 +140,11 @@ test "a page can't be moved without its entries, nor they without it, nor altere
   (ready, id) = ready_request()
   rule = "a moved page takes its entry in every open preview with it"
   expect broken_rule(ready, as_member("cy"), state => state.wiki.move_page("A", "B")) == rule
-  expect broken_rule(ready, as_member("cy"), state => preview.follow_move(edit state, "A", "B"))
-    == "a preview lists only stored pages"
+  expect broken_rule(
+    ready,
+    as_member("cy"),
+    state => affected_list.follow_move(edit state, "A", "B"),
+  ) == "a preview lists only stored pages"
 
   is_altered = each(true, false)
   refusal = broken_rule(ready, as_member("cy"), state => {
