@@ -90,8 +90,8 @@ pub fn propose(edit state: State, edit tx: Tx, take proposal: Proposal, policy: 
   id
 }
 
-// A template that no route could name couldn't be read or reverted. If an older release has
-// published one, a request is the only way to mend it.
+// A template that no route could name couldn't be read or reverted. If one was published before
+// that was checked, a request is the only way to mend it.
 fn check_new_name(state: State, template: Name) {
   if not state.wiki.templates.has(template) { check_fits_in_path(template) }
 }
@@ -214,7 +214,7 @@ pub fn approve(edit state: State, tx: Tx, id: Str) {
   check_reviewer(tx)
   catch_up(edit state, id, tx.now)
   var request = error.found(state.requests.get(id))
-  check_new_name(state, request.template)  // An older release may have let it be proposed.
+  check_new_name(state, request.template)  // It may be from before proposals had this check.
   request.review.check_reviewer(tx.user_id) catch e { fail refused(e) }
   if state.is_outdated(request) { fail refused(:outdated) }
   request.review.approve(state.groups, id, tx.user_id, tx.now) catch e { fail refused(e) }

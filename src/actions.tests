@@ -543,7 +543,7 @@ test "a record is provisional if its preview was pending, and otherwise has the 
   }
 }
 
-test "an older release's template whose name no URL can hold is mended, but no other is created" {
+test "a stored template whose name no URL can hold is mended, but no other is created" {
   var state = State {}, tx = as_member("ann")
   reviewer = as_reviewer("bo")
   put_template(edit state.wiki, "../Old", "bad")

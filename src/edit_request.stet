@@ -29,7 +29,7 @@ pub data EditRequest {
   discard_preview_at: Moment? = none,
 }
 
-// Only an older release's proposal does, until the first start has filled it in.
+// Only a proposal from before `from` does, until `upgrades.run` has filled it in.
 pub fn EditRequest.lacks_from(self) -> Bool { @from is none and @reverted_to is none }
 
 pub type Status = open | approved | rejected | withdrawn

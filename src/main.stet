@@ -8,7 +8,6 @@ import server/auth
 import server/config
 import server/http
 import server/members
-import server/rules
 import server/saved_state
 import ./affected_list
 import ./api/accounts
@@ -16,12 +15,11 @@ import ./api/pages
 import ./api/requests
 import ./api/reviews
 import ./api/templates
-import ./older_proposals
-import ./preview
 import ./review { Policy }
 import ./roles
 import ./scheduler
 import ./state { database }
+import ./upgrades
 
 fn add_routes(edit router: http.Router<Text>) {
   accounts.add_routes(edit router)
@@ -58,11 +56,7 @@ fn main() {
   http_config.validate(host)
   with saved_state.Store = database.open(), settings.Given = settings.give(policy) {
     members.add_admin_from_env("ADMIN_NAME", "ADMIN_PASSWORD", database, roles.administrator)
-    older_proposals.upgrade()
-    if preview.needs_upgrade(database.state()) {
-      database.change(rules.no_caller(), (state, tx) => preview.upgrade(edit state, tx.now))
-    }
-
+    upgrades.run()
     cores.each(config.core_count(port), _ => {
       http.serve(
         host,

@@ -27,7 +27,7 @@ pub fn restart_related(edit state: State, saved: related.Edit, now: Moment) {
   restart(edit state, state.related_ids(saved), now)
 }
 
-fn restart(edit state: State, ids: [Text], now: Moment) {
+pub fn restart(edit state: State, ids: [Text], now: Moment) {
   claim identical(state, State { ..old state, scans: state.scans })
   claim every id: Text {
     state.scans.row(id)
@@ -35,17 +35,6 @@ fn restart(edit state: State, ids: [Text], now: Moment) {
   }
 
   for id in ids { start(edit state, id, now) }
-}
-
-// Raise this when a release would preview some page differently, so that no request is approved on
-// what an older release found.
-const version = 6
-
-pub fn needs_upgrade(state: State) -> Bool { state.preview_version != version }
-
-pub fn upgrade(edit state: State, now: Moment) {
-  restart(edit state, state.open_ids(), now)
-  state.preview_version = version
 }
 
 // Call this when a page changes, with the templates that its old and its new text call.

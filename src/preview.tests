@@ -100,14 +100,6 @@ test "an unrelated approval or revert leaves a preview where it was, whether rea
   expect finish(edit state, id) == ["Direct", "Indirect"]
 }
 
-test "an older release's previews are made again, once" {
-  var (state, id) = proposed_unit()
-  expect needs_upgrade(state)
-  upgrade(edit state, now)
-  expect not needs_upgrade(state) and not state.is_previewed(id)
-  expect finish(edit state, id) == ["Direct", "Indirect"]
-}
-
 test "a decided request's list is discarded in batches" {
   var (state, id) = proposed_unit()
   tx = as_reviewer("bo")

@@ -3,8 +3,8 @@ import server/store
 import ./difference { Kind }
 import ./group { Acceptance, Group, GroupId, GroupKey, PageCount }
 import ./groups { Groups }
-import ./older_groups { OlderGroup }
 import ./patterns { Pattern }
+import ./upgrades { OlderGroup, ReviewV1 }
 
 // A change that affects `wide_from` pages or more is wide.
 pub data Policy { wide_from: PageCount, waiting_period: Duration }
@@ -36,30 +36,20 @@ pub type Review {
   pub readonly last_version: Int = 0,
   pages: Int = 0,  // Those in `possible_loop` aren't counted.
 
-  // If an older release decided it, its groups are here instead.
+  // If it was decided before patterns, its groups are here instead. See `upgrades.groups_for`.
   pub readonly older_groups: Map<Kind, OlderGroup> = Map(),
 }
 
 pub Review is store.Row {
   version = 2
 
-  // An open request loses its groups, and `preview.upgrade` has them found again.
+  // This is step 2 in upgrades.stet.
   fn upgrade(take old: ReviewV1) -> Review {
     ReviewV1 { author, policy, groups, decision, last_version } = take old
     older_groups = if decision is none { Map<Kind, OlderGroup>() } else { groups }
     Review { author, policy, decision, last_version, older_groups }
   }
 }
-
-data ReviewV1 {
-  author: Text,
-  policy: Policy,
-  groups: Map<Kind, OlderGroup> = Map(),
-  decision: Decision? = none,
-  last_version: Int = 0,
-}
-
-pub ReviewV1 is store.Row
 
 pub spec fn Review.is_ready(self, groups: Groups, id: Text, now: Moment) -> Bool {
   every key: GroupKey {

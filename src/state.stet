@@ -9,10 +9,9 @@ import ./edit_request {
 }
 import ./group { Acceptance, GroupKey }
 import ./groups { Groups }
-import ./older_groups
 import ./preview_spec
 import ./related
-import ./review { Decision, Review }
+import ./review { Decision }
 import ./roles
 import ./source { Source }
 import ./turns { Turns }
@@ -27,11 +26,11 @@ pub type State {
   pub affected: store.Table<(Text, Text), Entry, InMemory, AffectedIndexes> = store.Table(),
   pub groups: Groups = Groups(),
   pub scans: store.Table<Text, Scan, InMemory, ScanIndexes> = store.Table(),
-  pub preview_version: Int = 0,  // See `preview.version`.
+  pub preview_version: Int = 0,  // See `upgrades.preview_version`.
   pub turns: Turns = Turns(),
 }
 
-// An older release's affected lists have no patterns, so `preview.upgrade` has them made again.
+// The table that was stored as "affected" is from before patterns. See step 1 in upgrades.stet.
 pub State is store.Tables {
   affected as "entries"
   removed = ["affected"]
@@ -51,15 +50,6 @@ pub fn State.is_outdated(self, request: EditRequest) -> Bool {
   if request.reverted_to is not none { return false }
   from = request.from else panic("every proposal has a `from` before the server starts")
   not @wiki.has_text_of(request.template, from)
-}
-
-// Returns groups that include this request's, wherever those are kept.
-pub fn State.groups_for(self, id: Str, review: Review) -> Groups {
-  if review.older_groups.is_empty() {
-    copy @groups
-  } else {
-    older_groups.converted(id, review.older_groups)
-  }
 }
 
 pub fn State.open_ids(self) -> List<Text> {

@@ -7,6 +7,7 @@ import ../group { Acceptance, Group, GroupId, GroupKey }
 import ../groups { Groups }
 import ../review { Decision, Refusal }
 import ../state { State }
+import ../upgrades
 
 const max_groups_shown = 100
 
@@ -63,7 +64,7 @@ pub data RequestView is Json {
 pub fn RequestView.new(state: State, id: Str, now: Moment) -> RequestView {
   request = error.found(state.requests.get(id))
   review = request.review
-  groups = state.groups_for(id, review)
+  groups = upgrades.groups_for(state, id, review)
   blocked_by: Refusal? = if not review.is_open() {
     none
   } else if not state.is_previewed(id) {

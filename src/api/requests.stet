@@ -13,6 +13,7 @@ import ../names { Name }
 import ../review { Policy }
 import ../source { SourceText }
 import ../state { State, database }
+import ../upgrades
 import ./request_view { GroupView, RequestView }
 import ./wire { ContentView, Limit, Listing, Paging }
 
@@ -70,7 +71,7 @@ fn show_text(_: SignedIn<Text>, request: Request, id: Str) -> TextView {
 
 fn list_groups(_: SignedIn<Text>, request: Request, id: Str, paging: Paging) -> Listing<GroupView> {
   database.read(request, state => {
-    groups = state.groups_for(id, error.found(state.requests.get(id)).review)
+    groups = upgrades.groups_for(state, id, error.found(state.requests.get(id)).review)
     rows = groups.in_order(id)
     page =
       rows.page(paging.from, paging.limit, (key, group) => GroupView(state, groups, key, group))

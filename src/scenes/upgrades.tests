@@ -10,14 +10,14 @@ with scenarios
 
 // The last release without patterns wrote this. It has pages A to D and an approved request that
 // made Town. Bo and Cy have accepted the one group of an open request to change Town.
-const older_data = embed "older_data/"
+const before_patterns = embed "before_patterns/"
 
 // The last release that cut links in two wrote this. Bo has accepted a request for Link, whose page
 // Linked passes it a link, and one for Box, whose page has none.
-const older_links = embed "older_links/"
+const before_links = embed "before_links/"
 
-test "an older release's open request is regrouped, and its decided one keeps its groups" {
-  with_older_data(older_data, () => {
+test "an open request from before patterns is regrouped, and a decided one keeps its groups" {
+  with_older_data(before_patterns, () => {
     dee = new_reviewer("dee")
     open = "/requests/{dee.get("/requests").text_at("items.0.id")}"
     before_and_after_a_crash(() => {
@@ -42,8 +42,8 @@ test "an older release's open request is regrouped, and its decided one keeps it
   })
 }
 
-test "an older release's links are read whole, and just the groups that this alters are cleared" {
-  with_older_data(older_links, () => {
+test "links that were cut in two are read whole, and just the groups that this alters are cleared" {
+  with_older_data(before_links, () => {
     dee = new_reviewer("dee")
     [link, box] = [0, 1].map(i => "/requests/{dee.get("/requests").text_at("items.{i}.id")}")[..]
       else panic("there are two")
