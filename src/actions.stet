@@ -5,7 +5,7 @@ import server/saved_state { Tx }
 import ./affected_list
 import ./difference { Kind }
 import ./edit_request { EditRequest, Status, Summary }
-import ./group { Acceptance, GroupId, GroupKey }
+import ./group { Acceptance, GroupId }
 import ./names { Name }
 import ./preview
 import ./preview_spec
@@ -194,19 +194,6 @@ fn groups_meant(state: State, id: Str, chosen: Chosen) -> List<SeenGroup> {
       [only] => [SeenGroup { id: only.written(), version }]
       else => fail refused(:several_groups)
     }
-  }
-}
-
-// What a former reviewer accepted no longer counts toward any open request.
-pub fn void_acceptances(edit state: State, reviewer: Str) {
-  for id in state.open_ids() { state.groups.void_acceptances(id, reviewer) }
-}
-
-// The same for just these groups, whose requests may have been decided since they were listed.
-pub fn void_groups(edit state: State, keys: [GroupKey], reviewer: Str) {
-  for key in keys {
-    is_open = state.requests.read(key.0, request => request.review.is_open()) == some(true)
-    if is_open { state.groups.void(key, reviewer) }
   }
 }
 

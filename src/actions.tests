@@ -3,6 +3,7 @@ import json
 import random { Rng }
 import server/saved_state
 import ./api/request_view { GroupView, RequestView }
+import ./demotion
 import ./difference { Hunk }
 import ./edit_request { Scan }
 import ./fixtures { as_member, as_reviewer, broken_rule_between, put_template }
@@ -246,9 +247,9 @@ fn World.accept_groups(edit self, index: Int) {
   }
 }
 
-fn World.void_reviewer(edit self) {
+fn World.demote_reviewer(edit self) {
   reviewer = pick(edit @rng, reviewers)
-  @change("admin", (state, _) => void_acceptances(edit state, reviewer))
+  @change("admin", (state, _) => demotion.finish(edit state, reviewer))
   for edit request in @open {
     request.seen.retain(seen => seen.reviewer != reviewer)
     request.starts.retain(
@@ -459,7 +460,7 @@ fn world_after(seed: u64, steps: Int) -> World {
     match world.rng.below(44) {
       0 | 1 => world.revert_edit()
       2 => world.reject_request(index)
-      3 => world.void_reviewer()
+      3 => world.demote_reviewer()
       4..=15 => world.edit_page()
       16..=29 => world.accept_groups(index)
       30..=33 => world.move_a_page()

@@ -94,7 +94,7 @@ pub fn Group.accept(edit self, given: Acceptance, is_wide: Bool) {
   }
 }
 
-pub fn Group.void(edit self, reviewer: Str) {
+pub fn Group.drop_reviewer(edit self, reviewer: Str) {
   claim not @rests_on(reviewer)
   claim every own: Acceptance? { adds_only(old self, self, own) }
 

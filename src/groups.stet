@@ -99,24 +99,26 @@ pub fn Groups.resting_on(self, request: Str, reviewer: Str) -> List<GroupKey> {
   reviewed.filter(key => @rows.read(key, group => group.rests_on(reviewer)) == some(true))
 }
 
-pub fn Groups.void(edit self, key: GroupKey, reviewer: Str) {
-  _ = @rows.update(key, group => group.void(reviewer))
-}
-
-pub fn Groups.void_acceptances(edit self, request: Str, reviewer: Str) {
+// Drops this reviewer's acceptances of these groups, and any starts that they gave.
+pub fn Groups.drop_reviewer(edit self, keys: [GroupKey], reviewer: Str) {
   claim every key: GroupKey {
-    if key.0 == request and @rows.row(key) is some(group) { not group.rests_on(reviewer) }
+    if keys.has(key) {
+      if @rows.row(key) is some(group) { not group.rests_on(reviewer) }
+    } else {
+      @rows.row(key) == (old @rows).row(key)
+    }
   }
 
-  keys = @resting_on(request, reviewer)
   for done, key in keys {
     invariant every other: GroupKey {
-      if other.0 == request and @rows.row(other) is some(group) and group.rests_on(reviewer) {
-        any at in done..keys.size { keys[at] == other }
+      if keys[..done].has(other) {
+        if @rows.row(other) is some(group) { not group.rests_on(reviewer) }
+      } else {
+        @rows.row(other) == (old @rows).row(other)
       }
     }
 
-    @void(key, reviewer)
+    _ = @rows.update(key, group => group.drop_reviewer(reviewer))
   }
 }
 

@@ -119,7 +119,7 @@ test "a start is forgotten with either of its reviewers, even while its group is
   review.accept_as(["bo", "cy", "di"], :added)
   review.add_page(:added)
   former = each("bo", "cy", "di")
-  review.groups.void_acceptances("1", former)
+  review.groups.drop_reviewer(review.groups.resting_on("1", former), former)
   review.accept_as(["ed", "flo"], :added, start + 5h)
   expect review.waits_until() == start + if former == "di" { 24h } else { 29h }
 }

@@ -52,6 +52,12 @@ pub fn State.is_outdated(self, request: EditRequest) -> Bool {
   not @wiki.has_text_of(request.template, from)
 }
 
+pub fn State.is_open(self, id: Str) -> Bool {
+  claim result == (@requests.row(id) is some(request) and request.review.is_open())
+
+  @requests.read(id, request => request.review.is_open()) == some(true)
+}
+
 pub fn State.open_ids(self) -> List<Text> {
   claim every id: Text {
     result.has(id) == (@requests.row(id) is some(request) and request.review.is_open())

@@ -3,6 +3,7 @@
 import error
 import ./actions { Proposal, Revert }
 import ./affected_list
+import ./demotion
 import ./difference { Difference }
 import ./fixtures { as_member, as_reviewer, broken_rule, now, policy, put_template }
 import ./group { GroupId }
@@ -177,7 +178,7 @@ test "a proposed text can't be swapped, nor a decided request reopened" {
   expect broken_rule(decided, as_reviewer("bo"), state => state.requests.put(id, open)) == rule
   expect broken_rule(decided, as_reviewer("cy"), state => state.add_acceptance(id, "cy")) == rule
   expect broken_rule(decided, as_member("al"), state => {
-    actions.void_groups(edit state, [replaced.key(id)], "bo")
+    demotion.drop_batch(edit state, [replaced.key(id)], "bo")
   }) is none
 }
 
@@ -279,11 +280,10 @@ test "acceptances can be dropped, but not reordered or carried over to a new ver
     id,
     :kind(:replaced, 1),
   )
-  expect broken_rule(ready, as_member("al"), state => actions.void_acceptances(edit state, "bo"))
-    is none
+  expect broken_rule(ready, as_member("al"), state => demotion.finish(edit state, "bo")) is none
 
   expect broken_rule(ready, as_member("al"), state => {
-    actions.void_acceptances(edit state, "bo")
+    demotion.finish(edit state, "bo")
     state.add_acceptance(id, "bo")
   }) == acceptance_rule
 
@@ -324,7 +324,7 @@ test "an acceptance can't be the author's" {
 
 test "a request can't be approved while a group needs review" {
   var (ready, id) = ready_request()
-  actions.void_acceptances(edit ready, "bo")
+  demotion.finish(edit ready, "bo")
   expect broken_rule(ready, as_reviewer("bo"), state => state.mark_approved(id))
     == "a request is approved only once every group has been accepted and has had its wait"
 }

@@ -4,7 +4,7 @@ import json { Json }
 import server/http { Anyone, NoLimit, Request, Response, SignedIn }
 import server/members
 import server/verbs { Verbs }
-import ../actions
+import ../demotion
 import ../roles { Administrator, Role }
 import ../state { database }
 
@@ -43,27 +43,10 @@ fn show(_: SignedIn<Text>, id: Str) -> MemberView {
 data NewRole is Json { role: Role }
 
 fn set_role(caller: Administrator, request: Request, id: Str, new: NewRole) -> Response {
-  if new.role is :editor { void_most_acceptances(caller, request, id) }
+  if new.role is :editor { demotion.prepare(caller, request, id) }
   database.write(request, caller, (state, tx) => {
     members.set_role(edit tx, id, Int(new.role), members.as_staff(caller), database)
-    if new.role is :editor { actions.void_acceptances(edit state, id) }
+    if new.role is :editor { demotion.finish(edit state, id) }
     http.empty(204)
   })
-}
-
-const groups_per_change = 2_000
-
-// A reviewer may have accepted more groups than one change can rewrite, and mustn't keep the role
-// by that. This comes before the role changes, so that a crash leaves no former reviewer's
-// acceptance.
-fn void_most_acceptances(caller: Administrator, request: Request, id: Str) {
-  if database.members().get(id)?.role != roles.reviewer { return }
-  keys = database.read(request, state => {
-    state.open_ids().flat_map(open => state.groups.resting_on(open, id))
-  })
-
-  if keys.size <= groups_per_change { return }
-  for batch in keys.chunks(groups_per_change) {
-    database.change(caller, (state, _) => actions.void_groups(edit state, batch, id))
-  }
 }

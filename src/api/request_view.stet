@@ -27,7 +27,7 @@ pub fn GroupView.new(state: State, groups: Groups, key: GroupKey, group: Group) 
   id = GroupId.of_key(key)
 
   // A decided request's affected list is still there for a moment.
-  is_open = state.requests.read(key.0, request => request.review.is_open()) == some(true)
+  is_open = state.is_open(key.0)
   first = state.affected.all_with_key(it => it.group, key).limit(1).keys()
   GroupView {
     id: id.written(),
