@@ -80,7 +80,7 @@ pub fn Wiki.save_page(edit self, title: Name, take source: Source, editor: Str) 
 
 // The page keeps its revision, and so its place in every scan.
 pub fn Wiki.move_page(edit self, from: Str, to: Name) {
-  require @pages.has(from) and not @pages.has(to)
+  proved require @pages.has(from) and not @pages.has(to)
 
   page = @pages.get(from) else panic("it's required")
   @pages.remove(from)
