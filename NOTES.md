@@ -18,16 +18,14 @@
 12. An approval or a revert restarts every preview that it's related to. Within the limit that
     README.md gives, it restarts no others.
 13. More requests don't give a member more of the time for previews, while another member waits.
-14. A move changes only a page's title. It never loses a page, overwrites one or leaves one under
-    both titles.
+14. A moved page reads exactly as it did, under its new title alone. A move never loses a page or
+    overwrites one.
 15. A text that has been valid is always valid, since stored texts are parsed again for each use.
 
 ## Other rules
 ### Review
 - A new template needs a request too. So does an edit that affects no page, which has no groups but
   still needs a reviewer's approval.
-- A change is as wide as its affected list is at approval.
-- Nothing is published by itself when the waiting period ends. A reviewer has to approve it.
 - An outdated proposal stays open, is previewed against the template's new text, and can still be
   accepted. The two edits aren't merged. A revert's review has no `from`, and is never outdated.
 - Approving is refused for `preview_pending`, then `own_request`, then `outdated`, and then the
@@ -88,12 +86,12 @@
 - A missing template expands to `[[Template:Name]]`, and a missing parameter to `{{{name}}}`.
 - Brackets pair from the left, so `[[[` opens one link.
 - Arguments, tests and branches are trimmed of spaces. A template's name can't be computed.
-- Names are compared exactly, case included. They have 1 to 255 bytes, no space at either end, no
-  control characters and none of `{}[]<>|#=`, and aren't `.` or `..`.
+- Names are compared exactly, case included. They have no space at either end, no control characters
+  and none of `{}[]<>|#=`, and aren't `.` or `..`.
 - A page or a new template can't have a name that no URL can hold: one with `.` or `..` as a whole
   part between `/`, `\` or `;`, such as `../Header`, or one that's just the character U+FFFD.
 - A page that loops or is too large can be moved. Moving a page onto a blank one, or onto itself,
-  gets `title_taken`.
+  gets `title_taken`. After a move, the old title is like one that was never used.
 
 ### Data from earlier releases
 - A release that changes how pages are compared makes every open preview again when it first starts.
@@ -104,18 +102,3 @@
 - A request that was decided before `provisional` was recorded never shows it.
 - A template that was published under a name that no URL can hold can be changed by a request, but
   it can't be read or reverted.
-
-### Limits
-- Anyone may join. Any member can clear a group's acceptances by saving one of its pages, and 40 of
-  them can use up the open requests.
-- A text has up to 200,000 bytes, and a summary up to 2,000. Braces nest 40 deep, and so do calls.
-- A page with over 40,000 lines, before and after together, is previewed as one change of its whole
-  text.
-- A page of a list ends early if its items are very large, as groups with very long words can be.
-- Groups have no quota, and a decided request's are kept for good. So one member can fill the memory
-  with requests that have a group for each page.
-- The pages that a member was the last to save may take 256 MB, wherever they have been moved.
-- A member may have 50 open requests and make 500 in a day, and 2,000 may be open in all. None of
-  those stops a revert.
-- Over 2,000 acceptances are dropped in batches before their reviewer is made an editor, so if that
-  call fails, some may be gone already.
