@@ -4,18 +4,18 @@
 // others, before or after either edit. Neither need call the other, since a page may pass one's
 // text to the other.
 //
-// Take such a page, and follow a chain of calls from it to each template, stopping on arrival. The
-// chains can only use the wiki's present texts and two others: the text that the edit replaced, and
-// a text that the request compares. That leaves three ways to be related:
+// Take such a page, and a chain of calls from it to each template. A chain ends where it first
+// meets its template, so it doesn't use that one's text. It may pass through the other template,
+// which is the only place where it can use a text that the wiki doesn't have now. So there are just
+// three ways to be related:
 //
-// 1. Neither chain uses one of those two. A page calls both templates as the wiki is now.
-// 2. The chain to the request's template goes through the replaced text. A page calls the edited
-//    template now, and that text called the request's.
-// 3. The chain to the edited template goes through the request's text. A page calls the request's
-//    template now, and that text calls the edited one.
+// 1. Both chains use only present texts. A page reaches both templates now.
+// 2. The chain to the request's template uses the text that the edit replaced. A page reaches the
+//    edited template now, and a call in that text reaches the request's.
+// 3. The chain to the edited template uses a text that the request compares. A page reaches the
+//    request's template now, and a call in that text reaches the edited one.
 //
-// In 2 and 3, every other link is a present text. The chain has to reach a template before it can
-// use that template's text, and it stops at the other one, so no chain uses both.
+// To "reach" a template is to be it, or to call it directly or through others, by present texts.
 import server/store
 import ./edit_request { EditRequest }
 import ./source { Source }
@@ -53,8 +53,7 @@ pub fn ids(
   }
 }
 
-// It reads the wiki as it is now, and fails once it has spent its budget. In its methods, to
-// "reach" a template is to be it, or to call it directly or through others.
+// It reads the wiki as it is now, and fails once it has spent its budget.
 type Search { wiki: read Wiki, budget: Int }
 
 data OverBudget {}
