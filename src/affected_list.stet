@@ -2,7 +2,7 @@
 import server/jobs
 import ./difference { Difference }
 import ./edit_request { Entry }
-import ./group { GroupId }
+import ./group { GroupId, GroupKey }
 import ./groups { Groups }
 import ./patterns { Pattern, PatternId }
 import ./preview_spec { has_followed, has_only_cleared, has_only_regrouped, has_same_list }
@@ -59,6 +59,21 @@ fn regroup(
 ) {
   claim reviewed.is_open() or identical(reviewed, old reviewed)
   claim has_only_cleared(old groups, groups, id, reviewed)
+
+  // The groups that the page left and joined need review again, though their waits run on. The
+  // others are untouched.
+  claim every key: GroupKey {
+    if (was is some(left) and left.key(id) == key)
+        or (now is some(joined) and joined.key(id) == key) {
+      if groups.rows.row(key) is some(group) {
+        group.acceptances.is_empty()
+          and group.version > (old reviewed).last_version
+          and group.start == (old groups).rows.row(key)?.start
+      }
+    } else {
+      groups.rows.row(key) == (old groups).rows.row(key)
+    }
+  }
 
   if was is some(left) {
     if now == was { return reviewed.alter_page(edit groups, id, left) }
